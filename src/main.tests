@@ -1,0 +1,68 @@
+// These tests run the real main on a simulated network, disk and clock. Each begins on Monday
+// 2027-03-01, just after 09:00.
+import server/scenarios { power_loss, start, write_bytes }
+
+with scenarios
+
+fn with_server(scenario: fn()) {
+  tokens = "TOKENS=pat:token-of-pat-0123456789,sam:token-of-sam-0123456789"
+  scenarios.run(main, settings: ["--listen", "127.0.0.1:8090", tokens], scenario)
+}
+
+// Sends a request on the named connection, which stays open, and returns the reply.
+fn send(connection: Str, request: Str) -> Text {
+  write_bytes(connection, "{request}\n", 10s).bytes().utf8_lossy().trim_end()
+}
+
+fn sign_in(connection: Str, conveyancer: Str = "pat") {
+  expect send(connection, "LOGIN token-of-{conveyancer}-0123456789")
+    == "OK signed in as {conveyancer}"
+}
+
+test "a caller who doesn't sign in is cut off, and their later lines aren't run" {
+  with_server(() => {
+    for (line, why) in [
+      ("NEW elm", "begin with LOGIN token"),
+      ("LOGIN guess", "that token isn't known"),
+    ] {
+      answer = write_bytes(line, "{line}\nNEW elm\n", 1s)
+      expect answer.bytes() == "ERR login: {why}\n"
+      expect answer.is_closed()
+    }
+
+    sign_in("desk")
+    expect send("desk", "NEW elm") == "OK opened elm"
+  })
+}
+
+test "a typing mistake is explained, and the console stays open until QUIT" {
+  with_server(() => {
+    sign_in("desk")
+    expect send("desk", "\nNWE elm") == "ERR unknown: HELP lists the commands"
+    expect send("desk", "new") == "ERR usage: NEW chain"
+    expect send("desk", "new é") == "ERR bad: a name is 1 to 64 of a-z, 0-9 and -"
+    expect send("desk", "help\r").starts_with("  NEW chain ")
+
+    answer = write_bytes("desk", "QUIT\nNEW elm\n", 1s)
+    expect answer.bytes() == "OK goodbye\n"
+    expect answer.is_closed()
+  })
+}
+
+test "a line that's too long ends the connection" {
+  with_server(() => {
+    sign_in("desk")
+    expect send("desk", "x".repeat(5_000)) == "ERR bad: a line may have 4096 bytes"
+  })
+}
+
+test "a chain's name is still taken after a power failure" {
+  with_server(() => {
+    sign_in("before")
+    expect send("before", "NEW elm") == "OK opened elm"
+    power_loss()
+    start([])
+    sign_in("after")
+    expect send("after", "NEW Elm") == "ERR exists: there's already a chain elm"
+  })
+}

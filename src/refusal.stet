@@ -1,0 +1,16 @@
+// Why a request was refused. A refused request changes nothing.
+
+pub type Code =
+  | login    // The caller hasn't signed in with a known token.
+  | unknown  // There's no such command.
+  | usage    // The command has the wrong number of arguments.
+  | bad      // An argument is malformed or out of range.
+  | missing  // The request names something that isn't there.
+  | exists   // The name is taken.
+  | full     // A quota has been reached.
+  | down     // The server couldn't do the work.
+
+// The code is for programs, and the message is for people.
+pub data Refusal { code: Code, message: Text }
+
+pub fn Refusal.new(code: Code, take message: Text) -> Refusal { Refusal { code, message } }

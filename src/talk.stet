@@ -1,0 +1,85 @@
+// Handles one connection. A change gets its reply only once it's safely on disk.
+import error
+import net
+import server/auth_throttle
+import server/config
+import server/listener
+import server/rules
+import ./protocol { Request }
+import ./refusal { Refusal }
+import ./reply
+import ./state { database }
+
+const max_line_size = 4_096
+const signed_in_idle_timeout = 1h  // A conveyancer may be on the phone between commands.
+
+pub const options: listener.Options = listener.Options { shutdown_timeout: 4s }
+
+type Session { conveyancer: Text, has_ended: Bool = false }
+
+pub fn handle_connection(edit connection: listener.Connection, tokens: config.Tokens) {
+  connection.mark_idle()
+  first_line = connection.read_line(max_line_size)
+  conveyancer = sign_in(connection.socket, first_line, tokens) catch refusal {
+    return connection.send(reply.refused(refusal))
+  }
+
+  connection.send(reply.ok("signed in as {conveyancer}"))
+  connection.idle_timeout = signed_in_idle_timeout
+  var session = Session { conveyancer }
+  while not session.has_ended {
+    connection.mark_idle()  // A shutdown doesn't wait for a connection that is between requests.
+    line = connection.read_line(max_line_size).utf8_lossy()
+    if not line.is_blank() { connection.send(session.respond(line)) }
+  }
+}
+
+// Returns the conveyancer's name.
+fn sign_in(socket: net.Conn, line: [u8], tokens: config.Tokens) -> Text {
+  token = protocol.parse_login(line) else fail Refusal(:login, "begin with LOGIN token")
+  match auth_throttle.verify_token_text(socket, token, tokens) {
+    :valid(conveyancer) => conveyancer
+    :invalid => fail Refusal(:login, "that token isn't known")
+    :try_later => fail Refusal(:login, "try again later")
+  }
+}
+
+fn Session.respond(edit self, line: Str) -> Text {
+  @run(protocol.parse(line)) catch e {
+    match e {
+      Refusal(refusal) => reply.refused(refusal)
+      error.Error(failure) => {
+        Log.line("can't save a change: {failure}")
+
+        // The lines that follow may count on this change, so they mustn't run.
+        @has_ended = true
+        outcome = if failure.had_no_effect() { "wasn't" } else { "may not have been" }
+        reply.refused(Refusal(:down, "the change {outcome} saved"))
+      }
+    }
+  }
+}
+
+fn Session.run(edit self, request: Request) -> Text {
+  match request {
+    :new(name) => {
+      database.change(rules.no_caller(), (state, _) => state.create(@conveyancer, name))
+      reply.ok("opened {name}")
+    }
+    :help => reply.ok("amounts are pounds, and days are YYYY-MM-DD", protocol.help())
+    :quit => {
+      @has_ended = true
+      reply.ok("goodbye")
+    }
+  }
+}
+
+pub fn send_goodbye(socket: net.Conn, reason: listener.EndReason) {
+  refusal = match reason {
+    :full => Refusal(:full, "the server is busy")
+    :too_long => Refusal(:bad, "a line may have {max_line_size} bytes")
+    :draining | :idle | :stopped(_) | :closed | :aborted => return
+  }
+
+  _ = Net.write(socket, reply.refused(refusal))
+}
