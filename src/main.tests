@@ -1,6 +1,7 @@
 // These tests run the real main on a simulated network, disk and clock. Each begins on Monday
 // 2027-03-01, just after 09:00.
 import server/scenarios { power_loss, start, write_bytes }
+import ./helpers { is_ok, sample }
 
 with scenarios
 
@@ -17,6 +18,21 @@ fn send(connection: Str, request: Str) -> Text {
 fn sign_in(connection: Str, conveyancer: Str = "pat") {
   expect send(connection, "LOGIN token-of-{conveyancer}-0123456789")
     == "OK signed in as {conveyancer}"
+}
+
+fn send_all(connection: Str, requests: [Text]) {
+  for request in requests { expect is_ok(send(connection, request)) }
+}
+
+// Signs in, and enters the sample chain under the name elm.
+fn enter_elm(connection: Str) {
+  sign_in(connection)
+  send_all(connection, ["NEW elm"] + sample)
+}
+
+fn open_elm(connection: Str) {
+  sign_in(connection)
+  expect send(connection, "OPEN elm") == "OK opened elm"
 }
 
 test "a caller who doesn't sign in is cut off, and their later lines aren't run" {
@@ -56,13 +72,34 @@ test "a line that's too long ends the connection" {
   })
 }
 
-test "a chain's name is still taken after a power failure" {
+test "a chain is still there after a power failure" {
   with_server(() => {
-    sign_in("before")
-    expect send("before", "NEW elm") == "OK opened elm"
+    enter_elm("before")
+    entered = send("before", "SHOW")
     power_loss()
     start([])
-    sign_in("after")
+    open_elm("after")
+    expect send("after", "SHOW") == entered
     expect send("after", "NEW Elm") == "ERR exists: there's already a chain elm"
+  })
+}
+
+test "a conveyancer can't see or change another's chain" {
+  with_server(() => {
+    enter_elm("pat")
+    entered = send("pat", "SHOW")
+    sign_in("sam", "sam")
+    expect send("sam", "OPEN elm") == "ERR missing: there's no chain elm"
+    send_all("sam", ["NEW elm", "HOUSEHOLD ann 1"])
+    expect send("sam", "SHOW") == "  HOUSEHOLD ann 1.00\nOK 1 household, 0 sales"
+    expect send("pat", "SHOW") == entered
+  })
+}
+
+test "after a refused NEW or OPEN, entries don't land in the chain that was open" {
+  with_server(() => {
+    enter_elm("desk")
+    expect not is_ok(send("desk", each("NEW elm", "OPEN oak", "OPEN oak road", "NEW é")))
+    expect send("desk", "HOUSEHOLD ann 1") == "ERR missing: no chain is open, so use NEW or OPEN"
   })
 }

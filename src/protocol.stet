@@ -1,14 +1,33 @@
 // Parses a line into a request. Commands and names may be typed in either case.
+import ./money { Amount }
 import ./names { Name }
+import ./plan { Sale }
 import ./refusal { Refusal }
 
-table Verb | arguments: Str | purpose: Str {
-  new      | "chain"        | "start a chain, and open it"
-  help     | ""             | "list the commands"
-  quit     | ""             | "hang up"
+table Verb  | arguments: Str                        | purpose: Str {
+  new       | "chain"                               | "start a chain, and open it"
+  open      | "chain"                               | "choose the chain that other commands work on"
+  household | "household savings"                   | "add a household, or change its savings"
+  sale      | "property seller buyer price deposit" | "link two households"
+  price     | "property price [deposit]"            | "change a sale's figures"
+  drop      | "HOUSEHOLD|SALE name"                 | "remove an entry"
+  show      | ""                                    | "list all that has been entered"
+  help      | ""                                    | "list the commands"
+  quit      | ""                                    | "hang up"
 }
 
-pub type Request = new(Name) | help | quit
+pub type Request = new(Name) | open(Name) | command(Command) | query(Query) | help | quit
+
+pub type Command = | amend(Amendment)
+
+pub type Amendment =
+  | set_savings(household: Name, savings: Amount)
+  | drop_household(household: Name)
+  | add_sale(sale: Sale)
+  | set_price(property: Name, price: Amount, deposit: Amount?)
+  | drop_sale(property: Name)
+
+pub type Query = | show
 
 // Returns the token, if the line is a LOGIN.
 pub fn parse_login(line: [u8]) -> Text? {
@@ -16,15 +35,36 @@ pub fn parse_login(line: [u8]) -> Text? {
   if verb.equals_no_case_ascii("login") { token } else { none }
 }
 
-pub fn parse(line: Str) -> Request {
-  words = line.words().list()
-  verb = Verb.from_name((words.first() else "").lower_ascii())
-    else fail Refusal(:unknown, "HELP lists the commands")
+pub fn chooses_chain(line: Str) -> Bool { verb_of(line) is some(:new | :open) }
 
-  match (verb, words[1..]) {
-    (:new, [chain]) => :new(parse_name(chain))
+fn verb_of(line: Str) -> Verb? { Verb.from_name((try line.words().first()).lower_ascii()) }
+
+pub fn parse(line: Str) -> Request {
+  verb = verb_of(line) else fail Refusal(:unknown, "HELP lists the commands")
+  lowered = line.lower_ascii()
+  words = lowered.words().list()
+  arguments = words[1..]
+
+  match (verb, arguments) {
+    (:new, [chain]) => :new(name(chain))
+    (:open, [chain]) => :open(name(chain))
+    (:show, []) => :query(:show)
     (:help, []) => :help
     (:quit, []) => :quit
+    else => :command(:amend(amendment(verb, arguments)))
+  }
+}
+
+fn amendment(verb: Verb, arguments: [Str]) -> Amendment {
+  match (verb, arguments) {
+    (:household, [who, savings]) => :set_savings(name(who), amount(savings))
+    (:sale, [property, seller, buyer, price, deposit]) =>
+      :add_sale(sale(name(property), name(seller), name(buyer), amount(price), amount(deposit)))
+    (:price, [property, price]) => :set_price(name(property), amount(price), none)
+    (:price, [property, price, deposit]) =>
+      :set_price(name(property), amount(price), amount(deposit))
+    (:drop, ["household", who]) => :drop_household(name(who))
+    (:drop, ["sale", property]) => :drop_sale(name(property))
     else => fail Refusal(:usage, verb.usage())
   }
 }
@@ -35,6 +75,18 @@ pub fn help() -> List<Text> {
   Verb.all.map(verb => "{verb.usage().pad_end(52)}{verb.purpose}")
 }
 
-fn parse_name(word: Str) -> Name {
-  Name.of(word.lower_ascii()) else fail Refusal(:bad, "a name is 1 to 64 of a-z, 0-9 and -")
+// ## Arguments
+
+fn name(word: Str) -> Name {
+  Name.of(word) else fail Refusal(:bad, "a name is 1 to 64 of a-z, 0-9 and -")
+}
+
+fn amount(word: Str) -> Amount {
+  money.read_amount(word)
+    else fail Refusal(:bad, "an amount is like 1250 or 1,250.50, and at most a billion")
+}
+
+fn sale(property: Name, seller: Name, buyer: Name, price: Amount, deposit: Amount) -> Sale {
+  plan.check_deposit(deposit, price)
+  Sale { property, seller, buyer, price, deposit }
 }

@@ -7,6 +7,7 @@ pub type Code =
   | bad      // An argument is malformed or out of range.
   | missing  // The request names something that isn't there.
   | exists   // The name is taken.
+  | linked   // The change doesn't fit the way that the sales are linked.
   | full     // A quota has been reached.
   | down     // The server couldn't do the work.
 

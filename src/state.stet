@@ -1,13 +1,17 @@
 // The saved chains. Each is filed under its conveyancer, and every way to reach one names them.
 import server/saved_state
 import server/store
+import ./chain { Chain }
 import ./names { Name }
 import ./refusal { Refusal }
 
 const max_chains_each = 1_000
 
 // The serial number tells a chain from an earlier one that had its name.
-data File { serial: Int }
+data File { serial: Int, chain: Chain }
+
+// How a connection remembers the chain that it has open.
+pub type Handle { key: (Text, Name), serial: Int }
 
 pub type State { files: store.Table<(Text, Name), File> = store.Table(), last_serial: Int = 0 }
 
@@ -19,12 +23,35 @@ pub State is saved_state.Stored {
   fn rules(_before: State, _after: State, edit _tx: saved_state.Tx) {}
 }
 
-pub fn State.create(edit self, conveyancer: Str, name: Name) {
+pub fn State.create(edit self, conveyancer: Str, name: Name) -> Handle {
   if @files.has((conveyancer, name)) { fail Refusal(:exists, "there's already a chain {name}") }
   if @files.count_under(conveyancer) >= max_chains_each {
     fail Refusal(:full, "a conveyancer may keep {max_chains_each} chains")
   }
 
   @last_serial += 1
-  @files.insert((conveyancer, name), File { serial: @last_serial })
+  @files.insert((conveyancer, name), File { serial: @last_serial, chain: Chain() })
+  @open(conveyancer, name)
+}
+
+pub fn State.open(self, conveyancer: Str, name: Name) -> Handle {
+  serial = @files.read((conveyancer, name), file => file.serial)
+    else fail Refusal(:missing, "there's no chain {name}")
+  Handle { key: (conveyancer, name), serial }
+}
+
+pub fn State.chain(self, handle: Handle) -> Chain {
+  if @files.get(handle.key) is some(file) and file.serial == handle.serial { return file.chain }
+  fail Refusal(:missing, "the chain that was open has been discarded")
+}
+
+pub fn State.update<T: Owned>(
+  edit self,
+  handle: Handle,
+  change: fn(edit Chain) -> T fails Refusal,
+) -> T {
+  var chain = @chain(handle)
+  outcome = change(edit chain)
+  @files.put(handle.key, File { serial: handle.serial, chain })
+  outcome
 }

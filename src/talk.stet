@@ -5,17 +5,19 @@ import server/auth_throttle
 import server/config
 import server/listener
 import server/rules
+import ./commands
 import ./protocol { Request }
+import ./queries
 import ./refusal { Refusal }
 import ./reply
-import ./state { database }
+import ./state { database, Handle }
 
 const max_line_size = 4_096
 const signed_in_idle_timeout = 1h  // A conveyancer may be on the phone between commands.
 
 pub const options: listener.Options = listener.Options { shutdown_timeout: 4s }
 
-type Session { conveyancer: Text, has_ended: Bool = false }
+type Session { conveyancer: Text, open: Handle? = none, has_ended: Bool = false }
 
 pub fn handle_connection(edit connection: listener.Connection, tokens: config.Tokens) {
   connection.mark_idle()
@@ -45,6 +47,9 @@ fn sign_in(socket: net.Conn, line: [u8], tokens: config.Tokens) -> Text {
 }
 
 fn Session.respond(edit self, line: Str) -> Text {
+  // Even if it's refused, the lines that follow were meant for another chain.
+  if protocol.chooses_chain(line) { @open = none }
+
   @run(protocol.parse(line)) catch e {
     match e {
       Refusal(refusal) => reply.refused(refusal)
@@ -63,15 +68,30 @@ fn Session.respond(edit self, line: Str) -> Text {
 fn Session.run(edit self, request: Request) -> Text {
   match request {
     :new(name) => {
-      database.change(rules.no_caller(), (state, _) => state.create(@conveyancer, name))
+      @open = database.change(rules.no_caller(), (state, _) => state.create(@conveyancer, name))
       reply.ok("opened {name}")
     }
+    :open(name) => {
+      @open = database.state().open(@conveyancer, name)
+      reply.ok("opened {name}")
+    }
+    :command(command) => {
+      handle = @handle()
+      database.change(rules.no_caller(), (state, tx) => {
+        state.update(handle, chain => commands.run(edit chain, command, tx.now))
+      })
+    }
+    :query(query) => queries.run(database.state().chain(@handle()), query, Clock.now())
     :help => reply.ok("amounts are pounds, and days are YYYY-MM-DD", protocol.help())
     :quit => {
       @has_ended = true
       reply.ok("goodbye")
     }
   }
+}
+
+fn Session.handle(self) -> Handle {
+  @open else fail Refusal(:missing, "no chain is open, so use NEW or OPEN")
 }
 
 pub fn send_goodbye(socket: net.Conn, reason: listener.EndReason) {

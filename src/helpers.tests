@@ -1,0 +1,52 @@
+// Lets a test type commands at one chain, with no server.
+import time
+import ./chain { Chain }
+import ./commands
+import ./protocol
+import ./queries
+import ./reply
+
+// Ann buys her first home from Ben, who buys from Cara, who buys from Dev, who is leaving.
+pub const sample: List<Text> = [
+  "HOUSEHOLD ann 25,000.00",
+  "HOUSEHOLD ben 15,000.00",
+  "HOUSEHOLD cara 20,000.00",
+  "HOUSEHOLD dev 0.00",
+  "SALE flat ben ann 200,000.00 20,000.00",
+  "SALE terrace cara ben 300,000.00 30,000.00",
+  "SALE cottage dev cara 250,000.00 25,000.00",
+]
+
+// A day in March 2027, which begins on a Monday.
+pub fn march(day: Int) -> time.Date { time.Date.of(2027, 3, day) else panic("no such day") }
+
+pub fn monday_morning() -> Moment { march(1).start_of_day() + 9h }
+
+// Returns the reply to a line that's typed this long after Monday morning.
+pub fn ask(edit chain: Chain, line: Str, later: Duration = 0s) -> Text {
+  answer = respond(edit chain, line, monday_morning() + later) catch e { reply.refused(e) }
+  answer.trim_end()
+}
+
+fn respond(edit chain: Chain, line: Str, now: Moment) -> Text {
+  match protocol.parse(line) {
+    :command(command) => commands.run(edit chain, command, now)
+    :query(query) => queries.run(chain, query, now)
+    else => panic("that request needs a server")
+  }
+}
+
+pub fn is_ok(answer: Str) -> Bool {
+  answer.lines().last() is some(last) and last.starts_with("OK ")
+}
+
+pub fn enter(edit chain: Chain, lines: [Text]) {
+  for line in lines { expect is_ok(ask(edit chain, line)) }
+}
+
+// The sample chain, after these further commands.
+pub fn sample_with(lines: [Text]) -> Chain {
+  var chain = Chain()
+  enter(edit chain, sample + lines)
+  chain
+}
