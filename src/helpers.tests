@@ -9,9 +9,18 @@ import ./reply
 // Ann buys her first home from Ben, who buys from Cara, who buys from Dev, who is leaving.
 pub const sample: List<Text> = [
   "HOUSEHOLD ann 25,000.00",
+  "OFFER ann county 180,000.00 2027-03-31",
+  "DEBT ann legal-fees 1,500.00",
+  "DATES ann 2027-03-15..2027-04-30",
   "HOUSEHOLD ben 15,000.00",
+  "OFFER ben northern 210,000.00 2027-06-30",
+  "DEBT ben old-bank 120,000.00 14.25 2027-03-01",
+  "DEBT ben agent 2,400.50",
+  "DATES ben 2027-03-17..2027-04-09",
   "HOUSEHOLD cara 20,000.00",
+  "DATES cara 2027-03-19 2027-03-24..2027-04-30",
   "HOUSEHOLD dev 0.00",
+  "DATES dev 2027-03-01..2027-12-31",
   "SALE flat ben ann 200,000.00 20,000.00",
   "SALE terrace cara ben 300,000.00 30,000.00",
   "SALE cottage dev cara 250,000.00 25,000.00",

@@ -39,6 +39,12 @@ pub fn Plan.set_savings(edit self, name: Name, savings: Amount) {
   @households.get_or_insert(name, Household { savings }).savings = savings
 }
 
+pub fn Plan.update_household(edit self, name: Name, change: fn(edit Household) fails Refusal) {
+  var household = @household(name)
+  change(edit household)
+  @households[name] = household
+}
+
 pub fn Plan.drop_household(edit self, name: Name) {
   @check_has(name)
   if @sales.first_where(sale => sale.seller == name or sale.buyer == name) is some(linked) {
@@ -48,8 +54,10 @@ pub fn Plan.drop_household(edit self, name: Name) {
   @households.retain((other, _) => other != name)
 }
 
-pub fn Plan.check_has(self, name: Name) {
-  if not @households.has(name) { fail Refusal(:missing, "there's no household {name}") }
+pub fn Plan.check_has(self, name: Name) { _ = @household(name) }
+
+fn Plan.household(self, name: Name) -> Household {
+  @households.get(name) else fail Refusal(:missing, "there's no household {name}")
 }
 
 // ## Sales

@@ -1,19 +1,24 @@
 // Parses a line into a request. Commands and names may be typed in either case.
+import time
+import ./household { Debt, Interest, Offer, Span }
 import ./money { Amount }
 import ./names { Name }
 import ./plan { Sale }
 import ./refusal { Refusal }
 
-table Verb  | arguments: Str                        | purpose: Str {
-  new       | "chain"                               | "start a chain, and open it"
-  open      | "chain"                               | "choose the chain that other commands work on"
-  household | "household savings"                   | "add a household, or change its savings"
-  sale      | "property seller buyer price deposit" | "link two households"
-  price     | "property price [deposit]"            | "change a sale's figures"
-  drop      | "HOUSEHOLD|SALE name"                 | "remove an entry"
-  show      | ""                                    | "list all that has been entered"
-  help      | ""                                    | "list the commands"
-  quit      | ""                                    | "hang up"
+table Verb  | arguments: Str                            | purpose: Str {
+  new       | "chain"                                   | "start a chain, and open it"
+  open      | "chain"                                   | "choose the chain to work on"
+  household | "household savings"                       | "add one, or change its savings"
+  sale      | "property seller buyer price deposit"     | "link two households"
+  price     | "property price [deposit]"                | "change a sale's figures"
+  offer     | "household lender amount expires"         | "set a mortgage offer"
+  debt      | "household creditor amount [daily as-of]" | "set a sum to pay on moving day"
+  dates     | "household day|first..last ..."           | "set when a household can move"
+  drop      | "HOUSEHOLD|SALE|OFFER|DEBT name [creditor]" | "remove an entry"
+  show      | ""                                        | "list all that has been entered"
+  help      | ""                                        | "list the commands"
+  quit      | ""                                        | "hang up"
 }
 
 pub type Request = new(Name) | open(Name) | command(Command) | query(Query) | help | quit
@@ -22,6 +27,11 @@ pub type Command = | amend(Amendment)
 
 pub type Amendment =
   | set_savings(household: Name, savings: Amount)
+  | set_offer(household: Name, offer: Offer)
+  | drop_offer(household: Name)
+  | set_debt(household: Name, debt: Debt)
+  | drop_debt(household: Name, creditor: Name)
+  | set_dates(household: Name, dates: List<Span>)
   | drop_household(household: Name)
   | add_sale(sale: Sale)
   | set_price(property: Name, price: Amount, deposit: Amount?)
@@ -63,6 +73,20 @@ fn amendment(verb: Verb, arguments: [Str]) -> Amendment {
     (:price, [property, price]) => :set_price(name(property), amount(price), none)
     (:price, [property, price, deposit]) =>
       :set_price(name(property), amount(price), amount(deposit))
+    (:offer, [who, lender, sum, expires]) => :set_offer(name(who), Offer {
+      lender: name(lender),
+      amount: amount(sum),
+      expires: day(expires),
+    })
+    (:debt, [who, creditor, sum]) =>
+      :set_debt(name(who), Debt { creditor: name(creditor), amount: amount(sum), interest: none })
+    (:debt, [who, creditor, sum, daily, as_of]) => {
+      interest = Interest { daily: amount(daily), as_of: day(as_of) }
+      :set_debt(name(who), Debt { creditor: name(creditor), amount: amount(sum), interest })
+    }
+    (:dates, [who, _, ..]) => :set_dates(name(who), arguments[1..].map(word => span(word)))
+    (:drop, ["offer", who]) => :drop_offer(name(who))
+    (:drop, ["debt", who, creditor]) => :drop_debt(name(who), name(creditor))
     (:drop, ["household", who]) => :drop_household(name(who))
     (:drop, ["sale", property]) => :drop_sale(name(property))
     else => fail Refusal(:usage, verb.usage())
@@ -84,6 +108,17 @@ fn name(word: Str) -> Name {
 fn amount(word: Str) -> Amount {
   money.read_amount(word)
     else fail Refusal(:bad, "an amount is like 1250 or 1,250.50, and at most a billion")
+}
+
+fn day(word: Str) -> time.Date {
+  time.Date.parse(word) else fail Refusal(:bad, "a day is a real date, like 2027-03-19")
+}
+
+fn span(word: Str) -> Span {
+  (from, to) = word.cut_text("..")
+  (first, last) = (day(from), day(to else from))
+  if last < first { fail Refusal(:bad, "a span can't end before it begins") }
+  Span { first, last }
 }
 
 fn sale(property: Name, seller: Name, buyer: Name, price: Amount, deposit: Amount) -> Sale {
