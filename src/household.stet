@@ -32,6 +32,8 @@ pub fn Debt.due_on(self, day: time.Date) -> Pounds {
   @amount + interest.daily * max(day.day_number() - interest.as_of.day_number(), 0)
 }
 
+pub fn Household.owed_on(self, day: time.Date) -> Pounds { @debts.sum(debt => debt.due_on(day)) }
+
 pub fn Household.is_available(self, day: time.Date) -> Bool {
   @dates.any(span => span.first <= day <= span.last)
 }

@@ -1,7 +1,7 @@
 // The households in a chain, and the sales that link them. A household may sell several homes but
 // buys at most one, and the links never form a circle, so money only ever moves up the chain.
 import server/store
-import ./household { Household }
+import ./household { Household, Offer }
 import ./money { Amount }
 import ./names { Name }
 import ./refusal { Refusal }
@@ -11,6 +11,19 @@ const max_households = 50
 // The deposit is the part of the price that's paid at exchange.
 pub data Sale { property: Name, seller: Name, buyer: Name, price: Amount, deposit: Amount }
   where deposit <= price
+
+// The rest of the price, which is paid on moving day.
+pub fn Sale.balance(self) -> Amount { @price - @deposit }
+
+// All of a plan that concerns one household.
+pub data Position { name: Name, household: Household, sales: List<Sale>, purchase: Sale? }
+
+// An offer is drawn only to buy a home.
+pub fn Position.mortgage(self) -> Offer? {
+  if @purchase is none { none } else { @household.offer }
+}
+
+pub fn Position.loan(self) -> Amount { @mortgage()?.amount else 0 }
 
 pub type Plan {
   pub readonly households: Map<Name, Household> = Map(),
@@ -103,9 +116,27 @@ fn Plan.find_sale(self, property: Name) -> Size {
 
 // ## Following the links
 
-pub fn Plan.purchase_by(self, name: Name) -> Sale? {
-  @sales.first_where(sale => sale.buyer == name)
+pub fn Plan.position(self, name: Name) -> Position {
+  require @households.has(name)
+
+  // It has the household's own details, and exactly the sales that it's a party to.
+  claim result.name == name and @households.get(name) == result.household
+  claim result.sales == @sales.filter(sale => sale.seller == name)
+  claim every sale in @sales {
+    if sale.buyer == name { result.purchase == sale }
+  }
+
+  claim if result.purchase is some(sale) { sale.buyer == name and @sales.has(sale) }
+
+  Position {
+    name,
+    household: @households[name],
+    sales: @sales.filter(sale => sale.seller == name),
+    purchase: @purchase_by(name),
+  }
 }
+
+fn Plan.purchase_by(self, name: Name) -> Sale? { @sales.first_where(sale => sale.buyer == name) }
 
 // The household's purchase, then its seller's purchase, and so on to the top of the chain.
 pub fn Plan.sales_above(self, name: Name) -> List<Sale> {

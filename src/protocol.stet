@@ -17,6 +17,7 @@ table Verb  | arguments: Str                            | purpose: Str {
   dates     | "household day|first..last ..."           | "set when a household can move"
   drop      | "HOUSEHOLD|SALE|OFFER|DEBT name [creditor]" | "remove an entry"
   show      | ""                                        | "list all that has been entered"
+  statement | "household day"                           | "show money in and out"
   help      | ""                                        | "list the commands"
   quit      | ""                                        | "hang up"
 }
@@ -37,7 +38,7 @@ pub type Amendment =
   | set_price(property: Name, price: Amount, deposit: Amount?)
   | drop_sale(property: Name)
 
-pub type Query = | show
+pub type Query = show | statement(household: Name, day: time.Date)
 
 // Returns the token, if the line is a LOGIN.
 pub fn parse_login(line: [u8]) -> Text? {
@@ -59,6 +60,7 @@ pub fn parse(line: Str) -> Request {
     (:new, [chain]) => :new(name(chain))
     (:open, [chain]) => :open(name(chain))
     (:show, []) => :query(:show)
+    (:statement, [who, when]) => :query(:statement(name(who), day(when)))
     (:help, []) => :help
     (:quit, []) => :quit
     else => :command(:amend(amendment(verb, arguments)))

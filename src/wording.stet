@@ -1,7 +1,14 @@
 // Puts results into the lines that a conveyancer reads.
+import time
+import zone
 import ./household { Debt, Span }
 import ./money { pounds }
-import ./plan { Plan }
+import ./plan { Plan, Position }
+import ./statement { Item, Line, Statement }
+
+pub fn date(day: time.Date) -> Text { "{zone.format("%a", day.start_of_day())} {day}" }
+
+// ## Entries
 
 // The plan, as the commands that would enter it again.
 pub fn entries(plan: Plan) -> List<Text> {
@@ -34,4 +41,32 @@ fn debt_entry(debt: Debt) -> Text {
 
 fn span_entry(span: Span) -> Text {
   if span.first == span.last { "{span.first}" } else { "{span.first}..{span.last}" }
+}
+
+// ## Statements
+
+pub fn statement_for(position: Position, day: time.Date) -> List<Text> {
+  figures = Statement(position, day)
+  total_in = figures.money_in.sum(line => line.amount)
+  total_out = figures.money_out.sum(line => line.amount)
+
+  var lines: List<Text> = ["statement for {position.name}, moving on {date(day)}"]
+  for line in figures.money_in { lines.push("  in  {statement_line(line)}") }
+  for line in figures.money_out { lines.push("  out {statement_line(line)}") }
+  lines.push("  total in {pounds(total_in)}, total out {pounds(total_out)}")
+  lines
+}
+
+fn statement_line(line: Line) -> Text { "{pounds(line.amount).pad_start(15)}  {label(line.item)}" }
+
+fn label(item: Item) -> Text {
+  match item {
+    :savings => "savings"
+    :mortgage(lender) => "mortgage from {lender}"
+    :deposit(sale) => "deposit on {sale.property}, {sale.buyer} to {sale.seller}"
+    :balance(sale) => "balance on {sale.property}, {sale.buyer} to {sale.seller}"
+    :debt(creditor) => "owed to {creditor}"
+    :shortfall => "SHORTFALL, still to be found"
+    :left_over => "left over"
+  }
 }
