@@ -17,6 +17,7 @@ table Verb  | arguments: Str                            | purpose: Str {
   dates     | "household day|first..last ..."           | "set when a household can move"
   drop      | "HOUSEHOLD|SALE|OFFER|DEBT name [creditor]" | "remove an entry"
   show      | ""                                        | "list all that has been entered"
+  trace     | "day"                                     | "follow the money up the chain"
   statement | "household day"                           | "show money in and out"
   help      | ""                                        | "list the commands"
   quit      | ""                                        | "hang up"
@@ -38,7 +39,7 @@ pub type Amendment =
   | set_price(property: Name, price: Amount, deposit: Amount?)
   | drop_sale(property: Name)
 
-pub type Query = show | statement(household: Name, day: time.Date)
+pub type Query = show | trace(day: time.Date) | statement(household: Name, day: time.Date)
 
 // Returns the token, if the line is a LOGIN.
 pub fn parse_login(line: [u8]) -> Text? {
@@ -60,6 +61,7 @@ pub fn parse(line: Str) -> Request {
     (:new, [chain]) => :new(name(chain))
     (:open, [chain]) => :open(name(chain))
     (:show, []) => :query(:show)
+    (:trace, [when]) => :query(:trace(day(when)))
     (:statement, [who, when]) => :query(:statement(name(who), day(when)))
     (:help, []) => :help
     (:quit, []) => :quit

@@ -1,6 +1,7 @@
 // Puts results into the lines that a conveyancer reads.
 import time
 import zone
+import ./flow { Deposit }
 import ./household { Debt, Span }
 import ./money { pounds }
 import ./plan { Plan, Position }
@@ -69,4 +70,39 @@ fn label(item: Item) -> Text {
     :shortfall => "SHORTFALL, still to be found"
     :left_over => "left over"
   }
+}
+
+// ## Following the money
+
+pub fn money_trail(plan: Plan, day: time.Date) -> List<Text> {
+  var lines: List<Text> = ["at exchange"]
+  for deposit in flow.deposits(plan) { lines.push("  {deposit_trail(deposit)}") }
+  lines.push("on {date(day)}")
+  for position in flow.bottom_up(plan) { lines.push("  {moving_day_trail(position, day)}") }
+  lines
+}
+
+fn deposit_trail(deposit: Deposit) -> Text {
+  sale = deposit.sale
+  payment = "{sale.property}: {sale.buyer} pays {sale.seller}"
+  if sale.deposit == 0 { return "{payment} no deposit" }
+
+  sources = deposit.sources.map(source => {
+    "{pounds(source.amount)} {if source.is_missing { "MISSING " } else { "" }}from {source.household}"
+  })
+
+  "{payment} {pounds(sale.deposit)} ({sources.join(", ")})"
+}
+
+fn moving_day_trail(position: Position, day: time.Date) -> Text {
+  var sum = "{position.name}: {pounds(flow.in_hand_after_exchange(position))} in hand"
+  for sale in position.sales { sum.add(" + {pounds(sale.balance())} from {sale.buyer}") }
+  if position.loan() > 0 { sum.add(" + {pounds(position.loan())} mortgage") }
+
+  owed = position.household.owed_on(day)
+  if owed > 0 { sum.add(" - {pounds(owed)} debts") }
+  if position.purchase is some(sale) { sum.add(" - {pounds(sale.balance())} to {sale.seller}") }
+
+  left = statement.surplus(position, day)
+  "{sum} = {pounds(left.abs())} {if left < 0 { "SHORT" } else { "left over" }}"
 }
