@@ -148,3 +148,8 @@ pub fn Plan.sales_above(self, name: Name) -> List<Sale> {
 
   found
 }
+
+// The households that buy nothing. A chain that's all in one piece has one.
+pub fn Plan.tops(self) -> List<Name> {
+  @households.keys().filter(name => @purchase_by(name) is none)
+}

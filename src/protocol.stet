@@ -17,6 +17,8 @@ table Verb  | arguments: Str                            | purpose: Str {
   dates     | "household day|first..last ..."           | "set when a household can move"
   drop      | "HOUSEHOLD|SALE|OFFER|DEBT name [creditor]" | "remove an entry"
   show      | ""                                        | "list all that has been entered"
+  days      | "[from]"                                  | "find workable moving days"
+  check     | "day"                                     | "say what holds up a day"
   trace     | "day"                                     | "follow the money up the chain"
   statement | "household day"                           | "show money in and out"
   help      | ""                                        | "list the commands"
@@ -39,7 +41,12 @@ pub type Amendment =
   | set_price(property: Name, price: Amount, deposit: Amount?)
   | drop_sale(property: Name)
 
-pub type Query = show | trace(day: time.Date) | statement(household: Name, day: time.Date)
+pub type Query =
+  | show
+  | days(from: time.Date?)
+  | check(day: time.Date)
+  | trace(day: time.Date)
+  | statement(household: Name, day: time.Date)
 
 // Returns the token, if the line is a LOGIN.
 pub fn parse_login(line: [u8]) -> Text? {
@@ -61,6 +68,9 @@ pub fn parse(line: Str) -> Request {
     (:new, [chain]) => :new(name(chain))
     (:open, [chain]) => :open(name(chain))
     (:show, []) => :query(:show)
+    (:days, []) => :query(:days(none))
+    (:days, [from]) => :query(:days(day(from)))
+    (:check, [when]) => :query(:check(day(when)))
     (:trace, [when]) => :query(:trace(day(when)))
     (:statement, [who, when]) => :query(:statement(name(who), day(when)))
     (:help, []) => :help

@@ -1,15 +1,27 @@
 // The requests that only read a chain. Each returns its reply.
+import time
+import ./calendar
 import ./chain { Chain }
+import ./holdups
+import ./plan { Plan }
 import ./protocol { Query }
 import ./reply
 import ./wording
 
-pub fn run(chain: Chain, query: Query, _now: Moment) -> Text {
+pub fn run(chain: Chain, query: Query, now: Moment) -> Text {
   plan = chain.plan
+  today = calendar.today(now)
   match query {
     :show => {
       households = plan.households.size.with_noun("household", "households")
       reply.ok("{households}, {plan.sales.size.with_noun("sale", "sales")}", wording.entries(plan))
+    }
+    :days(some(from)) if from > today => days(plan, from, today)
+    :days(_) => days(plan, today, today)
+    :check(day) => {
+      found = holdups.find(plan, day, today)
+      if found.is_empty() { return reply.ok("workable") }
+      reply.ok(wording.held_up_by(found), wording.holdup_lines(plan, found))
     }
     :trace(day) => reply.ok("estimate", wording.money_trail(plan, day))
     :statement(name, day) => {
@@ -17,4 +29,18 @@ pub fn run(chain: Chain, query: Query, _now: Moment) -> Text {
       reply.ok("estimate", wording.statement_for(plan.position(name), day))
     }
   }
+}
+
+// Lists the workable days, or if there are none, explains the day with the fewest holdups.
+fn days(plan: Plan, first: time.Date, today: time.Date) -> Text {
+  candidates = holdups.candidates(plan, first, today)
+  workable = candidates.filter(candidate => candidate.holdups.is_empty())
+  var lines = workable.map(candidate => wording.date(candidate.day))
+  if workable.is_empty() and holdups.closest(candidates) is some(closest) {
+    lines.push("the closest is {wording.date(closest.day)}, {wording.held_up_by(closest.holdups)}")
+    lines.append(wording.holdup_lines(plan, closest.holdups))
+  }
+
+  count = workable.size.with_noun("workable day", "workable days")
+  reply.ok("{count} in the year from {first}", lines)
 }

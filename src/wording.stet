@@ -2,6 +2,7 @@
 import time
 import zone
 import ./flow { Deposit }
+import ./holdups { Holdup, Problem }
 import ./household { Debt, Span }
 import ./money { pounds }
 import ./plan { Plan, Position }
@@ -105,4 +106,45 @@ fn moving_day_trail(position: Position, day: time.Date) -> Text {
 
   left = statement.surplus(position, day)
   "{sum} = {pounds(left.abs())} {if left < 0 { "SHORT" } else { "left over" }}"
+}
+
+// ## Holdups
+
+pub fn held_up_by(found: [Holdup]) -> Text {
+  var households = List<Text>()
+  for holdup in found {
+    if holdup is :household(name, _) { households.push_unique(name) }
+  }
+
+  if households.is_empty() { "held up" } else { "held up by {households.join(", ")}" }
+}
+
+pub fn holdup_lines(plan: Plan, found: [Holdup]) -> List<Text> {
+  found.map(holdup => holdup_line(plan, holdup))
+}
+
+fn holdup_line(plan: Plan, holdup: Holdup) -> Text {
+  match holdup {
+    :no_sales => "no sale has been entered"
+    :in_pieces(tops) => "no sale joins the parts of the chain that end with {tops.join(", ")}"
+    :day_has_passed => "the day has passed"
+    :banks_closed => "the banks are closed that day"
+    :household(name, problem) => "{name} ({link(plan.position(name))}): {reason(problem)}"
+  }
+}
+
+fn link(position: Position) -> Text {
+  var roles = position.sales.map(sale => "selling {sale.property}")
+  if position.purchase is some(sale) { roles.push("buying {sale.property}") }
+  if roles.is_empty() { "in no sale" } else { roles.join(", ") }
+}
+
+fn reason(problem: Problem) -> Text {
+  match problem {
+    :unavailable => "not available that day"
+    :offer_expired(offer) => "the offer from {offer.lender} is good only until {offer.expires}"
+    :offer_over_price(offer) => "the offer from {offer.lender} is for more than the price"
+    :deposit_short(amount) => "{pounds(amount)} short of the deposit"
+    :short(amount) => "{pounds(amount)} short in all"
+  }
 }

@@ -1,0 +1,113 @@
+// What stands between a plan and a moving day, and the search for days with nothing in the way.
+import time
+import ./calendar
+import ./flow
+import ./household { Offer }
+import ./money { Pounds }
+import ./names { Name }
+import ./plan { Plan, Position }
+import ./statement
+
+const days_searched = 366
+
+pub type Holdup =
+  | no_sales
+  | in_pieces(tops: List<Name>)  // A sale that would join them may not have been entered.
+  | day_has_passed
+  | banks_closed
+  | household(name: Name, problem: Problem)
+
+pub type Problem =
+  | unavailable
+  | offer_expired(Offer)
+  | offer_over_price(Offer)
+  | deposit_short(Pounds)
+  | short(Pounds)
+
+// The chain's own holdups come first, and then each household's.
+pub fn find(plan: Plan, day: time.Date, today: time.Date) -> List<Holdup> {
+  // A day is workable exactly when it suits the banks and every household of one whole chain.
+  claim result.is_empty() == is_workable(plan, day, today)
+
+  var found = List<Holdup>()
+  if plan.sales.is_empty() { found.push(:no_sales) }
+  if plan.tops().size > 1 { found.push(:in_pieces(plan.tops())) }
+  if day < today { found.push(:day_has_passed) }
+  if not calendar.is_working_day(day) { found.push(:banks_closed) }
+  for name, _ in plan.households {
+    for problem in problems(plan.position(name), day) { found.push(:household(name, problem)) }
+  }
+
+  found
+}
+
+pub spec fn is_workable(plan: Plan, day: time.Date, today: time.Date) -> Bool {
+  is_one_chain = not plan.sales.is_empty() and plan.tops().size <= 1
+  is_one_chain
+    and day >= today
+    and calendar.is_working_day(day)
+    and every name, _ in plan.households { can_move(plan.position(name), day) }
+}
+
+// The household is free, its lender will pay, and it has the money both to exchange and to move.
+pub spec fn can_move(position: Position, day: time.Date) -> Bool {
+  household = position.household
+  is_free = any span in household.dates { span.first <= day <= span.last }
+  own_money = household.savings + position.sales.sum(sale => sale.price)
+  owed = household.debts.sum(debt => debt.due_on(day))
+  purchase = position.purchase else return is_free and own_money >= owed
+
+  has_deposit = household.savings + position.sales.sum(sale => sale.deposit) >= purchase.deposit
+  has_price = if household.offer is some(offer) {
+    day <= offer.expires
+      and offer.amount <= purchase.price
+      and own_money + offer.amount >= purchase.price + owed
+  } else {
+    own_money >= purchase.price + owed
+  }
+
+  is_free and has_deposit and has_price
+}
+
+fn problems(position: Position, day: time.Date) -> List<Problem> {
+  claim result.is_empty() == can_move(position, day)
+
+  var found = List<Problem>()
+  if not position.household.is_available(day) { found.push(:unavailable) }
+  if position.purchase is some(purchase) and position.household.offer is some(offer) {
+    if offer.expires < day { found.push(:offer_expired(offer)) }
+    if offer.amount > purchase.price { found.push(:offer_over_price(offer)) }
+  }
+
+  in_hand = flow.in_hand_after_exchange(position)
+  if in_hand < 0 { found.push(:deposit_short(-in_hand)) }
+
+  left = statement.surplus(position, day)
+  if left < 0 { found.push(:short(-left)) }
+  found
+}
+
+// ## Finding a day
+
+pub data Candidate { day: time.Date, holdups: List<Holdup> }
+
+// The working days of the year that begins on `first`, in order.
+pub fn candidates(plan: Plan, first: time.Date, today: time.Date) -> List<Candidate> {
+  var found = List<Candidate>()
+  for offset in 0..days_searched {
+    day = first.plus_days(offset) else break  // The calendar ends with the year 9999.
+    if calendar.is_working_day(day) {
+      found.push(Candidate { day, holdups: find(plan, day, today) })
+    }
+  }
+
+  found
+}
+
+// The day that most households can make. Ties go to the fewest holdups, and then to the earliest.
+pub fn closest(among: [Candidate]) -> Candidate? {
+  among.min_by(candidate => {
+    absent = candidate.holdups.count(holdup => holdup is :household(_, :unavailable))
+    (absent, candidate.holdups.size)
+  })
+}
