@@ -1,12 +1,16 @@
 // The days on which banks in England and Wales move money.
 import time
 import tzdata
+import zone
 
-// The date in London.
-pub fn today(now: Moment) -> time.Date {
-  london = tzdata.load("Europe/London") else panic("the time zone is built in")
-  london.to_local(now).date
+fn london() -> zone.Zone {
+  tzdata.load("Europe/London") else panic("the time zone is built in")
 }
+
+pub fn today(now: Moment) -> time.Date { london().to_local(now).date }
+
+// For a working day, which has 24 hours since the clocks change only on Sundays.
+pub fn end_of(day: time.Date) -> Moment { london().start_of_day(day) + 24h }
 
 pub fn is_working_day(day: time.Date) -> Bool { day.weekday() <= 5 and not is_bank_holiday(day) }
 

@@ -1,16 +1,49 @@
 // The requests that change a chain. Each returns its reply.
-import ./chain { Chain }
+import ./chain { Chain, HeldUp }
+import ./names { Name }
 import ./plan { Plan }
 import ./protocol { Amendment, Command }
+import ./refusal { Refusal }
 import ./reply
+import ./wording
 
-pub fn run(edit chain: Chain, command: Command, _now: Moment) -> Text {
+pub fn run(edit chain: Chain, command: Command, now: Moment) -> Text {
+  carry_out(edit chain, command, now) catch HeldUp(held) {
+    details = wording.holdup_lines(chain.plan, held.holdups)
+    fail Refusal { code: :held, message: wording.held_up_by(held.holdups), details }
+  }
+}
+
+fn carry_out(edit chain: Chain, command: Command, now: Moment) -> Text {
+  had_permission = chain.permissions.keys()
   match command {
     :amend(amendment) => {
       chain.amend(amended(chain.plan, amendment))
-      reply.ok("saved")
+      reply.ok("version {chain.version}", cancellations(had_permission, chain))
+    }
+    :exchange(day) => {
+      chain.propose(day, now)
+      reply.ok(wording.stage(chain), cancellations(had_permission, chain))
+    }
+    :permit(name, version, limit) => {
+      expires = match limit {
+        :lasting(duration) => now + duration
+        :until(moment) => moment
+      }
+
+      chain.permit(name, version, expires, now)
+      reply.ok(wording.permission(name, expires))
+    }
+    :revoke(name) => {
+      chain.revoke(name)
+      reply.ok("{name}: no permission")
     }
   }
+}
+
+fn cancellations(had_permission: [Name], chain: Chain) -> List<Text> {
+  lost = had_permission.filter(name => not chain.permissions.has(name))
+  if lost.is_empty() { [] } else { ["permissions cancelled: {lost.join(", ")}"] }
 }
 
 fn amended(take plan: Plan, amendment: Amendment) -> Plan {

@@ -23,6 +23,9 @@ pub type Problem =
   | offer_over_price(Offer)
   | deposit_short(Pounds)
   | short(Pounds)
+  | no_permission
+  | permission_cancelled
+  | permission_expired(Moment)
 
 // The chain's own holdups come first, and then each household's.
 pub fn find(plan: Plan, day: time.Date, today: time.Date) -> List<Holdup> {

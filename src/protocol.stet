@@ -19,15 +19,25 @@ table Verb  | arguments: Str                            | purpose: Str {
   show      | ""                                        | "list all that has been entered"
   days      | "[from]"                                  | "find workable moving days"
   check     | "day"                                     | "say what holds up a day"
-  trace     | "day"                                     | "follow the money up the chain"
-  statement | "household day"                           | "show money in and out"
+  trace     | "[day]"                                   | "follow the money up the chain"
+  statement | "household [day]"                         | "show money in and out"
+  exchange  | "day"                                     | "begin to collect permissions"
+  permit    | "household version time-limit"            | "record a permission to commit"
+  revoke    | "household"                               | "withdraw a permission"
+  status    | ""                                        | "say who the chain is waiting for"
   help      | ""                                        | "list the commands"
   quit      | ""                                        | "hang up"
 }
 
 pub type Request = new(Name) | open(Name) | command(Command) | query(Query) | help | quit
 
-pub type Command = | amend(Amendment)
+pub type Command =
+  | amend(Amendment)
+  | exchange(day: time.Date)
+  | permit(household: Name, version: Int, limit: TimeLimit)
+  | revoke(household: Name)
+
+pub type TimeLimit = lasting(Duration) | until(Moment)
 
 pub type Amendment =
   | set_savings(household: Name, savings: Amount)
@@ -45,8 +55,9 @@ pub type Query =
   | show
   | days(from: time.Date?)
   | check(day: time.Date)
-  | trace(day: time.Date)
-  | statement(household: Name, day: time.Date)
+  | trace(day: time.Date?)
+  | statement(household: Name, day: time.Date?)
+  | status
 
 // Returns the token, if the line is a LOGIN.
 pub fn parse_login(line: [u8]) -> Text? {
@@ -71,8 +82,14 @@ pub fn parse(line: Str) -> Request {
     (:days, []) => :query(:days(none))
     (:days, [from]) => :query(:days(day(from)))
     (:check, [when]) => :query(:check(day(when)))
+    (:trace, []) => :query(:trace(none))
     (:trace, [when]) => :query(:trace(day(when)))
+    (:statement, [who]) => :query(:statement(name(who), none))
     (:statement, [who, when]) => :query(:statement(name(who), day(when)))
+    (:status, []) => :query(:status)
+    (:exchange, [when]) => :command(:exchange(day(when)))
+    (:permit, [who, seen, limit]) => :command(:permit(name(who), version(seen), time_limit(limit)))
+    (:revoke, [who]) => :command(:revoke(name(who)))
     (:help, []) => :help
     (:quit, []) => :quit
     else => :command(:amend(amendment(verb, arguments)))
@@ -133,6 +150,16 @@ fn span(word: Str) -> Span {
   (first, last) = (day(from), day(to else from))
   if last < first { fail Refusal(:bad, "a span can't end before it begins") }
   Span { first, last }
+}
+
+fn version(word: Str) -> Int {
+  word.parse_digits(10) else fail Refusal(:bad, "a version is the number that STATEMENT shows")
+}
+
+fn time_limit(word: Str) -> TimeLimit {
+  if time.parse(word.upper_ascii()) is some(moment) { return :until(moment) }
+  if time.parse_duration(word) is some(duration) { return :lasting(duration) }
+  fail Refusal(:bad, "a time limit is like 2h, 1h30m or 2027-03-01T17:00:00Z")
 }
 
 fn sale(property: Name, seller: Name, buyer: Name, price: Amount, deposit: Amount) -> Sale {

@@ -23,12 +23,35 @@ pub fn run(chain: Chain, query: Query, now: Moment) -> Text {
       if found.is_empty() { return reply.ok("workable") }
       reply.ok(wording.held_up_by(found), wording.holdup_lines(plan, found))
     }
-    :trace(day) => reply.ok("estimate", wording.money_trail(plan, day))
-    :statement(name, day) => {
-      plan.check_has(name)
-      reply.ok("estimate", wording.statement_for(plan.position(name), day))
+    :trace(chosen) => {
+      day = chosen else chain.moving_day()
+      reply.ok(standing(chain, day), wording.money_trail(plan, day))
     }
+    :statement(name, chosen) => {
+      plan.check_has(name)
+      day = chosen else chain.moving_day()
+      reply.ok(standing(chain, day), wording.statement_for(plan.position(name), day))
+    }
+    :status => status(chain, now)
   }
+}
+
+// Figures for any other day than the chain's have no version, so that nobody agrees to them.
+fn standing(chain: Chain, day: time.Date) -> Text {
+  if chain.day == day { wording.stage(chain) } else { "estimate" }
+}
+
+fn status(chain: Chain, now: Moment) -> Text {
+  if chain.day is none { return reply.ok(wording.stage(chain)) }
+
+  var lines = List<Text>()
+  for name, permission in chain.permissions {
+    if permission.is_live(now) { lines.push(wording.permission(name, permission.expires)) }
+  }
+
+  found = chain.holdups(now)
+  verdict: Text = if found.is_empty() { "ready to commit" } else { wording.held_up_by(found) }
+  reply.ok("{wording.stage(chain)}, {verdict}", lines + wording.holdup_lines(chain.plan, found))
 }
 
 // Lists the workable days, or if there are none, explains the day with the fewest holdups.

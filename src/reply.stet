@@ -3,6 +3,8 @@ import ./refusal { Refusal }
 
 pub fn ok(summary: Str, details: [Text] = []) -> Text { "{indented(details)}OK {summary}\n" }
 
-pub fn refused(refusal: Refusal) -> Text { "ERR {refusal.code.name}: {refusal.message}\n" }
+pub fn refused(refusal: Refusal) -> Text {
+  "{indented(refusal.details)}ERR {refusal.code.name}: {refusal.message}\n"
+}
 
 fn indented(lines: [Text]) -> Text { lines.map(line => "  {line}\n").join("") }

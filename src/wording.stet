@@ -1,6 +1,7 @@
 // Puts results into the lines that a conveyancer reads.
 import time
 import zone
+import ./chain { Chain }
 import ./flow { Deposit }
 import ./holdups { Holdup, Problem }
 import ./household { Debt, Span }
@@ -9,6 +10,17 @@ import ./plan { Plan, Position }
 import ./statement { Item, Line, Statement }
 
 pub fn date(day: time.Date) -> Text { "{zone.format("%a", day.start_of_day())} {day}" }
+
+fn moment(at: Moment) -> Text { zone.format("%Y-%m-%dT%H:%M:%SZ", at) }
+
+pub fn stage(chain: Chain) -> Text {
+  day = chain.day else return "drafting"
+  "version {chain.version}, exchanging for {date(day)}"
+}
+
+pub fn permission(name: Str, expires: Moment) -> Text {
+  "{name}: permission until {moment(expires)}"
+}
 
 // ## Entries
 
@@ -146,5 +158,8 @@ fn reason(problem: Problem) -> Text {
     :offer_over_price(offer) => "the offer from {offer.lender} is for more than the price"
     :deposit_short(amount) => "{pounds(amount)} short of the deposit"
     :short(amount) => "{pounds(amount)} short in all"
+    :no_permission => "no permission"
+    :permission_cancelled => "permission was cancelled by a change"
+    :permission_expired(at) => "permission expired at {moment(at)}"
   }
 }

@@ -1,0 +1,89 @@
+import ./helpers { ask, enter, sample_with }
+
+const everyone: List<Text> = ["ann", "ben", "cara", "dev"]
+
+// The sample, with everyone's permission for 19 March until 11:00.
+fn permitted() -> Chain {
+  var chain = sample_with(["EXCHANGE 2027-03-19"])
+  enter(edit chain, everyone.map(name => "PERMIT {name} 17 2h"))
+  chain
+}
+
+test "exchange mode begins only for a workable day, and comes before any permission" {
+  var chain = sample_with([])
+  expect ask(edit chain, "PERMIT ann 16 2h")
+    == "ERR stage: there's no moving day until EXCHANGE names one"
+  expect ask(edit chain, "EXCHANGE 2027-03-18")
+    == "  cara (selling terrace, buying cottage): not available that day\nERR held: held up by cara"
+  expect ask(edit chain, "STATUS") == "OK drafting"
+  expect ask(edit chain, "EXCHANGE 2027-03-19") == "OK version 17, exchanging for Fri 2027-03-19"
+  expect ask(edit chain, "STATEMENT ann")
+    .ends_with("\nOK version 17, exchanging for Fri 2027-03-19")
+  expect ask(edit chain, "STATEMENT ann 2027-03-24").ends_with("\nOK estimate")
+}
+
+test "a change cancels just the permissions that relied on it" {
+  for (change, cancelled) in [
+    ("PRICE terrace 299999.99", "ben, cara"),
+    ("PRICE flat 200000 19000", "ann, ben"),
+    ("DROP SALE cottage", "cara, dev"),
+    ("OFFER ann county 180000 2027-03-30", "ann"),
+    ("DEBT ben old-bank 120000 14.25 2027-03-02", "ben"),
+    ("DATES cara 2027-03-24", "cara"),
+    ("HOUSEHOLD dev 1", "dev"),
+    ("EXCHANGE 2027-03-24", "ann, ben, cara, dev"),
+  ] {
+    var chain = permitted()
+    expect ask(edit chain, change)
+      .starts_with("  permissions cancelled: {cancelled}\nOK version 18")
+    expect chain.permissions.keys() == everyone.filter(name => not cancelled.contains(name))
+  }
+}
+
+test "entering the same price or day again cancels nothing" {
+  var chain = permitted()
+  enter(edit chain, ["PRICE flat 200000", "EXCHANGE 2027-03-19", "DEBT ben agent 2400.50"])
+  expect chain == permitted()
+}
+
+test "changing a price back doesn't restore its permissions" {
+  var chain = permitted()
+  enter(edit chain, ["PRICE flat 199000", "PRICE flat 200000", "REVOKE dev"])
+  expect ask(edit chain, "STATUS") == """
+      cara: permission until 2027-03-01T11:00:00Z
+      ann (buying flat): permission was cancelled by a change
+      ben (selling flat, buying terrace): permission was cancelled by a change
+      dev (selling cottage): no permission
+    OK version 19, exchanging for Fri 2027-03-19, held up by ann, ben, dev
+    """
+}
+
+test "a permission can't be given for terms that have since changed" {
+  var chain = sample_with(["EXCHANGE 2027-03-19", "PRICE flat 201000"])
+  expect ask(edit chain, "PERMIT ann 17 2h")
+    == "ERR stale: the chain is at version 18, so check the terms with ann again"
+}
+
+test "a permission ends at the moment that it expires, and a new one replaces it" {
+  var chain = permitted()
+  expect ask(edit chain, "PERMIT dev 17 2027-03-01T11:00:00+01:00")
+    == "OK dev: permission until 2027-03-01T10:00:00Z"
+  expect ask(edit chain, "STATUS", 1h - 1ms).ends_with(", ready to commit")
+  expect ask(edit chain, "STATUS", 1h)
+    .contains("  dev (selling cottage): permission expired at 2027-03-01T10:00:00Z\n")
+}
+
+test "a permission needs a real time limit" {
+  var chain = permitted()
+  limit = each(
+    "0s",
+    "-1h",
+    "19d",
+    "999999999999d",
+    "forever",
+    "2027-03-01T09:00:00Z",
+    "9999-12-31T23:59:59Z",
+  )
+  expect ask(edit chain, "PERMIT ann 17 {limit}").starts_with("ERR bad: ")
+  expect chain == permitted()
+}
