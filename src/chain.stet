@@ -1,17 +1,20 @@
 // A chain on its way to a moving day. Exchange mode names the day, and collects each household's
-// permission to commit to it.
+// permission to commit to it. Then every sale is committed in one step, or none is.
 import time
 import server/store
 import ./calendar
 import ./holdups { Holdup, Problem }
 import ./names { Name }
-import ./plan { Plan, Position }
+import ./plan { Plan, Position, Sale }
 import ./refusal { Refusal }
 
 // A household's permission to commit it to these terms on this day, until the moment it expires.
 pub data Permission { terms: Position, day: time.Date, expires: Moment }
 
 pub fn Permission.is_live(self, now: Moment) -> Bool { now < @expires }
+
+// A sale that its buyer and seller are bound to complete on this day.
+pub data Contract { sale: Sale, day: time.Date }
 
 pub data HeldUp { holdups: List<Holdup> }
 
@@ -21,10 +24,21 @@ pub type Chain {
   pub readonly version: Int = 0,        // Counts the changes to the plan and the day.
   pub readonly permissions: Map<Name, Permission> = Map(),
   cancelled: Set<Name> = Set(),  // Those whose latest permission was ended by a change.
+  pub readonly committed_at: Moment? = none,
 }
   // No permission outlives the terms or the day that it was given for.
   claim every name, permission in @permissions {
     @day == permission.day and has_terms(@plan, name, permission.terms)
+  }
+  // Everyone in a committed chain had given a permission that was still in time.
+  claim if @committed_at is some(moment) {
+    @day is not none and every name, _ in @plan.households {
+      @permissions.get(name) is some(permission) and moment < permission.expires
+    }
+  }
+  // Once it's committed, nothing changes.
+  claim every method {
+    if old @committed_at is not none { identical(self, old self) }
   }
 
 pub Chain is store.Row
@@ -38,7 +52,7 @@ fn has_terms(plan: Plan, name: Name, terms: Position) -> Bool {
 // ## Changing the terms
 
 // Every change to the plan comes through here.
-pub fn Chain.amend(edit self, plan: Plan) fails Refusal {
+pub fn Chain.amend(edit self, plan: Plan) {
   claim if succeeds { @plan == plan }
 
   // If a sale changes in any way, its buyer and its seller have to be asked again.
@@ -55,6 +69,7 @@ pub fn Chain.amend(edit self, plan: Plan) fails Refusal {
 
   claim every name, permission in @permissions { (old @permissions).get(name) == permission }
 
+  @check_not_committed()
   if plan == @plan { return }
   for name, permission in @permissions {
     if not has_terms(plan, name, permission.terms) { @cancelled.add(name) }
@@ -71,6 +86,7 @@ pub fn Chain.propose(edit self, day: time.Date, now: Moment) {
   claim if succeeds { @day == day }
   claim if @day == old @day { @permissions == old @permissions } else { @permissions.is_empty() }
 
+  @check_not_committed()
   found = holdups.find(@plan, day, calendar.today(now))
   if not found.is_empty() { fail HeldUp { holdups: found } }
   if @day == day { return }
@@ -94,6 +110,7 @@ pub fn Chain.permit(edit self, name: Name, version: Int, expires: Moment, now: M
     if other != name { @permissions.get(other) == (old @permissions).get(other) }
   }
 
+  @check_not_committed()
   day = @moving_day()
   @plan.check_has(name)
   if version != @version {
@@ -111,6 +128,7 @@ pub fn Chain.permit(edit self, name: Name, version: Int, expires: Moment, now: M
 pub fn Chain.revoke(edit self, name: Name) {
   claim if succeeds { not @permissions.has(name) }
 
+  @check_not_committed()
   @plan.check_has(name)
   _ = @permissions.swap_remove(name)
 }
@@ -119,9 +137,81 @@ pub fn Chain.moving_day(self) -> time.Date {
   @day else fail Refusal(:stage, "there's no moving day until EXCHANGE names one")
 }
 
+// ## Committing
+
+pub fn Chain.commit(edit self, now: Moment) {
+  // It commits exactly when the day is still workable and every permission is still in time.
+  claim succeeds == (old @committed_at is none and (old self).is_ready(now))
+  claim if succeeds { @committed_at == now } else { identical(self, old self) }
+  claim identical(@plan, old @plan) and @day == old @day
+
+  // Nobody is bound to a move that they can't pay for or can't make.
+  claim if succeeds and @day is some(day) {
+    every name, _ in @plan.households { holdups.can_move(@plan.position(name), day) }
+  }
+
+  @check_not_committed()
+  found = @holdups(now)
+  if not found.is_empty() { fail HeldUp { holdups: found } }
+  @committed_at = now
+}
+
+spec fn Chain.is_ready(self, now: Moment) -> Bool {
+  @day is some(day)
+    and holdups.is_workable(@plan, day, calendar.today(now))
+    and @has_every_permission(now)
+}
+
+spec fn Chain.has_every_permission(self, now: Moment) -> Bool {
+  every name, _ in @plan.households {
+    @permissions.get(name) is some(permission) and now < permission.expires
+  }
+}
+
+pub fn Chain.contracts(self) -> List<Contract> {
+  claim result.size == if @committed_at is none { 0 } else { @plan.sales.size }
+
+  // Nobody is committed to buying unless each sale that funds it is committed for the same day.
+  claim every purchase in result {
+    every sale in @plan.sales {
+      if sale.seller == purchase.sale.buyer { result.has(Contract { sale, day: purchase.day }) }
+    }
+  }
+
+  // The buyer and the seller both agreed to that very price, deposit and day.
+  claim every contract in result {
+    @permissions.get(contract.sale.buyer) is some(buyer)
+      and buyer.day == contract.day
+      and buyer.terms.purchase == contract.sale
+  }
+
+  claim every contract in result {
+    @permissions.get(contract.sale.seller) is some(seller)
+      and seller.day == contract.day
+      and seller.terms.sales.has(contract.sale)
+  }
+
+  if @committed_at is none { return [] }
+  day = @day else panic("a committed chain has a day")
+  @plan.sales.map(sale => Contract { sale, day })
+}
+
+fn Chain.check_not_committed(self) {
+  if @committed_at is not none { fail Refusal(:stage, "the chain is already committed") }
+}
+
 // All that stops the chain from being committed now.
 pub fn Chain.holdups(self, now: Moment) -> List<Holdup> {
-  var found = holdups.find(@plan, @moving_day(), calendar.today(now))
+  claim succeeds == (@day is not none)
+  claim if succeeds { result.is_empty() == @is_ready(now) }
+
+  holdups.find(@plan, @moving_day(), calendar.today(now)) + @missing_permissions(now)
+}
+
+fn Chain.missing_permissions(self, now: Moment) -> List<Holdup> {
+  claim result.is_empty() == @has_every_permission(now)
+
+  var found = List<Holdup>()
   for name, _ in @plan.households {
     if @permission_problem(name, now) is some(problem) { found.push(:household(name, problem)) }
   }

@@ -1,5 +1,6 @@
 // The requests that change a chain. Each returns its reply.
 import ./chain { Chain, HeldUp }
+import ./flow
 import ./names { Name }
 import ./plan { Plan }
 import ./protocol { Amendment, Command }
@@ -37,6 +38,15 @@ fn carry_out(edit chain: Chain, command: Command, now: Moment) -> Text {
     :revoke(name) => {
       chain.revoke(name)
       reply.ok("{name}: no permission")
+    }
+    :commit => {
+      chain.commit(now)
+      var lines = wording.contracts(chain)
+      for position in flow.bottom_up(chain.plan) {
+        lines.append(wording.statement_for(position, chain.moving_day()))
+      }
+
+      reply.ok(wording.stage(chain), lines)
     }
   }
 }

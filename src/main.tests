@@ -1,6 +1,6 @@
 // These tests run the real main on a simulated network, disk and clock. Each begins on Monday
 // 2027-03-01, just after 09:00.
-import server/scenarios { power_loss, start, write_bytes }
+import server/scenarios { move_clock, power_loss, set_disk_fault, start, write_bytes }
 import ./helpers { is_ok, sample }
 
 with scenarios
@@ -101,5 +101,74 @@ test "after a refused NEW or OPEN, entries don't land in the chain that was open
     enter_elm("desk")
     expect not is_ok(send("desk", each("NEW elm", "OPEN oak", "OPEN oak road", "NEW é")))
     expect send("desk", "HOUSEHOLD ann 1") == "ERR missing: no chain is open, so use NEW or OPEN"
+  })
+}
+
+// Enters elm, and collects everyone's permission for the next two hours.
+fn get_ready(connection: Str) {
+  enter_elm(connection)
+  send_all(connection, ["EXCHANGE 2027-03-19"])
+  send_all(connection, ["ann", "ben", "cara", "dev"].map(name => "PERMIT {name} 17 2h"))
+}
+
+test "permissions outlast a restart, and expire by the server's clock" {
+  with_server(() => {
+    get_ready("before")
+    power_loss()
+    start([])
+    open_elm("after")
+    expect send("after", "STATUS").ends_with("ready to commit")
+    move_clock(2h)
+    expect send("after", "COMMIT").ends_with("ERR held: held up by ann, ben, cara, dev")
+  })
+}
+
+test "when a commit races with a change, a revocation or another commit, just one wins" {
+  rival = each("PRICE flat 201000", "EXCHANGE 2027-03-24", "REVOKE ben", "COMMIT")
+  with_server(() => {
+    get_ready("first")
+    open_elm("second")
+    (commit, other) = simulate(only: [], () => {
+      tasks.all(() => send("first", "COMMIT"), () => send("second", rival))
+    })
+
+    expect is_ok(commit) != is_ok(other)
+
+    contracts = send("first", "STATUS").count("contract:")
+    expect contracts == if is_ok(commit) or rival == "COMMIT" { 3 } else { 0 }
+  })
+}
+
+// These run many times, with a crash, a power loss or a bad disk at each step inside `simulate`.
+test "whatever fails, every sale is committed or none is, and a confirmed commit is kept" {
+  with_server(() => {
+    get_ready("before")
+    answer = simulate(() => send("before", "COMMIT"))
+    open_elm("after")
+    status = send("after", "STATUS")
+    expect status.count("contract:") == 3
+      or (status.ends_with("ready to commit") and not is_ok(answer))
+  })
+}
+
+test "whatever fails, a new price is never saved without cancelling its permissions" {
+  with_server(() => {
+    get_ready("before")
+    answer = simulate(() => send("before", "PRICE flat 201000"))
+    open_elm("after")
+    was_saved = send("after", "SHOW").contains("201,000.00")
+    expect was_saved or not is_ok(answer)
+    expect send("after", "STATUS")
+      .ends_with(if was_saved { "held up by ann, ben" } else { "ready to commit" })
+  })
+}
+
+test "if a revocation can't be saved, a commit that was sent behind it isn't run" {
+  with_server(() => {
+    get_ready("desk")
+    set_disk_fault(:full)
+    answer = write_bytes("desk", "REVOKE ann\nCOMMIT\n", 10s)
+    expect answer.bytes() == "ERR down: the change wasn't saved\n"
+    expect answer.is_closed()
   })
 }

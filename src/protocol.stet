@@ -25,6 +25,7 @@ table Verb  | arguments: Str                            | purpose: Str {
   permit    | "household version time-limit"            | "record a permission to commit"
   revoke    | "household"                               | "withdraw a permission"
   status    | ""                                        | "say who the chain is waiting for"
+  commit    | ""                                        | "exchange every contract at once"
   help      | ""                                        | "list the commands"
   quit      | ""                                        | "hang up"
 }
@@ -36,6 +37,7 @@ pub type Command =
   | exchange(day: time.Date)
   | permit(household: Name, version: Int, limit: TimeLimit)
   | revoke(household: Name)
+  | commit
 
 pub type TimeLimit = lasting(Duration) | until(Moment)
 
@@ -90,6 +92,7 @@ pub fn parse(line: Str) -> Request {
     (:exchange, [when]) => :command(:exchange(day(when)))
     (:permit, [who, seen, limit]) => :command(:permit(name(who), version(seen), time_limit(limit)))
     (:revoke, [who]) => :command(:revoke(name(who)))
+    (:commit, []) => :command(:commit)
     (:help, []) => :help
     (:quit, []) => :quit
     else => :command(:amend(amendment(verb, arguments)))

@@ -43,6 +43,9 @@ fn standing(chain: Chain, day: time.Date) -> Text {
 
 fn status(chain: Chain, now: Moment) -> Text {
   if chain.day is none { return reply.ok(wording.stage(chain)) }
+  if chain.committed_at is not none {
+    return reply.ok(wording.stage(chain), wording.contracts(chain))
+  }
 
   var lines = List<Text>()
   for name, permission in chain.permissions {

@@ -15,11 +15,20 @@ fn moment(at: Moment) -> Text { zone.format("%Y-%m-%dT%H:%M:%SZ", at) }
 
 pub fn stage(chain: Chain) -> Text {
   day = chain.day else return "drafting"
+  if chain.committed_at is some(at) { return "committed at {moment(at)} for {date(day)}" }
   "version {chain.version}, exchanging for {date(day)}"
 }
 
 pub fn permission(name: Str, expires: Moment) -> Text {
   "{name}: permission until {moment(expires)}"
+}
+
+pub fn contracts(chain: Chain) -> List<Text> {
+  chain.contracts().map(contract => {
+    sale = contract.sale
+    terms = "for {pounds(sale.price)} on {date(contract.day)}"
+    "contract: {sale.buyer} buys {sale.property} from {sale.seller} {terms}"
+  })
 }
 
 // ## Entries
