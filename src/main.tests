@@ -90,6 +90,8 @@ test "a conveyancer can't see or change another's chain" {
     entered = send("pat", "SHOW")
     sign_in("sam", "sam")
     expect send("sam", "OPEN elm") == "ERR missing: there's no chain elm"
+    expect send("sam", "DISCARD elm") == "ERR missing: there's no chain elm"
+    expect send("sam", "CHAINS") == "OK 0 chains"
     send_all("sam", ["NEW elm", "HOUSEHOLD ann 1"])
     expect send("sam", "SHOW") == "  HOUSEHOLD ann 1.00\nOK 1 household, 0 sales"
     expect send("pat", "SHOW") == entered
@@ -170,5 +172,28 @@ test "if a revocation can't be saved, a commit that was sent behind it isn't run
     answer = write_bytes("desk", "REVOKE ann\nCOMMIT\n", 10s)
     expect answer.bytes() == "ERR down: the change wasn't saved\n"
     expect answer.is_closed()
+  })
+}
+
+test "a connection whose chain was discarded can't reach a new one of the same name" {
+  with_server(() => {
+    enter_elm("first")
+    sign_in("second")
+    send_all("second", ["DISCARD elm", "NEW elm"])
+    expect send("first", "HOUSEHOLD ann 1")
+      == "ERR missing: the chain that was open has been discarded"
+  })
+}
+
+test "a committed chain can be discarded only after its moving day" {
+  with_server(() => {
+    get_ready("desk")
+    send_all("desk", ["COMMIT", "NEW oak"])
+    move_clock(24h * 18)
+    expect send("desk", "DISCARD elm")
+      == "ERR stage: a committed chain is kept until after its moving day"
+    move_clock(24h)
+    expect send("desk", "DISCARD elm") == "OK discarded elm"
+    expect send("desk", "CHAINS") == "  oak: drafting\nOK 1 chain"
   })
 }

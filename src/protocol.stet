@@ -9,6 +9,8 @@ import ./refusal { Refusal }
 table Verb  | arguments: Str                            | purpose: Str {
   new       | "chain"                                   | "start a chain, and open it"
   open      | "chain"                                   | "choose the chain to work on"
+  chains    | ""                                        | "list your chains"
+  discard   | "chain"                                   | "delete a chain"
   household | "household savings"                       | "add one, or change its savings"
   sale      | "property seller buyer price deposit"     | "link two households"
   price     | "property price [deposit]"                | "change a sale's figures"
@@ -30,7 +32,15 @@ table Verb  | arguments: Str                            | purpose: Str {
   quit      | ""                                        | "hang up"
 }
 
-pub type Request = new(Name) | open(Name) | command(Command) | query(Query) | help | quit
+pub type Request =
+  | new(Name)
+  | open(Name)
+  | chains
+  | discard(Name)
+  | command(Command)
+  | query(Query)
+  | help
+  | quit
 
 pub type Command =
   | amend(Amendment)
@@ -80,6 +90,8 @@ pub fn parse(line: Str) -> Request {
   match (verb, arguments) {
     (:new, [chain]) => :new(name(chain))
     (:open, [chain]) => :open(name(chain))
+    (:chains, []) => :chains
+    (:discard, [chain]) => :discard(name(chain))
     (:show, []) => :query(:show)
     (:days, []) => :query(:days(none))
     (:days, [from]) => :query(:days(day(from)))

@@ -1,6 +1,7 @@
 // The saved chains. Each is filed under its conveyancer, and every way to reach one names them.
 import server/saved_state
 import server/store
+import ./calendar
 import ./chain { Chain }
 import ./names { Name }
 import ./refusal { Refusal }
@@ -20,7 +21,20 @@ pub State is store.Tables
 pub const database = saved_state.Database<State>.new()
 
 pub State is saved_state.Stored {
-  fn rules(_before: State, _after: State, edit _tx: saved_state.Tx) {}
+  // This runs after every change, and nothing is saved if it's broken.
+  fn rules(before: State, after: State, edit tx: saved_state.Tx) {
+    contracts_stand = after.files.all_changes(before.files, (_, was, now) => {
+      old_file = was else return true
+      if old_file.chain.committed_at is none { return true }
+      now == was
+        or (now is none and old_file.chain.day is some(day) and day < calendar.today(tx.now))
+    })
+
+    tx.guard_rule(
+      "a committed chain never changes, and is kept until after moving day",
+      contracts_stand,
+    )
+  }
 }
 
 pub fn State.create(edit self, conveyancer: Str, name: Name) -> Handle {
@@ -32,6 +46,29 @@ pub fn State.create(edit self, conveyancer: Str, name: Name) -> Handle {
   @last_serial += 1
   @files.insert((conveyancer, name), File { serial: @last_serial, chain: Chain() })
   @open(conveyancer, name)
+}
+
+pub fn State.discard(edit self, conveyancer: Str, name: Name, now: Moment) {
+  chain = @chain(@open(conveyancer, name))
+  today = calendar.today(now)
+  if chain.contracts().any(contract => contract.day >= today) {
+    fail Refusal(:stage, "a committed chain is kept until after its moving day")
+  }
+
+  @files.remove((conveyancer, name))
+}
+
+pub fn State.describe_chains(
+  self,
+  conveyancer: Str,
+  describe: fn(Name, Chain) -> Text,
+) -> List<Text> {
+  var lines = List<Text>()
+  for row in @files.all().under(conveyancer) {
+    lines.push(describe(row.key().1, row.value().chain))
+  }
+
+  lines
 }
 
 pub fn State.open(self, conveyancer: Str, name: Name) -> Handle {

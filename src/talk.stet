@@ -11,6 +11,7 @@ import ./queries
 import ./refusal { Refusal }
 import ./reply
 import ./state { database, Handle }
+import ./wording
 
 const max_line_size = 4_096
 const signed_in_idle_timeout = 1h  // A conveyancer may be on the phone between commands.
@@ -74,6 +75,15 @@ fn Session.run(edit self, request: Request) -> Text {
     :open(name) => {
       @open = database.state().open(@conveyancer, name)
       reply.ok("opened {name}")
+    }
+    :chains => {
+      lines = database.state()
+        .describe_chains(@conveyancer, (name, chain) => "{name}: {wording.stage(chain)}")
+      reply.ok(lines.size.with_noun("chain", "chains"), lines)
+    }
+    :discard(name) => {
+      database.change(rules.no_caller(), (state, tx) => state.discard(@conveyancer, name, tx.now))
+      reply.ok("discarded {name}")
     }
     :command(command) => {
       handle = @handle()

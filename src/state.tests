@@ -1,0 +1,28 @@
+import ./helpers { monday_morning, sample_with }
+
+test "a conveyancer who fills their quota doesn't shut out the others" {
+  var state = State {}
+  for number in 0..max_chains_each { _ = state.create("pat", "c{number}") }
+  expect state.create("pat", "elm") fails Refusal { code: :full, .. }
+  _ = state.create("patrick", "elm")
+  state.discard("pat", "c0", monday_morning())
+  _ = state.create("pat", "elm")
+}
+
+// The commands never try this, so it's done by hand.
+test "the store refuses to replace or remove a chain that's bound to move" {
+  permits = ["ann", "ben", "cara", "dev"].map(name => "PERMIT {name} 17 2h")
+  chain = sample_with(["EXCHANGE 2027-03-19"] + permits + ["COMMIT"])
+  var before = State {}
+  before.files.put(("pat", "elm"), File { serial: 1, chain })
+
+  var after = copy before, tx = saved_state.fake_tx("", monday_morning())
+  if each(true, false) {
+    after.files.remove(("pat", "elm"))
+  } else {
+    after.files.put(("pat", "elm"), File { serial: 1, chain: Chain() })
+  }
+
+  saved_state.run_rules(before, after, edit tx)
+  expect tx.broken_rule is not none
+}
