@@ -4,6 +4,7 @@ import ./chain { Chain }
 import ./commands
 import ./protocol
 import ./queries
+import ./refusal { Refusal }
 import ./reply
 
 // Ann buys her first home from Ben, who buys from Cara, who buys from Dev, who is leaving.
@@ -41,7 +42,7 @@ fn respond(edit chain: Chain, line: Str, now: Moment) -> Text {
   match protocol.parse(line) {
     :command(command) => commands.run(edit chain, command, now)
     :query(query) => queries.run(chain, query, now)
-    else => panic("that request needs a server")
+    else => fail Refusal(:down, "that request needs a server")
   }
 }
 
