@@ -1,0 +1,119 @@
+// Takes the largest chain that the limits allow through every command of the built server, and
+// then has many connections try to commit it at once. The program's path is in PROGRAM, and a free
+// port is in PORT.
+import exec
+import net
+import settings
+import unix
+
+const token = "a-token-just-for-this-test"
+const households = 50
+const debts_each = 20
+const moving_day = "2999-03-19"
+
+fn long_name(kind: Str, number: Int) -> Text { "{kind}-{number}".pad_end(64, '-') }
+
+fn receive(client: net.Conn) -> Text {
+  var reply = ""
+  while not reply.ends_with("\n") or last_line(reply).starts_with(" ") {
+    reply.add((client.next() else panic("the server hung up")).utf8_lossy())
+  }
+
+  reply
+}
+
+fn last_line(reply: Str) -> Str { reply.lines().last() else "" }
+
+fn ask(client: net.Conn, request: Str) -> Text {
+  client.add("{request}\n".bytes)
+  reply = receive(client)
+  if not last_line(reply).starts_with("OK ") {
+    Log.line("{request.first_bytes(80)} got {last_line(reply)}")
+    panic("a request was refused")
+  }
+
+  reply
+}
+
+fn sign_in(port: net.Port) -> net.Conn {
+  client = net.connect("127.0.0.1", port)
+  _ = ask(client, "LOGIN {token}")
+  client
+}
+
+fn enter_household(client: net.Conn, number: Int) {
+  name = long_name("household", number)
+  _ = ask(client, "HOUSEHOLD {name} 1000000000")
+  _ = ask(client, "OFFER {name} {long_name("lender", number)} 999999999 9999-12-31")
+  _ = ask(client, "DATES {name}{" 2999-01-01".repeat(365)} {moving_day}")
+  for debt in 0..debts_each {
+    _ = ask(client, "DEBT {name} {long_name("creditor", debt)} 1000 0.01 2027-01-01")
+  }
+
+  if number > 0 {
+    seller = long_name("household", number - 1)
+    _ = ask(client, "SALE {long_name("home", number)} {seller} {name} 1000000000 {1000 - number}")
+  }
+}
+
+fn main() {
+  program = Env.get("PROGRAM") else panic("PROGRAM isn't set")
+  port = settings.port("PORT") else panic("PORT isn't set")
+  command = exec.any_program("env", [
+    "TOKENS=pat:{token}",
+    copy Str(program),
+    "--listen",
+    "127.0.0.1:{port}",
+  ])
+  :started(server) = exec.start(command, exec.Start { output: :pipe, error: :inherit })
+    else panic("the server didn't start")
+  if Exec.stream(server, :output)?.next() is none { panic("the server didn't start") }
+
+  desk = sign_in(port)
+  _ = ask(desk, "NEW largest")
+  for number in 0..households { enter_household(desk, number) }
+  if not ask(desk, "DAYS 2999-01-01").contains("OK 1 workable day ") { panic("wrong days") }
+
+  top = long_name("household", 0)
+  for request in [
+    "PRICE {long_name("home", 1)} 999999999",
+    "DROP OFFER {top}",
+    "CHECK {moving_day}",
+  ] {
+    _ = ask(desk, request)
+  }
+
+  exchanging = ask(desk, "EXCHANGE {moving_day}")
+  (version, _) = exchanging.trim_prefix("OK version ").cut(',')
+  _ = ask(desk, "REVOKE {top}")
+  for number in 0..households {
+    _ = ask(desk, "PERMIT {long_name("household", number)} {version} 1h")
+  }
+
+  for request in [
+    "SHOW",
+    "TRACE",
+    "STATEMENT {top}",
+    "STATUS",
+    "NEW spare",
+    "CHAINS",
+    "DISCARD spare",
+  ] {
+    _ = ask(desk, request)
+  }
+
+  var rivals = List<net.Conn>()
+  for _ in 0..50 { rivals.push(sign_in(port)) }
+  for rival in rivals { _ = ask(rival, "OPEN largest") }
+  for rival in rivals { rival.add("COMMIT\n".bytes) }
+
+  var statements = 0
+  for rival in rivals { statements += receive(rival).count("statement for ") }
+  if statements != households { panic("the chain wasn't committed exactly once") }
+
+  // On Windows, :term is a kill.
+  stopped = exec.stop(server, :term, 10s)
+  if stopped is not :exited(0) and Process.system() is not :windows {
+    panic("the server didn't stop cleanly")
+  }
+}
