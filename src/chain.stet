@@ -36,6 +36,15 @@ pub type Chain {
       @permissions.get(name) is some(permission) and moment < permission.expires
     }
   }
+  // A version always stands for the same plan and day.
+  claim every method {
+    @version > old @version
+      or (@version == old @version and @plan == old @plan and @day == old @day)
+  }
+  // Nothing but `permit` gives or extends a permission.
+  claim every method except [permit] {
+    every name, permission in @permissions { (old @permissions).get(name) == permission }
+  }
   // Once it's committed, nothing changes.
   claim every method {
     if old @committed_at is not none { identical(self, old self) }
@@ -62,12 +71,10 @@ pub fn Chain.amend(edit self, plan: Plan) {
     }
   }
 
-  // A household whose terms are the same keeps its permission, and nobody gains one.
+  // A household whose terms are the same keeps its permission.
   claim every name, permission in old @permissions {
     if has_terms(plan, name, permission.terms) { @permissions.get(name) == permission }
   }
-
-  claim every name, permission in @permissions { (old @permissions).get(name) == permission }
 
   @check_not_committed()
   if plan == @plan { return }
