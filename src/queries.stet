@@ -57,7 +57,7 @@ fn status(chain: Chain, now: Moment) -> Text {
   reply.ok("{wording.stage(chain)}, {verdict}", lines + wording.holdup_lines(chain.plan, found))
 }
 
-// Lists the workable days, or if there are none, explains the day with the fewest holdups.
+// Lists the workable days, or if there are none, explains the one that comes closest.
 fn days(plan: Plan, first: time.Date, today: time.Date) -> Text {
   candidates = holdups.candidates(plan, first, today)
   workable = candidates.filter(candidate => candidate.holdups.is_empty())

@@ -110,7 +110,8 @@ fn deposit_trail(deposit: Deposit) -> Text {
   if sale.deposit == 0 { return "{payment} no deposit" }
 
   sources = deposit.sources.map(source => {
-    "{pounds(source.amount)} {if source.is_missing { "MISSING " } else { "" }}from {source.household}"
+    origin: Str = if source.is_missing { "MISSING from" } else { "from" }
+    "{pounds(source.amount)} {origin} {source.household}"
   })
 
   "{payment} {pounds(sale.deposit)} ({sources.join(", ")})"
