@@ -14,3 +14,21 @@
 5. Nobody is committed to a move that they can't pay for, or to a day that they can't make.
 6. Once a chain is committed, nothing in it changes.
 7. A conveyancer can't see or change another's chains.
+
+## Other rules
+- A workable day is a weekday, from today on, that isn't a regular bank holiday. One-off holidays aren't known, so leave them out of `DATES`.
+- A household with no `DATES` can't move on any day.
+- A chain has to be all in one piece, with at least one sale. A household that's in no sale holds it up.
+- Names belong to their chain, so a sale in another chain funds nothing, and a home that's entered in two isn't noticed.
+- A deposit is paid first from the deposits that the buyer receives, and then from savings. A mortgage can't pay it.
+- An offer is drawn in full, and only by a household that buys. One for more than the price holds the chain up.
+- Every debt is paid on moving day. No fee or tax is worked out for you.
+- `PRICE` keeps the deposit unless it's given a new one.
+- Any change to a household's savings, offer, debts or dates cancels its permission, even a change for the better. Changing something back restores nothing, and entering the same value again cancels nothing.
+- A permission ends at the instant that it expires, by the server's clock, and can't run past the end of moving day. A new one replaces the old.
+- The last permission doesn't commit the chain. Only `COMMIT` does.
+- With no workable day, the closest is the one that most households can make, then the one with the fewest holdups, and then the earliest.
+- After a refused `NEW` or `OPEN`, no chain is open.
+- The connection closes after a failed sign-in, `ERR down`, a line of over 4,096 bytes, or an hour's silence (a minute's, before sign-in).
+- Commands and names may be typed in either case. A name is 1 to 64 of a-z, 0-9 and `-`.
+- A conveyancer may keep 1,000 chains, a chain may have 50 households, and a household 20 debts. No amount that's entered may be over a billion pounds.
