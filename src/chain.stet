@@ -36,10 +36,13 @@ pub type Chain {
       @permissions.get(name) is some(permission) and moment < permission.expires
     }
   }
-  // A version always stands for the same plan and day.
+  // A version always stands for the same plan and day, and stays current until one of them changes.
   claim every method {
-    @version > old @version
-      or (@version == old @version and @plan == old @plan and @day == old @day)
+    if @plan == old @plan and @day == old @day {
+      @version == old @version
+    } else {
+      @version > old @version
+    }
   }
   // Nothing but `permit` gives or extends a permission.
   claim every method except [permit] {
@@ -48,6 +51,15 @@ pub type Chain {
   // Once it's committed, nothing changes.
   claim every method {
     if old @committed_at is not none { identical(self, old self) }
+  }
+  // Nothing but `commit` commits it, not even the last permission.
+  claim every method except [commit] { @committed_at == old @committed_at }
+  // Nothing but `amend` changes the plan, and nothing but `propose` changes the day.
+  claim every method except [amend] { identical(@plan, old @plan) }
+  claim every method except [propose] { @day == old @day }
+  // A request that's refused changes nothing.
+  claim every method {
+    if fails { identical(self, old self) }
   }
 
 pub Chain is store.Row
@@ -62,6 +74,7 @@ fn has_terms(plan: Plan, name: Name, terms: Position) -> Bool {
 
 // Every change to the plan comes through here.
 pub fn Chain.amend(edit self, plan: Plan) {
+  claim succeeds == (old @committed_at is none)
   claim if succeeds { @plan == plan }
 
   // If a sale changes in any way, its buyer and its seller have to be asked again.
@@ -69,6 +82,11 @@ pub fn Chain.amend(edit self, plan: Plan) {
     if not @plan.sales.has(sale) {
       not @permissions.has(sale.buyer) and not @permissions.has(sale.seller)
     }
+  }
+
+  // So does a household whose savings, offer, debts or dates change.
+  claim every name, _ in @permissions {
+    @plan.households.get(name) == (old @plan).households.get(name)
   }
 
   // A household whose terms are the same keeps its permission.
@@ -90,6 +108,9 @@ pub fn Chain.amend(edit self, plan: Plan) {
 
 // Begins exchange mode, or moves it to another day.
 pub fn Chain.propose(edit self, day: time.Date, now: Moment) {
+  // Until the chain is committed, every workable day is accepted, and no other.
+  claim succeeds
+    == (old @committed_at is none and holdups.is_workable(old @plan, day, calendar.today(now)))
   claim if succeeds { @day == day }
   claim if @day == old @day { @permissions == old @permissions } else { @permissions.is_empty() }
 
@@ -109,6 +130,7 @@ pub fn Chain.propose(edit self, day: time.Date, now: Moment) {
 // `version` is the one that the household was shown, since another connection may have changed the
 // chain after that.
 pub fn Chain.permit(edit self, name: Name, version: Int, expires: Moment, now: Moment) {
+  claim succeeds == (old self).may_permit(name, version, expires, now)
   claim if succeeds {
     version == @version and @permissions.get(name)?.expires == expires
   }
@@ -132,8 +154,21 @@ pub fn Chain.permit(edit self, name: Name, version: Int, expires: Moment, now: M
   @cancelled.swap_remove(name)
 }
 
+spec fn Chain.may_permit(self, name: Name, version: Int, expires: Moment, now: Moment) -> Bool {
+  @committed_at is none
+    and @plan.households.has(name)
+    and version == @version
+    and @day is some(day)
+    and now < expires <= calendar.end_of(day)
+}
+
 pub fn Chain.revoke(edit self, name: Name) {
+  // A household can always withdraw until the chain is committed, and withdraws only itself.
+  claim succeeds == (old @committed_at is none and (old @plan).households.has(name))
   claim if succeeds { not @permissions.has(name) }
+  claim every other: Name {
+    if other != name { @permissions.get(other) == (old @permissions).get(other) }
+  }
 
   @check_not_committed()
   @plan.check_has(name)
@@ -149,8 +184,7 @@ pub fn Chain.moving_day(self) -> time.Date {
 pub fn Chain.commit(edit self, now: Moment) {
   // It commits exactly when the day is still workable and every permission is still in time.
   claim succeeds == (old @committed_at is none and (old self).is_ready(now))
-  claim if succeeds { @committed_at == now } else { identical(self, old self) }
-  claim identical(@plan, old @plan) and @day == old @day
+  claim if succeeds { @committed_at == now }
 
   // Nobody is bound to a move that they can't pay for or can't make.
   claim if succeeds and @day is some(day) {

@@ -88,6 +88,17 @@ test "a permission needs a real time limit" {
   expect chain == permitted()
 }
 
+test "a permission may last until London's midnight on moving day, in winter and summer" {
+  (day, midnight, too_late) = each(
+    ("2027-03-19", "2027-03-20T00:00:00Z", "2027-03-20T00:00:00.001Z"),
+    ("2027-03-30", "2027-03-30T23:00:00Z", "2027-03-30T23:00:00.001Z"),
+  )
+  var chain = sample_with(["EXCHANGE {day}"])
+  expect ask(edit chain, "PERMIT ann 17 {midnight}") == "OK ann: permission until {midnight}"
+  expect ask(edit chain, "PERMIT ann 17 {too_late}")
+    == "ERR bad: a permission has to expire after now, and no later than moving day"
+}
+
 test "committing binds every sale for one day, and gives each household its statement" {
   var chain = permitted()
   contracts = """
