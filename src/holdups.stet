@@ -45,7 +45,7 @@ pub fn find(plan: Plan, day: time.Date, today: time.Date) -> List<Holdup> {
 }
 
 pub spec fn is_workable(plan: Plan, day: time.Date, today: time.Date) -> Bool {
-  is_one_chain = not plan.sales.is_empty() and plan.tops().size <= 1
+  is_one_chain = not plan.sales.is_empty() and plan.is_one_piece()
   is_one_chain
     and day >= today
     and calendar.is_working_day(day)

@@ -1,5 +1,7 @@
 // The households in a chain, and the sales that link them. A household may sell several homes but
 // buys at most one, and the links never form a circle, so money only ever moves up the chain.
+part proofs/plan
+
 import server/store
 import ./household { Household, Offer }
 import ./money { Amount }
@@ -31,11 +33,16 @@ pub type Plan {
 }
   // Both sides of each sale are in the chain.
   claim every sale in @sales { @households.has(sale.seller) and @households.has(sale.buyer) }
-  // Nobody buys two homes.
+  // Nobody buys two homes, and no home is sold twice.
   // allow(slow-guard): there are fewer sales than `max_households`.
   claim every i, sale in @sales {
-    every j in 0..i { @sales[j].buyer != sale.buyer }
+    every j in 0..i {
+      @sales[j].buyer != sale.buyer and @sales[j].property != sale.property
+    }
   }
+  // The sales never form a circle, since each buyer is one link further down than its seller.
+  // allow(slow-guard): there are fewer sales than `max_households`.
+  claim every sale in @sales { depth(@sales, sale.buyer) == depth(@sales, sale.seller) + 1 }
 
 pub Plan is store.Row
 
@@ -90,7 +97,9 @@ pub fn Plan.add_sale(edit self, sale: Sale) {
     fail Refusal(:linked, "that sale would make the chain a circle")
   }
 
+  spec before = self
   @sales.push(sale)
+  proof joining_makes_no_circle(before, sale, @sales)
 }
 
 // Without a new deposit, the old one stands.
@@ -99,6 +108,7 @@ pub fn Plan.set_price(edit self, property: Name, price: Amount, new_deposit: Amo
   deposit = new_deposit else @sales[at].deposit
   check_deposit(deposit, price)
   @sales[at] = Sale { ..@sales[at], price, deposit }
+  proof same_links_make_no_circle(old self, @sales)
 }
 
 pub fn check_deposit(deposit: Amount, price: Amount) {
@@ -107,7 +117,10 @@ pub fn check_deposit(deposit: Amount, price: Amount) {
   }
 }
 
-pub fn Plan.drop_sale(edit self, property: Name) { _ = @sales.remove(@find_sale(property)) }
+pub fn Plan.drop_sale(edit self, property: Name) {
+  _ = @sales.remove(@find_sale(property))
+  proof same_links_make_no_circle(old self, @sales)
+}
 
 fn Plan.find_sale(self, property: Name) -> Size {
   @sales.find_where(sale => sale.property == property)
@@ -138,10 +151,48 @@ pub fn Plan.position(self, name: Name) -> Position {
 
 fn Plan.purchase_by(self, name: Name) -> Sale? { @sales.first_where(sale => sale.buyer == name) }
 
+// How many purchases lead from this household to the top of the chain. A saved plan is tested with
+// this as it's read, so it has to end even on a circle.
+pub fn depth(sales: [Sale], name: Str) -> Size {
+  claim result == links_followed(sales, name, sales.size)
+
+  var buyer = name
+  for links in 0..sales.size {
+    invariant links_followed(sales, name, sales.size)
+      == links + links_followed(sales, buyer, sales.size - links)
+
+    at = sales.find_where(sale => sale.buyer == buyer) else return links
+    buyer = sales[at].seller
+  }
+
+  sales.size
+}
+
+// The household that's reached by following each buyer to its seller.
+pub spec fn Plan.top_above(self, name: Name) -> Name {
+  decreases depth(@sales, name)
+  claim @purchase_by(result) is none
+  claim if @households.has(name) { @households.has(result) }
+
+  sale = @purchase_by(name) else return name
+  @top_above(sale.seller)
+}
+
 // The household's purchase, then its seller's purchase, and so on to the top of the chain.
 pub fn Plan.sales_above(self, name: Name) -> List<Sale> {
+  claim terminates
+  claim result.size == depth(@sales, name)
+  claim (result.last()?.seller else name) == @top_above(name)
+  claim every sale in result { @top_above(sale.seller) == @top_above(name) }
+
   var found = List<Sale>(), buyer = name
   while @purchase_by(buyer) is some(sale) {
+    decreases depth(@sales, buyer)
+    invariant found.size + depth(@sales, buyer) == depth(@sales, name)
+    invariant (found.last()?.seller else name) == buyer
+    invariant @top_above(buyer) == @top_above(name)
+    invariant every link in found { @top_above(link.seller) == @top_above(name) }
+
     buyer = sale.seller
     found.push(sale)
   }
@@ -151,5 +202,22 @@ pub fn Plan.sales_above(self, name: Name) -> List<Sale> {
 
 // The households that buy nothing. A chain that's all in one piece has one.
 pub fn Plan.tops(self) -> List<Name> {
-  @households.keys().filter(name => @purchase_by(name) is none)
+  claim every name: Name {
+    result.has(name) == (@households.has(name) and @top_above(name) == name)
+  }
+
+  claim (result.size <= 1) == @is_one_piece()
+
+  found = @households.keys().filter(name => @purchase_by(name) is none)
+  prove found.all_distinct(name => name)
+  prove every name in found { @households.has(name) and @top_above(name) == name }
+  prove if found.size > 1 { @top_above(found[0]) != @top_above(found[1]) }
+  found
+}
+
+// Every household's links lead to the same one at the top.
+pub spec fn Plan.is_one_piece(self) -> Bool {
+  every name, _ in @households {
+    every other, _ in @households { @top_above(name) == @top_above(other) }
+  }
 }

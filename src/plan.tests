@@ -40,3 +40,45 @@ test "a full chain takes no more households, but its savings can change" {
   expect ask(edit chain, "HOUSEHOLD eve 0") == "ERR full: a chain may have 50 households"
   enter(edit chain, ["HOUSEHOLD ann 1"])
 }
+
+type Party = ann | ben | cara | dev | eve
+type Link = sell(seller: Party, buyer: Party) | drop(buyer: Party)
+
+// Gives the same number to the households that any sales join, whichever way those run.
+fn pieces(seller_to: [Party?]) -> List<Int> {
+  var piece = Party.all.map(party => Int(party))
+  for buyer, seller in seller_to {
+    (joined, into) = (piece[buyer], piece[Int(seller else continue)])
+    piece = piece.map(number => if number == joined { into } else { number })
+  }
+
+  piece
+}
+
+test "a sale is accepted exactly when it joins two pieces, and its buyer is free" (
+  links: List<Link>,
+) {
+  var plan = Plan(), seller_to: List<Party?> = [none, none, none, none, none]
+  for party in Party.all { plan.set_savings(party.name, 0) }
+  for link in links {
+    match link {
+      :sell(seller, buyer) => {
+        sale = Sale {
+          property: buyer.name,
+          seller: seller.name,
+          buyer: buyer.name,
+          price: 9,
+          deposit: 1,
+        }
+
+        piece = pieces(seller_to)
+        is_valid = seller_to[Int(buyer)] is none and piece[Int(buyer)] != piece[Int(seller)]
+        expect (plan.add_sale(sale) succeeds) == is_valid
+        if is_valid { seller_to[Int(buyer)] = seller }
+      }
+      :drop(buyer) => if seller_to[Int(buyer)].take() is not none { plan.drop_sale(buyer.name) }
+    }
+
+    expect plan.tops().size == Set.of(pieces(seller_to)).size
+  }
+}
