@@ -154,7 +154,7 @@ pub fn Chain.permit(edit self, name: Name, version: Int, expires: Moment, now: M
   @cancelled.swap_remove(name)
 }
 
-spec fn Chain.may_permit(self, name: Name, version: Int, expires: Moment, now: Moment) -> Bool {
+pub spec fn Chain.may_permit(self, name: Name, version: Int, expires: Moment, now: Moment) -> Bool {
   @committed_at is none
     and @plan.households.has(name)
     and version == @version
@@ -197,7 +197,7 @@ pub fn Chain.commit(edit self, now: Moment) {
   @committed_at = now
 }
 
-spec fn Chain.is_ready(self, now: Moment) -> Bool {
+pub spec fn Chain.is_ready(self, now: Moment) -> Bool {
   @day is some(day)
     and holdups.is_workable(@plan, day, calendar.today(now))
     and @has_every_permission(now)

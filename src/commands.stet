@@ -1,4 +1,5 @@
 // The requests that change a chain. Each returns its reply.
+import ./amendments
 import ./chain { Chain, HeldUp }
 import ./flow
 import ./names { Name }
@@ -57,6 +58,9 @@ fn cancellations(had_permission: [Name], chain: Chain) -> List<Text> {
 }
 
 fn amended(take plan: Plan, amendment: Amendment) -> Plan {
+  claim succeeds == amendments.is_valid(amendment, old plan)
+  claim if succeeds { amendments.was_made(amendment, old plan, result) }
+
   match amendment {
     :set_savings(name, savings) => plan.set_savings(name, savings)
     :set_offer(name, offer) => plan.update_household(name, household => { household.offer = offer })

@@ -83,6 +83,8 @@ fn Plan.household(self, name: Name) -> Household {
 // ## Sales
 
 pub fn Plan.add_sale(edit self, sale: Sale) {
+  claim succeeds == (old self).has_room_for(sale)
+
   @check_has(sale.seller)
   @check_has(sale.buyer)
   if @sales.any(other => other.property == sale.property) {
@@ -100,6 +102,16 @@ pub fn Plan.add_sale(edit self, sale: Sale) {
   spec before = self
   @sales.push(sale)
   proof joining_makes_no_circle(before, sale, @sales)
+}
+
+// A new sale joins the top of one piece of the chain to any household in another.
+pub spec fn Plan.has_room_for(self, sale: Sale) -> Bool {
+  @households.has(sale.seller)
+    and @households.has(sale.buyer)
+    and @top_above(sale.seller) != @top_above(sale.buyer)
+    and every other in @sales {
+      other.property != sale.property and other.buyer != sale.buyer
+    }
 }
 
 // Without a new deposit, the old one stands.
