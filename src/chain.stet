@@ -66,7 +66,7 @@ pub Chain is store.Row
 
 pub fn Chain.new() -> Chain { Chain {} }
 
-fn has_terms(plan: Plan, name: Name, terms: Position) -> Bool {
+pub fn has_terms(plan: Plan, name: Name, terms: Position) -> Bool {
   plan.households.has(name) and plan.position(name) == terms
 }
 

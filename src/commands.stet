@@ -1,18 +1,74 @@
 // The requests that change a chain. Each returns its reply.
 import ./amendments
-import ./chain { Chain, HeldUp }
+import ./calendar
+import ./chain { Chain, has_terms, HeldUp }
 import ./flow
+import ./holdups
 import ./names { Name }
 import ./plan { Plan }
-import ./protocol { Amendment, Command }
+import ./protocol { Amendment, Command, TimeLimit }
 import ./refusal { Refusal }
 import ./reply
 import ./wording
 
 pub fn run(edit chain: Chain, command: Command, now: Moment) -> Text {
+  // A command is accepted exactly when it's valid. Then it's carried out, and otherwise nothing is.
+  claim succeeds == is_valid(command, old chain, now)
+  claim if succeeds {
+    was_done(command, old chain, chain, now)
+  } else {
+    identical(chain, old chain)
+  }
+
+  // Each part of a chain is changed only by its own command.
+  claim command is :amend(_) or identical(chain.plan, old chain.plan)
+  claim command is :exchange(_) or chain.day == old chain.day
+  claim command is :commit or chain.committed_at == old chain.committed_at
+
+  // A permission comes only from a PERMIT that names the household.
+  claim every name, permission in chain.permissions {
+    (old chain.permissions).get(name) == permission
+      or (command is :permit(who, _, _) and who == name)
+  }
+
+  // It stays until it's withdrawn or replaced, or its day or terms change.
+  claim every name, permission in old chain.permissions {
+    chain.permissions.get(name) == permission
+      or (command is :permit(who, _, _) | :revoke(who) and who == name)
+      or chain.day != permission.day
+      or not has_terms(chain.plan, name, permission.terms)
+  }
+
   carry_out(edit chain, command, now) catch HeldUp(held) {
     details = wording.holdup_lines(chain.plan, held.holdups)
     fail Refusal { code: :held, message: wording.held_up_by(held.holdups), details }
+  }
+}
+
+spec fn is_valid(command: Command, chain: Chain, now: Moment) -> Bool {
+  chain.committed_at is none and match command {
+    :amend(amendment) => amendments.is_valid(amendment, chain.plan)
+    :exchange(day) => holdups.is_workable(chain.plan, day, calendar.today(now))
+    :permit(name, version, limit) => chain.may_permit(name, version, expiry(limit, now), now)
+    :revoke(name) => chain.plan.households.has(name)
+    :commit => chain.is_ready(now)
+  }
+}
+
+spec fn was_done(command: Command, before: Chain, after: Chain, now: Moment) -> Bool {
+  match command {
+    :amend(amendment) => amendments.was_made(amendment, before.plan, after.plan)
+    :exchange(day) => after.day == day
+    :permit(name, _, limit) => after.permissions.get(name)?.expires == expiry(limit, now)
+    :revoke(name) => not after.permissions.has(name)
+    :commit => after.committed_at == now
+  }
+}
+
+spec fn expiry(limit: TimeLimit, now: Moment) -> Moment {
+  match limit {
+    :lasting(duration) => now + duration
+    :until(moment) => moment
   }
 }
 
