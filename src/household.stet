@@ -28,7 +28,15 @@ pub data Household {
 } where debts.size <= max_debts
 
 pub fn Debt.due_on(self, day: time.Date) -> Pounds {
+  // Nobody is charged for a day before the quote, or credited for one.
+  claim if @interest is some(quote) and day > quote.as_of {
+    result == @amount + quote.daily * time.days_between(quote.as_of, day)
+  } else {
+    result == @amount
+  }
+
   interest = @interest else return @amount
+  proof time.epoch_day_is_monotonic(interest.as_of, day)
   @amount + interest.daily * max(day.day_number() - interest.as_of.day_number(), 0)
 }
 

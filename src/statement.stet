@@ -2,7 +2,7 @@
 import time
 import ./money { Pounds }
 import ./names { Name }
-import ./plan { Position, Sale }
+import ./plan { Plan, Position, Sale }
 
 pub type Item =
   | savings
@@ -20,13 +20,14 @@ pub type Statement { pub readonly money_in: List<Line>, pub readonly money_out: 
   claim @money_in.sum(line => line.amount) == @money_out.sum(line => line.amount)
 
 pub fn Statement.new(position: Position, day: time.Date) -> Statement {
-  // The line that balances it is the household's real surplus or shortfall, so it can't hide a
-  // line that was left out or counted twice.
+  // It has exactly these lines, and the one that balances them is the real surplus or shortfall.
   spec net = surplus(position, day)
   claim if net < 0 {
-    result.money_in.last() == Line { item: :shortfall, amount: -net }
+    result.money_in == lines_in(position) + [Line { item: :shortfall, amount: -net }]
+      and result.money_out == lines_out(position, day)
   } else {
-    result.money_out.last() == Line { item: :left_over, amount: net }
+    result.money_in == lines_in(position)
+      and result.money_out == lines_out(position, day) + [Line { item: :left_over, amount: net }]
   }
 
   var money_in = receipts(position), money_out = payments(position, day)
@@ -40,6 +41,44 @@ pub fn Statement.new(position: Position, day: time.Date) -> Statement {
   Statement { money_in, money_out }
 }
 
+// Savings, then the whole of its own offer if it buys, and then what it's paid for each home.
+spec fn lines_in(position: Position) -> [Line] {
+  household = position.household
+  mortgage: [Line] = if position.purchase is not none and household.offer is some(offer) {
+    [Line { item: :mortgage(offer.lender), amount: offer.amount }]
+  } else {
+    []
+  }
+
+  [Line { item: :savings, amount: household.savings }]
+    + mortgage
+    + position.sales.flat_map(sale => sale_lines(sale))
+}
+
+// Its purchase, and then what each debt has come to by that day.
+spec fn lines_out(position: Position, day: time.Date) -> [Line] {
+  purchase: [Line] = if position.purchase is some(sale) { sale_lines(sale) } else { [] }
+  debts = position.household.debts
+  purchase + debts.map(debt => Line { item: :debt(debt.creditor), amount: debt.due_on(day) })
+}
+
+spec fn sale_lines(sale: Sale) -> [Line] {
+  [
+    Line { item: :deposit(sale), amount: sale.deposit },
+    Line { item: :balance(sale), amount: sale.price - sale.deposit },
+  ]
+}
+
+// The deposit and the balance that go out on the buyer's statement come in on the seller's.
+pub proof fn buyer_and_seller_agree(plan: Plan, sale: Sale, day: time.Date) {
+  require plan.sales.has(sale)
+
+  claim every line in sale_lines(sale) {
+    Statement(plan.position(sale.buyer), day).money_out.has(line)
+      and Statement(plan.position(sale.seller), day).money_in.has(line)
+  }
+}
+
 // What the household has left if it moves on this day. A shortfall is negative.
 pub fn surplus(position: Position, day: time.Date) -> Pounds {
   has = position.household.savings + position.loan() + position.sales.sum(sale => sale.price)
@@ -47,6 +86,7 @@ pub fn surplus(position: Position, day: time.Date) -> Pounds {
 }
 
 fn receipts(position: Position) -> List<Line> {
+  claim result == lines_in(position)
   claim result.sum(line => line.amount)
     == position.household.savings + position.loan() + position.sales.sum(sale => sale.price)
 
@@ -61,6 +101,7 @@ fn receipts(position: Position) -> List<Line> {
 }
 
 fn payments(position: Position, day: time.Date) -> List<Line> {
+  claim result == lines_out(position, day)
   claim result.sum(line => line.amount)
     == (position.purchase?.price else 0) + position.household.owed_on(day)
 

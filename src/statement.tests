@@ -30,6 +30,16 @@ test "a household that buys nothing doesn't draw its mortgage" {
   expect ask(edit chain, "STATEMENT dev 2027-03-19").contains("total in 250,000.00,")
 }
 
+test "an offer that has expired is still on a statement, but nobody is committed to it" {
+  permits = ["ann", "ben", "cara", "dev"].map(name => "PERMIT {name} 18 2h")
+  var chain = sample_with(["EXCHANGE 2027-03-19", "OFFER ann county 180000 2027-03-18"] + permits)
+  expect ask(edit chain, "STATEMENT ann").contains("in       180,000.00  mortgage from county\n")
+  expect ask(edit chain, "COMMIT") == """
+      ann (buying flat): the offer from county is good only until 2027-03-18
+    ERR held: held up by ann
+    """
+}
+
 test "the largest debts fit, at the end of the calendar" {
   var chain = sample_with(List.filled_by(20, i => "DEBT dev c{i} 1000000000 1000000000 0000-01-01"))
   expect ask(edit chain, "STATEMENT dev 9999-12-31").contains("total out 73,048,500,000,000,000.00")
