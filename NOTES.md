@@ -18,6 +18,7 @@
 
 ## Other rules
 - A workable day is a weekday, from today on, that isn't a regular bank holiday. One-off holidays aren't known, so leave them out of `DATES`.
+- The year that `DAYS` searches is always 366 days, beginning on `from`, or today if that's later.
 - A household with no `DATES` can't move on any day.
 - A chain has to be all in one piece, with at least one sale. A household that's in no sale holds it up.
 - Names belong to their chain, so a sale in another chain funds nothing, and a home that's entered in two isn't noticed.

@@ -94,11 +94,60 @@ fn problems(position: Position, day: time.Date) -> List<Problem> {
 
 pub data Candidate { day: time.Date, holdups: List<Holdup> }
 
+pub data Search { workable: List<time.Date>, closest: Candidate? }
+
+// Finds the workable days of the year that begins on `first`, or else the day that comes closest.
+pub fn search(plan: Plan, first: time.Date, today: time.Date) -> Search {
+  // It lists every workable day of that year and no other, once each and in order.
+  claim every day: time.Date {
+    result.workable.has(day) == (is_in_year(first, day) and is_workable(plan, day, today))
+  }
+
+  claim every i in 1..result.workable.size { result.workable[i - 1] < result.workable[i] }
+
+  days = candidates(plan, first, today)
+  workable = days.filter(candidate => candidate.holdups.is_empty()).map(candidate => candidate.day)
+  Search { closest: if workable.is_empty() { closest(days) } else { none }, workable }
+}
+
+spec fn is_in_year(first: time.Date, day: time.Date) -> Bool {
+  0 <= time.epoch_day(day) - time.epoch_day(first) < 366
+}
+
 // The working days of the year that begins on `first`, in order.
-pub fn candidates(plan: Plan, first: time.Date, today: time.Date) -> List<Candidate> {
+fn candidates(plan: Plan, first: time.Date, today: time.Date) -> List<Candidate> {
+  claim every day: time.Date {
+    if is_in_year(first, day) and calendar.is_working_day(day) {
+      any candidate in result { candidate.day == day }
+    }
+  }
+
+  claim every i, candidate in result {
+    is_in_year(first, candidate.day)
+      and candidate.holdups.is_empty() == is_workable(plan, candidate.day, today)
+      and every j in 0..i { result[j].day < candidate.day }
+  }
+
+  proof days_are_numbered_in_order()
   var found = List<Candidate>()
   for offset in 0..days_searched {
+    spec next = time.epoch_day(first) + offset
+
+    invariant every earlier: time.Date {
+      if time.epoch_day(first) <= time.epoch_day(earlier) < next
+          and calendar.is_working_day(earlier) {
+        any candidate in found { candidate.day == earlier }
+      }
+    }
+
+    invariant every i, candidate in found {
+      time.epoch_day(first) <= time.epoch_day(candidate.day) < next
+        and candidate.holdups.is_empty() == is_workable(plan, candidate.day, today)
+        and every j in 0..i { found[j].day < candidate.day }
+    }
+
     day = first.plus_days(offset) else break  // The calendar ends with the year 9999.
+    proof time.date_round_trip_from_day(next)
     if calendar.is_working_day(day) {
       found.push(Candidate { day, holdups: find(plan, day, today) })
     }
@@ -107,8 +156,26 @@ pub fn candidates(plan: Plan, first: time.Date, today: time.Date) -> List<Candid
   found
 }
 
+proof fn days_are_numbered_in_order() {
+  claim every day: time.Date { time.epoch_day(day) <= 2_932_896 } by {
+    time.epoch_day_round_trip(day)
+  }
+
+  claim every day: time.Date {
+    every other: time.Date {
+      (day < other) == (time.epoch_day(day) < time.epoch_day(other))
+    }
+  } by {
+    time.epoch_day_is_monotonic(day, other)
+  }
+
+  claim every day: time.Date { time.date_of_epoch_day(time.epoch_day(day)) == day } by {
+    time.epoch_day_round_trip(day)
+  }
+}
+
 // The day that most households can make. Ties go to the fewest holdups, and then to the earliest.
-pub fn closest(among: [Candidate]) -> Candidate? {
+fn closest(among: [Candidate]) -> Candidate? {
   among.min_by(candidate => {
     absent = candidate.holdups.count(holdup => holdup is :household(_, :unavailable))
     (absent, candidate.holdups.size)

@@ -1,5 +1,5 @@
 import ./chain { Chain }
-import ./helpers { ask, sample_with }
+import ./helpers { ask, march, sample_with }
 
 fn answer_with(lines: [Text], question: Str) -> Text {
   var chain = sample_with(lines)
@@ -19,6 +19,54 @@ test "workable days leave out weekends and Easter, and end with the first offer"
     == "  Wed 2027-03-31\nOK 1 workable day in the year from 2027-03-31"
   expect answer_with([], "DAYS 2020-01-01") == answer_with([], "DAYS")
   expect answer_with([], "DAYS 9999-12-31").contains("OK 0 workable days")
+}
+
+// The sample, with nothing to hold it up but Dev's dates.
+fn waiting_for_dev(dates: Str) -> Chain {
+  always_free = ["ann", "ben", "cara"].map(name => "DATES {name} 0000-01-01..9999-12-31")
+  sample_with(
+    always_free + [
+      "OFFER ann county 180000 9999-12-31",
+      "OFFER ben northern 210000 9999-12-31",
+      "DEBT ben old-bank 120000",
+      "DATES dev {dates}",
+    ]
+  )
+}
+
+test "the search covers 366 days, or stops with the calendar" {
+  var chain = waiting_for_dev("2027-03-01 2028-02-29 2028-03-01 9999-12-31")
+  expect ask(edit chain, "DAYS")
+    == "  Mon 2027-03-01\n  Tue 2028-02-29\nOK 2 workable days in the year from 2027-03-01"
+  expect ask(edit chain, "DAYS 2027-03-02")
+    == "  Tue 2028-02-29\n  Wed 2028-03-01\nOK 2 workable days in the year from 2027-03-02"
+  expect ask(edit chain, "DAYS 9999-12-01")
+    == "  Fri 9999-12-31\nOK 1 workable day in the year from 9999-12-01"
+}
+
+type Offset = Int where -40 <= it <= 400
+
+fn days_from_today(days: Int) -> time.Date { march(1).plus_days(days) else panic("no such day") }
+
+test "DAYS prints just the days of its year that CHECK calls workable" (
+  from: Offset,
+  spans: [(Offset, u8); 3],
+) {
+  dates =
+    spans.map(((first, length)) => "{days_from_today(first)}..{days_from_today(first + length)}")
+  var chain = waiting_for_dev(dates.join(" ")), checked = List<Text>()
+  for offset in 0..366 {
+    day = days_from_today(max(from, 0) + offset)
+    if ask(edit chain, "CHECK {day}") == "OK workable" { checked.push(day.text()) }
+  }
+
+  answer = ask(edit chain, "DAYS {days_from_today(from)}")
+  var listed = List<Text>()
+  for line in answer.lines() {
+    if line.words().list() is [_, day] { listed.push(day) }
+  }
+
+  expect listed == checked
 }
 
 test "daily interest can use up a household's last penny" {

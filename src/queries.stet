@@ -59,14 +59,13 @@ fn status(chain: Chain, now: Moment) -> Text {
 
 // Lists the workable days, or if there are none, explains the one that comes closest.
 fn days(plan: Plan, first: time.Date, today: time.Date) -> Text {
-  candidates = holdups.candidates(plan, first, today)
-  workable = candidates.filter(candidate => candidate.holdups.is_empty())
-  var lines = workable.map(candidate => wording.date(candidate.day))
-  if workable.is_empty() and holdups.closest(candidates) is some(closest) {
+  found = holdups.search(plan, first, today)
+  var lines = found.workable.map(day => wording.date(day))
+  if found.closest is some(closest) {
     lines.push("the closest is {wording.date(closest.day)}, {wording.held_up_by(closest.holdups)}")
     lines.append(wording.holdup_lines(plan, closest.holdups))
   }
 
-  count = workable.size.with_noun("workable day", "workable days")
+  count = found.workable.size.with_noun("workable day", "workable days")
   reply.ok("{count} in the year from {first}", lines)
 }
