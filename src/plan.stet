@@ -161,7 +161,9 @@ pub fn Plan.position(self, name: Name) -> Position {
   }
 }
 
-fn Plan.purchase_by(self, name: Name) -> Sale? { @sales.first_where(sale => sale.buyer == name) }
+pub fn Plan.purchase_by(self, name: Name) -> Sale? {
+  @sales.first_where(sale => sale.buyer == name)
+}
 
 // How many purchases lead from this household to the top of the chain. A saved plan is tested with
 // this as it's read, so it has to end even on a circle.
