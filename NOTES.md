@@ -23,6 +23,7 @@
 - A chain has to be all in one piece, with at least one sale. A household that's in no sale holds it up.
 - Names belong to their chain, so a sale in another chain funds nothing, and a home that's entered in two isn't noticed.
 - A deposit is paid first from the deposits that the buyer receives, and then from savings. A mortgage can't pay it.
+- A hole in a deposit is passed up the chain after any real money that came with it. The next buyer's savings don't fill it.
 - An offer is drawn in full, and only by a household that buys. One for more than the price holds the chain up.
 - Every debt is paid on moving day. No fee or tax is worked out for you.
 - `PRICE` keeps the deposit unless it's given a new one.

@@ -76,40 +76,150 @@ pub fn deposits(plan: Plan) -> List<Deposit> {
   claim is_permutation(sales, plan.sales) and is_in_order(sales)
 
   // Every penny of each deposit is accounted for.
-  claim every deposit in result {
-    deposit.sources.sum(source => source.amount) == deposit.sale.deposit
+  claim every deposit in result { total(deposit.sources) == deposit.sale.deposit }
+
+  // A buyer tops up the deposits that it receives from its savings, and just the rest is missing.
+  claim every origin: Origin {
+    every deposit in result {
+      if origin.household == deposit.sale.buyer {
+        share(deposit.sources, origin) == put_in(plan, origin)
+      }
+    }
+  }
+
+  // Any other household's part came to the buyer in the deposits on its own sales.
+  claim every origin: Origin { is_passed_up(result, origin) }
+
+  // No part grows as it's passed up the chain.
+  claim every origin: Origin {
+    every deposit in result { share(deposit.sources, origin) <= put_in(plan, origin) }
+  }
+
+  // No deposit takes more from a household than its savings.
+  claim every name, household in plan.households {
+    every deposit in result {
+      share(deposit.sources, Origin { household: name, is_missing: false }) <= household.savings
+    }
   }
 
   var paid = List<Deposit>()
   order = payment_order(plan)
   for done, sale in order {
     invariant paid.map(deposit => deposit.sale) == order[..done]
+    invariant every deposit in paid { total(deposit.sources) == deposit.sale.deposit }
+    invariant every origin: Origin { is_conserved(paid, origin, put_in(plan, origin)) }
+    invariant every origin: Origin { is_passed_up(paid, origin) }
 
-    var pot = paid
-      .filter(deposit => deposit.sale.seller == sale.buyer)
-      .flat_map(deposit => deposit.sources)
-      .sorted_by(source => source.is_missing)
-    pot.push(Source { household: sale.buyer, amount: plan.households[sale.buyer].savings })
-    paid.push(Deposit { sale, sources: draw_deposit(sale, pot) })
+    held = held_for(sale.buyer, paid)
+    next = Deposit { sale, sources: draw_deposit(sale, held, plan.households[sale.buyer].savings) }
+    proof {
+      has_been_paid(plan, order, paid)
+      prove plan.sales.has(sale)
+      prove plan.purchase_by(sale.buyer) == sale
+      prove total(held) == deposits_due_to(sale.buyer, plan.sales)
+      prove every deposit in paid { deposit.sale.buyer != sale.buyer }
+      prove every origin: Origin { is_conserved(paid + [next], origin, put_in(plan, origin)) } by {
+        paying_conserves(paid, next, origin, put_in(plan, origin))
+      }
+
+      prove every origin: Origin { is_passed_up(paid + [next], origin) } by {
+        paying_passes_up(paid, next, origin)
+      }
+    }
+
+    paid.push(next)
   }
 
   paid
 }
 
-// Takes from the front of the pot. Whatever it can't cover is missing from the buyer.
-fn draw_deposit(sale: Sale, pot: [Source]) -> List<Source> {
-  claim result.sum(source => source.amount) == sale.deposit
+// The sources of the deposits that have been paid to this seller, with real money first.
+fn held_for(seller: Name, paid: [Deposit]) -> List<Source> {
+  claim total(result) == total_paid_to(seller, paid)
+  claim every origin: Origin { share(result, origin) == share_paid_to(seller, paid, origin) } by {
+    sorting_keeps_shares(result, pooled(seller, paid), origin)
+  }
+
+  proof pooling_keeps_amounts(seller, paid)
+  paid
+    .filter(deposit => deposit.sale.seller == seller)
+    .flat_map(deposit => deposit.sources)
+    .sorted_by(source => source.is_missing)
+}
+
+// Takes from the front of what's held, and then from savings. The rest is missing from the buyer.
+fn draw_deposit(sale: Sale, held: [Source], savings: Amount) -> List<Source> {
+  claim total(result) == sale.deposit
+
+  // Beyond its own top-up, a buyer passes on only what's held for it.
+  spec gap = max(sale.deposit - total(held), 0)
+  claim every origin: Origin {
+    own = if origin.household == sale.buyer { top_up(gap, savings, origin.is_missing) } else { 0 }
+    own <= share(result, origin) <= own + share(held, origin)
+  }
 
   var drawn = List<Source>(), needed = sale.deposit
-  for source in pot {
+  for done, source in held {
+    invariant total(drawn) + needed == sale.deposit
+    invariant needed == max(sale.deposit - total(held[..done]), 0)
+    invariant every origin: Origin { share(drawn, origin) <= share(held[..done], origin) }
+
     amount = min(source.amount, needed)
     if amount > 0 { drawn.push(Source { ..source, amount }) }
     needed -= amount
   }
 
-  if needed > 0 {
-    drawn.push(Source { household: sale.buyer, amount: needed, is_missing: true })
+  saved = min(savings, needed)
+  if saved > 0 { drawn.push(Source { household: sale.buyer, amount: saved }) }
+  if needed > saved {
+    drawn.push(Source { household: sale.buyer, amount: needed - saved, is_missing: true })
   }
 
   drawn
+}
+
+// ## Terms for the claims
+
+// One household's savings, or else the money that's missing from it.
+spec data Origin { household: Name, is_missing: Bool }
+
+spec fn total(sources: [Source]) -> Pounds { sources.sum(source => source.amount) }
+
+spec fn share(sources: [Source], origin: Origin) -> Pounds {
+  claim result >= 0
+
+  sources.sum(source => {
+    is_match = source.household == origin.household and source.is_missing == origin.is_missing
+    if is_match { source.amount } else { 0 }
+  })
+}
+
+spec fn share_paid_to(seller: Name, paid: [Deposit], origin: Origin) -> Pounds {
+  claim result >= 0
+
+  paid.sum(each => if each.sale.seller == seller { share(each.sources, origin) } else { 0 })
+}
+
+// What a household adds to the deposits that it receives, to make up its own.
+spec fn put_in(plan: Plan, origin: Origin) -> Pounds {
+  claim result >= 0
+
+  purchase = plan.purchase_by(origin.household) else return 0
+  gap = max(purchase.deposit - deposits_due_to(origin.household, plan.sales), 0)
+  top_up(gap, plan.households[origin.household].savings, origin.is_missing)
+}
+
+spec fn is_passed_up(paid: [Deposit], origin: Origin) -> Bool {
+  every deposit in paid {
+    origin.household == deposit.sale.buyer
+      or share(deposit.sources, origin) <= share_paid_to(deposit.sale.buyer, paid, origin)
+  }
+}
+
+spec fn deposits_due_to(seller: Name, sales: [Sale]) -> Pounds {
+  sales.sum(sale => if sale.seller == seller { sale.deposit } else { 0 })
+}
+
+spec fn top_up(gap: Pounds, savings: Pounds, is_missing: Bool) -> Pounds {
+  if is_missing { max(gap - savings, 0) } else { min(gap, savings) }
 }

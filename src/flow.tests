@@ -1,4 +1,5 @@
-import ./helpers { ask, sample_with }
+import ./chain { Chain }
+import ./helpers { ask, enter, sample_with }
 
 fn trace_with(lines: [Text]) -> Text {
   var chain = sample_with(lines)
@@ -36,4 +37,47 @@ test "two sales can fund one purchase, whatever order they're entered in" {
 
 test "a sale may have no deposit" {
   expect trace_with(["PRICE cottage 250000 0"]).contains("cottage: cara pays dev no deposit\n")
+}
+
+type Coins = Int where 0 <= it <= 12
+
+// Household number n buys from one with a lower number, so the chain may branch.
+data Buyer { seller: u8, savings: Coins, deposit: Coins }
+type Buyers = List<Buyer> where it.size <= 12
+
+// Labels each pound of a buyer's deposit. Household 0 is the top, so buyer `at` is number at + 1.
+fn coins_paid_by(at: Int, buyers: [Buyer]) -> List<Text> {
+  var received = List<Text>()
+  for below in at + 1..buyers.size {
+    if Int(buyers[below].seller) % (below + 1) == at + 1 {
+      received.append(coins_paid_by(below, buyers))
+    }
+  }
+
+  buyer = buyers[at]
+  purse = received.filter(coin => coin.starts_with("from"))
+    + received.filter(coin => coin.starts_with("MISSING"))
+    + List.filled(buyer.savings, "from h{at + 1}")
+    + List.filled(buyer.deposit, "MISSING from h{at + 1}")
+  purse.first_items(buyer.deposit)
+}
+
+test "TRACE agrees with passing labelled coins up the chain" (buyers: Buyers) {
+  var chain = Chain()
+  enter(edit chain, ["HOUSEHOLD h0 0"])
+  for at, buyer in buyers { enter(edit chain, ["HOUSEHOLD h{at + 1} {buyer.savings}"]) }
+
+  var expected = List<Text>()
+  for at, buyer in reverse buyers {
+    seller = "h{Int(buyer.seller) % (at + 1)}"
+    enter(edit chain, ["SALE home-{at} {seller} h{at + 1} 99 {buyer.deposit}"])
+    coins = coins_paid_by(at, buyers)
+    parts = coins.chunks_by(coin => coin).map(pile => "{pile.size}.00 {pile[0]}").join(", ")
+    paid: Text = if coins.is_empty() { "no deposit" } else { "{coins.size}.00 ({parts})" }
+    expected.push("    home-{at}: h{at + 1} pays {seller} {paid}")
+  }
+
+  answer = ask(edit chain, "TRACE 2027-03-19")
+  printed = answer.lines().filter(line => line.contains(" pays ")).map(line => copy line)
+  expect printed.sorted() == expected.sorted()
 }
