@@ -40,8 +40,8 @@ pub fn ask(edit chain: Chain, line: Str, later: Duration = 0s) -> Text {
 
 fn respond(edit chain: Chain, line: Str, now: Moment) -> Text {
   match protocol.parse(line) {
-    :command(command) => commands.run(edit chain, command, now)
-    :query(query) => queries.run(chain, query, now)
+    :write(:command(command)) => commands.run(edit chain, command, now)
+    :read(:query(query)) => queries.run(chain, query, now)
     else => fail Refusal(:down, "that request needs a server")
   }
 }

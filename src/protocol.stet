@@ -32,15 +32,11 @@ table Verb  | arguments: Str                            | purpose: Str {
   quit      | ""                                        | "hang up"
 }
 
-pub type Request =
-  | new(Name)
-  | open(Name)
-  | chains
-  | discard(Name)
-  | command(Command)
-  | query(Query)
-  | help
-  | quit
+pub type Request = read(Read) | write(Write) | help | quit
+
+pub type Read = open(Name) | chains | query(Query)
+
+pub type Write = new(Name) | discard(Name) | command(Command)
 
 pub type Command =
   | amend(Amendment)
@@ -88,26 +84,27 @@ pub fn parse(line: Str) -> Request {
   arguments = words[1..]
 
   match (verb, arguments) {
-    (:new, [chain]) => :new(name(chain))
-    (:open, [chain]) => :open(name(chain))
-    (:chains, []) => :chains
-    (:discard, [chain]) => :discard(name(chain))
-    (:show, []) => :query(:show)
-    (:days, []) => :query(:days(none))
-    (:days, [from]) => :query(:days(day(from)))
-    (:check, [when]) => :query(:check(day(when)))
-    (:trace, []) => :query(:trace(none))
-    (:trace, [when]) => :query(:trace(day(when)))
-    (:statement, [who]) => :query(:statement(name(who), none))
-    (:statement, [who, when]) => :query(:statement(name(who), day(when)))
-    (:status, []) => :query(:status)
-    (:exchange, [when]) => :command(:exchange(day(when)))
-    (:permit, [who, seen, limit]) => :command(:permit(name(who), version(seen), time_limit(limit)))
-    (:revoke, [who]) => :command(:revoke(name(who)))
-    (:commit, []) => :command(:commit)
+    (:new, [chain]) => :write(:new(name(chain)))
+    (:open, [chain]) => :read(:open(name(chain)))
+    (:chains, []) => :read(:chains)
+    (:discard, [chain]) => :write(:discard(name(chain)))
+    (:show, []) => :read(:query(:show))
+    (:days, []) => :read(:query(:days(none)))
+    (:days, [from]) => :read(:query(:days(day(from))))
+    (:check, [when]) => :read(:query(:check(day(when))))
+    (:trace, []) => :read(:query(:trace(none)))
+    (:trace, [when]) => :read(:query(:trace(day(when))))
+    (:statement, [who]) => :read(:query(:statement(name(who), none)))
+    (:statement, [who, when]) => :read(:query(:statement(name(who), day(when))))
+    (:status, []) => :read(:query(:status))
+    (:exchange, [when]) => :write(:command(:exchange(day(when))))
+    (:permit, [who, seen, limit]) =>
+      :write(:command(:permit(name(who), version(seen), time_limit(limit))))
+    (:revoke, [who]) => :write(:command(:revoke(name(who))))
+    (:commit, []) => :write(:command(:commit))
     (:help, []) => :help
     (:quit, []) => :quit
-    else => :command(:amend(amendment(verb, arguments)))
+    else => :write(:command(:amend(amendment(verb, arguments))))
   }
 }
 

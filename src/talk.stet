@@ -5,20 +5,18 @@ import server/auth_throttle
 import server/config
 import server/listener
 import server/rules
-import ./commands
-import ./protocol { Request }
-import ./queries
+import ./protocol { Read, Request, Write }
 import ./refusal { Refusal }
 import ./reply
-import ./state { database, Handle }
-import ./wording
+import ./session { Answer, Session }
+import ./state { database }
 
 const max_line_size = 4_096
 const signed_in_idle_timeout = 1h  // A conveyancer may be on the phone between commands.
 
 pub const options: listener.Options = listener.Options { shutdown_timeout: 4s }
 
-type Session { conveyancer: Text, open: Handle? = none, has_ended: Bool = false }
+type Conversation { session: Session, has_ended: Bool = false }
 
 pub fn handle_connection(edit connection: listener.Connection, tokens: config.Tokens) {
   connection.mark_idle()
@@ -29,11 +27,11 @@ pub fn handle_connection(edit connection: listener.Connection, tokens: config.To
 
   connection.send(reply.ok("signed in as {conveyancer}"))
   connection.idle_timeout = signed_in_idle_timeout
-  var session = Session { conveyancer }
-  while not session.has_ended {
+  var conversation = Conversation { session: Session(conveyancer) }
+  while not conversation.has_ended {
     connection.mark_idle()  // A shutdown doesn't wait for a connection that is between requests.
     line = connection.read_line(max_line_size).utf8_lossy()
-    if not line.is_blank() { connection.send(session.respond(line)) }
+    if not line.is_blank() { connection.send(conversation.respond(line)) }
   }
 }
 
@@ -47,9 +45,9 @@ fn sign_in(socket: net.Conn, line: [u8], tokens: config.Tokens) -> Text {
   }
 }
 
-fn Session.respond(edit self, line: Str) -> Text {
+fn Conversation.respond(edit self, line: Str) -> Text {
   // Even if it's refused, the lines that follow were meant for another chain.
-  if protocol.chooses_chain(line) { @open = none }
+  if protocol.chooses_chain(line) { @session.close_chain() }
 
   @run(protocol.parse(line)) catch e {
     match e {
@@ -66,32 +64,10 @@ fn Session.respond(edit self, line: Str) -> Text {
   }
 }
 
-fn Session.run(edit self, request: Request) -> Text {
+fn Conversation.run(edit self, request: Request) -> Text {
   match request {
-    :new(name) => {
-      @open = database.change(rules.no_caller(), (state, _) => state.create(@conveyancer, name))
-      reply.ok("opened {name}")
-    }
-    :open(name) => {
-      @open = database.state().open(@conveyancer, name)
-      reply.ok("opened {name}")
-    }
-    :chains => {
-      lines = database.state()
-        .describe_chains(@conveyancer, (name, chain) => "{name}: {wording.stage(chain)}")
-      reply.ok(lines.size.with_noun("chain", "chains"), lines)
-    }
-    :discard(name) => {
-      database.change(rules.no_caller(), (state, tx) => state.discard(@conveyancer, name, tx.now))
-      reply.ok("discarded {name}")
-    }
-    :command(command) => {
-      handle = @handle()
-      database.change(rules.no_caller(), (state, tx) => {
-        state.update(handle, chain => commands.run(edit chain, command, tx.now))
-      })
-    }
-    :query(query) => queries.run(database.state().chain(@handle()), query, Clock.now())
+    :read(lookup) => @go_on(look_up(@session, lookup))
+    :write(change) => @go_on(save(@session, change))
     :help => reply.ok("amounts are pounds, and days are YYYY-MM-DD", protocol.help())
     :quit => {
       @has_ended = true
@@ -100,8 +76,17 @@ fn Session.run(edit self, request: Request) -> Text {
   }
 }
 
-fn Session.handle(self) -> Handle {
-  @open else fail Refusal(:missing, "no chain is open, so use NEW or OPEN")
+fn Conversation.go_on(edit self, take answer: Answer) -> Text {
+  @session = answer.session
+  answer.reply
+}
+
+fn look_up(session: Session, request: Read) -> Answer {
+  session.look_up(database.state(), request, Clock.now())
+}
+
+fn save(session: Session, request: Write) -> Answer {
+  database.change(rules.no_caller(), (state, tx) => session.change(edit state, request, tx.now))
 }
 
 pub fn send_goodbye(socket: net.Conn, reason: listener.EndReason) {

@@ -1,0 +1,50 @@
+// What a signed-in conveyancer's requests do to the saved chains, and the replies that they get.
+import ./commands
+import ./protocol { Read, Write }
+import ./queries
+import ./refusal { Refusal }
+import ./reply
+import ./state { Handle, State }
+import ./wording
+
+pub type Session { pub readonly conveyancer: Text, pub readonly open: Handle? = none }
+
+// A reply, and the session to go on with. A write's may be used only once the write has been saved.
+pub data Answer { reply: Text, session: Session }
+
+pub fn Session.new(take conveyancer: Text) -> Session { Session { conveyancer } }
+
+pub fn Session.close_chain(edit self) { @open = none }
+
+pub fn Session.look_up(self, state: State, request: Read, now: Moment) -> Answer {
+  match request {
+    :open(name) => @opened(name, state.open(@conveyancer, name))
+    :chains => {
+      lines = state.describe_chains(@conveyancer, (name, chain) => "{name}: {wording.stage(chain)}")
+      @answer(reply.ok(lines.size.with_noun("chain", "chains"), lines))
+    }
+    :query(query) => @answer(queries.run(state.chain(@handle()), query, now))
+  }
+}
+
+pub fn Session.change(self, edit state: State, request: Write, now: Moment) -> Answer {
+  match request {
+    :new(name) => @opened(name, state.create(@conveyancer, name))
+    :discard(name) => {
+      state.discard(@conveyancer, name, now)
+      @answer(reply.ok("discarded {name}"))
+    }
+    :command(command) =>
+      @answer(state.update(@handle(), chain => commands.run(edit chain, command, now)))
+  }
+}
+
+fn Session.answer(self, take text: Text) -> Answer { Answer { reply: text, session: self } }
+
+fn Session.opened(self, name: Str, take handle: Handle) -> Answer {
+  Answer { reply: reply.ok("opened {name}"), session: Session { ..self, open: handle } }
+}
+
+fn Session.handle(self) -> Handle {
+  @open else fail Refusal(:missing, "no chain is open, so use NEW or OPEN")
+}
