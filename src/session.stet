@@ -8,6 +8,8 @@ import ./state { Handle, State }
 import ./wording
 
 pub type Session { pub readonly conveyancer: Text, pub readonly open: Handle? = none }
+  // The chain that's open is the conveyancer's own.
+  claim if @open is some(handle) { handle.key.0 == @conveyancer }
 
 // A reply, and the session to go on with. A write's may be used only once the write has been saved.
 pub data Answer { reply: Text, session: Session }
@@ -17,10 +19,12 @@ pub fn Session.new(take conveyancer: Text) -> Session { Session { conveyancer } 
 pub fn Session.close_chain(edit self) { @open = none }
 
 pub fn Session.look_up(self, state: State, request: Read, now: Moment) -> Answer {
+  claim if succeeds { result.session.conveyancer == @conveyancer }
+
   match request {
     :open(name) => @opened(name, state.open(@conveyancer, name))
     :chains => {
-      lines = state.describe_chains(@conveyancer, (name, chain) => "{name}: {wording.stage(chain)}")
+      lines = chain_lines(state, @conveyancer)
       @answer(reply.ok(lines.size.with_noun("chain", "chains"), lines))
     }
     :query(query) => @answer(queries.run(state.chain(@handle()), query, now))
@@ -28,6 +32,8 @@ pub fn Session.look_up(self, state: State, request: Read, now: Moment) -> Answer
 }
 
 pub fn Session.change(self, edit state: State, request: Write, now: Moment) -> Answer {
+  claim if succeeds { result.session.conveyancer == @conveyancer }
+
   match request {
     :new(name) => @opened(name, state.create(@conveyancer, name))
     :discard(name) => {
@@ -39,9 +45,21 @@ pub fn Session.change(self, edit state: State, request: Write, now: Moment) -> A
   }
 }
 
+pub fn chain_lines(state: State, conveyancer: Str) -> List<Text> {
+  // There's a line for each of the conveyancer's chains, and no other.
+  spec keys = state.keys_of(conveyancer)
+  claim result.size == keys.size and every at, key in keys {
+    state.chain_at(key) is some(chain) and result[at] == wording.listing(key.1, chain)
+  }
+
+  state.keys_of(conveyancer).map(key => state.describe(key, chain => wording.listing(key.1, chain)))
+}
+
 fn Session.answer(self, take text: Text) -> Answer { Answer { reply: text, session: self } }
 
 fn Session.opened(self, name: Str, take handle: Handle) -> Answer {
+  proved require handle.key.0 == @conveyancer
+
   Answer { reply: reply.ok("opened {name}"), session: Session { ..self, open: handle } }
 }
 

@@ -12,7 +12,7 @@ const max_chains_each = 1_000
 data File { serial: Int, chain: Chain }
 
 // How a connection remembers the chain that it has open.
-pub type Handle { key: (Text, Name), serial: Int }
+pub type Handle { pub readonly key: (Text, Name), serial: Int }
 
 pub type State { files: store.Table<(Text, Name), File> = store.Table(), last_serial: Int = 0 }
 
@@ -38,6 +38,11 @@ pub State is saved_state.Stored {
 }
 
 pub fn State.create(edit self, conveyancer: Str, name: Name) -> Handle {
+  // Only the conveyancer's own chains can take the name or use up the quota.
+  claim succeeds
+    == ((old self).chain_at((conveyancer, name)) is none
+      and (old self).chain_count(conveyancer) < 1_000)
+
   if @files.has((conveyancer, name)) { fail Refusal(:exists, "there's already a chain {name}") }
   if @files.count_under(conveyancer) >= max_chains_each {
     fail Refusal(:full, "a conveyancer may keep {max_chains_each} chains")
@@ -58,17 +63,31 @@ pub fn State.discard(edit self, conveyancer: Str, name: Name, now: Moment) {
   @files.remove((conveyancer, name))
 }
 
-pub fn State.describe_chains(
-  self,
-  conveyancer: Str,
-  describe: fn(Name, Chain) -> Text,
-) -> List<Text> {
-  var lines = List<Text>()
-  for row in @files.all().under(conveyancer) {
-    lines.push(describe(row.key().1, row.value().chain))
+// The keys of a conveyancer's chains, in order.
+pub fn State.keys_of(self, conveyancer: Str) -> List<(Text, Name)> {
+  claim every key: (Text, Name) {
+    result.has(key) == (key.0 == conveyancer and @chain_at(key) is not none)
   }
 
-  lines
+  claim every i in 1..result.size { result[i - 1] < result[i] }
+  claim result.size == @chain_count(conveyancer)
+
+  @files.keys_in(:under(conveyancer))
+}
+
+pub spec fn State.chain_at(self, key: (Text, Name)) -> Chain? { @files.row(key)?.chain }
+
+pub spec fn State.chain_count(self, conveyancer: Str) -> Int {
+  @files.count_in(:under(conveyancer))
+}
+
+// Whether the chain that was opened is still there.
+pub spec fn State.is_current(self, handle: Handle) -> Bool {
+  @files.row(handle.key)?.serial == handle.serial
+}
+
+pub fn State.describe(self, key: (Text, Name), to_text: fn(Chain) -> Text) -> Text {
+  @files.read(key, file => to_text(file.chain)) else panic("the key is from `keys_of`")
 }
 
 pub fn State.open(self, conveyancer: Str, name: Name) -> Handle {

@@ -19,6 +19,8 @@ pub fn stage(chain: Chain) -> Text {
   "version {chain.version}, exchanging for {date(day)}"
 }
 
+pub fn listing(name: Str, chain: Chain) -> Text { "{name}: {stage(chain)}" }
+
 pub fn permission(name: Str, expires: Moment) -> Text {
   "{name}: permission until {moment(expires)}"
 }

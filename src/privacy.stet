@@ -1,0 +1,109 @@
+// Proves that a conveyancer can't see or change another's chains. Nothing calls this code.
+//
+// A request is made in two worlds that have only the caller's own chains in common. It gets the
+// same reply in both, and leaves them alike in that way, so the same goes for the next request.
+import ./names { Name }
+import ./protocol { Read, Write }
+import ./refusal { Refusal }
+import ./session { chain_lines, Session }
+import ./state { State }
+
+pub data World { state: State, session: Session }
+
+// Other conveyancers' chains may differ in any way. So may the serial numbers, which count theirs.
+spec fn are_alike(one: World, other: World) -> Bool {
+  caller = one.session.conveyancer
+  same_chain_is_open = match (one.session.open, other.session.open) {
+    (none, none) => true
+    (some(handle), some(twin)) =>
+      handle.key == twin.key and one.state.is_current(handle) == other.state.is_current(twin)
+    else => false
+  }
+
+  other.session.conveyancer == caller
+    and same_chain_is_open
+    and have_same_chains(caller, one.state, other.state)
+}
+
+spec fn have_same_chains(conveyancer: Text, one: State, other: State) -> Bool {
+  every key: (Text, Name) {
+    if key.0 == conveyancer { identical(one.chain_at(key), other.chain_at(key)) }
+  }
+}
+
+// A refusal could give something away too, so it's compared in full.
+type Outcome = replied(Text) | refused(Refusal)
+
+fn World.look_up(edit self, request: Read, now: Moment) -> Outcome {
+  answer = @session.look_up(@state, request, now) catch refusal { return :refused(refusal) }
+  @session = answer.session
+  :replied(answer.reply)
+}
+
+fn World.change(edit self, request: Write, now: Moment) -> Outcome {
+  answer = @session.change(edit @state, request, now) catch refusal { return :refused(refusal) }
+  @session = answer.session
+  :replied(answer.reply)
+}
+
+pub fn reads_reveal_nothing(
+  edit one: World,
+  edit other: World,
+  request: Read,
+  now: Moment,
+) -> ProofOnly<Bool> fails nothing {
+  proved require are_alike(one, other)
+  claim result
+
+  list_both(one.session.conveyancer, one.state, other.state)
+  outcomes = (one.look_up(request, now), other.look_up(request, now))
+  prove if request is :open(_) { outcomes.0 == outcomes.1 }
+  prove if request is :chains { outcomes.0 == outcomes.1 }
+  prove if request is :query(_) { outcomes.0 == outcomes.1 }
+  proof_only(outcomes.0 == outcomes.1 and are_alike(one, other))
+}
+
+pub fn writes_reveal_nothing(
+  edit one: World,
+  edit other: World,
+  request: Write,
+  now: Moment,
+) -> ProofOnly<Bool> fails nothing {
+  proved require are_alike(one, other)
+  claim result
+
+  list_both(one.session.conveyancer, one.state, other.state)
+  outcomes = (one.change(request, now), other.change(request, now))
+  prove if request is :new(_) { outcomes.0 == outcomes.1 }
+  prove if request is :discard(_) { outcomes.0 == outcomes.1 }
+  prove if request is :command(_) { outcomes.0 == outcomes.1 }
+  prove if request is :new(_) { are_alike(one, other) }
+  prove if request is :discard(_) { are_alike(one, other) }
+  prove if request is :command(_) { are_alike(one, other) }
+  proof_only(outcomes.0 == outcomes.1 and are_alike(one, other))
+}
+
+pub fn writes_leave_others_alone(
+  edit world: World,
+  request: Write,
+  now: Moment,
+  bystander: Text,
+) -> ProofOnly<Bool> fails nothing {
+  claim result
+
+  if bystander == world.session.conveyancer { return proof_only(true) }
+  _ = world.change(request, now)
+  proof_only(have_same_chains(bystander, old world.state, world.state))
+}
+
+// Lists the conveyancer's keys in each state, to show that CHAINS and the quota find the same ones.
+fn list_both(conveyancer: Text, one: State, other: State) {
+  proved require have_same_chains(conveyancer, one, other)
+  claim chain_lines(one, conveyancer) == chain_lines(other, conveyancer)
+  claim one.chain_count(conveyancer) == other.chain_count(conveyancer)
+
+  _keys = (one.keys_of(conveyancer), other.keys_of(conveyancer))
+  proof same_members_sorted(_keys.0, _keys.1, (a, b) => a < b)
+  _lines = (chain_lines(one, conveyancer), chain_lines(other, conveyancer))
+  prove _lines.0.size == _lines.1.size and every at, line in _lines.0 { line == _lines.1[at] }
+}
