@@ -2,11 +2,16 @@
 // 2027-03-01, just after 09:00.
 import server/scenarios { move_clock, power_loss, set_disk_fault, start, write_bytes }
 import ./helpers { is_ok, sample }
+import ./protocol
+import ./reply
+import ./session { Session }
+import ./state { State }
 
 with scenarios
 
 fn with_server(scenario: fn()) {
-  tokens = "TOKENS=pat:token-of-pat-0123456789,sam:token-of-sam-0123456789"
+  pairs = ["pat", "patrick", "sam"].map(name => "{name}:token-of-{name}-0123456789")
+  tokens = "TOKENS={pairs.join(",")}"
   scenarios.run(main, settings: ["--listen", "127.0.0.1:8090", tokens], scenario)
 }
 
@@ -195,5 +200,96 @@ test "a committed chain can be discarded only after its moving day" {
     move_clock(24h)
     expect send("desk", "DISCARD elm") == "OK discarded elm"
     expect send("desk", "CHAINS") == "  oak: drafting\nOK 1 chain"
+  })
+}
+
+// ## Keeping conveyancers apart
+
+// One name begins with the other, and Pat has two connections.
+table Desk | conveyancer: Str {
+  office   | "pat"
+  home     | "pat"
+  rival    | "patrick"
+}
+
+table Task | lines: Str {
+  start    | "NEW elm; HOUSEHOLD ann 50; HOUSEHOLD ben 0; SALE flat ben ann 40 4"
+  another  | "NEW oak"
+  open     | "OPEN elm"
+  discard  | "DISCARD elm"
+  amend    | "PRICE flat 30; REVOKE ann"
+  exchange | "DATES ann 2027-03-19; DATES ben 2027-03-19; EXCHANGE 2027-03-19"
+  commit   | "PERMIT ann 6 2027-03-02T00:00:00Z; PERMIT ben 6 2027-03-02T00:00:00Z; COMMIT"
+  look     | "CHAINS; SHOW; DAYS; CHECK 2027-03-19; TRACE; STATEMENT ann; STATUS"
+}
+
+// A server for each conveyancer, which nobody else has ever used.
+data OwnServers { states: Map<Text, State> = Map(), sessions: List<Session> }
+
+fn OwnServers.respond(edit self, desk: Desk, line: Str) -> Text {
+  edit own = @states.get_or_insert(desk.conveyancer, State())
+  edit current = @sessions[Int(desk)]
+  if protocol.chooses_chain(line) { current.close_chain() }
+  answer = match protocol.parse(line) {
+    :read(request) => current.look_up(own, request, Clock.now())
+    :write(request) => current.change(edit own, request, Clock.now())
+    :help | :quit => panic("no task sends that")
+  }
+
+  current = answer.session
+  answer.reply
+}
+
+// The real server commits a moment after the model does.
+fn without_commit_times(answer: Str) -> List<Text> {
+  answer.trim_end()
+    .split(' ')
+    .filter(word => not word.starts_with("2027-03-01T"))
+    .map(word => copy word)
+}
+
+fn compare_with_own_servers(steps: [(Desk, Task)]) {
+  for desk in Desk.all { sign_in(desk.name, desk.conveyancer) }
+
+  var alone = OwnServers { sessions: Desk.all.map(desk => Session(desk.conveyancer)) }
+  for (desk, task) in steps + Desk.all.map(desk => (desk, Task.look)) {
+    for line in task.lines.split(';') {
+      expected = alone.respond(desk, line) catch refusal { reply.refused(refusal) }
+      expect without_commit_times(send(desk.name, line)) == without_commit_times(expected)
+    }
+  }
+}
+
+type Steps = List<(Desk, Task)> where it.size <= 20
+
+test "each conveyancer gets the replies that a server of their own would give" (steps: Steps) {
+  with_server(() => compare_with_own_servers(steps))
+}
+
+test "nothing that a conveyancer tries shows or disturbs another's chain, at any stage" {
+  (owner, other) = each((Desk.office, Desk.rival), (Desk.rival, Desk.office))
+  var steps = List<(Desk, Task)>()
+  for stage in [Task.start, :exchange, :commit] {
+    steps.push((owner, stage))
+    for task in Task.all[..] + [Task.open, :discard] { steps.push((other, task)) }
+  }
+
+  with_server(() => {
+    compare_with_own_servers(steps)
+    expect send(owner.name, "STATUS").contains("OK committed at ")
+  })
+}
+
+test "conveyancers who use one name at the same time each get their own chain" {
+  with_server(() => {
+    names = ["pat", "patrick", "sam"]
+    for name in names { sign_in(name, name) }
+    simulate(only: [], () => {
+      _ = tasks.map(names, name => send_all(name, ["NEW elm", "HOUSEHOLD client-of-{name} 1"]))
+    })
+
+    for name in names {
+      expect send(name, "SHOW") == "  HOUSEHOLD client-of-{name} 1.00\nOK 1 household, 0 sales"
+    }
   })
 }

@@ -18,6 +18,8 @@ pub type State { files: store.Table<(Text, Name), File> = store.Table(), last_se
 
 pub State is store.Tables
 
+pub fn State.new() -> State { State {} }
+
 pub const database = saved_state.Database<State>.new()
 
 pub State is saved_state.Stored {
