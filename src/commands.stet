@@ -45,7 +45,7 @@ pub fn run(edit chain: Chain, command: Command, now: Moment) -> Text {
   }
 }
 
-spec fn is_valid(command: Command, chain: Chain, now: Moment) -> Bool {
+pub spec fn is_valid(command: Command, chain: Chain, now: Moment) -> Bool {
   chain.committed_at is none and match command {
     :amend(amendment) => amendments.is_valid(amendment, chain.plan)
     :exchange(day) => holdups.is_workable(chain.plan, day, calendar.today(now))
@@ -55,7 +55,7 @@ spec fn is_valid(command: Command, chain: Chain, now: Moment) -> Bool {
   }
 }
 
-spec fn was_done(command: Command, before: Chain, after: Chain, now: Moment) -> Bool {
+pub spec fn was_done(command: Command, before: Chain, after: Chain, now: Moment) -> Bool {
   match command {
     :amend(amendment) => amendments.was_made(amendment, before.plan, after.plan)
     :exchange(day) => after.day == day

@@ -1,4 +1,5 @@
 // What a signed-in conveyancer's requests do to the saved chains, and the replies that they get.
+import ./chain { Chain }
 import ./commands
 import ./protocol { Read, Write }
 import ./queries
@@ -34,6 +35,14 @@ pub fn Session.look_up(self, state: State, request: Read, now: Moment) -> Answer
 pub fn Session.change(self, edit state: State, request: Write, now: Moment) -> Answer {
   claim if succeeds { result.session.conveyancer == @conveyancer }
 
+  // A valid command is carried out on the chain that's open, and what comes of it is stored.
+  claim if request is :command(command) and @open_chain(old state) is some(before) {
+    succeeds == commands.is_valid(command, before, now)
+      and if succeeds {
+        @open_chain(state) is some(after) and commands.was_done(command, before, after, now)
+      }
+  }
+
   match request {
     :new(name) => @opened(name, state.create(@conveyancer, name))
     :discard(name) => {
@@ -43,6 +52,10 @@ pub fn Session.change(self, edit state: State, request: Write, now: Moment) -> A
     :command(command) =>
       @answer(state.update(@handle(), chain => commands.run(edit chain, command, now)))
   }
+}
+
+spec fn Session.open_chain(self, state: State) -> Chain? {
+  if @open is some(handle) and state.is_current(handle) { state.chain_at(handle.key) } else { none }
 }
 
 pub fn chain_lines(state: State, conveyancer: Str) -> List<Text> {

@@ -23,7 +23,7 @@ pub fn State.new() -> State { State {} }
 pub const database = saved_state.Database<State>.new()
 
 pub State is saved_state.Stored {
-  // This runs after every change, and nothing is saved if it's broken.
+  // This is proved for every change. It also runs after each, and nothing is saved if it's broken.
   fn rules(before: State, after: State, edit tx: saved_state.Tx) {
     contracts_stand = after.files.all_changes(before.files, (_, was, now) => {
       old_file = was else return true
@@ -32,10 +32,11 @@ pub State is saved_state.Stored {
         or (now is none and old_file.chain.day is some(day) and day < calendar.today(tx.now))
     })
 
-    tx.guard_rule(
+    kept = tx.keeps_rule(
       "a committed chain never changes, and is kept until after moving day",
       contracts_stand,
     )
+    proved require kept
   }
 }
 
@@ -56,13 +57,20 @@ pub fn State.create(edit self, conveyancer: Str, name: Name) -> Handle {
 }
 
 pub fn State.discard(edit self, conveyancer: Str, name: Name, now: Moment) {
+  claim succeeds
+    == ((old self).chain_at((conveyancer, name)) is some(found) and not is_binding(found, now))
+  claim if succeeds { @chain_at((conveyancer, name)) is none }
+
   chain = @chain(@open(conveyancer, name))
-  today = calendar.today(now)
-  if chain.contracts().any(contract => contract.day >= today) {
+  if chain.committed_at is not none and chain.moving_day() >= calendar.today(now) {
     fail Refusal(:stage, "a committed chain is kept until after its moving day")
   }
 
   @files.remove((conveyancer, name))
+}
+
+spec fn is_binding(chain: Chain, now: Moment) -> Bool {
+  chain.committed_at is not none and chain.day is some(day) and calendar.today(now) <= day
 }
 
 // The keys of a conveyancer's chains, in order.

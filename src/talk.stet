@@ -5,6 +5,7 @@ import server/auth_throttle
 import server/config
 import server/listener
 import server/rules
+import server/saved_state
 import ./protocol { Read, Request, Write }
 import ./refusal { Refusal }
 import ./reply
@@ -19,6 +20,18 @@ pub const options: listener.Options = listener.Options { shutdown_timeout: 4s }
 type Conversation { session: Session, has_ended: Bool = false }
 
 pub fn handle_connection(edit connection: listener.Connection, tokens: config.Tokens) {
+  // Every request is made as the conveyancer whose token this connection gave.
+  claim before look_up(asker, _) {
+    any sign_in(_, _, _) returned name { name == asker.conveyancer }
+  }
+
+  claim before save(asker, _) {
+    any sign_in(_, _, _) returned name { name == asker.conveyancer }
+  }
+
+  // It has no other way to the saved chains.
+  claim never uses saved_state.Store except [look_up, save]
+
   connection.mark_idle()
   first_line = connection.read_line(max_line_size)
   conveyancer = sign_in(connection.socket, first_line, tokens) catch refusal {
@@ -37,6 +50,8 @@ pub fn handle_connection(edit connection: listener.Connection, tokens: config.To
 
 // Returns the conveyancer's name.
 fn sign_in(socket: net.Conn, line: [u8], tokens: config.Tokens) -> Text {
+  claim if succeeds { auth_throttle.verify_token_text returned :valid(result) }
+
   token = protocol.parse_login(line) else fail Refusal(:login, "begin with LOGIN token")
   match auth_throttle.verify_token_text(socket, token, tokens) {
     :valid(conveyancer) => conveyancer
