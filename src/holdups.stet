@@ -32,16 +32,36 @@ pub fn find(plan: Plan, day: time.Date, today: time.Date) -> List<Holdup> {
   // A day is workable exactly when it suits the banks and every household of one whole chain.
   claim result.is_empty() == is_workable(plan, day, today)
 
+  // It names each household that can't move, and blames no other.
+  claim every name, _ in plan.households {
+    blames(result, name) == not can_move(plan.position(name), day)
+  }
+
   var found = List<Holdup>()
   if plan.sales.is_empty() { found.push(:no_sales) }
   if plan.tops().size > 1 { found.push(:in_pieces(plan.tops())) }
   if day < today { found.push(:day_has_passed) }
   if not calendar.is_working_day(day) { found.push(:banks_closed) }
   for name, _ in plan.households {
-    for problem in problems(plan.position(name), day) { found.push(:household(name, problem)) }
+    invariant every other, _ in plan.households {
+      blames(found, other) == (not _rest.has(other) and not can_move(plan.position(other), day))
+    }
+
+    found.append(caused_by(plan.position(name), day))
   }
 
   found
+}
+
+fn caused_by(position: Position, day: time.Date) -> List<Holdup> {
+  claim result.is_empty() == can_move(position, day)
+  claim every holdup in result { holdup is :household(name, _) and name == position.name }
+
+  problems(position, day).map(problem => Holdup.household(position.name, problem))
+}
+
+spec fn blames(found: [Holdup], name: Name) -> Bool {
+  any holdup in found { holdup is :household(blamed, _) and blamed == name }
 }
 
 pub spec fn is_workable(plan: Plan, day: time.Date, today: time.Date) -> Bool {
