@@ -84,7 +84,7 @@ pub fn Chain.amend(edit self, plan: Plan) {
     }
   }
 
-  // So does a household whose savings, offer, debts or dates change.
+  // A household has to be asked again if its savings, offer, debts or dates change.
   claim every name, _ in @permissions {
     @plan.households.get(name) == (old @plan).households.get(name)
   }

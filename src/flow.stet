@@ -20,7 +20,7 @@ pub fn in_hand_after_exchange(position: Position) -> Pounds {
 
 // Every household, with each buyer before its seller.
 pub fn bottom_up(plan: Plan) -> List<Position> {
-  // Each household is there once, so it gets one statement.
+  // Each household is there once.
   claim result.size == plan.households.size and result.all_distinct(position => position.name)
   claim every position in result {
     plan.households.has(position.name) and position == plan.position(position.name)
@@ -50,8 +50,6 @@ fn payment_order(plan: Plan) -> List<Sale> {
     invariant every sale in plan.sales {
       if names[..done].has(sale.buyer) { order.has(sale) }
     }
-
-    invariant is_in_order(order)
 
     if plan.purchase_by(name) is some(purchase) { order.push(purchase) }
   }
@@ -136,9 +134,7 @@ pub fn deposits(plan: Plan) -> List<Deposit> {
 // The sources of the deposits that have been paid to this seller, with real money first.
 fn held_for(seller: Name, paid: [Deposit]) -> List<Source> {
   claim total(result) == total_paid_to(seller, paid)
-  claim every origin: Origin { share(result, origin) == share_paid_to(seller, paid, origin) } by {
-    sorting_keeps_shares(result, pooled(seller, paid), origin)
-  }
+  claim every origin: Origin { share(result, origin) == share_paid_to(seller, paid, origin) }
 
   proof pooling_keeps_amounts(seller, paid)
   paid

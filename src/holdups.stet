@@ -148,7 +148,6 @@ fn candidates(plan: Plan, first: time.Date, today: time.Date) -> List<Candidate>
       and every j in 0..i { result[j].day < candidate.day }
   }
 
-  proof days_are_numbered_in_order()
   var found = List<Candidate>()
   for offset in 0..days_searched {
     spec next = time.epoch_day(first) + offset
@@ -167,31 +166,12 @@ fn candidates(plan: Plan, first: time.Date, today: time.Date) -> List<Candidate>
     }
 
     day = first.plus_days(offset) else break  // The calendar ends with the year 9999.
-    proof time.date_round_trip_from_day(next)
     if calendar.is_working_day(day) {
       found.push(Candidate { day, holdups: find(plan, day, today) })
     }
   }
 
   found
-}
-
-proof fn days_are_numbered_in_order() {
-  claim every day: time.Date { time.epoch_day(day) <= 2_932_896 } by {
-    time.epoch_day_round_trip(day)
-  }
-
-  claim every day: time.Date {
-    every other: time.Date {
-      (day < other) == (time.epoch_day(day) < time.epoch_day(other))
-    }
-  } by {
-    time.epoch_day_is_monotonic(day, other)
-  }
-
-  claim every day: time.Date { time.date_of_epoch_day(time.epoch_day(day)) == day } by {
-    time.epoch_day_round_trip(day)
-  }
 }
 
 // The day that most households can make. Ties go to the fewest holdups, and then to the earliest.

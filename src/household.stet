@@ -36,7 +36,6 @@ pub fn Debt.due_on(self, day: time.Date) -> Pounds {
   }
 
   interest = @interest else return @amount
-  proof time.epoch_day_is_monotonic(interest.as_of, day)
   @amount + interest.daily * max(day.day_number() - interest.as_of.day_number(), 0)
 }
 

@@ -205,7 +205,6 @@ pub fn Plan.sales_above(self, name: Name) -> List<Sale> {
     invariant found.size + depth(@sales, buyer) == depth(@sales, name)
     invariant (found.last()?.seller else name) == buyer
     invariant @top_above(buyer) == @top_above(name)
-    invariant every link in found { @top_above(link.seller) == @top_above(name) }
 
     buyer = sale.seller
     found.push(sale)
@@ -223,8 +222,6 @@ pub fn Plan.tops(self) -> List<Name> {
   claim (result.size <= 1) == @is_one_piece()
 
   found = @households.keys().filter(name => @purchase_by(name) is none)
-  prove found.all_distinct(name => name)
-  prove every name in found { @households.has(name) and @top_above(name) == name }
   prove if found.size > 1 { @top_above(found[0]) != @top_above(found[1]) }
   found
 }

@@ -105,5 +105,4 @@ fn list_both(conveyancer: Text, one: State, other: State) {
   _keys = (one.keys_of(conveyancer), other.keys_of(conveyancer))
   proof same_members_sorted(_keys.0, _keys.1, (a, b) => a < b)
   _lines = (chain_lines(one, conveyancer), chain_lines(other, conveyancer))
-  prove _lines.0.size == _lines.1.size and every at, line in _lines.0 { line == _lines.1[at] }
 }

@@ -5,16 +5,6 @@ proof fn same_sales(sales: [Sale], others: [Sale]) {
   require sales.all_distinct(sale => sale.buyer), others.all_distinct(sale => sale.buyer)
   require every sale in sales { others.has(sale) }, every sale in others { sales.has(sale) }
   claim is_permutation(sales, others)
-
-  prove every sale: Sale { sales.count_of(sale) == others.count_of(sale) } by {
-    is_there_once(sales, sale)
-    is_there_once(others, sale)
-  }
-}
-
-proof fn is_there_once(sales: [Sale], sale: Sale) {
-  require sales.all_distinct(each => each.buyer)
-  claim sales.count_of(sale) == Int(sales.has(sale))
 }
 
 // When a buyer's turn comes, it has been paid every deposit on its own sales.
@@ -27,9 +17,7 @@ proof fn has_been_paid(plan: Plan, order: [Sale], paid: [Deposit]) {
   claim total_paid_to(buyer, paid) == deposits_due_to(buyer, plan.sales)
 
   sources_add_up(buyer, paid)
-  prove every sale in order[paid.size..] { sale.seller != buyer }
   prove deposits_due_to(buyer, order[paid.size..]) == 0
-  prove deposits_due_to(buyer, order[..paid.size]) == deposits_due_to(buyer, order)
 }
 
 proof fn sources_add_up(seller: Name, paid: [Deposit]) {
@@ -57,15 +45,9 @@ proof fn pooling_keeps_amounts(seller: Name, paid: [Deposit]) {
   if paid.last() is some(last) {
     earlier = paid[..paid.size - 1]
     pooling_keeps_amounts(seller, earlier)
-    prove paid == earlier + [last]
     prove pooled(seller, paid)
       == pooled(seller, earlier) + if last.sale.seller == seller { last.sources } else { [] }
   }
-}
-
-proof fn sorting_keeps_shares(sorted: [Source], sources: [Source], origin: Origin) {
-  require is_permutation(sorted, sources)
-  claim share(sorted, origin) == share(sources, origin)
 }
 
 // ## Passing money on doesn't make more of it

@@ -30,6 +30,7 @@ proof fn joining_makes_no_circle(before: Plan, added: Sale, sales: [Sale]) {
   require before.purchase_by(added.buyer) is none, before.top_above(added.seller) != added.buyer
   claim has_no_circle(sales)
 
+  // Both sides of an earlier sale are in one piece, so they move together.
   prove every sale in before.sales {
     before.top_above(sale.buyer) == before.top_above(sale.seller)
   }
@@ -56,7 +57,6 @@ proof fn ranking_rules_out_circles(sales: [Sale], rank: fn(Name) -> Int) {
     links_followed(sales, sale.buyer, sales.size)
       == links_followed(sales, sale.seller, sales.size) + 1
   } by {
-    fewer_sales_further_up(sales, rank, rank(sale.seller), rank(sale.buyer))
     walk_reaches_top(sales, rank, sale.seller, sales.size - 1)
   }
 }
@@ -69,14 +69,6 @@ proof fn walk_reaches_top(sales: [Sale], rank: fn(Name) -> Int, name: Name, limi
   claim links_followed(sales, name, limit + 1) == links_followed(sales, name, limit)
 
   if sales.find_where(sale => sale.buyer == name) is some(at) {
-    fewer_sales_further_up(sales, rank, rank(sales[at].seller), rank(name))
     walk_reaches_top(sales, rank, sales[at].seller, limit - 1)
   }
-}
-
-proof fn fewer_sales_further_up(sales: [Sale], rank: fn(Name) -> Int, upper: Int, lower: Int) {
-  require upper < lower
-  claim sales.count(sale => rank(sale.buyer) <= upper)
-      + sales.count(sale => rank(sale.buyer) == lower)
-    <= sales.count(sale => rank(sale.buyer) <= lower)
 }
