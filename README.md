@@ -75,14 +75,37 @@ A reply is any number of indented lines, and then `OK …` or `ERR code: …` (s
 
 ## What's proved
 
-These are about the functions that hold and change one chain, for calls that return.
+The proofs begin with a request that has been parsed, and cover calls that return. They take the store's word for how its tables work, and the server's clock and the calendar as given.
+
+**Commitment and permissions** (src/chain.stet)
 - Nobody is committed to buying unless each of their sales in the chain is committed for the same day.
 - The buyer and seller of each contract both have a permission on record for that price, deposit and day, and it was still in time when the chain committed.
-- Changing a sale cancels its buyer's and seller's permissions, changing a household's details cancels its own, and changing the moving day cancels them all. The others are kept. A permission isn't accepted for an earlier version of the chain.
-- A chain commits exactly when its day is workable and every permission is in time. Each household is then free that day, its offer is in date, and it can pay its deposit, its purchase and its debts. After that, nothing in the chain changes.
-- A statement's money in equals its money out. The line that balances it is exactly the savings, loan and sale prices, less the purchase price and debts.
-- The sources that are traced for a deposit add up to it.
+- Changing a sale cancels its buyer's and seller's permissions, changing a household's details cancels its own, and changing the moving day cancels them all. The others are kept. `PERMIT` and `REVOKE` affect only the household that they name.
+- Only `COMMIT` commits a chain, and does so exactly when its day is workable and every permission is in time. Each household is then free that day, any offer that it draws is in date, and it can pay its deposit, its purchase and its debts.
+- After that, no request changes the chain, or deletes it until moving day is over. That's also checked on every save.
 
-**Checked on every save:** a committed chain isn't replaced, and isn't deleted until after its moving day.
+**Valid commands are accepted** (src/commands.stet, src/amendments.stet)
+- Until a chain is committed, `EXCHANGE` is accepted for any workable day, and `REVOKE` for any of its households. After `EXCHANGE`, so is a `PERMIT` for the latest version that expires after now, and by the end of moving day. Any others are refused.
+- A change to a household or a sale is accepted exactly when it fits the chain and the limits, and changes just the entry that it names.
+- A refused command changes nothing. A valid one may still get `ERR down` if it can't be saved.
 
-**Only tested:** daily interest, which offer a statement counts, bank holidays and London's date, spotting a circle or a chain in pieces, the search for days, whose money each part of a deposit is, reading commands and wording replies, that each command calls the right function, keeping conveyancers apart, and surviving races, crashes and a failing disk.
+**Links** (src/plan.stet)
+- The sales never form a circle, nobody buys two homes, and no home is sold twice in a chain. Saved chains are also checked for these as they're read.
+- Following the links always reaches a top, and a day is workable only if every household's lead to the same one.
+
+**Money** (src/statement.stet, src/flow.stet), up to the figures that are handed over to be printed
+- A statement has exactly the household's savings, its whole offer if it buys, the deposit and balance of each sale and purchase, each debt as it stands that day, and what's left over or short. Its money in equals its money out, and a buyer and a seller see the same deposit and balance.
+- A debt is its quoted amount, plus the daily interest for each day after the quote.
+- Every sale's deposit is traced once, and its sources add up to it. Whatever the deposits that the buyer receives don't cover comes from its savings, as far as they go, and just the rest is called missing from it.
+- Any other part of a deposit came to the buyer in the deposits on its own sales. No part grows on its way up, and no deposit takes more from a household than its savings.
+
+**Days** (src/holdups.stet), up to the lists that are handed over to be printed
+- From its first day, the search behind `DAYS` finds every workable day of the 366 and no other, once each and in order.
+- A day's holdups name each household that can't move, and none that can.
+
+**Keeping conveyancers apart** (src/privacy.stet, src/talk.stet)
+- A connection reaches the saved chains only as the conveyancer that the token check named.
+- The text of a reply or a refusal is the same whatever chains other conveyancers have, and no request changes theirs.
+- That leaves out how long a reply takes, and the disk, memory and connections that everyone shares. One conveyancer who uses those up can cause another's `ERR down` or "the server is busy".
+
+**Only tested:** bank holidays, London's date and the end of its day, which day `DAYS` starts from and which is closest, the reason that's given for each holdup, whose money is passed on first when a buyer receives more than its own deposit, the moving-day half of `TRACE`, reading commands and wording replies, that each query prints the right function's answer, that a connection can't reach a new chain with a discarded one's name, and surviving races, crashes and a failing disk.
