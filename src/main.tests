@@ -190,6 +190,26 @@ test "a connection whose chain was discarded can't reach a new one of the same n
   })
 }
 
+test "agreeing to a discarded chain's statement doesn't permit the chain that took its name" {
+  with_server(() => {
+    enter_elm("desk")
+    send_all("desk", ["EXCHANGE 2027-03-19"])
+    expect send("desk", "STATEMENT ann").contains("\nOK version 17, ")
+
+    // While Ann thinks it over, a colleague enters the chain again, with her price 3,000 higher.
+    sign_in("colleague")
+    send_all("colleague", ["DISCARD elm"])
+    power_loss()
+    start([])
+    sign_in("after")
+    dearer = sample.map(line => line.replace("ann 200,000", "ann 203,000"))
+    send_all("after", ["NEW elm"] + dearer + ["EXCHANGE 2027-03-19"])
+
+    open_elm("later")
+    expect send("later", "PERMIT ann 17 2h").starts_with("ERR stale: ")
+  })
+}
+
 test "a committed chain can be discarded only after its moving day" {
   with_server(() => {
     get_ready("desk")
