@@ -7,6 +7,7 @@ import ./refusal { Refusal }
 import ./reply
 import ./state { Handle, State }
 import ./wording
+import ./names { Name }
 
 pub type Session { pub readonly conveyancer: Text, pub readonly open: Handle? = none }
   // The chain that's open is the conveyancer's own.
@@ -41,6 +42,14 @@ pub fn Session.change(self, edit state: State, request: Write, now: Moment) -> A
       and if succeeds {
         @open_chain(state) is some(after) and commands.was_done(command, before, after, now)
       }
+  }
+
+  // Under one name, a version never comes back with other terms, even if the chain is discarded.
+  claim every key: (Text, Name) { state.version_at(key) >= (old state).version_at(key) }
+  claim every key: (Text, Name) {
+    if (old state).chain_at(key) is some(before) and state.version_at(key) == before.version {
+      state.chain_at(key) is some(after) and after.plan == before.plan and after.day == before.day
+    }
   }
 
   match request {

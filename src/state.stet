@@ -87,6 +87,9 @@ pub fn State.keys_of(self, conveyancer: Str) -> List<(Text, Name)> {
 
 pub spec fn State.chain_at(self, key: (Text, Name)) -> Chain? { @files.row(key)?.chain }
 
+// The version of the chain with this key, or else the one at which it would begin.
+pub spec fn State.version_at(self, key: (Text, Name)) -> Int { @chain_at(key)?.version else 0 }
+
 pub spec fn State.chain_count(self, conveyancer: Str) -> Int {
   @files.count_in(:under(conveyancer))
 }
