@@ -29,6 +29,7 @@
 - `PRICE` keeps the deposit unless it's given a new one.
 - Any change to a household's savings, offer, debts or dates cancels its permission, even a change for the better. Changing something back restores nothing, and entering the same value again cancels nothing.
 - A permission ends at the instant that it expires, by the server's clock, and can't run past the end of moving day. A new one replaces the old.
+- A new chain begins at version 0, or just above the highest version that its conveyancer has discarded. So a discarded chain's statement can't permit one that takes its name.
 - The last permission doesn't commit the chain. Only `COMMIT` does.
 - With no workable day, the closest is the one that most households can make, then the one with the fewest holdups, and then the earliest.
 - After a refused `NEW` or `OPEN`, no chain is open.

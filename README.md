@@ -9,7 +9,7 @@ A TCP console that takes a chain of dependent house sales to a common moving day
 
 `TOKENS` lists the conveyancers, as `name:token` pairs with commas between them. Each sees only their own chains, which are saved in the `--data` folder. Nothing is encrypted, so use a tunnel to reach it from another machine.
 
-Connect with any line client, such as `nc 127.0.0.1 7000`, and type this (after 19 March 2027, use later dates):
+Connect with any line client, such as `nc 127.0.0.1 7000`, and type this (after 19 March 2027, use later dates, and if you've discarded a chain, use the versions that the replies give):
 
     LOGIN replace-with-a-random-token
     NEW elm-road
@@ -81,6 +81,7 @@ The proofs begin with a request that has been parsed, and cover calls that retur
 - Nobody is committed to buying unless each of their sales in the chain is committed for the same day.
 - The buyer and seller of each contract both have a permission on record for that price, deposit and day, and it was still in time when the chain committed.
 - Changing a sale cancels its buyer's and seller's permissions, changing a household's details cancels its own, and changing the moving day cancels them all. The others are kept. `PERMIT` and `REVOKE` affect only the household that they name.
+- Under one chain's name, a version never comes back with other terms, even after `DISCARD` and `NEW`. Chains with different names can be at the same version.
 - Only `COMMIT` commits a chain, and does so exactly when its day is workable and every permission is in time. Each household is then free that day, any offer that it draws is in date, and it can pay its deposit, its purchase and its debts.
 - After that, no request changes the chain, or deletes it until moving day is over. That's also checked on every save.
 

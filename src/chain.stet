@@ -21,7 +21,7 @@ pub data HeldUp { holdups: List<Holdup> }
 pub type Chain {
   pub readonly plan: Plan = Plan(),
   pub readonly day: time.Date? = none,  // The moving day, once exchange mode has begun.
-  pub readonly version: Int = 0,        // Counts the changes to the plan and the day.
+  pub readonly version: Int = 0,        // Goes up with each change to the plan or the day.
   pub readonly permissions: Map<Name, Permission> = Map(),
   cancelled: Set<Name> = Set(),  // Those whose latest permission was ended by a change.
   pub readonly committed_at: Moment? = none,
@@ -64,7 +64,7 @@ pub type Chain {
 
 pub Chain is store.Row
 
-pub fn Chain.new() -> Chain { Chain {} }
+pub fn Chain.new(version: Int = 0) -> Chain { Chain { version } }
 
 pub fn has_terms(plan: Plan, name: Name, terms: Position) -> Bool {
   plan.households.has(name) and plan.position(name) == terms

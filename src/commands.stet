@@ -25,6 +25,13 @@ pub fn run(edit chain: Chain, command: Command, now: Moment) -> Text {
   claim command is :exchange(_) or chain.day == old chain.day
   claim command is :commit or chain.committed_at == old chain.committed_at
 
+  // Other terms have a later version.
+  claim if chain.plan == old chain.plan and chain.day == old chain.day {
+    chain.version == old chain.version
+  } else {
+    chain.version > old chain.version
+  }
+
   // A permission comes only from a PERMIT that names the household.
   claim every name, permission in chain.permissions {
     (old chain.permissions).get(name) == permission

@@ -207,6 +207,8 @@ test "agreeing to a discarded chain's statement doesn't permit the chain that to
 
     open_elm("later")
     expect send("later", "PERMIT ann 17 2h").starts_with("ERR stale: ")
+    expect send("later", "STATEMENT ann").contains("\nOK version 35, ")
+    send_all("later", ["PERMIT ann 35 2h"])
   })
 }
 
@@ -239,7 +241,7 @@ table Task | lines: Str {
   discard  | "DISCARD elm"
   amend    | "PRICE flat 30; REVOKE ann"
   exchange | "DATES ann 2027-03-19; DATES ben 2027-03-19; EXCHANGE 2027-03-19"
-  commit   | "PERMIT ann 6 2027-03-02T00:00:00Z; PERMIT ben 6 2027-03-02T00:00:00Z; COMMIT"
+  commit   | "PERMIT ann LATEST 2027-03-02T00:00:00Z; PERMIT ben LATEST 2027-03-02T00:00:00Z; COMMIT"
   look     | "CHAINS; SHOW; DAYS; CHECK 2027-03-19; TRACE; STATEMENT ann; STATUS"
 }
 
@@ -260,6 +262,13 @@ fn OwnServers.respond(edit self, desk: Desk, line: Str) -> Text {
   answer.reply
 }
 
+// The version of the chain that's open at this desk, or 0 if none is.
+fn OwnServers.latest_version(self, desk: Desk) -> Int {
+  own = @states.get(desk.conveyancer) else return 0
+  handle = @sessions[Int(desk)].open else return 0
+  (own.chain(handle) catch _ { return 0 }).version
+}
+
 // The real server commits a moment after the model does.
 fn without_commit_times(answer: Str) -> List<Text> {
   answer.trim_end()
@@ -273,7 +282,8 @@ fn compare_with_own_servers(steps: [(Desk, Task)]) {
 
   var alone = OwnServers { sessions: Desk.all.map(desk => Session(desk.conveyancer)) }
   for (desk, task) in steps + Desk.all.map(desk => (desk, Task.look)) {
-    for line in task.lines.split(';') {
+    for part in task.lines.split(';') {
+      line = part.replace("LATEST", "{alone.latest_version(desk)}")
       expected = alone.respond(desk, line) catch refusal { reply.refused(refusal) }
       expect without_commit_times(send(desk.name, line)) == without_commit_times(expected)
     }

@@ -26,7 +26,7 @@ spec fn are_alike(one: World, other: World) -> Bool {
 }
 
 spec fn have_same_chains(conveyancer: Text, one: State, other: State) -> Bool {
-  every key: (Text, Name) {
+  one.first_version(conveyancer) == other.first_version(conveyancer) and every key: (Text, Name) {
     if key.0 == conveyancer { identical(one.chain_at(key), other.chain_at(key)) }
   }
 }

@@ -14,7 +14,11 @@ data File { serial: Int, chain: Chain }
 // How a connection remembers the chain that it has open.
 pub type Handle { pub readonly key: (Text, Name), serial: Int }
 
-pub type State { files: store.Table<(Text, Name), File> = store.Table(), last_serial: Int = 0 }
+pub type State {
+  files: store.Table<(Text, Name), File> = store.Table(),
+  last_serial: Int = 0,
+  first_versions: store.Table<Text, Int> = store.Table(),  // For those who have discarded a chain.
+}
 
 pub State is store.Tables
 
@@ -52,7 +56,8 @@ pub fn State.create(edit self, conveyancer: Str, name: Name) -> Handle {
   }
 
   @last_serial += 1
-  @files.insert((conveyancer, name), File { serial: @last_serial, chain: Chain() })
+  chain = Chain(@first_version(conveyancer))
+  @files.insert((conveyancer, name), File { serial: @last_serial, chain })
   @open(conveyancer, name)
 }
 
@@ -66,7 +71,14 @@ pub fn State.discard(edit self, conveyancer: Str, name: Name, now: Moment) {
     fail Refusal(:stage, "a committed chain is kept until after its moving day")
   }
 
+  @first_versions.put(conveyancer, max(@first_version(conveyancer), chain.version + 1))
   @files.remove((conveyancer, name))
+}
+
+// A household may still have a discarded chain's statement, so a new chain begins above every
+// version that its conveyancer has discarded.
+pub fn State.first_version(self, conveyancer: Str) -> Int {
+  @first_versions.get(conveyancer) else 0
 }
 
 spec fn is_binding(chain: Chain, now: Moment) -> Bool {
@@ -88,7 +100,9 @@ pub fn State.keys_of(self, conveyancer: Str) -> List<(Text, Name)> {
 pub spec fn State.chain_at(self, key: (Text, Name)) -> Chain? { @files.row(key)?.chain }
 
 // The version of the chain with this key, or else the one at which it would begin.
-pub spec fn State.version_at(self, key: (Text, Name)) -> Int { @chain_at(key)?.version else 0 }
+pub spec fn State.version_at(self, key: (Text, Name)) -> Int {
+  @chain_at(key)?.version else @first_version(key.0)
+}
 
 pub spec fn State.chain_count(self, conveyancer: Str) -> Int {
   @files.count_in(:under(conveyancer))
