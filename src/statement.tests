@@ -40,6 +40,18 @@ test "an offer that has expired is still on a statement, but nobody is committed
     """
 }
 
+test "figures that count on money that won't be there say so" {
+  (savings, offer, warning) = each(
+    ("12,000", "190,000 2027-03-31", "8,000.00 short of the deposit"),
+    ("25,000", "180,000 2027-03-18", "the offer from county is good only until 2027-03-18"),
+    ("25,000", "280,000 2027-03-31", "the offer from county is for more than the price"),
+  )
+  var chain =
+    sample_with(["EXCHANGE 2027-03-19", "HOUSEHOLD ann {savings}", "OFFER ann county {offer}"])
+  expect ask(edit chain, "STATEMENT ann").contains("\n    WARNING: {warning}\nOK version ")
+  expect ask(edit chain, "TRACE").contains(" left over\n      WARNING: {warning}\n    ben: ")
+}
+
 test "the largest debts fit, at the end of the calendar" {
   var chain = sample_with(List.filled_by(20, i => "DEBT dev c{i} 1000000000 1000000000 0000-01-01"))
   expect ask(edit chain, "STATEMENT dev 9999-12-31").contains("total out 73,048,500,000,000,000.00")
