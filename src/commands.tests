@@ -63,6 +63,44 @@ fn printed_surplus(edit chain: Chain, name: Str) -> Int {
   surplus
 }
 
+type Coins = Int where 0 <= it <= 9
+
+// A household in the middle of a chain, whose own buyer has plenty.
+data Mover {
+  savings: Coins,
+  debt: Coins,
+  loan: Coins,
+  is_offer_in_date: Bool,
+  sells_for: (Coins, Coins),  // The deposit and the balance.
+  buys_for: (Coins, Coins),
+}
+
+fn shows_trouble(answer: Str) -> Bool {
+  ["SHORT", "MISSING", "WARNING"].any(alarm => answer.contains(alarm))
+}
+
+test "figures look sound exactly when the household's money doesn't hold up the day" (
+  mover: Mover,
+) {
+  (sale, purchase) = (mover.sells_for, mover.buys_for)
+  var chain = Chain()
+  enter(edit chain, [
+    "HOUSEHOLD ann 99",
+    "HOUSEHOLD ben {mover.savings}",
+    "HOUSEHOLD cara 0",
+    "DEBT ben agent {mover.debt}",
+    "OFFER ben bank {mover.loan} 2027-03-{if mover.is_offer_in_date { 19 } else { 18 }}",
+    "OFFER cara undrawn 99 2027-03-18",
+    "SALE flat ben ann {sale.0 + sale.1} {sale.0}",
+    "SALE terrace cara ben {purchase.0 + purchase.1} {purchase.0}",
+  ])
+  enter(edit chain, ["ann", "ben", "cara"].map(name => "DATES {name} 2027-03-19"))
+
+  is_held_up = ask(edit chain, "CHECK 2027-03-19") != "OK workable"
+  expect shows_trouble(ask(edit chain, "STATEMENT ben 2027-03-19")) == is_held_up
+  expect shows_trouble(ask(edit chain, "TRACE 2027-03-19")) == is_held_up
+}
+
 // ## Permissions
 
 type Party = ann | ben | cara | dev
