@@ -5,7 +5,7 @@
 - **Which permissions rely on a price?** Taken to be the buyer's and the seller's. Other households keep theirs, since their own figures are the same, and the whole chain's money is checked again when it commits.
 - **Whose law and calendar?** Taken to be those of England and Wales: pounds, London time, its bank holidays, and a deposit that a seller may pass up the chain.
 - **May households swap homes, or buy two?** Taken to be no. Money in a circle has no source to trace, and with two purchases nothing says which one a sale funds.
-- **Should a statement count an offer that will have expired?** Taken to be yes, so `STATEMENT` and `TRACE` show the figures as if it were extended, and give no warning. `CHECK` and `STATUS` name the offer, and it stops `EXCHANGE` and `COMMIT`.
+- **Should a statement count an offer that will have expired?** Taken to be yes, so `STATEMENT` and `TRACE` show the figures as if it were extended, with a warning. It stops `EXCHANGE` and `COMMIT`. The other way is to show the whole loan as a shortfall.
 
 ## Rules that must always hold
 1. Nobody is committed to buying unless the sale that funds it is committed for the same day.

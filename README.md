@@ -64,7 +64,7 @@ Once they've split the difference, this prints the contracts and the statements:
 | `DAYS [from]` | List a year's workable days, or else explain the closest. |
 | `CHECK day` | Say what holds up one day. |
 | `TRACE [day]` | Show whose savings make up each deposit, and how the rest moves. |
-| `STATEMENT household [day]` | Show its money in and out. |
+| `STATEMENT household [day]` | Show its money in and out. This and `TRACE` add a `WARNING` if it can't pay its deposit, or its offer will have expired or is for more than the price. |
 | `EXCHANGE day` | Begin exchange mode for a workable day, or change the day. |
 | `PERMIT household version time-limit` | Record its permission, for a time (`2h`) or until one (`2027-03-01T17:00:00Z`). `version` is on the statement that it agreed to, and has to be the chain's latest. |
 | `REVOKE household` | Withdraw its permission. |
@@ -109,4 +109,4 @@ The proofs begin with a request that has been parsed, and cover calls that retur
 - The text of a reply or a refusal is the same whatever chains other conveyancers have, and no request changes theirs.
 - That leaves out how long a reply takes, and the disk, memory and connections that everyone shares. One conveyancer who uses those up can cause another's `ERR down` or "the server is busy".
 
-**Only tested:** bank holidays, London's date and the end of its day, which day `DAYS` starts from and which is closest, the reason that's given for each holdup, whose money is passed on first when a buyer receives more than its own deposit, the moving-day half of `TRACE`, reading commands and wording replies, that each query prints the right function's answer, that a connection can't reach a new chain with a discarded one's name, and surviving races, crashes and a failing disk.
+**Only tested:** bank holidays, London's date and the end of its day, which day `DAYS` starts from and which is closest, the reason that's given for each holdup, whose money is passed on first when a buyer receives more than its own deposit, the moving-day half of `TRACE`, the warnings there and on a statement, reading commands and wording replies, that each query prints the right function's answer, that a connection can't reach a new chain with a discarded one's name, and surviving races, crashes and a failing disk.

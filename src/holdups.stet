@@ -97,6 +97,17 @@ fn problems(position: Position, day: time.Date) -> List<Problem> {
 
   var found = List<Problem>()
   if not position.household.is_available(day) { found.push(:unavailable) }
+  found.append(funding_problems(position, day))
+
+  left = statement.surplus(position, day)
+  if left < 0 { found.push(:short(-left)) }
+  found
+}
+
+// Why money that a statement counts on won't be there when it's needed, even if the total is
+// enough.
+pub fn funding_problems(position: Position, day: time.Date) -> List<Problem> {
+  var found = List<Problem>()
   if position.purchase is some(purchase) and position.household.offer is some(offer) {
     if offer.expires < day { found.push(:offer_expired(offer)) }
     if offer.amount > purchase.price { found.push(:offer_over_price(offer)) }
@@ -104,9 +115,6 @@ fn problems(position: Position, day: time.Date) -> List<Problem> {
 
   in_hand = flow.in_hand_after_exchange(position)
   if in_hand < 0 { found.push(:deposit_short(-in_hand)) }
-
-  left = statement.surplus(position, day)
-  if left < 0 { found.push(:short(-left)) }
   found
 }
 

@@ -79,7 +79,12 @@ pub fn statement_for(position: Position, day: time.Date) -> List<Text> {
   for line in figures.money_in { lines.push("  in  {statement_line(line)}") }
   for line in figures.money_out { lines.push("  out {statement_line(line)}") }
   lines.push("  total in {pounds(total_in)}, total out {pounds(total_out)}")
+  for warning in warnings(position, day) { lines.push("  {warning}") }
   lines
+}
+
+fn warnings(position: Position, day: time.Date) -> List<Text> {
+  holdups.funding_problems(position, day).map(problem => "WARNING: {reason(problem)}")
 }
 
 fn statement_line(line: Line) -> Text { "{pounds(line.amount).pad_start(15)}  {label(line.item)}" }
@@ -102,7 +107,11 @@ pub fn money_trail(plan: Plan, day: time.Date) -> List<Text> {
   var lines: List<Text> = ["at exchange"]
   for deposit in flow.deposits(plan) { lines.push("  {deposit_trail(deposit)}") }
   lines.push("on {date(day)}")
-  for position in flow.bottom_up(plan) { lines.push("  {moving_day_trail(position, day)}") }
+  for position in flow.bottom_up(plan) {
+    lines.push("  {moving_day_trail(position, day)}")
+    for warning in warnings(position, day) { lines.push("    {warning}") }
+  }
+
   lines
 }
 
