@@ -82,7 +82,7 @@ The proofs begin with a request that has been parsed, and cover calls that retur
 - The buyer and seller of each contract both have a permission on record for that price, deposit and day, and it was still in time when the chain committed.
 - Changing a sale cancels its buyer's and seller's permissions, changing a household's details cancels its own, and changing the moving day cancels them all. The others are kept. `PERMIT` and `REVOKE` affect only the household that they name.
 - Under one chain's name, a version never comes back with other terms, even after `DISCARD` and `NEW`. Chains with different names can be at the same version.
-- Only `COMMIT` commits a chain, and does so exactly when its day is workable and every permission is in time. Each household is then free that day, any offer that it draws is in date, and it can pay its deposit, its purchase and its debts.
+- Only `COMMIT` commits a chain, and does so exactly when its day is workable and every permission is in time. Every sale then has its contract. Each household is free that day, any offer that it draws is in date, and it can pay its deposit, its purchase and its debts.
 - After that, no request changes the chain, or deletes it until moving day is over. That's also checked on every save.
 
 **Valid commands are accepted** (src/commands.stet, src/amendments.stet)
@@ -102,7 +102,7 @@ The proofs begin with a request that has been parsed, and cover calls that retur
 
 **Days** (src/holdups.stet), up to the lists that are handed over to be printed
 - From its first day, the search behind `DAYS` finds every workable day of the 366 and no other, once each and in order.
-- A day's holdups name each household that can't move, and none that can.
+- A day's holdups name each household that can't move, and none that can. Those behind `STATUS` and a refused `COMMIT` add just the households with no permission in time.
 
 **Keeping conveyancers apart** (src/privacy.stet, src/talk.stet)
 - A connection reaches the saved chains only as the conveyancer that the token check named.

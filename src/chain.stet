@@ -204,13 +204,17 @@ pub spec fn Chain.is_ready(self, now: Moment) -> Bool {
 }
 
 spec fn Chain.has_every_permission(self, now: Moment) -> Bool {
-  every name, _ in @plan.households {
-    @permissions.get(name) is some(permission) and now < permission.expires
-  }
+  every name, _ in @plan.households { @has_permission(name, now) }
+}
+
+spec fn Chain.has_permission(self, name: Name, now: Moment) -> Bool {
+  @permissions.get(name) is some(permission) and now < permission.expires
 }
 
 pub fn Chain.contracts(self) -> List<Contract> {
+  // Every sale has its contract, or none has.
   claim result.size == if @committed_at is none { 0 } else { @plan.sales.size }
+  claim every at, contract in result { @plan.sales.get(at) == contract.sale }
 
   // Nobody is committed to buying unless each sale that funds it is committed for the same day.
   claim every purchase in result {
@@ -246,14 +250,29 @@ pub fn Chain.holdups(self, now: Moment) -> List<Holdup> {
   claim succeeds == (@day is not none)
   claim if succeeds { result.is_empty() == @is_ready(now) }
 
+  // It names each household that can't move or has no permission in time, and blames no other.
+  claim if succeeds and @day is some(day) {
+    every name, _ in @plan.households {
+      holdups.blames(result, name)
+        == not (holdups.can_move(@plan.position(name), day) and @has_permission(name, now))
+    }
+  }
+
   holdups.find(@plan, @moving_day(), calendar.today(now)) + @missing_permissions(now)
 }
 
 fn Chain.missing_permissions(self, now: Moment) -> List<Holdup> {
   claim result.is_empty() == @has_every_permission(now)
+  claim every name, _ in @plan.households {
+    holdups.blames(result, name) == not @has_permission(name, now)
+  }
 
   var found = List<Holdup>()
   for name, _ in @plan.households {
+    invariant every other, _ in @plan.households {
+      holdups.blames(found, other) == (not _rest.has(other) and not @has_permission(other, now))
+    }
+
     if @permission_problem(name, now) is some(problem) { found.push(:household(name, problem)) }
   }
 

@@ -60,7 +60,7 @@ fn caused_by(position: Position, day: time.Date) -> List<Holdup> {
   problems(position, day).map(problem => Holdup.household(position.name, problem))
 }
 
-spec fn blames(found: [Holdup], name: Name) -> Bool {
+pub spec fn blames(found: [Holdup], name: Name) -> Bool {
   any holdup in found { holdup is :household(blamed, _) and blamed == name }
 }
 
