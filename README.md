@@ -85,9 +85,10 @@ The proofs begin with a request that has been parsed, and cover calls that retur
 - Only `COMMIT` commits a chain, and does so exactly when its day is workable and every permission is in time. Every sale then has its contract. Each household is free that day, any offer that it draws is in date, and it can pay its deposit, its purchase and its debts.
 - After that, no request changes the chain, or deletes it until moving day is over. That's also checked on every save.
 
-**Valid commands are accepted** (src/commands.stet, src/amendments.stet)
+**Valid commands are accepted** (src/commands.stet, src/amendments.stet, src/session.stet)
 - Until a chain is committed, `EXCHANGE` is accepted for any workable day, and `REVOKE` for any of its households. After `EXCHANGE`, so is a `PERMIT` for the latest version that expires after now, and by the end of moving day. Any others are refused.
 - A change to a household or a sale is accepted exactly when it fits the chain and the limits, and changes just the entry that it names.
+- `NEW`, `OPEN` and `DISCARD` act on the chain that they name, and a new chain is empty. Any other change is made to the chain that's open. No other chain is touched.
 - A refused command changes nothing. A valid one may still get `ERR down` if it can't be saved.
 
 **Links** (src/plan.stet)

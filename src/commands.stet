@@ -15,35 +15,9 @@ pub fn run(edit chain: Chain, command: Command, now: Moment) -> Text {
   // A command is accepted exactly when it's valid. Then it's carried out, and otherwise nothing is.
   claim succeeds == is_valid(command, old chain, now)
   claim if succeeds {
-    was_done(command, old chain, chain, now)
+    was_done(command, old chain, chain, now) and did_no_more(command, old chain, chain)
   } else {
     identical(chain, old chain)
-  }
-
-  // Each part of a chain is changed only by its own command.
-  claim command is :amend(_) or identical(chain.plan, old chain.plan)
-  claim command is :exchange(_) or chain.day == old chain.day
-  claim command is :commit or chain.committed_at == old chain.committed_at
-
-  // Other terms have a later version.
-  claim if chain.plan == old chain.plan and chain.day == old chain.day {
-    chain.version == old chain.version
-  } else {
-    chain.version > old chain.version
-  }
-
-  // A permission comes only from a PERMIT that names the household.
-  claim every name, permission in chain.permissions {
-    (old chain.permissions).get(name) == permission
-      or (command is :permit(who, _, _) and who == name)
-  }
-
-  // It stays until it's withdrawn or replaced, or its day or terms change.
-  claim every name, permission in old chain.permissions {
-    chain.permissions.get(name) == permission
-      or (command is :permit(who, _, _) | :revoke(who) and who == name)
-      or chain.day != permission.day
-      or not has_terms(chain.plan, name, permission.terms)
   }
 
   carry_out(edit chain, command, now) catch HeldUp(held) {
@@ -70,6 +44,34 @@ pub spec fn was_done(command: Command, before: Chain, after: Chain, now: Moment)
     :revoke(name) => not after.permissions.has(name)
     :commit => after.committed_at == now
   }
+}
+
+pub spec fn did_no_more(command: Command, before: Chain, after: Chain) -> Bool {
+  // Each part of a chain is changed only by its own command.
+  keeps_to_its_part = (command is :amend(_) or identical(after.plan, before.plan))
+    and (command is :exchange(_) or after.day == before.day)
+    and (command is :commit or after.committed_at == before.committed_at)
+
+  version_follows_terms = if after.plan == before.plan and after.day == before.day {
+    after.version == before.version
+  } else {
+    after.version > before.version
+  }
+
+  // A permission comes only from a PERMIT that names the household.
+  invents_no_permission = every name, permission in after.permissions {
+    before.permissions.get(name) == permission or (command is :permit(who, _, _) and who == name)
+  }
+
+  // It stays until it's withdrawn or replaced, or its day or terms change.
+  loses_no_permission = every name, permission in before.permissions {
+    after.permissions.get(name) == permission
+      or (command is :permit(who, _, _) | :revoke(who) and who == name)
+      or after.day != permission.day
+      or not has_terms(after.plan, name, permission.terms)
+  }
+
+  keeps_to_its_part and version_follows_terms and invents_no_permission and loses_no_permission
 }
 
 spec fn expiry(limit: TimeLimit, now: Moment) -> Moment {

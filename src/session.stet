@@ -23,6 +23,15 @@ pub fn Session.close_chain(edit self) { @open = none }
 pub fn Session.look_up(self, state: State, request: Read, now: Moment) -> Answer {
   claim if succeeds { result.session.conveyancer == @conveyancer }
 
+  // OPEN opens the chain that it names, and nothing else here changes which one is open.
+  claim if succeeds {
+    if request is :open(name) {
+      result.session.has_open(name, state)
+    } else {
+      result.session == self
+    }
+  }
+
   match request {
     :open(name) => @opened(name, state.open(@conveyancer, name))
     :chains => {
@@ -40,8 +49,25 @@ pub fn Session.change(self, edit state: State, request: Write, now: Moment) -> A
   claim if request is :command(command) and @open_chain(old state) is some(before) {
     succeeds == commands.is_valid(command, before, now)
       and if succeeds {
-        @open_chain(state) is some(after) and commands.was_done(command, before, after, now)
+        @open_chain(state) is some(after)
+          and commands.was_done(command, before, after, now)
+          and commands.did_no_more(command, before, after)
       }
+  }
+
+  // NEW opens an empty chain of that name, and DISCARD removes the one that it names.
+  claim if succeeds and request is :new(name) {
+    result.session.has_open(name, state)
+      and state.chain_at((@conveyancer, name)) is some(chain)
+      and chain == Chain(chain.version)
+  }
+
+  claim if succeeds and request is :discard(name) { state.chain_at((@conveyancer, name)) is none }
+
+  // No other chain changes, and a refusal changes none at all.
+  claim every key: (Text, Name) {
+    (succeeds and @is_aimed_at(request, key))
+      or identical(state.chain_at(key), (old state).chain_at(key))
   }
 
   // Under one name, a version never comes back with other terms, even if the chain is discarded.
@@ -65,6 +91,17 @@ pub fn Session.change(self, edit state: State, request: Write, now: Moment) -> A
 
 spec fn Session.open_chain(self, state: State) -> Chain? {
   if @open is some(handle) and state.is_current(handle) { state.chain_at(handle.key) } else { none }
+}
+
+spec fn Session.has_open(self, name: Name, state: State) -> Bool {
+  @open is some(handle) and handle.key.1 == name and state.is_current(handle)
+}
+
+spec fn Session.is_aimed_at(self, request: Write, key: (Text, Name)) -> Bool {
+  match request {
+    :new(name) | :discard(name) => key == (@conveyancer, name)
+    :command(_) => @open?.key == key
+  }
 }
 
 pub fn chain_lines(state: State, conveyancer: Str) -> List<Text> {
