@@ -106,7 +106,7 @@ The proofs begin with a request that has been parsed, and cover calls that retur
 - A day's holdups name each household that can't move, and none that can. Those behind `STATUS` and a refused `COMMIT` add just the households with no permission in time.
 
 **Keeping conveyancers apart** (src/privacy.stet, src/talk.stet)
-- A connection reaches the saved chains only as the conveyancer that the token check named.
+- Each request is answered as the conveyancer that the token check named. A connection reaches the saved chains only through `look_up` and `save`. That those two do nothing more, and pass on the right time, is only tested.
 - The text of a reply or a refusal is the same whatever chains other conveyancers have, and no request changes theirs.
 - That leaves out how long a reply takes, and the disk, memory and connections that everyone shares. One conveyancer who uses those up can cause another's `ERR down` or "the server is busy".
 

@@ -97,10 +97,14 @@ fn Conversation.go_on(edit self, take answer: Answer) -> Text {
 }
 
 fn look_up(session: Session, request: Read) -> Answer {
+  claim if succeeds { Session.look_up(session, _, request, _) returned result }
+
   session.look_up(database.state(), request, Clock.now())
 }
 
 fn save(session: Session, request: Write) -> Answer {
+  claim if succeeds { Session.change(session, _, request, _) returned result }
+
   database.change(rules.no_caller(), (state, tx) => session.change(edit state, request, tx.now))
 }
 
