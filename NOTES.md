@@ -1,11 +1,16 @@
 # Notes
 
 ## Open questions
+- **Should a refused line stop the lines pasted after it?** Taken to be no. If everyone has given permission and a `PRICE` is mistyped, a `COMMIT` behind it commits at the old price. After `NWE oak`, entries land in the chain that was open. The other way is for `COMMIT` to quote a version, and for an unknown command to close the chain.
+- **May one home be committed in two chains?** Taken to be yes. Names belong to their chain, so a home that's entered in two isn't noticed, and a sale in another chain funds nothing. Refusing it would need a name for each home that's the same everywhere, such as its title number.
+- **Is there a cut-off on moving day?** Taken to be midnight, so a chain can commit for today after the banks have stopped sending money. The other way is a set hour, or no same-day exchange.
 - **Who gives a party's permission?** The spec has one caller, so the conveyancer who owns a chain records each household's permission. Households don't sign in, and two conveyancers can't share a chain.
 - **Which permissions rely on a price?** Taken to be the buyer's and the seller's. Other households keep theirs, since their own figures are the same, and the whole chain's money is checked again when it commits.
 - **Whose law and calendar?** Taken to be those of England and Wales: pounds, London time, its bank holidays, and a deposit that a seller may pass up the chain.
 - **May households swap homes, or buy two?** Taken to be no. Money in a circle has no source to trace, and with two purchases nothing says which one a sale funds.
 - **Should a statement count an offer that will have expired?** Taken to be yes, so `STATEMENT` and `TRACE` show the figures as if it were extended, with a warning. It stops `EXCHANGE` and `COMMIT`. The other way is to show the whole loan as a shortfall.
+- **How long is the year that `DAYS` searches?** Taken to be 366 days, from `from` or today if that's later, so it usually includes the anniversary. The other way is to stop the day before that.
+- **How much may one conveyancer store?** Taken to be whatever fits the limits below, which is about 2.5 GB of memory. Once memory is short, anyone's change that adds data may fail. The other way is a quota in bytes.
 
 ## Rules that must always hold
 1. Nobody is committed to buying unless the sale that funds it is committed for the same day.
@@ -18,10 +23,8 @@
 
 ## Other rules
 - A workable day is a weekday, from today on, that isn't a regular bank holiday. One-off holidays aren't known, so leave them out of `DATES`.
-- The year that `DAYS` searches is always 366 days, beginning on `from`, or today if that's later.
 - A household with no `DATES` can't move on any day.
 - A chain has to be all in one piece, with at least one sale. A household that's in no sale holds it up.
-- Names belong to their chain, so a sale in another chain funds nothing, and a home that's entered in two isn't noticed.
 - A deposit is paid first from the deposits that the buyer receives, and then from savings. A mortgage can't pay it.
 - A hole in a deposit is passed up the chain after any real money that came with it. The next buyer's savings don't fill it.
 - An offer is drawn in full, and only by a household that buys. One for more than the price holds the chain up.
