@@ -17,6 +17,8 @@ proof fn has_been_paid(plan: Plan, order: [Sale], paid: [Deposit]) {
   claim total_paid_to(buyer, paid) == deposits_due_to(buyer, plan.sales)
 
   sources_add_up(buyer, paid)
+
+  // None of its own sales comes later in the order.
   prove deposits_due_to(buyer, order[paid.size..]) == 0
 }
 
