@@ -71,7 +71,7 @@ Once they've split the difference, this prints the contracts and the statements:
 | `STATUS` | Say who the chain is waiting for. |
 | `COMMIT` | Commit every sale, or none. This can't be undone. |
 
-A reply is any number of indented lines, and then `OK …` or `ERR code: …` (src/refusal.stet lists the codes). A change is on disk before its `OK`. After `ERR down` or a lost reply, connect again and look at `STATUS` or `SHOW`.
+A reply is any number of indented lines, and then `OK …` or `ERR code: …` (src/refusal.stet lists the codes). A change is on disk before its `OK`. After `ERR down` or a lost reply, the change may still be on its way there, so `STATUS` and `SHOW` may not have it yet. Connect again and repeat the command. A second `COMMIT` says if the chain is already committed.
 
 ## What's proved
 

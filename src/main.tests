@@ -158,15 +158,51 @@ test "whatever fails, every sale is committed or none is, and a confirmed commit
   })
 }
 
+test "whatever fails, a chain that's said to be already committed stays committed" {
+  with_server(() => {
+    get_ready("first")
+    open_elm("second")
+    answers = simulate(() => tasks.map(["first", "second"], desk => send(desk, "COMMIT")))
+    already = "ERR stage: the chain is already committed"
+    was_told = answers.any(answer => is_ok(answer) or answer == already)
+
+    open_elm("after")
+    again = send("after", "COMMIT")
+    expect again == already or (is_ok(again) and not was_told)
+  })
+}
+
+// A change whose reply was lost may still be on its way to the disk, and land between two reads.
+fn expect_price_and_permissions_agree(answer: Str) {
+  open_elm("after")
+  was_saved = send("after", "SHOW").contains("201,000.00")
+  status = send("after", "STATUS")
+  is_saved = send("after", "SHOW").contains("201,000.00")
+
+  expect was_saved or not is_ok(answer)
+  if status.contains("OK version 18, ") {
+    expect is_saved and status.ends_with("held up by ann, ben")
+  } else {
+    expect not was_saved and status.ends_with("ready to commit")
+  }
+}
+
 test "whatever fails, a new price is never saved without cancelling its permissions" {
   with_server(() => {
     get_ready("before")
-    answer = simulate(() => send("before", "PRICE flat 201000"))
-    open_elm("after")
-    was_saved = send("after", "SHOW").contains("201,000.00")
-    expect was_saved or not is_ok(answer)
-    expect send("after", "STATUS")
-      .ends_with(if was_saved { "held up by ann, ben" } else { "ready to commit" })
+    expect_price_and_permissions_agree(simulate(() => send("before", "PRICE flat 201000")))
+  })
+}
+
+test "a price that's saved after its connection was reset still cancels its permissions" {
+  with_server(() => {
+    get_ready("before")
+    answer = simulate(
+      replay: "random_fault(step, 1), random_fault(step, 2), random_fault(step, 4), order(4027085824), dice(738336)",
+      () => send("before", "PRICE flat 201000"),
+    )
+    expect_price_and_permissions_agree(answer)
+    expect not is_ok(answer) and send("after", "SHOW").contains("201,000.00")
   })
 }
 
