@@ -261,6 +261,44 @@ test "a committed chain can be discarded only after its moving day" {
   })
 }
 
+// ## Typing slips
+
+// Signs in, and enters README's example as far as its three permissions, at version 12.
+fn enter_example(connection: Str) {
+  sign_in(connection)
+  send_all(connection, [
+    "NEW elm-road",
+    "HOUSEHOLD ann 25,000",
+    "HOUSEHOLD ben 15,000",
+    "HOUSEHOLD cara 0",
+    "SALE flat ben ann 200,000 20,000",
+    "SALE terrace cara ben 300,000 30,000",
+    "OFFER ann county 180,000 2027-03-31",
+    "OFFER ben northern 210,000 2027-06-30",
+    "DEBT ben old-bank 120,000 14.25 2027-03-01",
+    "DATES ann 2027-03-15..2027-04-30",
+    "DATES ben 2027-03-17..2027-04-09",
+    "DATES cara 2027-03-19 2027-03-24..2027-04-30",
+    "DAYS",
+    "EXCHANGE 2027-03-19",
+    "TRACE",
+    "PERMIT ann 12 2h",
+    "PERMIT ben 12 2h",
+    "PERMIT cara 12 2h",
+  ])
+}
+
+const example_is_ready = "\nOK version 12, exchanging for Fri 2027-03-19, ready to commit"
+
+test "a COMMIT that's pasted behind a mistyped price doesn't bind anyone at the old price" {
+  commit = each("COMMIT", "COMMIT 13")
+  with_server(() => {
+    enter_example("desk")
+    _ = send("desk", "PRICE flat 197,50\nPERMIT ann 13 2h\nPERMIT ben 13 2h\n{commit}")
+    expect send("desk", "STATUS").ends_with(example_is_ready)
+  })
+}
+
 // ## Keeping conveyancers apart
 
 // One name begins with the other, and Pat has two connections.
