@@ -181,10 +181,13 @@ pub fn Chain.moving_day(self) -> time.Date {
 
 // ## Committing
 
-pub fn Chain.commit(edit self, now: Moment) {
-  // It commits exactly when the day is still workable and every permission is still in time.
-  claim succeeds == (old @committed_at is none and (old self).is_ready(now))
-  claim if succeeds { @committed_at == now }
+// `version` is the one that the conveyancer means to commit, since a change that they sent may have
+// been refused, or another connection may have made one.
+pub fn Chain.commit(edit self, version: Int, now: Moment) {
+  // It commits exactly when that's the latest, the day is workable and every permission is in time.
+  claim succeeds
+    == (old @committed_at is none and version == old @version and (old self).is_ready(now))
+  claim if succeeds { @committed_at == now and @version == version }
 
   // Nobody is bound to a move that they can't pay for or can't make.
   claim if succeeds and @day is some(day) {

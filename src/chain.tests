@@ -109,7 +109,7 @@ test "committing binds every sale for one day, and gives each household its stat
     """
   ending = "OK committed at 2027-03-01T10:00:00Z for Fri 2027-03-19"
 
-  answer = ask(edit chain, "COMMIT", 1h)
+  answer = ask(edit chain, "COMMIT 17", 1h)
   statements = everyone.map(name => Text(ask(edit chain, "STATEMENT {name}").trim_suffix(ending)))
   expect answer == "{contracts}{statements.join("")}{ending}"
   expect ask(edit chain, "STATUS", 24h * 60) == "{contracts}{ending}"
@@ -118,14 +118,14 @@ test "committing binds every sale for one day, and gives each household its stat
 test "one revoked or expired permission commits nobody" {
   var chain = permitted()
   enter(edit chain, [each("REVOKE dev", "PERMIT dev 17 1h")])
-  expect ask(edit chain, "COMMIT", 1h).ends_with("\nERR held: held up by dev")
+  expect ask(edit chain, "COMMIT 17", 1h).ends_with("\nERR held: held up by dev")
   expect chain.contracts().is_empty()
 }
 
 test "everyone's permission can't commit a buyer whose sale no longer pays for it" {
   var chain = permitted()
   enter(edit chain, ["PRICE flat 190000", "PERMIT ann 18 1h", "PERMIT ben 18 1h"])
-  expect ask(edit chain, "COMMIT")
+  expect ask(edit chain, "COMMIT 18")
     == "  ben (selling flat, buying terrace): 7,657.00 short in all\nERR held: held up by ben"
 }
 
@@ -137,14 +137,14 @@ test "a household that joins during exchange has to give its permission too" {
     "SALE barn eve dev 9 1",
     "PERMIT dev 20 1h",
   ])
-  expect ask(edit chain, "COMMIT")
+  expect ask(edit chain, "COMMIT 20")
     == "  eve (selling barn): no permission\nERR held: held up by eve"
 }
 
 test "a committed chain refuses every change" {
   var chain = permitted()
-  enter(edit chain, ["COMMIT"])
+  enter(edit chain, ["COMMIT 17"])
   line =
-    each("PRICE flat 199000", "EXCHANGE 2027-03-24", "PERMIT ann 17 1h", "REVOKE ann", "COMMIT")
+    each("PRICE flat 199000", "EXCHANGE 2027-03-24", "PERMIT ann 17 1h", "REVOKE ann", "COMMIT 17")
   expect ask(edit chain, line) == "ERR stage: the chain is already committed"
 }

@@ -32,7 +32,7 @@ pub spec fn is_valid(command: Command, chain: Chain, now: Moment) -> Bool {
     :exchange(day) => holdups.is_workable(chain.plan, day, calendar.today(now))
     :permit(name, version, limit) => chain.may_permit(name, version, expiry(limit, now), now)
     :revoke(name) => chain.plan.households.has(name)
-    :commit => chain.is_ready(now)
+    :commit(version) => version == chain.version and chain.is_ready(now)
   }
 }
 
@@ -42,7 +42,7 @@ pub spec fn was_done(command: Command, before: Chain, after: Chain, now: Moment)
     :exchange(day) => after.day == day
     :permit(name, _, limit) => after.permissions.get(name)?.expires == expiry(limit, now)
     :revoke(name) => not after.permissions.has(name)
-    :commit => after.committed_at == now
+    :commit(version) => after.committed_at == now and after.version == version
   }
 }
 
@@ -50,7 +50,7 @@ pub spec fn did_no_more(command: Command, before: Chain, after: Chain) -> Bool {
   // Each part of a chain is changed only by its own command.
   keeps_to_its_part = (command is :amend(_) or identical(after.plan, before.plan))
     and (command is :exchange(_) or after.day == before.day)
-    and (command is :commit or after.committed_at == before.committed_at)
+    and (command is :commit(_) or after.committed_at == before.committed_at)
 
   version_follows_terms = if after.plan == before.plan and after.day == before.day {
     after.version == before.version
@@ -105,8 +105,8 @@ fn carry_out(edit chain: Chain, command: Command, now: Moment) -> Text {
       chain.revoke(name)
       reply.ok("{name}: no permission")
     }
-    :commit => {
-      chain.commit(now)
+    :commit(version) => {
+      chain.commit(version, now)
       var lines = wording.contracts(chain)
       for position in flow.bottom_up(chain.plan) {
         lines.append(wording.statement_for(position, chain.moving_day()))

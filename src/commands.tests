@@ -156,6 +156,11 @@ test "a chain commits exactly when everyone has agreed in time, since their last
     for line in lines { expect is_ok(ask(edit chain, line, 1h * hour)) }
 
     var trial = copy chain
-    expect is_ok(ask(edit trial, "COMMIT", 1h * hour)) == agreed_until.all(until => hour < until)
+    for other in [chain.version - 1, chain.version + 1] {
+      expect ask(edit trial, "COMMIT {other}", 1h * hour).starts_with("ERR stale: ")
+    }
+
+    answer = ask(edit trial, "COMMIT {chain.version}", 1h * hour)
+    expect is_ok(answer) == agreed_until.all(until => hour < until)
   }
 }

@@ -126,23 +126,23 @@ test "permissions outlast a restart, and expire by the server's clock" {
     open_elm("after")
     expect send("after", "STATUS").ends_with("ready to commit")
     move_clock(2h)
-    expect send("after", "COMMIT").ends_with("ERR held: held up by ann, ben, cara, dev")
+    expect send("after", "COMMIT 17").ends_with("ERR held: held up by ann, ben, cara, dev")
   })
 }
 
 test "when a commit races with a change, a revocation or another commit, just one wins" {
-  rival = each("PRICE flat 201000", "EXCHANGE 2027-03-24", "REVOKE ben", "COMMIT")
+  rival = each("PRICE flat 201000", "EXCHANGE 2027-03-24", "REVOKE ben", "COMMIT 17")
   with_server(() => {
     get_ready("first")
     open_elm("second")
     (commit, other) = simulate(only: [], () => {
-      tasks.all(() => send("first", "COMMIT"), () => send("second", rival))
+      tasks.all(() => send("first", "COMMIT 17"), () => send("second", rival))
     })
 
     expect is_ok(commit) != is_ok(other)
 
     contracts = send("first", "STATUS").count("contract:")
-    expect contracts == if is_ok(commit) or rival == "COMMIT" { 3 } else { 0 }
+    expect contracts == if is_ok(commit) or rival == "COMMIT 17" { 3 } else { 0 }
   })
 }
 
@@ -150,7 +150,7 @@ test "when a commit races with a change, a revocation or another commit, just on
 test "whatever fails, every sale is committed or none is, and a confirmed commit is kept" {
   with_server(() => {
     get_ready("before")
-    answer = simulate(() => send("before", "COMMIT"))
+    answer = simulate(() => send("before", "COMMIT 17"))
     open_elm("after")
     status = send("after", "STATUS")
     expect status.count("contract:") == 3
@@ -162,12 +162,12 @@ test "whatever fails, a chain that's said to be already committed stays committe
   with_server(() => {
     get_ready("first")
     open_elm("second")
-    answers = simulate(() => tasks.map(["first", "second"], desk => send(desk, "COMMIT")))
+    answers = simulate(() => tasks.map(["first", "second"], desk => send(desk, "COMMIT 17")))
     already = "ERR stage: the chain is already committed"
     was_told = answers.any(answer => is_ok(answer) or answer == already)
 
     open_elm("after")
-    again = send("after", "COMMIT")
+    again = send("after", "COMMIT 17")
     expect again == already or (is_ok(again) and not was_told)
   })
 }
@@ -210,7 +210,7 @@ test "if a revocation can't be saved, a commit that was sent behind it isn't run
   with_server(() => {
     get_ready("desk")
     set_disk_fault(:full)
-    answer = write_bytes("desk", "REVOKE ann\nCOMMIT\n", 10s)
+    answer = write_bytes("desk", "REVOKE ann\nCOMMIT 17\n", 10s)
     expect answer.bytes() == "ERR down: the change wasn't saved\n"
     expect answer.is_closed()
   })
@@ -251,7 +251,7 @@ test "agreeing to a discarded chain's statement doesn't permit the chain that to
 test "a committed chain can be discarded only after its moving day" {
   with_server(() => {
     get_ready("desk")
-    send_all("desk", ["COMMIT", "NEW oak"])
+    send_all("desk", ["COMMIT 17", "NEW oak"])
     move_clock(24h * 18)
     expect send("desk", "DISCARD elm")
       == "ERR stage: a committed chain is kept until after its moving day"
@@ -315,7 +315,7 @@ table Task | lines: Str {
   discard  | "DISCARD elm"
   amend    | "PRICE flat 30; REVOKE ann"
   exchange | "DATES ann 2027-03-19; DATES ben 2027-03-19; EXCHANGE 2027-03-19"
-  commit   | "PERMIT ann LATEST 2027-03-02T00:00:00Z; PERMIT ben LATEST 2027-03-02T00:00:00Z; COMMIT"
+  commit   | "PERMIT ann LATEST 2027-03-02T00:00:00Z; PERMIT ben LATEST 2027-03-02T00:00:00Z; COMMIT LATEST"
   look     | "CHAINS; SHOW; DAYS; CHECK 2027-03-19; TRACE; STATEMENT ann; STATUS"
 }
 

@@ -27,7 +27,7 @@ table Verb  | arguments: Str                            | purpose: Str {
   permit    | "household version time-limit"            | "record a permission to commit"
   revoke    | "household"                               | "withdraw a permission"
   status    | ""                                        | "say who the chain is waiting for"
-  commit    | ""                                        | "exchange every contract at once"
+  commit    | "version"                                 | "exchange every contract at once"
   help      | ""                                        | "list the commands"
   quit      | ""                                        | "hang up"
 }
@@ -43,7 +43,7 @@ pub type Command =
   | exchange(day: time.Date)
   | permit(household: Name, version: Int, limit: TimeLimit)
   | revoke(household: Name)
-  | commit
+  | commit(version: Int)
 
 pub type TimeLimit = lasting(Duration) | until(Moment)
 
@@ -101,7 +101,7 @@ pub fn parse(line: Str) -> Request {
     (:permit, [who, seen, limit]) =>
       :write(:command(:permit(name(who), version(seen), time_limit(limit))))
     (:revoke, [who]) => :write(:command(:revoke(name(who))))
-    (:commit, []) => :write(:command(:commit))
+    (:commit, [seen]) => :write(:command(:commit(version(seen))))
     (:help, []) => :help
     (:quit, []) => :quit
     else => :write(:command(:amend(amendment(verb, arguments))))

@@ -34,7 +34,7 @@ test "an offer that has expired is still on a statement, but nobody is committed
   permits = ["ann", "ben", "cara", "dev"].map(name => "PERMIT {name} 18 2h")
   var chain = sample_with(["EXCHANGE 2027-03-19", "OFFER ann county 180000 2027-03-18"] + permits)
   expect ask(edit chain, "STATEMENT ann").contains("in       180,000.00  mortgage from county\n")
-  expect ask(edit chain, "COMMIT") == """
+  expect ask(edit chain, "COMMIT 18") == """
       ann (buying flat): the offer from county is good only until 2027-03-18
     ERR held: held up by ann
     """

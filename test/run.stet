@@ -105,7 +105,7 @@ fn main() {
   var rivals = List<net.Conn>()
   for _ in 0..50 { rivals.push(sign_in(port)) }
   for rival in rivals { _ = ask(rival, "OPEN largest") }
-  for rival in rivals { rival.add("COMMIT\n".bytes) }
+  for rival in rivals { rival.add("COMMIT {version}\n".bytes) }
 
   var statements = 0
   for rival in rivals { statements += receive(rival).count("statement for ") }
