@@ -1,7 +1,7 @@
 # Notes
 
 ## Open questions
-- **Should a refused line stop the lines pasted after it?** Taken to be no. If everyone has given permission and a `PRICE` is mistyped, a `COMMIT` behind it commits at the old price. After `NWE oak`, entries land in the chain that was open. The other way is for `COMMIT` to quote a version, and for an unknown command to close the chain.
+- **Should a mistyped command stop the lines pasted after it?** Taken to be no. After `NWE oak`, entries land in the chain that was open. The other way is for an unknown command to close the chain.
 - **May one home be committed in two chains?** Taken to be yes. Names belong to their chain, so a home that's entered in two isn't noticed, and a sale in another chain funds nothing. Refusing it would need a name for each home that's the same everywhere, such as its title number.
 - **Is there a cut-off on moving day?** Taken to be midnight, so a chain can commit for today after the banks have stopped sending money. The other way is a set hour, or no same-day exchange.
 - **Who gives a party's permission?** The spec has one caller, so the conveyancer who owns a chain records each household's permission. Households don't sign in, and two conveyancers can't share a chain.
@@ -20,6 +20,7 @@
 5. Nobody is committed to a move that they can't pay for, or to a day that they can't make.
 6. Once a chain is committed, nothing in it changes.
 7. A conveyancer can't see or change another's chains.
+8. A chain is committed only at the version that its `COMMIT` quotes.
 
 ## Other rules
 - A workable day is a weekday, from today on, that isn't a regular bank holiday. One-off holidays aren't known, so leave them out of `DATES`.
@@ -34,6 +35,7 @@
 - A permission ends at the instant that it expires, by the server's clock, and can't run past the end of moving day. A new one replaces the old.
 - A new chain begins at version 0, or just above the highest version that its conveyancer has discarded. So a discarded chain's statement can't permit one that takes its name.
 - The last permission doesn't commit the chain. Only `COMMIT` does.
+- A well-formed `COMMIT` gets `ERR stage` if the chain is committed or isn't in exchange mode, or else `ERR stale`, naming the latest version, if it quotes any other. Only then are holdups considered.
 - With no workable day, the closest is the one that most households can make, then the one with the fewest holdups, and then the earliest.
 - After a refused `NEW` or `OPEN`, no chain is open.
 - The connection closes after a failed sign-in, `ERR down`, a line of over 4,096 bytes, or an hour's silence (a minute's, before sign-in).

@@ -31,7 +31,7 @@ Connect with any line client, such as `nc 127.0.0.1 7000`, and type this (after 
     PERMIT ben 12 2h
     PERMIT cara 12 2h
     PRICE flat 195,000
-    COMMIT
+    COMMIT 13
 
 The late price cut cancelled two permissions and left Ben short, so the last reply is:
 
@@ -45,7 +45,7 @@ Once they've split the difference, this prints the contracts and the statements:
     PRICE flat 197,500
     PERMIT ann 14 2h
     PERMIT ben 14 2h
-    COMMIT
+    COMMIT 14
 
 ## Commands
 
@@ -69,9 +69,9 @@ Once they've split the difference, this prints the contracts and the statements:
 | `PERMIT household version time-limit` | Record its permission, for a time (`2h`) or until one (`2027-03-01T17:00:00Z`). `version` is on the statement that it agreed to, and has to be the chain's latest. |
 | `REVOKE household` | Withdraw its permission. |
 | `STATUS` | Say who the chain is waiting for. |
-| `COMMIT` | Commit every sale, or none. This can't be undone. |
+| `COMMIT version` | Commit every sale, or none. This can't be undone. `version` is the one that you mean to commit, and has to be the chain's latest. |
 
-A reply is any number of indented lines, and then `OK …` or `ERR code: …` (src/refusal.stet lists the codes). A change is on disk before its `OK`. After `ERR down` or a lost reply, the change may still be on its way there, so `STATUS` and `SHOW` may not have it yet. Connect again and repeat the command. A second `COMMIT` says if the chain is already committed.
+A reply is any number of indented lines, and then `OK …` or `ERR code: …` (src/refusal.stet lists the codes). A change is on disk before its `OK`. After `ERR down` or a lost reply, the change may still be on its way there, so `STATUS` and `SHOW` may not have it yet. Connect again and repeat the command. A second `COMMIT` says if the chain is already committed, whatever version it quotes.
 
 ## What's proved
 
@@ -82,7 +82,7 @@ The proofs begin with a request that has been parsed, and cover calls that retur
 - The buyer and seller of each contract both have a permission on record for that price, deposit and day, and it was still in time when the chain committed.
 - Changing a sale cancels its buyer's and seller's permissions, changing a household's details cancels its own, and changing the moving day cancels them all. The others are kept. `PERMIT` and `REVOKE` affect only the household that they name.
 - Under one chain's name, a version never comes back with other terms, even after `DISCARD` and `NEW`. Chains with different names can be at the same version.
-- Only `COMMIT` commits a chain, and does so exactly when its day is workable and every permission is in time. Every sale then has its contract. Each household is free that day, any offer that it draws is in date, and it can pay its deposit, its purchase and its debts.
+- Only `COMMIT` commits a chain, and does so exactly when it quotes the chain's latest version, the day is workable and every permission is in time. Every sale then has its contract. Each household is free that day, any offer that it draws is in date, and it can pay its deposit, its purchase and its debts.
 - After that, no request changes the chain, or deletes it until moving day is over. That's also checked on every save.
 
 **Valid commands are accepted** (src/commands.stet, src/amendments.stet, src/session.stet)
@@ -110,4 +110,4 @@ The proofs begin with a request that has been parsed, and cover calls that retur
 - The text of a reply or a refusal is the same whatever chains other conveyancers have, and no request changes theirs.
 - That leaves out how long a reply takes, and the disk, memory and connections that everyone shares. One conveyancer who uses those up can cause another's `ERR down` or "the server is busy".
 
-**Only tested:** bank holidays, London's date and the end of its day, which day `DAYS` starts from and which is closest, the reason that's given for each holdup, whose money is passed on first when a buyer receives more than its own deposit, the moving-day half of `TRACE`, the warnings there and on a statement, reading commands and wording replies, that each query prints the right function's answer, that a connection can't reach a new chain with a discarded one's name, and surviving races, crashes and a failing disk.
+**Only tested:** bank holidays, London's date and the end of its day, which day `DAYS` starts from and which is closest, the reason that's given for each holdup or refusal, whose money is passed on first when a buyer receives more than its own deposit, the moving-day half of `TRACE`, the warnings there and on a statement, reading commands and wording replies, that each query prints the right function's answer, that a connection can't reach a new chain with a discarded one's name, and surviving races, crashes and a failing disk.

@@ -195,6 +195,11 @@ pub fn Chain.commit(edit self, version: Int, now: Moment) {
   }
 
   @check_not_committed()
+  _ = @moving_day()  // The stage comes before the version.
+  if version != @version {
+    fail Refusal(:stale, "the chain is at version {@version}, so check the terms again")
+  }
+
   found = @holdups(now)
   if not found.is_empty() { fail HeldUp { holdups: found } }
   @committed_at = now

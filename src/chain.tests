@@ -141,10 +141,34 @@ test "a household that joins during exchange has to give its permission too" {
     == "  eve (selling barn): no permission\nERR held: held up by eve"
 }
 
+test "COMMIT is refused for its form, then the stage, then the version, and then the holdups" {
+  var chain = sample_with([])
+  expect ask(edit chain, each("COMMIT", "COMMIT 16 16")) == "ERR usage: COMMIT version"
+  for version in ["twelve", "-1", "16.0", "99999999999999999999"] {
+    expect ask(edit chain, "COMMIT {version}").starts_with("ERR bad: ")
+  }
+
+  for version in [7, 16] {
+    expect ask(edit chain, "COMMIT {version}")
+      == "ERR stage: there's no moving day until EXCHANGE names one"
+  }
+
+  enter(edit chain, ["EXCHANGE 2027-03-19"])
+  expect ask(edit chain, "COMMIT 16")
+    == "ERR stale: the chain is at version 17, so check the terms again"
+  expect ask(edit chain, "COMMIT 17").ends_with("\nERR held: held up by ann, ben, cara, dev")
+}
+
 test "a committed chain refuses every change" {
   var chain = permitted()
   enter(edit chain, ["COMMIT 17"])
-  line =
-    each("PRICE flat 199000", "EXCHANGE 2027-03-24", "PERMIT ann 17 1h", "REVOKE ann", "COMMIT 17")
+  line = each(
+    "PRICE flat 199000",
+    "EXCHANGE 2027-03-24",
+    "PERMIT ann 17 1h",
+    "REVOKE ann",
+    "COMMIT 17",
+    "COMMIT 5",
+  )
   expect ask(edit chain, line) == "ERR stage: the chain is already committed"
 }

@@ -63,6 +63,7 @@ test "a typing mistake is explained, and the console stays open until QUIT" {
     expect send("desk", "new") == "ERR usage: NEW chain"
     expect send("desk", "new é") == "ERR bad: a name is 1 to 64 of a-z, 0-9 and -"
     expect send("desk", "help\r").starts_with("  NEW chain ")
+    expect send("desk", "HELP").contains("\n  COMMIT version ")
 
     answer = write_bytes("desk", "QUIT\nNEW elm\n", 1s)
     expect answer.bytes() == "OK goodbye\n"
@@ -296,6 +297,42 @@ test "a COMMIT that's pasted behind a mistyped price doesn't bind anyone at the 
     enter_example("desk")
     _ = send("desk", "PRICE flat 197,50\nPERMIT ann 13 2h\nPERMIT ben 13 2h\n{commit}")
     expect send("desk", "STATUS").ends_with(example_is_ready)
+  })
+}
+
+test "COMMIT quotes the latest version, and can be repeated after a lost reply" {
+  with_server(() => {
+    enter_example("desk")
+    for (line, code) in [
+      ("PRICE flat 197,50", "bad"),
+      ("PERMIT ann 13 2h", "stale"),
+      ("PERMIT ben 13 2h", "stale"),
+      ("COMMIT 13", "stale"),
+      ("COMMIT", "usage"),
+      ("COMMIT twelve", "bad"),
+      ("COMMIT 11", "stale"),
+    ] {
+      expect send("desk", line).starts_with("ERR {code}: ")
+    }
+
+    expect send("desk", "STATUS").ends_with(example_is_ready)
+    expect send("desk", "PRICE flat 197,500").ends_with("\nOK version 13")
+    expect send("desk", "COMMIT 12").starts_with("ERR stale: the chain is at version 13,")
+    expect send("desk", "COMMIT 13").ends_with("\nERR held: held up by ann, ben")
+    send_all("desk", ["PERMIT ann 13 2h", "PERMIT ben 13 2h"])
+
+    answer = send("desk", "COMMIT 13")
+    expect answer.starts_with("  contract: ann buys flat from ben for 197,500.00 ")
+    left_over = answer.lines().filter(line => line.ends_with("left over"))
+    expect left_over.map(line => line.words().get(1) else "")
+      == ["7,500.00", "2,243.50", "300,000.00"]
+
+    for line in ["COMMIT 13", "COMMIT 5"] {
+      expect send("desk", line) == "ERR stage: the chain is already committed"
+    }
+
+    send_all("desk", ["NEW ash"])
+    expect send("desk", "COMMIT 7").starts_with("ERR stage: ")
   })
 }
 
