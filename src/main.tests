@@ -104,11 +104,13 @@ test "a conveyancer can't see or change another's chain" {
   })
 }
 
+const no_chain_is_open = "ERR missing: no chain is open, so use NEW or OPEN"
+
 test "after a refused NEW or OPEN, entries don't land in the chain that was open" {
   with_server(() => {
     enter_elm("desk")
     expect not is_ok(send("desk", each("NEW elm", "OPEN oak", "OPEN oak road", "NEW é")))
-    expect send("desk", "HOUSEHOLD ann 1") == "ERR missing: no chain is open, so use NEW or OPEN"
+    expect send("desk", "HOUSEHOLD ann 1") == no_chain_is_open
   })
 }
 
@@ -333,6 +335,26 @@ test "COMMIT quotes the latest version, and can be repeated after a lost reply" 
 
     send_all("desk", ["NEW ash"])
     expect send("desk", "COMMIT 7").starts_with("ERR stage: ")
+  })
+}
+
+test "after a mistyped OPEN or NEW, the next lines don't reach the chain that was open" {
+  slip = each("OPNE oak", "NWE ash")
+  with_server(() => {
+    enter_example("first")
+    sign_in("second")
+    send_all("second", ["OPEN elm-road"])
+
+    answer = send("first", slip)
+    for line in ["COMMIT 12", "HOUSEHOLD ann 5,000"] {
+      expect send("first", line) == no_chain_is_open
+    }
+
+    expect answer
+      == "ERR unknown: HELP lists the commands, and elm-road is now closed, so OPEN it again"
+    expect send("second", "STATUS").ends_with(example_is_ready)
+    send_all("first", ["OPEN elm-road"])
+    expect send("first", "SHOW").starts_with("  HOUSEHOLD ann 25,000.00\n")
   })
 }
 
