@@ -358,6 +358,63 @@ test "after a mistyped OPEN or NEW, the next lines don't reach the chain that wa
   })
 }
 
+// What a line does to the choice of chain, where there are two that have an Ann.
+type Effect = opens(Text) | closes | keeps
+
+table Typed     | line: Str        | effect: Effect {
+  open_elm      | "OPEN elm"       | :opens("elm")
+  open_oak      | "open oak"       | :opens("oak")
+  open_missing  | "OPEN ash"       | :closes
+  new_taken     | "NEW oak"        | :closes
+  misspelled    | "OPNE oak"       | :closes
+  run_together  | "OPENoak"        | :closes
+  not_a_word    | "é"              | :closes
+  login_again   | "LOGIN token"    | :closes
+  blank         | " \t\nCHAINS"    | :keeps
+  help          | "HELP"           | :keeps
+  wrong_usage   | "COMMIT"         | :keeps
+  bad_amount    | "PRICE flat 1,0" | :keeps
+  wrong_stage   | "COMMIT 1"       | :keeps
+  no_such_chain | "DISCARD ash"    | :keeps
+}
+
+type Typing = List<Typed> where it.size <= 12
+
+test "an entry lands in the chain that was last chosen, or in none if a choice may have been missed" (
+  typing: Typing,
+) {
+  with_server(() => {
+    var savings = Map<Text, Int>(), chosen: Text? = "oak"
+    for desk in ["desk", "other"] { sign_in(desk) }
+    for name in ["elm", "oak"] {
+      send_all("desk", ["NEW {name}", "HOUSEHOLD ann 0"])
+      savings[name] = 0
+    }
+
+    for at, typed in typing {
+      _ = send("desk", typed.line)
+      match typed.effect {
+        :opens(name) => chosen = name
+        :closes => chosen = none
+        :keeps => {}
+      }
+
+      answer = send("desk", "HOUSEHOLD ann {at + 1}")
+      if chosen is some(name) {
+        expect is_ok(answer)
+        savings[name] = at + 1
+      } else {
+        expect answer == no_chain_is_open
+      }
+    }
+
+    for name, amount in savings {
+      send_all("other", ["OPEN {name}"])
+      expect send("other", "SHOW").starts_with("  HOUSEHOLD ann {amount}.00\n")
+    }
+  })
+}
+
 // ## Keeping conveyancers apart
 
 // One name begins with the other, and Pat has two connections.

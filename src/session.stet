@@ -55,6 +55,10 @@ pub fn Session.change(self, edit state: State, request: Write, now: Moment) -> A
       }
   }
 
+  // With no chain open, every command is refused. Only NEW changes which one is open.
+  claim if request is :command(_) and @open is none { fails }
+  claim if succeeds and request is not :new(_) { result.session == self }
+
   // NEW opens an empty chain of that name, and DISCARD removes the one that it names.
   claim if succeeds and request is :new(name) {
     result.session.has_open(name, state)

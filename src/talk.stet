@@ -61,6 +61,20 @@ fn sign_in(socket: net.Conn, line: [u8], tokens: config.Tokens) -> Text {
 }
 
 fn Conversation.respond(edit self, line: Str) -> Text {
+  // An unknown command leaves no chain open.
+  claim every protocol.parse(_) failed refusal {
+    if refusal.code == :unknown { @session.open is none }
+  }
+
+  // With none open, only a NEW or an OPEN that succeeds can open one.
+  claim if old @session.open is none and @session.open is not none {
+    (any look_up(_, request) returned _ { request is :open(_) })
+      or (any save(_, request) returned _ { request is :new(_) })
+  }
+
+  // A change isn't sent to a chain that has been closed.
+  claim before save(asker, _) { asker.open is none or asker == old @session }
+
   // Even if it's refused, the lines that follow were meant for another chain.
   if protocol.chooses_chain(line) { @session.close_chain() }
 
