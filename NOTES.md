@@ -1,7 +1,6 @@
 # Notes
 
 ## Open questions
-- **Should a mistyped command stop the lines pasted after it?** Taken to be no. After `NWE oak`, entries land in the chain that was open. The other way is for an unknown command to close the chain.
 - **May one home be committed in two chains?** Taken to be yes. Names belong to their chain, so a home that's entered in two isn't noticed, and a sale in another chain funds nothing. Refusing it would need a name for each home that's the same everywhere, such as its title number.
 - **Is there a cut-off on moving day?** Taken to be midnight, so a chain can commit for today after the banks have stopped sending money. The other way is a set hour, or no same-day exchange.
 - **Who gives a party's permission?** The spec has one caller, so the conveyancer who owns a chain records each household's permission. Households don't sign in, and two conveyancers can't share a chain.
@@ -21,6 +20,7 @@
 6. Once a chain is committed, nothing in it changes.
 7. A conveyancer can't see or change another's chains.
 8. A chain is committed only at the version that its `COMMIT` quotes.
+9. After an unknown command, nothing is entered in a chain or committed on that connection until `NEW` or `OPEN` succeeds.
 
 ## Other rules
 - A workable day is a weekday, from today on, that isn't a regular bank holiday. One-off holidays aren't known, so leave them out of `DATES`.
@@ -37,7 +37,7 @@
 - The last permission doesn't commit the chain. Only `COMMIT` does.
 - A well-formed `COMMIT` gets `ERR stage` if the chain is committed or isn't in exchange mode, or else `ERR stale`, naming the latest version, if it quotes any other. Only then are holdups considered.
 - With no workable day, the closest is the one that most households can make, then the one with the fewest holdups, and then the earliest.
-- After a refused `NEW` or `OPEN`, no chain is open.
+- `ERR unknown` names the chain that it closed, if one was open. A second `LOGIN` is an unknown command, and a blank line isn't.
 - The connection closes after a failed sign-in, `ERR down`, a line of over 4,096 bytes, or an hour's silence (a minute's, before sign-in).
 - Commands and names may be typed in either case. A name is 1 to 64 of a-z, 0-9 and `-`.
 - A conveyancer may keep 1,000 chains, a chain may have 50 households, and a household 20 debts. No amount that's entered may be over a billion pounds.

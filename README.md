@@ -71,11 +71,13 @@ Once they've split the difference, this prints the contracts and the statements:
 | `STATUS` | Say who the chain is waiting for. |
 | `COMMIT version` | Commit every sale, or none. This can't be undone. `version` is the one that you mean to commit, and has to be the chain's latest. |
 
-A reply is any number of indented lines, and then `OK …` or `ERR code: …` (src/refusal.stet lists the codes). A change is on disk before its `OK`. After `ERR down` or a lost reply, the change may still be on its way there, so `STATUS` and `SHOW` may not have it yet. Connect again and repeat the command. A second `COMMIT` says if the chain is already committed, whatever version it quotes.
+A reply is any number of indented lines, and then `OK …` or `ERR code: …` (src/refusal.stet lists the codes). After `ERR unknown`, or a refused `NEW` or `OPEN`, no chain is open on that connection, so the lines pasted behind it can't land in the wrong one. Other refusals leave the chain open, and don't stop the lines that follow.
+
+A change is on disk before its `OK`. After `ERR down` or a lost reply, the change may still be on its way there, so `STATUS` and `SHOW` may not have it yet. Connect again and repeat the command. A second `COMMIT` says if the chain is already committed, whatever version it quotes.
 
 ## What's proved
 
-The proofs begin with a request that has been parsed, and cover calls that return. They take the store's word for how its tables work, and the server's clock and the calendar as given.
+The proofs begin once a line has been parsed or refused, and cover calls that return. They take the store's word for how its tables work, and the server's clock and the calendar as given.
 
 **Commitment and permissions** (src/chain.stet)
 - Nobody is committed to buying unless each of their sales in the chain is committed for the same day.
@@ -85,11 +87,12 @@ The proofs begin with a request that has been parsed, and cover calls that retur
 - Only `COMMIT` commits a chain, and does so exactly when it quotes the chain's latest version, the day is workable and every permission is in time. Every sale then has its contract. Each household is free that day, any offer that it draws is in date, and it can pay its deposit, its purchase and its debts.
 - After that, no request changes the chain, or deletes it until moving day is over. That's also checked on every save.
 
-**Valid commands are accepted** (src/commands.stet, src/amendments.stet, src/session.stet)
+**Valid commands are accepted** (src/commands.stet, src/amendments.stet, src/session.stet, src/talk.stet)
 - Until a chain is committed, `EXCHANGE` is accepted for any workable day, and `REVOKE` for any of its households. After `EXCHANGE`, so is a `PERMIT` for the latest version that expires after now, and by the end of moving day. Any others are refused.
 - A change to a household or a sale is accepted exactly when it fits the chain and the limits, and changes just the entry that it names.
 - `NEW`, `OPEN` and `DISCARD` act on the chain that they name, and a new chain is empty. Any other change is made to the chain that's open. No other chain is touched.
-- A refused command changes nothing. A valid one may still get `ERR down` if it can't be saved.
+- After a line is refused as unknown, no chain is open on that connection. Nothing is entered in one or committed until a `NEW` or an `OPEN` succeeds. Which lines are unknown is only tested.
+- A refused command changes no chain. A valid one may still get `ERR down` if it can't be saved.
 
 **Links** (src/plan.stet)
 - The sales never form a circle, nobody buys two homes, and no home is sold twice in a chain. Saved chains are also checked for these as they're read.

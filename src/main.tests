@@ -352,6 +352,7 @@ test "after a mistyped OPEN or NEW, the next lines don't reach the chain that wa
 
     expect answer
       == "ERR unknown: HELP lists the commands, and elm-road is now closed, so OPEN it again"
+    expect send("first", slip) == "ERR unknown: HELP lists the commands"
     expect send("second", "STATUS").ends_with(example_is_ready)
     send_all("first", ["OPEN elm-road"])
     expect send("first", "SHOW").starts_with("  HOUSEHOLD ann 25,000.00\n")
@@ -427,6 +428,7 @@ table Desk | conveyancer: Str {
 table Task | lines: Str {
   start    | "NEW elm; HOUSEHOLD ann 50; HOUSEHOLD ben 0; SALE flat ben ann 40 4"
   another  | "NEW oak"
+  slip     | "OPNE oak"
   open     | "OPEN elm"
   discard  | "DISCARD elm"
   amend    | "PRICE flat 30; REVOKE ann"
@@ -442,6 +444,12 @@ fn OwnServers.respond(edit self, desk: Desk, line: Str) -> Text {
   edit own = @states.get_or_insert(desk.conveyancer, State())
   edit current = @sessions[Int(desk)]
   if protocol.chooses_chain(line) { current.close_chain() }
+  if line.starts_with("OPNE ") and current.open is some(handle) {
+    closed = "{handle.key.1} is now closed, so OPEN it again"
+    current.close_chain()
+    return "ERR unknown: HELP lists the commands, and {closed}"
+  }
+
   answer = match protocol.parse(line) {
     :read(request) => current.look_up(own, request, Clock.now())
     :write(request) => current.change(edit own, request, Clock.now())

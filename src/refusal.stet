@@ -1,4 +1,4 @@
-// Why a request was refused. A refused request changes nothing.
+// Why a request was refused. A refused request changes no chain.
 
 pub type Code =
   | login    // The caller hasn't signed in with a known token.

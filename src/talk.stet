@@ -80,6 +80,7 @@ fn Conversation.respond(edit self, line: Str) -> Text {
 
   @run(protocol.parse(line)) catch e {
     match e {
+      Refusal(refusal) if refusal.code == :unknown => reply.refused(@close_after(refusal))
       Refusal(refusal) => reply.refused(refusal)
       error.Error(failure) => {
         Log.line("can't save a change: {failure}")
@@ -91,6 +92,14 @@ fn Conversation.respond(edit self, line: Str) -> Text {
       }
     }
   }
+}
+
+// An unknown command may be a mistyped NEW or OPEN, so it closes the chain as a refused one does.
+fn Conversation.close_after(edit self, unknown: Refusal) -> Refusal {
+  handle = @session.open else return unknown
+  message = "{unknown.message}, and {handle.key.1} is now closed, so OPEN it again"
+  @session.close_chain()
+  Refusal(:unknown, message)
 }
 
 fn Conversation.run(edit self, request: Request) -> Text {
