@@ -1,5 +1,6 @@
 // These tests run the real main on a simulated network, disk and clock. Each begins on Monday
 // 2027-03-01, just after 09:00.
+import time
 import server/scenarios { move_clock, power_loss, set_disk_fault, start, write_bytes }
 import ./helpers { is_ok, sample }
 import ./protocol
@@ -267,7 +268,7 @@ test "a committed chain can be discarded only after its moving day" {
 // ## Typing slips
 
 // Signs in, and enters README's example as far as its three permissions, at version 12.
-fn enter_example(connection: Str) {
+fn enter_example(connection: Str, moving_day: Str = "2027-03-19") {
   sign_in(connection)
   send_all(connection, [
     "NEW elm-road",
@@ -283,7 +284,7 @@ fn enter_example(connection: Str) {
     "DATES ben 2027-03-17..2027-04-09",
     "DATES cara 2027-03-19 2027-03-24..2027-04-30",
     "DAYS",
-    "EXCHANGE 2027-03-19",
+    "EXCHANGE {moving_day}",
     "TRACE",
     "PERMIT ann 12 2h",
     "PERMIT ben 12 2h",
@@ -413,6 +414,86 @@ test "an entry lands in the chain that was last chosen, or in none if a choice m
       send_all("other", ["OPEN {name}"])
       expect send("other", "SHOW").starts_with("  HOUSEHOLD ann {amount}.00\n")
     }
+  })
+}
+
+// ## The cut-off on moving day
+
+fn set_clock(moment: Str) {
+  move_clock((time.parse(moment) else panic("that's a time")) - Clock.now())
+}
+
+const too_late = "  it's too late to send money today\n"
+
+test "from 17:00, a chain can't commit for today, but keeps its version and permissions" {
+  with_server(() => {
+    set_clock("2027-03-19T16:00:00Z")
+    enter_example("desk")
+    set_clock("2027-03-19T17:00:00Z")
+    for line in ["COMMIT 12", "EXCHANGE 2027-03-19"] {
+      expect send("desk", line) == "{too_late}ERR held: held up"
+    }
+
+    expect send("desk", "CHECK 2027-03-19") == "{too_late}OK held up"
+
+    status = send("desk", "STATUS")
+    expect status.count(": permission until ") == 3
+    expect status.ends_with("{too_late}OK version 12, exchanging for Fri 2027-03-19, held up")
+    expect send("desk", "DAYS") == """
+        Wed 2027-03-24
+        Thu 2027-03-25
+        Tue 2027-03-30
+        Wed 2027-03-31
+      OK 4 workable days in the year from 2027-03-20
+      """
+    send_all("desk", ["EXCHANGE 2027-03-24"])
+  })
+}
+
+test "a chain that commits a second before the cut-off is untouched by it" {
+  with_server(() => {
+    set_clock("2027-03-19T16:00:00Z")
+    enter_example("desk")
+    set_clock("2027-03-19T16:59:59Z")
+    expect send("desk", "DAYS") == """
+        Fri 2027-03-19
+        Wed 2027-03-24
+        Thu 2027-03-25
+        Tue 2027-03-30
+        Wed 2027-03-31
+      OK 5 workable days in the year from 2027-03-19
+      """
+    send_all("desk", ["COMMIT 12"])
+
+    set_clock("2027-03-19T18:00:00Z")
+    expect send("desk", "STATUS") == """
+        contract: ann buys flat from ben for 200,000.00 on Fri 2027-03-19
+        contract: ben buys terrace from cara for 300,000.00 on Fri 2027-03-19
+      OK committed at 2027-03-19T16:59:59Z for Fri 2027-03-19
+      """
+    expect send("desk", "DISCARD elm-road")
+      == "ERR stage: a committed chain is kept until after its moving day"
+  })
+}
+
+test "in summer time, the cut-off is at 16:00 UTC" {
+  (moment, ending) = each(
+    ("2027-03-31T15:59:59Z", "\nOK committed at 2027-03-31T15:59:59Z for Wed 2027-03-31"),
+    ("2027-03-31T16:00:00Z", "{too_late}ERR held: held up"),
+  )
+  with_server(() => {
+    set_clock("2027-03-31T15:00:00Z")
+    enter_example("desk", "2027-03-31")
+    set_clock(moment)
+    expect send("desk", "COMMIT 12").ends_with(ending)
+  })
+}
+
+test "a chain can commit late on the evening before the move" {
+  with_server(() => {
+    set_clock("2027-03-18T22:00:00Z")
+    enter_example("desk")
+    send_all("desk", ["COMMIT 12"])
   })
 }
 
