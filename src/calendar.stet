@@ -7,7 +7,9 @@ fn london() -> zone.Zone {
   tzdata.load("Europe/London") else panic("the time zone is built in")
 }
 
-pub fn today(now: Moment) -> time.Date { london().to_local(now).date }
+pub fn wall_clock(now: Moment) -> zone.LocalTime { london().to_local(now) }
+
+pub fn today(now: Moment) -> time.Date { wall_clock(now).date }
 
 // For a working day, which has 24 hours since the clocks change only on Sundays.
 pub fn end_of(day: time.Date) -> Moment { london().start_of_day(day) + 24h }

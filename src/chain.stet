@@ -54,6 +54,15 @@ pub type Chain {
   }
   // Nothing but `commit` commits it, not even the last permission.
   claim every method except [commit] { @committed_at == old @committed_at }
+  // It never becomes committed at or after 17:00 in London on its moving day. This is claimed of
+  // the change and not of the chain, since one that was saved before there was a cut-off has to
+  // load.
+  claim every method {
+    if old @committed_at is none and @committed_at is some(moment) {
+      clock = calendar.wall_clock(moment)
+      @day is some(day) and (clock.date, clock.time.hour) < (day, 17)
+    }
+  }
   // Nothing but `amend` changes the plan, and nothing but `propose` changes the day.
   claim every method except [amend] { identical(@plan, old @plan) }
   claim every method except [propose] { @day == old @day }
