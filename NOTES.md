@@ -2,13 +2,12 @@
 
 ## Open questions
 - **May one home be committed in two chains?** Taken to be yes. Names belong to their chain, so a home that's entered in two isn't noticed, and a sale in another chain funds nothing. Refusing it would need a name for each home that's the same everywhere, such as its title number.
-- **Is there a cut-off on moving day?** Taken to be midnight, so a chain can commit for today after the banks have stopped sending money. The other way is a set hour, or no same-day exchange.
 - **Who gives a party's permission?** The spec has one caller, so the conveyancer who owns a chain records each household's permission. Households don't sign in, and two conveyancers can't share a chain.
 - **Which permissions rely on a price?** Taken to be the buyer's and the seller's. Other households keep theirs, since their own figures are the same, and the whole chain's money is checked again when it commits.
 - **Whose law and calendar?** Taken to be those of England and Wales: pounds, London time, its bank holidays, and a deposit that a seller may pass up the chain.
 - **May households swap homes, or buy two?** Taken to be no. Money in a circle has no source to trace, and with two purchases nothing says which one a sale funds.
 - **Should a statement count an offer that will have expired?** Taken to be yes, so `STATEMENT` and `TRACE` show the figures as if it were extended, with a warning. It stops `EXCHANGE` and `COMMIT`. The other way is to show the whole loan as a shortfall.
-- **How long is the year that `DAYS` searches?** Taken to be 366 days, from `from` or today if that's later, so it usually includes the anniversary. The other way is to stop the day before that.
+- **How long is the year that `DAYS` searches?** Taken to be 366 days, from `from` or today (tomorrow, from 17:00) if that's later, so it usually includes the anniversary. The other way is to stop the day before that.
 - **How much may one conveyancer store?** Taken to be whatever fits the limits below, which is about 2.5 GB of memory. Once memory is short, anyone's change that adds data may fail. The other way is a quota in bytes.
 
 ## Rules that must always hold
@@ -21,9 +20,11 @@
 7. A conveyancer can't see or change another's chains.
 8. A chain is committed only at the version that its `COMMIT` quotes.
 9. After an unknown command, nothing is entered in a chain or committed on that connection until `NEW` or `OPEN` succeeds.
+10. No chain becomes committed at or after 17:00 London time on its moving day.
 
 ## Other rules
 - A workable day is a weekday, from today on, that isn't a regular bank holiday. One-off holidays aren't known, so leave them out of `DATES`.
+- The 17:00 cut-off changes no version, cancels no permission, and does nothing to a committed chain. A permission's time limit and `DISCARD` go by the end of moving day. A day before today reads "the day has passed".
 - A household with no `DATES` can't move on any day.
 - A chain has to be all in one piece, with at least one sale. A household that's in no sale holds it up.
 - A deposit is paid first from the deposits that the buyer receives, and then from savings. A mortgage can't pay it.

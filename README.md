@@ -9,7 +9,7 @@ A TCP console that takes a chain of dependent house sales to a common moving day
 
 `TOKENS` lists the conveyancers, as `name:token` pairs with commas between them. Each sees only their own chains, which are saved in the `--data` folder. Nothing is encrypted, so use a tunnel to reach it from another machine.
 
-Connect with any line client, such as `nc 127.0.0.1 7000`, and type this (after 19 March 2027, use later dates, and if you've discarded a chain, use the versions that the replies give):
+Connect with any line client, such as `nc 127.0.0.1 7000`, and type this (from 17:00 on 19 March 2027, use later dates, and if you've discarded a chain, use the versions that the replies give):
 
     LOGIN replace-with-a-random-token
     NEW elm-road
@@ -71,6 +71,8 @@ Once they've split the difference, this prints the contracts and the statements:
 | `STATUS` | Say who the chain is waiting for. |
 | `COMMIT version` | Commit every sale, or none. This can't be undone. `version` is the one that you mean to commit, and has to be the chain's latest. |
 
+From 17:00 London time, by the server's clock, it's too late to send money today. Today is then no longer workable, and `DAYS` begins no earlier than tomorrow.
+
 A reply is any number of indented lines, and then `OK …` or `ERR code: …` (src/refusal.stet lists the codes). After `ERR unknown`, or a refused `NEW` or `OPEN`, no chain is open on that connection, so the lines pasted behind it can't land in the wrong one. Other refusals leave the chain open, and don't stop the lines that follow.
 
 A change is on disk before its `OK`. After `ERR down` or a lost reply, the change may still be on its way there, so `STATUS` and `SHOW` may not have it yet. Connect again and repeat the command. A second `COMMIT` says if the chain is already committed, whatever version it quotes.
@@ -85,7 +87,8 @@ The proofs begin once a line has been parsed or refused, and cover calls that re
 - Changing a sale cancels its buyer's and seller's permissions, changing a household's details cancels its own, and changing the moving day cancels them all. The others are kept. `PERMIT` and `REVOKE` affect only the household that they name.
 - Under one chain's name, a version never comes back with other terms, even after `DISCARD` and `NEW`. Chains with different names can be at the same version.
 - Only `COMMIT` commits a chain, and does so exactly when it quotes the chain's latest version, the day is workable and every permission is in time. Every sale then has its contract. Each household is free that day, any offer that it draws is in date, and it can pay its deposit, its purchase and its debts.
-- After that, no request changes the chain, or deletes it until moving day is over. That's also checked on every save.
+- No chain becomes committed at or after 17:00 London time on its moving day.
+- Once it's committed, no request changes the chain, or deletes it until moving day is over. That's also checked on every save.
 
 **Valid commands are accepted** (src/commands.stet, src/amendments.stet, src/session.stet, src/talk.stet)
 - Until a chain is committed, `EXCHANGE` is accepted for any workable day, and `REVOKE` for any of its households. After `EXCHANGE`, so is a `PERMIT` for the latest version that expires after now, and by the end of moving day. Any others are refused.
@@ -113,4 +116,4 @@ The proofs begin once a line has been parsed or refused, and cover calls that re
 - The text of a reply or a refusal is the same whatever chains other conveyancers have, and no request changes theirs.
 - That leaves out how long a reply takes, and the disk, memory and connections that everyone shares. One conveyancer who uses those up can cause another's `ERR down` or "the server is busy".
 
-**Only tested:** bank holidays, London's date and the end of its day, which day `DAYS` starts from and which is closest, the reason that's given for each holdup or refusal, whose money is passed on first when a buyer receives more than its own deposit, the moving-day half of `TRACE`, the warnings there and on a statement, reading commands and wording replies, that each query prints the right function's answer, that a connection can't reach a new chain with a discarded one's name, and surviving races, crashes and a failing disk.
+**Only tested:** bank holidays, London's date and time and the end of its day, which day `DAYS` starts from and which is closest, the reason that's given for each holdup or refusal, whose money is passed on first when a buyer receives more than its own deposit, the moving-day half of `TRACE`, the warnings there and on a statement, reading commands and wording replies, that each query prints the right function's answer, that a connection can't reach a new chain with a discarded one's name, and surviving races, crashes and a failing disk.

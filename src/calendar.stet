@@ -3,6 +3,8 @@ import time
 import tzdata
 import zone
 
+const cut_off_hour = 17
+
 fn london() -> zone.Zone {
   tzdata.load("Europe/London") else panic("the time zone is built in")
 }
@@ -10,6 +12,15 @@ fn london() -> zone.Zone {
 pub fn wall_clock(now: Moment) -> zone.LocalTime { london().to_local(now) }
 
 pub fn today(now: Moment) -> time.Date { wall_clock(now).date }
+
+// Whether it's too late for money to arrive on the day that the clock shows.
+pub fn is_past_cut_off(clock: zone.LocalTime) -> Bool { clock.time.hour >= cut_off_hour }
+
+// Today until the cut-off, and then tomorrow, unless the calendar ends first.
+pub fn earliest_day(clock: zone.LocalTime) -> time.Date {
+  if is_past_cut_off(clock) and clock.date.plus_days(1) is some(tomorrow) { return tomorrow }
+  clock.date
+}
 
 // For a working day, which has 24 hours since the clocks change only on Sundays.
 pub fn end_of(day: time.Date) -> Moment { london().start_of_day(day) + 24h }

@@ -119,12 +119,12 @@ pub fn Chain.amend(edit self, plan: Plan) {
 pub fn Chain.propose(edit self, day: time.Date, now: Moment) {
   // Until the chain is committed, every workable day is accepted, and no other.
   claim succeeds
-    == (old @committed_at is none and holdups.is_workable(old @plan, day, calendar.today(now)))
+    == (old @committed_at is none and holdups.is_workable(old @plan, day, calendar.wall_clock(now)))
   claim if succeeds { @day == day }
   claim if @day == old @day { @permissions == old @permissions } else { @permissions.is_empty() }
 
   @check_not_committed()
-  found = holdups.find(@plan, day, calendar.today(now))
+  found = holdups.find(@plan, day, calendar.wall_clock(now))
   if not found.is_empty() { fail HeldUp { holdups: found } }
   if @day == day { return }
 
@@ -216,7 +216,7 @@ pub fn Chain.commit(edit self, version: Int, now: Moment) {
 
 pub spec fn Chain.is_ready(self, now: Moment) -> Bool {
   @day is some(day)
-    and holdups.is_workable(@plan, day, calendar.today(now))
+    and holdups.is_workable(@plan, day, calendar.wall_clock(now))
     and @has_every_permission(now)
 }
 
@@ -275,7 +275,7 @@ pub fn Chain.holdups(self, now: Moment) -> List<Holdup> {
     }
   }
 
-  holdups.find(@plan, @moving_day(), calendar.today(now)) + @missing_permissions(now)
+  holdups.find(@plan, @moving_day(), calendar.wall_clock(now)) + @missing_permissions(now)
 }
 
 fn Chain.missing_permissions(self, now: Moment) -> List<Holdup> {

@@ -99,6 +99,19 @@ test "a permission may last until London's midnight on moving day, in winter and
     == "ERR bad: a permission has to expire after now, and no later than moving day"
 }
 
+test "after the cut-off, a permission can still be given until midnight, but commits nobody" {
+  var chain = permitted()
+  evening = 24h * 18 + 9h
+  for name in everyone {
+    expect ask(edit chain, "PERMIT {name} 17 6h", evening)
+      == "OK {name}: permission until 2027-03-20T00:00:00Z"
+  }
+
+  expect ask(edit chain, "COMMIT 16", evening).starts_with("ERR stale: ")
+  expect ask(edit chain, "COMMIT 17", evening)
+    == "  it's too late to send money today\nERR held: held up"
+}
+
 test "committing binds every sale for one day, and gives each household its statement" {
   var chain = permitted()
   contracts = """

@@ -29,7 +29,7 @@ pub fn run(edit chain: Chain, command: Command, now: Moment) -> Text {
 pub spec fn is_valid(command: Command, chain: Chain, now: Moment) -> Bool {
   chain.committed_at is none and match command {
     :amend(amendment) => amendments.is_valid(amendment, chain.plan)
-    :exchange(day) => holdups.is_workable(chain.plan, day, calendar.today(now))
+    :exchange(day) => holdups.is_workable(chain.plan, day, calendar.wall_clock(now))
     :permit(name, version, limit) => chain.may_permit(name, version, expiry(limit, now), now)
     :revoke(name) => chain.plan.households.has(name)
     :commit(version) => version == chain.version and chain.is_ready(now)

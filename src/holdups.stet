@@ -1,5 +1,6 @@
 // What stands between a plan and a moving day, and the search for days with nothing in the way.
 import time
+import zone { LocalTime }
 import ./calendar
 import ./flow
 import ./household { Offer }
@@ -14,6 +15,7 @@ pub type Holdup =
   | no_sales
   | in_pieces(tops: List<Name>)  // A sale that would join them may not have been entered.
   | day_has_passed
+  | too_late_today
   | banks_closed
   | household(name: Name, problem: Problem)
 
@@ -27,10 +29,10 @@ pub type Problem =
   | permission_cancelled
   | permission_expired(Moment)
 
-// The chain's own holdups come first, and then each household's.
-pub fn find(plan: Plan, day: time.Date, today: time.Date) -> List<Holdup> {
+// The chain's own holdups come first, and then each household's. `clock` is London's.
+pub fn find(plan: Plan, day: time.Date, clock: LocalTime) -> List<Holdup> {
   // A day is workable exactly when it suits the banks and every household of one whole chain.
-  claim result.is_empty() == is_workable(plan, day, today)
+  claim result.is_empty() == is_workable(plan, day, clock)
 
   // It names each household that can't move, and blames no other.
   claim every name, _ in plan.households {
@@ -40,7 +42,8 @@ pub fn find(plan: Plan, day: time.Date, today: time.Date) -> List<Holdup> {
   var found = List<Holdup>()
   if plan.sales.is_empty() { found.push(:no_sales) }
   if plan.tops().size > 1 { found.push(:in_pieces(plan.tops())) }
-  if day < today { found.push(:day_has_passed) }
+  if day < clock.date { found.push(:day_has_passed) }
+  if day == clock.date and calendar.is_past_cut_off(clock) { found.push(:too_late_today) }
   if not calendar.is_working_day(day) { found.push(:banks_closed) }
   for name, _ in plan.households {
     invariant every other, _ in plan.households {
@@ -64,10 +67,10 @@ pub spec fn blames(found: [Holdup], name: Name) -> Bool {
   any holdup in found { holdup is :household(blamed, _) and blamed == name }
 }
 
-pub spec fn is_workable(plan: Plan, day: time.Date, today: time.Date) -> Bool {
+pub spec fn is_workable(plan: Plan, day: time.Date, clock: LocalTime) -> Bool {
   is_one_chain = not plan.sales.is_empty() and plan.is_one_piece()
   is_one_chain
-    and day >= today
+    and (day > clock.date or (day == clock.date and clock.time.hour < 17))
     and calendar.is_working_day(day)
     and every name, _ in plan.households { can_move(plan.position(name), day) }
 }
@@ -125,15 +128,15 @@ pub data Candidate { day: time.Date, holdups: List<Holdup> }
 pub data Search { workable: List<time.Date>, closest: Candidate? }
 
 // Finds the workable days of the year that begins on `first`, or else the day that comes closest.
-pub fn search(plan: Plan, first: time.Date, today: time.Date) -> Search {
+pub fn search(plan: Plan, first: time.Date, clock: LocalTime) -> Search {
   // It lists every workable day of that year and no other, once each and in order.
   claim every day: time.Date {
-    result.workable.has(day) == (is_in_year(first, day) and is_workable(plan, day, today))
+    result.workable.has(day) == (is_in_year(first, day) and is_workable(plan, day, clock))
   }
 
   claim every i in 1..result.workable.size { result.workable[i - 1] < result.workable[i] }
 
-  days = candidates(plan, first, today)
+  days = candidates(plan, first, clock)
   workable = days.filter(candidate => candidate.holdups.is_empty()).map(candidate => candidate.day)
   Search { closest: if workable.is_empty() { closest(days) } else { none }, workable }
 }
@@ -143,7 +146,7 @@ spec fn is_in_year(first: time.Date, day: time.Date) -> Bool {
 }
 
 // The working days of the year that begins on `first`, in order.
-fn candidates(plan: Plan, first: time.Date, today: time.Date) -> List<Candidate> {
+fn candidates(plan: Plan, first: time.Date, clock: LocalTime) -> List<Candidate> {
   claim every day: time.Date {
     if is_in_year(first, day) and calendar.is_working_day(day) {
       any candidate in result { candidate.day == day }
@@ -152,7 +155,7 @@ fn candidates(plan: Plan, first: time.Date, today: time.Date) -> List<Candidate>
 
   claim every i, candidate in result {
     is_in_year(first, candidate.day)
-      and candidate.holdups.is_empty() == is_workable(plan, candidate.day, today)
+      and candidate.holdups.is_empty() == is_workable(plan, candidate.day, clock)
       and every j in 0..i { result[j].day < candidate.day }
   }
 
@@ -169,13 +172,13 @@ fn candidates(plan: Plan, first: time.Date, today: time.Date) -> List<Candidate>
 
     invariant every i, candidate in found {
       time.epoch_day(first) <= time.epoch_day(candidate.day) < next
-        and candidate.holdups.is_empty() == is_workable(plan, candidate.day, today)
+        and candidate.holdups.is_empty() == is_workable(plan, candidate.day, clock)
         and every j in 0..i { found[j].day < candidate.day }
     }
 
     day = first.plus_days(offset) else break  // The calendar ends with the year 9999.
     if calendar.is_working_day(day) {
-      found.push(Candidate { day, holdups: find(plan, day, today) })
+      found.push(Candidate { day, holdups: find(plan, day, clock) })
     }
   }
 

@@ -44,23 +44,50 @@ test "the search covers 366 days, or stops with the calendar" {
     == "  Fri 9999-12-31\nOK 1 workable day in the year from 9999-12-01"
 }
 
+test "from the cut-off, the search covers 366 days from tomorrow" {
+  var chain = waiting_for_dev("2027-03-01 2027-03-02 2028-03-01 2028-03-02")
+  expect ask(edit chain, each("DAYS", "DAYS 2027-02-01", "DAYS 2027-03-01", "DAYS 2027-03-02"), 8h)
+    == "  Tue 2027-03-02\n  Wed 2028-03-01\nOK 2 workable days in the year from 2027-03-02"
+}
+
+test "each working day of 2027 is too late from 17:00 in London, and has passed at midnight" {
+  var chain = waiting_for_dev("2027-01-01..2027-12-31")
+  for offset in -59..306 {
+    day = days_from_today(offset)
+    if not calendar.is_working_day(day) { continue }
+
+    is_summer_time = march(28) <= day and day.month <= 10  // It ends on Sunday 31 October.
+    cut_off = 24h * offset + if is_summer_time { 7h } else { 8h }
+    for (since, answer) in [
+      (-1ms, "OK workable"),
+      (0s, "  it's too late to send money today\nOK held up"),
+      (7h - 1ms, "  it's too late to send money today\nOK held up"),
+      (7h, "  the day has passed\nOK held up"),
+    ] {
+      expect ask(edit chain, "CHECK {day}", cut_off + since) == answer
+    }
+  }
+}
+
 type Offset = Int where -40 <= it <= 400
 
 fn days_from_today(days: Int) -> time.Date { march(1).plus_days(days) else panic("no such day") }
 
 test "DAYS prints just the days of its year that CHECK calls workable" (
   from: Offset,
+  is_evening: Bool,
   spans: [(Offset, u8); 3],
 ) {
   dates =
     spans.map(((first, length)) => "{days_from_today(first)}..{days_from_today(first + length)}")
   var chain = waiting_for_dev(dates.join(" ")), checked = List<Text>()
+  (later, earliest) = if is_evening { (8h, 1) } else { (0s, 0) }
   for offset in 0..366 {
-    day = days_from_today(max(from, 0) + offset)
-    if ask(edit chain, "CHECK {day}") == "OK workable" { checked.push(day.text()) }
+    day = days_from_today(max(from, earliest) + offset)
+    if ask(edit chain, "CHECK {day}", later) == "OK workable" { checked.push(day.text()) }
   }
 
-  answer = ask(edit chain, "DAYS {days_from_today(from)}")
+  answer = ask(edit chain, "DAYS {days_from_today(from)}", later)
   var listed = List<Text>()
   for line in answer.lines() {
     if line.words().list() is [_, day] { listed.push(day) }

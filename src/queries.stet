@@ -1,5 +1,6 @@
 // The requests that only read a chain. Each returns its reply.
 import time
+import zone { LocalTime }
 import ./calendar
 import ./chain { Chain }
 import ./holdups
@@ -10,16 +11,16 @@ import ./wording
 
 pub fn run(chain: Chain, query: Query, now: Moment) -> Text {
   plan = chain.plan
-  today = calendar.today(now)
+  clock = calendar.wall_clock(now)
   match query {
     :show => {
       households = plan.households.size.with_noun("household", "households")
       reply.ok("{households}, {plan.sales.size.with_noun("sale", "sales")}", wording.entries(plan))
     }
-    :days(some(from)) if from > today => days(plan, from, today)
-    :days(_) => days(plan, today, today)
+    :days(some(from)) if from > clock.date => days(plan, from, clock)
+    :days(_) => days(plan, calendar.earliest_day(clock), clock)
     :check(day) => {
-      found = holdups.find(plan, day, today)
+      found = holdups.find(plan, day, clock)
       if found.is_empty() { return reply.ok("workable") }
       reply.ok(wording.held_up_by(found), wording.holdup_lines(plan, found))
     }
@@ -58,8 +59,8 @@ fn status(chain: Chain, now: Moment) -> Text {
 }
 
 // Lists the workable days, or if there are none, explains the one that comes closest.
-fn days(plan: Plan, first: time.Date, today: time.Date) -> Text {
-  found = holdups.search(plan, first, today)
+fn days(plan: Plan, first: time.Date, clock: LocalTime) -> Text {
+  found = holdups.search(plan, first, clock)
   var lines = found.workable.map(day => wording.date(day))
   if found.closest is some(closest) {
     lines.push("the closest is {wording.date(closest.day)}, {wording.held_up_by(closest.holdups)}")

@@ -161,6 +161,7 @@ fn holdup_line(plan: Plan, holdup: Holdup) -> Text {
     :no_sales => "no sale has been entered"
     :in_pieces(tops) => "no sale joins the parts of the chain that end with {tops.join(", ")}"
     :day_has_passed => "the day has passed"
+    :too_late_today => "it's too late to send money today"
     :banks_closed => "the banks are closed that day"
     :household(name, problem) => "{name} ({link(plan.position(name))}): {reason(problem)}"
   }
