@@ -77,6 +77,11 @@ A reply is any number of indented lines, and then `OK …` or `ERR code: …` (s
 
 A change is on disk before its `OK`. After `ERR down` or a lost reply, the change may still be on its way there, so `STATUS` and `SHOW` may not have it yet. Connect again and repeat the command. A second `COMMIT` says if the chain is already committed, whatever version it quotes.
 
+## Limits
+
+- **A home that's entered in two chains isn't noticed,** so it can be committed in both. Names belong to their chain, and a sale in another chain funds nothing.
+- **There's no quota in bytes.** A conveyancer may keep 1,000 chains, and the largest takes about 2.5 MB, so one conveyancer can take about 2.5 GB of memory. Once memory is short, anyone's change that adds data may get `ERR down`.
+
 ## What's proved
 
 The proofs begin once a line has been parsed or refused, and cover calls that return. They take the store's word for how its tables work, and the server's clock and the calendar as given.
