@@ -84,7 +84,7 @@ A change is on disk before its `OK`. After `ERR down` or a lost reply, the chang
 
 ## What's proved
 
-The proofs begin once a line has been parsed or refused, and cover calls that return. They take the store's word for how its tables work, and the server's clock and the calendar as given.
+Apart from the rule on unknown commands, the proofs begin with a request that has been parsed. They cover calls that return. They take the store's word for how its tables work, and the server's clock and the calendar as given.
 
 **Commitment and permissions** (src/chain.stet)
 - Nobody is committed to buying unless each of their sales in the chain is committed for the same day.
@@ -99,7 +99,7 @@ The proofs begin once a line has been parsed or refused, and cover calls that re
 - Until a chain is committed, `EXCHANGE` is accepted for any workable day, and `REVOKE` for any of its households. After `EXCHANGE`, so is a `PERMIT` for the latest version that expires after now, and by the end of moving day. Any others are refused.
 - A change to a household or a sale is accepted exactly when it fits the chain and the limits, and changes just the entry that it names.
 - `NEW`, `OPEN` and `DISCARD` act on the chain that they name, and a new chain is empty. Any other change is made to the chain that's open. No other chain is touched.
-- After a line is refused as unknown, no chain is open on that connection. Nothing is entered in one or committed until a `NEW` or an `OPEN` succeeds. Which lines are unknown is only tested.
+- A line that's refused as unknown leaves no chain open. With none open, nothing is entered in a chain or committed, and only a `NEW` or an `OPEN` that succeeds opens one. That's proved of each line. Which lines are unknown, and that a connection remembers from one line to the next, are only tested.
 - A refused command changes no chain. A valid one may still get `ERR down` if it can't be saved.
 
 **Links** (src/plan.stet)
@@ -118,7 +118,7 @@ The proofs begin once a line has been parsed or refused, and cover calls that re
 
 **Keeping conveyancers apart** (src/privacy.stet, src/talk.stet)
 - Each request is answered as the conveyancer that the token check named. A connection reaches the saved chains only through `look_up` and `save`. That those two do nothing more, and pass on the right time, is only tested.
-- The text of a reply or a refusal is the same whatever chains other conveyancers have, and no request changes theirs.
+- The text of a reply or a refusal is the same whatever chains other conveyancers have, and no request changes theirs. For `ERR unknown`, which names the chain that was open, that's only tested.
 - That leaves out how long a reply takes, and the disk, memory and connections that everyone shares. One conveyancer who uses those up can cause another's `ERR down` or "the server is busy".
 
 **Only tested:** bank holidays, London's date and time and the end of its day, which day `DAYS` starts from and which is closest, the reason that's given for each holdup or refusal, whose money is passed on first when a buyer receives more than its own deposit, the moving-day half of `TRACE`, the warnings there and on a statement, reading commands and wording replies, that each query prints the right function's answer, that a connection can't reach a new chain with a discarded one's name, and surviving races, crashes and a failing disk.
