@@ -1,8 +1,8 @@
 # Notes
 
 ## Open questions
-- **Should a refused `REVOKE` stop a `COMMIT` that's pasted behind it?** Taken to be no, since only an unknown command or a refused `NEW` or `OPEN` closes the chain. Permissions don't change the version, so after `REVOKE anne` for Ann, `COMMIT 12` binds her. The other way is for a refused `REVOKE` to close the chain too.
-- **Do `CHECK` and `DAYS` apply the cut-off to a committed chain?** Taken to be yes, as they do for a day that has passed, since they ask about a day and not about the commitment. Its `STATUS` gives no holdup. The other way is for them to go on calling its moving day workable until midnight.
+- **What does someone who isn't the lead get for `DROP SALE` or `DROP HOUSEHOLD` of one that isn't there?** Taken to be `ERR denied`, since the command is never theirs to give. The other way is `ERR missing`, which is what anyone gets for `PRICE`, `OFFER` and the rest, where the sale or household decides who may ask.
+- **Should the lead be able to take a household back from a firm that has left `TOKENS`, or that was named by mistake?** Taken to be no, since the lead is no exception. It has to drop the household and its sales, and enter them again. The other way would hand it the household's figures.
 
 ## Rules that must always hold
 1. Nobody is committed to buying unless the sale that funds it is committed for the same day.
@@ -11,17 +11,25 @@
 4. Nobody is committed without their own permission, still in time, for exactly those terms.
 5. Nobody is committed to a move that they can't pay for, or to a day that they can't make.
 6. Once a chain is committed, nothing in it changes.
-7. A conveyancer can't see or change another's chains.
+7. A conveyancer who neither leads a chain nor acts in it can't see or change it.
 8. A chain is committed only at the version that its `COMMIT` quotes.
 9. After an unknown command, nothing is entered in a chain or committed on that connection until `NEW` or `OPEN` succeeds.
 10. No chain becomes committed at or after 17:00 London time on its moving day.
+11. No reply depends on the savings, offer or debts of a household that the caller doesn't act for, beyond whether its funds are ready on a day and that its entries changed.
+12. Until it's dropped, a household's details are changed only by its conveyancer, and it's committed only on a permission given by the one who then acts for it.
 
 ## Other rules
-- The conveyancer who owns a chain records each household's permission. Households don't sign in, and two conveyancers can't share a chain.
+- A chain's creator is its lead, and acts for each household until `ASSIGN` hands it to another conveyancer. Whoever acts for a household records its permission. Households don't sign in.
+- `ASSIGN` raises the version and cancels just that household's permission, and handing it back restores nothing. Naming its present conveyancer changes nothing. A dropped household's assignment goes with it.
+- A well-formed command that isn't the caller's to give gets `ERR denied` before any other refusal. A `SALE` whose deposit is over its price isn't well formed. After `ERR denied`, `ASSIGN` is refused for a committed chain, then for the household, and then for the conveyancer.
+- Whoever ceases to act in another's chain gets `ERR missing` at once, in the same words whether or not the chain still exists. If they're given a household in it again, a connection that still has it open carries on.
+- Savings, offers and debts are private to the household's conveyancer. Anyone else in the chain learns only whether its "funds aren't ready" on a day, and `TRACE` shows them its deposit as though its savings were ample.
+- A conveyancer's name is spelled as in `TOKENS`, spaces included. It may be typed in another case, unless that could mean two of them. One that has left `TOKENS` keeps its chains and households, and its name then has to be typed exactly, as one word.
+- The lead may also write its own chain as `lead/chain`, but replies give the bare name. `SHOW` lists `ASSIGN` lines in the order of the households.
 - The law and calendar are those of England and Wales: pounds, London time, its bank holidays, and a deposit that a seller may pass up the chain.
 - Households can't swap homes, or buy two.
 - A workable day is a weekday, from today on, that isn't a regular bank holiday. One-off holidays aren't known, so leave them out of `DATES`.
-- The 17:00 cut-off changes no version, cancels no permission, and does nothing to a committed chain. A permission's time limit and `DISCARD` go by the end of moving day. A day before today reads "the day has passed".
+- The 17:00 cut-off changes no version, cancels no permission, and does nothing to a committed chain, whose `STATUS` gives no holdup. `CHECK` and `DAYS` still apply it there. A permission's time limit and `DISCARD` go by the end of moving day. A day before today reads "the day has passed".
 - `DAYS` searches 366 days, from `from` or today (tomorrow, from 17:00), whichever is later.
 - A household with no `DATES` can't move on any day.
 - A chain has to be all in one piece, with at least one sale. A household that's in no sale holds it up.
@@ -34,11 +42,12 @@
 - A price change cancels just its buyer's and seller's permissions. The whole chain's money is checked again when it commits.
 - Any change to a household's savings, offer, debts or dates cancels its permission, even a change for the better. Changing something back restores nothing, and entering the same value again cancels nothing.
 - A permission ends at the instant that it expires, by the server's clock, and can't run past the end of moving day. A new one replaces the old. One that expires and then has its terms changed reads "cancelled by a change".
-- A new chain begins at version 0, or just above the highest version that its conveyancer has discarded. So a discarded chain's statement can't permit one that takes its name.
+- A new chain begins at version 0, or just above the highest version that its lead has discarded. So a discarded chain's statement can't permit one that takes its name.
 - The last permission doesn't commit the chain. Only `COMMIT` does.
 - A well-formed `COMMIT` gets `ERR stage` if the chain is committed or isn't in exchange mode, or else `ERR stale`, naming the latest version, if it quotes any other. Only then are holdups considered.
-- With no workable day, the closest is the one that most households can make, then the one with the fewest holdups, and then the earliest.
-- `ERR unknown` names the chain that it closed, if one was open. A second `LOGIN` is an unknown command, and a blank line isn't.
+- With no workable day, the closest is the one that most households can make, then the one with the fewest holdups that the caller sees, and then the earliest.
+- A refused `REVOKE` leaves the chain open, so it doesn't stop a `COMMIT` that's pasted behind it.
+- `ERR unknown` names the chain that it closed, if one was open, as `lead/chain` if it's another's. A second `LOGIN` is an unknown command, and a blank line isn't.
 - The connection closes after a failed sign-in, `ERR down`, a line of over 4,096 bytes, or an hour's silence (a minute's, before sign-in). Any byte breaks the silence.
 - Commands and names may be typed in either case. A name is 1 to 64 of a-z, 0-9 and `-`.
-- A conveyancer may keep 1,000 chains, a chain may have 50 households, and a household 20 debts. No amount that's entered may be over a billion pounds.
+- A conveyancer may lead 1,000 chains and act in any number, a chain may have 50 households, and a household 20 debts. No amount that's entered may be over a billion pounds.
