@@ -21,11 +21,14 @@ pub data HeldUp { holdups: List<Holdup> }
 pub type Chain {
   pub readonly plan: Plan = Plan(),
   pub readonly day: time.Date? = none,  // The moving day, once exchange mode has begun.
-  pub readonly version: Int = 0,        // Goes up with each change to the plan or the day.
+  pub readonly version: Int = 0,        // Goes up when the plan, the day or `assigned` changes.
   pub readonly permissions: Map<Name, Permission> = Map(),
   cancelled: Set<Name> = Set(),  // Those whose latest permission was ended by a change.
   pub readonly committed_at: Moment? = none,
+  pub readonly assigned: Map<Name, Text> = Map(),  // Who acts for a household, if the lead doesn't.
 }
+  // No assignment outlives its household.
+  claim every name, _ in @assigned { @plan.households.has(name) }
   // No permission outlives the terms or the day that it was given for.
   claim every name, permission in @permissions {
     @day == permission.day and has_terms(@plan, name, permission.terms)
@@ -36,9 +39,10 @@ pub type Chain {
       @permissions.get(name) is some(permission) and moment < permission.expires
     }
   }
-  // A version always stands for the same plan and day, and stays current until one of them changes.
+  // A version always stands for the same plan, day and conveyancers, and stays current until one of
+  // them changes.
   claim every method {
-    if @plan == old @plan and @day == old @day {
+    if @plan == old @plan and @day == old @day and @assigned == old @assigned {
       @version == old @version
     } else {
       @version > old @version
@@ -66,6 +70,10 @@ pub type Chain {
   // Nothing but `amend` changes the plan, and nothing but `propose` changes the day.
   claim every method except [amend] { identical(@plan, old @plan) }
   claim every method except [propose] { @day == old @day }
+  // Nothing but `assign` hands a household to someone else.
+  claim every method except [assign] {
+    every name, _ in @plan.households { @assigned.get(name) == (old @assigned).get(name) }
+  }
   // A request that's refused changes nothing.
   claim every method {
     if fails { identical(self, old self) }
@@ -78,6 +86,8 @@ pub fn Chain.new(version: Int = 0) -> Chain { Chain { version } }
 pub fn has_terms(plan: Plan, name: Name, terms: Position) -> Bool {
   plan.households.has(name) and plan.position(name) == terms
 }
+
+pub fn Chain.conveyancer_for(self, name: Name, lead: Text) -> Text { @assigned.get(name) else lead }
 
 // ## Changing the terms
 
@@ -111,6 +121,7 @@ pub fn Chain.amend(edit self, plan: Plan) {
 
   @cancelled.retain(name => plan.households.has(name))
   @permissions.retain((name, permission) => has_terms(plan, name, permission.terms))
+  @assigned.retain((name, _) => plan.households.has(name))
   @plan = plan
   @version += 1
 }
@@ -131,6 +142,37 @@ pub fn Chain.propose(edit self, day: time.Date, now: Moment) {
   @cancelled.extend(@permissions.keys())
   @permissions = Map()
   @day = day
+  @version += 1
+}
+
+// `conveyancer` is none if the request named one that the server doesn't know.
+pub fn Chain.assign(edit self, name: Name, conveyancer: Text?, lead: Text) {
+  claim succeeds
+    == (old @committed_at is none and (old @plan).households.has(name) and conveyancer is not none)
+  claim if succeeds { conveyancer == @conveyancer_for(name, lead) }
+
+  // The household has to be asked again if it changes hands, and nobody else is affected.
+  claim if @conveyancer_for(name, lead) == (old self).conveyancer_for(name, lead) {
+    identical(self, old self)
+  } else {
+    not @permissions.has(name)
+  }
+
+  claim every other: Name {
+    if other != name {
+      @permissions.get(other) == (old @permissions).get(other)
+        and @assigned.get(other) == (old @assigned).get(other)
+    }
+  }
+
+  @check_not_committed()
+  @plan.check_has(name)
+  successor = conveyancer else fail Refusal(:missing, "there's no such conveyancer")
+  if successor == @conveyancer_for(name, lead) { return }
+
+  if @permissions.has(name) { @cancelled.add(name) }
+  @permissions.retain((other, _) => other != name)
+  if successor == lead { @assigned.swap_remove(name) } else { @assigned[name] = successor }
   @version += 1
 }
 

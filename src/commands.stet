@@ -1,4 +1,5 @@
 // The requests that change a chain. Each returns its reply.
+import ./access { Caller }
 import ./amendments
 import ./calendar
 import ./chain { Chain, has_terms, HeldUp }
@@ -11,16 +12,16 @@ import ./refusal { Refusal }
 import ./reply
 import ./wording
 
-pub fn run(edit chain: Chain, command: Command, now: Moment) -> Text {
+pub fn run(edit chain: Chain, caller: Caller, command: Command, now: Moment) -> Text {
   // A command is accepted exactly when it's valid. Then it's carried out, and otherwise nothing is.
   claim succeeds == is_valid(command, old chain, now)
   claim if succeeds {
-    was_done(command, old chain, chain, now) and did_no_more(command, old chain, chain)
+    was_done(caller, command, old chain, chain, now) and did_no_more(command, old chain, chain)
   } else {
     identical(chain, old chain)
   }
 
-  carry_out(edit chain, command, now) catch HeldUp(held) {
+  carry_out(edit chain, caller, command, now) catch HeldUp(held) {
     details = wording.holdup_lines(chain.plan, held.holdups)
     fail Refusal { code: :held, message: wording.held_up_by(held.holdups), details }
   }
@@ -29,6 +30,7 @@ pub fn run(edit chain: Chain, command: Command, now: Moment) -> Text {
 pub spec fn is_valid(command: Command, chain: Chain, now: Moment) -> Bool {
   chain.committed_at is none and match command {
     :amend(amendment) => amendments.is_valid(amendment, chain.plan)
+    :assign(name, conveyancer) => chain.plan.households.has(name) and conveyancer is not none
     :exchange(day) => holdups.is_workable(chain.plan, day, calendar.wall_clock(now))
     :permit(name, version, limit) => chain.may_permit(name, version, expiry(limit, now), now)
     :revoke(name) => chain.plan.households.has(name)
@@ -36,9 +38,16 @@ pub spec fn is_valid(command: Command, chain: Chain, now: Moment) -> Bool {
   }
 }
 
-pub spec fn was_done(command: Command, before: Chain, after: Chain, now: Moment) -> Bool {
+pub spec fn was_done(
+  caller: Caller,
+  command: Command,
+  before: Chain,
+  after: Chain,
+  now: Moment,
+) -> Bool {
   match command {
     :amend(amendment) => amendments.was_made(amendment, before.plan, after.plan)
+    :assign(name, conveyancer) => conveyancer == after.conveyancer_for(name, caller.lead)
     :exchange(day) => after.day == day
     :permit(name, _, limit) => after.permissions.get(name)?.expires == expiry(limit, now)
     :revoke(name) => not after.permissions.has(name)
@@ -52,7 +61,15 @@ pub spec fn did_no_more(command: Command, before: Chain, after: Chain) -> Bool {
     and (command is :exchange(_) or after.day == before.day)
     and (command is :commit(_) or after.committed_at == before.committed_at)
 
-  version_follows_terms = if after.plan == before.plan and after.day == before.day {
+  // A household changes hands only by an ASSIGN that names it.
+  keeps_conveyancers = every name, _ in after.plan.households {
+    after.assigned.get(name) == before.assigned.get(name)
+      or (command is :assign(who, _) and who == name)
+  }
+
+  has_same_terms =
+    after.plan == before.plan and after.day == before.day and after.assigned == before.assigned
+  version_follows_terms = if has_same_terms {
     after.version == before.version
   } else {
     after.version > before.version
@@ -63,15 +80,20 @@ pub spec fn did_no_more(command: Command, before: Chain, after: Chain) -> Bool {
     before.permissions.get(name) == permission or (command is :permit(who, _, _) and who == name)
   }
 
-  // It stays until it's withdrawn or replaced, or its day or terms change.
+  // It stays until it's withdrawn or replaced, or its day, terms or conveyancer change.
   loses_no_permission = every name, permission in before.permissions {
     after.permissions.get(name) == permission
       or (command is :permit(who, _, _) | :revoke(who) and who == name)
       or after.day != permission.day
+      or after.assigned.get(name) != before.assigned.get(name)
       or not has_terms(after.plan, name, permission.terms)
   }
 
-  keeps_to_its_part and version_follows_terms and invents_no_permission and loses_no_permission
+  keeps_to_its_part
+    and keeps_conveyancers
+    and version_follows_terms
+    and invents_no_permission
+    and loses_no_permission
 }
 
 spec fn expiry(limit: TimeLimit, now: Moment) -> Moment {
@@ -81,11 +103,15 @@ spec fn expiry(limit: TimeLimit, now: Moment) -> Moment {
   }
 }
 
-fn carry_out(edit chain: Chain, command: Command, now: Moment) -> Text {
+fn carry_out(edit chain: Chain, caller: Caller, command: Command, now: Moment) -> Text {
   had_permission = chain.permissions.keys()
   match command {
     :amend(amendment) => {
       chain.amend(amended(chain.plan, amendment))
+      reply.ok("version {chain.version}", cancellations(had_permission, chain))
+    }
+    :assign(name, conveyancer) => {
+      chain.assign(name, conveyancer, caller.lead)
       reply.ok("version {chain.version}", cancellations(had_permission, chain))
     }
     :exchange(day) => {

@@ -1,5 +1,6 @@
 // Lets a test type commands at one chain, with no server.
 import time
+import ./access { Caller }
 import ./chain { Chain }
 import ./commands
 import ./protocol
@@ -32,15 +33,23 @@ pub fn march(day: Int) -> time.Date { time.Date.of(2027, 3, day) else panic("no 
 
 pub fn monday_morning() -> Moment { march(1).start_of_day() + 9h }
 
-// Returns the reply to a line that's typed this long after Monday morning.
+// Pat leads the chain.
+pub const conveyancers: List<Text> = ["pat", "quin", "ros", "sam"]
+
+// Returns the reply to a line that Pat types this long after Monday morning.
 pub fn ask(edit chain: Chain, line: Str, later: Duration = 0s) -> Text {
-  answer = respond(edit chain, line, monday_morning() + later) catch e { reply.refused(e) }
+  ask_as(edit chain, "pat", line, later)
+}
+
+pub fn ask_as(edit chain: Chain, conveyancer: Str, line: Str, later: Duration = 0s) -> Text {
+  caller = Caller { name: conveyancer, lead: "pat" }
+  answer = respond(edit chain, caller, line, monday_morning() + later) catch e { reply.refused(e) }
   answer.trim_end()
 }
 
-fn respond(edit chain: Chain, line: Str, now: Moment) -> Text {
-  match protocol.parse(line) {
-    :write(:command(command)) => commands.run(edit chain, command, now)
+fn respond(edit chain: Chain, caller: Caller, line: Str, now: Moment) -> Text {
+  match protocol.parse(line, conveyancers) {
+    :write(:command(command)) => commands.run(edit chain, caller, command, now)
     :read(:query(query)) => queries.run(chain, query, now)
     else => fail Refusal(:down, "that request needs a server")
   }

@@ -531,7 +531,7 @@ fn OwnServers.respond(edit self, desk: Desk, line: Str) -> Text {
     return "ERR unknown: HELP lists the commands, and {closed}"
   }
 
-  answer = match protocol.parse(line) {
+  answer = match protocol.parse(line, [desk.conveyancer]) {
     :read(request) => current.look_up(own, request, Clock.now())
     :write(request) => current.change(edit own, request, Clock.now())
     :help | :quit => panic("no task sends that")

@@ -18,6 +18,7 @@ table Verb  | arguments: Str                            | purpose: Str {
   debt      | "household creditor amount [daily as-of]" | "set a sum to pay on moving day"
   dates     | "household day|first..last ..."           | "set when a household can move"
   drop      | "HOUSEHOLD|SALE|OFFER|DEBT name [creditor]" | "remove an entry"
+  assign    | "household conveyancer"                   | "hand a household to another firm"
   show      | ""                                        | "list all that has been entered"
   days      | "[from]"                                  | "find workable moving days"
   check     | "day"                                     | "say what holds up a day"
@@ -40,6 +41,7 @@ pub type Write = new(Name) | discard(Name) | command(Command)
 
 pub type Command =
   | amend(Amendment)
+  | assign(household: Name, conveyancer: Text?)  // It's none if there's no such conveyancer.
   | exchange(day: time.Date)
   | permit(household: Name, version: Int, limit: TimeLimit)
   | revoke(household: Name)
@@ -77,7 +79,8 @@ pub fn chooses_chain(line: Str) -> Bool { verb_of(line) is some(:new | :open) }
 
 fn verb_of(line: Str) -> Verb? { Verb.from_name((try line.words().first()).lower_ascii()) }
 
-pub fn parse(line: Str) -> Request {
+// `conveyancers` has the names in TOKENS.
+pub fn parse(line: Str, conveyancers: [Text]) -> Request {
   verb = verb_of(line) else fail Refusal(:unknown, "HELP lists the commands")
   lowered = line.lower_ascii()
   words = lowered.words().list()
@@ -97,6 +100,10 @@ pub fn parse(line: Str) -> Request {
     (:statement, [who]) => :read(:query(:statement(name(who), none)))
     (:statement, [who, when]) => :read(:query(:statement(name(who), day(when))))
     (:status, []) => :read(:query(:status))
+    (:assign, [who, _, ..]) => {
+      successor = conveyancer(verb, after_first_word(after_first_word(line)), conveyancers)
+      :write(:command(:assign(name(who), successor)))
+    }
     (:exchange, [when]) => :write(:command(:exchange(day(when))))
     (:permit, [who, seen, limit]) =>
       :write(:command(:permit(name(who), version(seen), time_limit(limit))))
@@ -146,6 +153,18 @@ pub fn help() -> List<Text> {
 
 fn name(word: Str) -> Name {
   Name.of(word) else fail Refusal(:bad, "a name is 1 to 64 of a-z, 0-9 and -")
+}
+
+// A name in TOKENS may have capitals and spaces, so it's read from the line as it was typed.
+fn conveyancer(verb: Verb, typed: Str, known: [Text]) -> Text? {
+  if known.any(other => other == typed) { return typed }
+  if known.filter(other => other.equals_no_case_ascii(typed)) is [only] { return only }
+  if typed.words().count() > 1 { fail Refusal(:usage, verb.usage()) }
+  none
+}
+
+fn after_first_word(text: Str) -> Str {
+  text.trim().trim_prefix(text.words().first() else "").trim()
 }
 
 fn amount(word: Str) -> Amount {

@@ -15,7 +15,8 @@ pub fn run(chain: Chain, query: Query, now: Moment) -> Text {
   match query {
     :show => {
       households = plan.households.size.with_noun("household", "households")
-      reply.ok("{households}, {plan.sales.size.with_noun("sale", "sales")}", wording.entries(plan))
+      lines = wording.entries(plan) + wording.assignments(chain)
+      reply.ok("{households}, {plan.sales.size.with_noun("sale", "sales")}", lines)
     }
     :days(some(from)) if from > clock.date => days(plan, from, clock)
     :days(_) => days(plan, calendar.earliest_day(clock), clock)

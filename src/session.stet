@@ -1,4 +1,5 @@
 // What a signed-in conveyancer's requests do to the saved chains, and the replies that they get.
+import ./access { Caller }
 import ./chain { Chain }
 import ./commands
 import ./protocol { Read, Write }
@@ -46,11 +47,14 @@ pub fn Session.change(self, edit state: State, request: Write, now: Moment) -> A
   claim if succeeds { result.session.conveyancer == @conveyancer }
 
   // A valid command is carried out on the chain that's open, and what comes of it is stored.
-  claim if request is :command(command) and @open_chain(old state) is some(before) {
+  claim if request is :command(command)
+      and @open is some(handle)
+      and @open_chain(old state) is some(before) {
+    caller = Caller { name: @conveyancer, lead: handle.key.0 }
     succeeds == commands.is_valid(command, before, now)
       and if succeeds {
         @open_chain(state) is some(after)
-          and commands.was_done(command, before, after, now)
+          and commands.was_done(caller, command, before, after, now)
           and commands.did_no_more(command, before, after)
       }
   }
@@ -78,7 +82,10 @@ pub fn Session.change(self, edit state: State, request: Write, now: Moment) -> A
   claim every key: (Text, Name) { state.version_at(key) >= (old state).version_at(key) }
   claim every key: (Text, Name) {
     if (old state).chain_at(key) is some(before) and state.version_at(key) == before.version {
-      state.chain_at(key) is some(after) and after.plan == before.plan and after.day == before.day
+      state.chain_at(key) is some(after)
+        and after.plan == before.plan
+        and after.day == before.day
+        and after.assigned == before.assigned
     }
   }
 
@@ -88,8 +95,12 @@ pub fn Session.change(self, edit state: State, request: Write, now: Moment) -> A
       state.discard(@conveyancer, name, now)
       @answer(reply.ok("discarded {name}"))
     }
-    :command(command) =>
-      @answer(state.update(@handle(), chain => commands.run(edit chain, command, now)))
+    :command(command) => {
+      handle = @handle()
+      @answer(
+        state.update(handle, chain => commands.run(edit chain, @caller(handle), command, now))
+      )
+    }
   }
 }
 
@@ -124,6 +135,10 @@ fn Session.opened(self, name: Str, take handle: Handle) -> Answer {
   proved require handle.key.0 == @conveyancer
 
   Answer { reply: reply.ok("opened {name}"), session: Session { ..self, open: handle } }
+}
+
+fn Session.caller(self, handle: Handle) -> Caller {
+  Caller { name: @conveyancer, lead: handle.key.0 }
 }
 
 fn Session.handle(self) -> Handle {

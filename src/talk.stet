@@ -17,7 +17,11 @@ const signed_in_idle_timeout = 1h  // A conveyancer may be on the phone between 
 
 pub const options: listener.Options = listener.Options { shutdown_timeout: 4s }
 
-type Conversation { session: Session, has_ended: Bool = false }
+type Conversation {
+  session: Session,
+  conveyancers: List<Text>,  // The names in TOKENS.
+  has_ended: Bool = false,
+}
 
 pub fn handle_connection(edit connection: listener.Connection, tokens: config.Tokens) {
   // Every request is made as the conveyancer whose token this connection gave.
@@ -40,7 +44,7 @@ pub fn handle_connection(edit connection: listener.Connection, tokens: config.To
 
   connection.send(reply.ok("signed in as {conveyancer}"))
   connection.idle_timeout = signed_in_idle_timeout
-  var conversation = Conversation { session: Session(conveyancer) }
+  var conversation = Conversation { session: Session(conveyancer), conveyancers: tokens.names() }
   while not conversation.has_ended {
     connection.mark_idle()  // A shutdown doesn't wait for a connection that is between requests.
     line = connection.read_line(max_line_size).utf8_lossy()
@@ -62,7 +66,7 @@ fn sign_in(socket: net.Conn, line: [u8], tokens: config.Tokens) -> Text {
 
 fn Conversation.respond(edit self, line: Str) -> Text {
   // An unknown command leaves no chain open.
-  claim every protocol.parse(_) failed refusal {
+  claim every protocol.parse(_, _) failed refusal {
     if refusal.code == :unknown { @session.open is none }
   }
 
@@ -78,7 +82,7 @@ fn Conversation.respond(edit self, line: Str) -> Text {
   // Even if it's refused, the lines that follow were meant for another chain.
   if protocol.chooses_chain(line) { @session.close_chain() }
 
-  @run(protocol.parse(line)) catch e {
+  @run(protocol.parse(line, @conveyancers)) catch e {
     match e {
       Refusal(refusal) if refusal.code == :unknown => reply.refused(@close_after(refusal))
       Refusal(refusal) => reply.refused(refusal)

@@ -58,6 +58,10 @@ pub fn entries(plan: Plan) -> List<Text> {
   lines
 }
 
+pub fn assignments(chain: Chain) -> List<Text> {
+  chain.plan.households.keys().filter_map(name => "ASSIGN {name} {try chain.assigned.get(name)}")
+}
+
 fn debt_entry(debt: Debt) -> Text {
   quoted = "{debt.creditor} {pounds(debt.amount)}"
   interest = debt.interest else return quoted
