@@ -1,4 +1,4 @@
-import ./helpers { ask, ask_as, enter, sample_with }
+import ./helpers { ask, ask_as, conveyancers, enter, sample_with }
 import ./protocol
 
 // ## Handing a household over
@@ -66,5 +66,90 @@ test "a conveyancer may be named in another case, unless that could mean two of 
   ]
   for (typed, meant) in cases {
     expect protocol.parse(" assign  Ann\t{typed}", known) == :write(:command(:assign("ann", meant)))
+  }
+}
+
+// ## Who may do what
+
+// Each line, and who may give it when Quin acts for Ann, Ros for Ben, and Sam for Cara and Dev.
+const rights: List<(Text, Text)> = [
+  ("HOUSEHOLD ben 1", "ros"),
+  ("HOUSEHOLD ben 15,000", "ros"),
+  ("OFFER ben bank 1 2027-03-19", "ros"),
+  ("DEBT ben van 1", "ros"),
+  ("DATES ben 2027-03-19", "ros"),
+  ("DROP OFFER ben", "ros"),
+  ("DROP OFFER cara", "sam"),
+  ("DROP DEBT ben agent", "ros"),
+  ("DROP DEBT ben nobody", "ros"),
+  ("STATEMENT ben", "ros"),
+  ("STATEMENT ben 2027-03-24", "ros"),
+  ("PERMIT ben 21 2h", "ros"),
+  ("PERMIT ben 1 0s", "ros"),
+  ("REVOKE ben", "ros"),
+  ("ASSIGN ben ros", "ros"),
+  ("ASSIGN ben pat", "ros"),
+  ("ASSIGN ben nobody", "ros"),
+  ("HOUSEHOLD eve 0", "pat"),
+  ("SALE barn ben ann 9 1", "pat"),
+  ("DROP SALE flat", "pat"),
+  ("DROP SALE barn", "pat"),
+  ("DROP HOUSEHOLD ben", "pat"),
+  ("DROP HOUSEHOLD zed", "pat"),
+  ("EXCHANGE 2027-03-24", "pat"),
+  ("COMMIT 21", "pat"),
+  ("COMMIT 1", "pat"),
+  ("PRICE flat 199,000", "pat quin ros"),
+  ("PRICE flat 1 2", "pat quin ros"),
+  ("PRICE cottage 250,000", "pat sam"),
+  ("SHOW", "pat quin ros sam"),
+  ("DAYS", "pat quin ros sam"),
+  ("CHECK 2027-03-19", "pat quin ros sam"),
+  ("TRACE", "pat quin ros sam"),
+  ("STATUS", "pat quin ros sam"),
+]
+
+const clients: List<(Text, Text)> = [
+  ("ann", "quin"),
+  ("ben", "ros"),
+  ("cara", "sam"),
+  ("dev", "sam"),
+]
+
+type Stage = drafting | exchanging | committed
+
+fn handed_out(stage: Stage) -> Chain {
+  var chain = sample_with(clients.map(((name, firm)) => "ASSIGN {name} {firm}"))
+  if stage is :drafting { return chain }
+  enter(edit chain, ["EXCHANGE 2027-03-19"])
+  for (name, firm) in clients { _ = ask_as(edit chain, firm, "PERMIT {name} 21 2h") }
+  if stage is :committed { enter(edit chain, ["COMMIT 21"]) }
+  chain
+}
+
+test "at every stage, a command is denied to just those who may not give it" {
+  before = handed_out(each(Stage.all))
+  for (line, allowed) in rights {
+    for firm in conveyancers {
+      var chain = copy before
+      is_denied = ask_as(edit chain, firm, line).starts_with("ERR denied: ")
+      expect (line, firm, is_denied) == (line, firm, not allowed.contains(firm))
+      expect not is_denied or chain == before
+    }
+  }
+}
+
+test "a malformed command, or one for a household or a sale that isn't there, isn't denied" {
+  var chain = handed_out(:exchanging)
+  for (line, code) in [
+    ("COMMIT", "usage"),
+    ("HOUSEHOLD ben 1,0", "bad"),
+    ("OFFER zed bank 1 2027-03-19", "missing"),
+    ("STATEMENT zed", "missing"),
+    ("PERMIT zed 21 2h", "missing"),
+    ("ASSIGN zed quin", "missing"),
+    ("PRICE barn 1", "missing"),
+  ] {
+    expect ask_as(edit chain, "quin", line).starts_with("ERR {code}: ")
   }
 }

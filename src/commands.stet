@@ -14,21 +14,28 @@ import ./wording
 
 pub fn run(edit chain: Chain, caller: Caller, command: Command, now: Moment) -> Text {
   // A command is accepted exactly when it's valid. Then it's carried out, and otherwise nothing is.
-  claim succeeds == is_valid(command, old chain, now)
+  claim succeeds == is_valid(caller, command, old chain, now)
   claim if succeeds {
     was_done(caller, command, old chain, chain, now) and did_no_more(command, old chain, chain)
   } else {
     identical(chain, old chain)
   }
 
+  // Whatever the command, nobody acts for a household but its own conveyancer.
+  claim leaves_other_clients_alone(caller, old chain, chain)
+
+  // A command that isn't the caller's to give is refused for that, before anything else.
+  claim if not caller.may_give(old chain, command) { fails Refusal { code: :denied, .. } }
+
+  caller.check_command(chain, command)
   carry_out(edit chain, caller, command, now) catch HeldUp(held) {
     details = wording.holdup_lines(chain.plan, held.holdups)
     fail Refusal { code: :held, message: wording.held_up_by(held.holdups), details }
   }
 }
 
-pub spec fn is_valid(command: Command, chain: Chain, now: Moment) -> Bool {
-  chain.committed_at is none and match command {
+pub spec fn is_valid(caller: Caller, command: Command, chain: Chain, now: Moment) -> Bool {
+  caller.may_give(chain, command) and chain.committed_at is none and match command {
     :amend(amendment) => amendments.is_valid(amendment, chain.plan)
     :assign(name, conveyancer) => chain.plan.households.has(name) and conveyancer is not none
     :exchange(day) => holdups.is_workable(chain.plan, day, calendar.wall_clock(now))
@@ -94,6 +101,24 @@ pub spec fn did_no_more(command: Command, before: Chain, after: Chain) -> Bool {
     and version_follows_terms
     and invents_no_permission
     and loses_no_permission
+}
+
+pub spec fn leaves_other_clients_alone(caller: Caller, before: Chain, after: Chain) -> Bool {
+  // Until a household is dropped, nobody else changes its details or hands it on.
+  keeps_details = every name, household in after.plan.households {
+    if before.plan.households.has(name) and not caller.is_conveyancer_of(before, name) {
+      before.plan.households.get(name) == household
+        and after.assigned.get(name) == before.assigned.get(name)
+    }
+  }
+
+  // A permission is new from the household's conveyancer, or else has been in the same hands since.
+  keeps_permissions = every name, permission in after.permissions {
+    after.assigned.get(name) == before.assigned.get(name)
+      and (before.permissions.get(name) == permission or caller.is_conveyancer_of(after, name))
+  }
+
+  keeps_details and keeps_permissions
 }
 
 spec fn expiry(limit: TimeLimit, now: Moment) -> Moment {

@@ -1,6 +1,7 @@
 // The requests that only read a chain. Each returns its reply.
 import time
 import zone { LocalTime }
+import ./access { Caller }
 import ./calendar
 import ./chain { Chain }
 import ./holdups
@@ -9,7 +10,7 @@ import ./protocol { Query }
 import ./reply
 import ./wording
 
-pub fn run(chain: Chain, query: Query, now: Moment) -> Text {
+pub fn run(chain: Chain, caller: Caller, query: Query, now: Moment) -> Text {
   plan = chain.plan
   clock = calendar.wall_clock(now)
   match query {
@@ -30,6 +31,7 @@ pub fn run(chain: Chain, query: Query, now: Moment) -> Text {
       reply.ok(standing(chain, day), wording.money_trail(plan, day))
     }
     :statement(name, chosen) => {
+      caller.check_acts_for(chain, name)
       plan.check_has(name)
       day = chosen else chain.moving_day()
       reply.ok(standing(chain, day), wording.statement_for(plan.position(name), day))

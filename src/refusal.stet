@@ -5,6 +5,7 @@ pub type Code =
   | unknown  // There's no such command.
   | usage    // The command has the wrong number of arguments.
   | bad      // An argument is malformed or out of range.
+  | denied   // The command isn't the caller's to give.
   | missing  // The request names something that isn't there.
   | exists   // The name is taken.
   | linked   // The change doesn't fit the way that the sales are linked.

@@ -39,7 +39,10 @@ pub fn Session.look_up(self, state: State, request: Read, now: Moment) -> Answer
       lines = chain_lines(state, @conveyancer)
       @answer(reply.ok(lines.size.with_noun("chain", "chains"), lines))
     }
-    :query(query) => @answer(queries.run(state.chain(@handle()), query, now))
+    :query(query) => {
+      handle = @handle()
+      @answer(queries.run(state.chain(handle), @caller(handle), query, now))
+    }
   }
 }
 
@@ -51,11 +54,12 @@ pub fn Session.change(self, edit state: State, request: Write, now: Moment) -> A
       and @open is some(handle)
       and @open_chain(old state) is some(before) {
     caller = Caller { name: @conveyancer, lead: handle.key.0 }
-    succeeds == commands.is_valid(command, before, now)
+    succeeds == commands.is_valid(caller, command, before, now)
       and if succeeds {
         @open_chain(state) is some(after)
           and commands.was_done(caller, command, before, after, now)
           and commands.did_no_more(command, before, after)
+          and commands.leaves_other_clients_alone(caller, before, after)
       }
   }
 
