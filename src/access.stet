@@ -7,8 +7,17 @@ import ./refusal { Refusal }
 // The conveyancer who is asking, and the one who leads the chain that they're asking about.
 pub data Caller { name: Text, lead: Text }
 
-pub fn Caller.acts_for(self, chain: Chain, household: Name) -> Bool {
+fn Caller.acts_for(self, chain: Chain, household: Name) -> Bool {
   chain.conveyancer_for(household, @lead) == @name
+}
+
+// The households whose finances the caller may not see.
+pub fn Caller.private_households(self, chain: Chain) -> List<Name> {
+  claim every name: Name {
+    result.has(name) == (chain.plan.households.has(name) and not @is_conveyancer_of(chain, name))
+  }
+
+  chain.plan.households.keys().filter(name => not @acts_for(chain, name))
 }
 
 pub fn Caller.check_command(self, chain: Chain, command: Command) {

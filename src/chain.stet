@@ -16,6 +16,7 @@ pub fn Permission.is_live(self, now: Moment) -> Bool { now < @expires }
 // A sale that its buyer and seller are bound to complete on this day.
 pub data Contract { sale: Sale, day: time.Date }
 
+// A method that finds holdups is told which households' finances are `private` from its caller.
 pub data HeldUp { holdups: List<Holdup> }
 
 pub type Chain {
@@ -127,7 +128,7 @@ pub fn Chain.amend(edit self, plan: Plan) {
 }
 
 // Begins exchange mode, or moves it to another day.
-pub fn Chain.propose(edit self, day: time.Date, now: Moment) {
+pub fn Chain.propose(edit self, day: time.Date, now: Moment, private: [Name]) {
   // Until the chain is committed, every workable day is accepted, and no other.
   claim succeeds
     == (old @committed_at is none and holdups.is_workable(old @plan, day, calendar.wall_clock(now)))
@@ -135,7 +136,7 @@ pub fn Chain.propose(edit self, day: time.Date, now: Moment) {
   claim if @day == old @day { @permissions == old @permissions } else { @permissions.is_empty() }
 
   @check_not_committed()
-  found = holdups.find(@plan, day, calendar.wall_clock(now))
+  found = holdups.find(@plan, day, calendar.wall_clock(now), private)
   if not found.is_empty() { fail HeldUp { holdups: found } }
   if @day == day { return }
 
@@ -234,7 +235,7 @@ pub fn Chain.moving_day(self) -> time.Date {
 
 // `version` is the one that the conveyancer means to commit, since a change that they sent may have
 // been refused, or another connection may have made one.
-pub fn Chain.commit(edit self, version: Int, now: Moment) {
+pub fn Chain.commit(edit self, version: Int, now: Moment, private: [Name]) {
   // It commits exactly when that's the latest, the day is workable and every permission is in time.
   claim succeeds
     == (old @committed_at is none and version == old @version and (old self).is_ready(now))
@@ -251,7 +252,7 @@ pub fn Chain.commit(edit self, version: Int, now: Moment) {
     fail Refusal(:stale, "the chain is at version {@version}, so check the terms again")
   }
 
-  found = @holdups(now)
+  found = @holdups(now, private)
   if not found.is_empty() { fail HeldUp { holdups: found } }
   @committed_at = now
 }
@@ -305,7 +306,7 @@ fn Chain.check_not_committed(self) {
 }
 
 // All that stops the chain from being committed now.
-pub fn Chain.holdups(self, now: Moment) -> List<Holdup> {
+pub fn Chain.holdups(self, now: Moment, private: [Name]) -> List<Holdup> {
   claim succeeds == (@day is not none)
   claim if succeeds { result.is_empty() == @is_ready(now) }
 
@@ -317,7 +318,7 @@ pub fn Chain.holdups(self, now: Moment) -> List<Holdup> {
     }
   }
 
-  holdups.find(@plan, @moving_day(), calendar.wall_clock(now)) + @missing_permissions(now)
+  holdups.find(@plan, @moving_day(), calendar.wall_clock(now), private) + @missing_permissions(now)
 }
 
 fn Chain.missing_permissions(self, now: Moment) -> List<Holdup> {

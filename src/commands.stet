@@ -3,13 +3,13 @@ import ./access { Caller }
 import ./amendments
 import ./calendar
 import ./chain { Chain, has_terms, HeldUp }
-import ./flow
 import ./holdups
 import ./names { Name }
 import ./plan { Plan }
 import ./protocol { Amendment, Command, TimeLimit }
 import ./refusal { Refusal }
 import ./reply
+import ./view { View }
 import ./wording
 
 pub fn run(edit chain: Chain, caller: Caller, command: Command, now: Moment) -> Text {
@@ -29,7 +29,8 @@ pub fn run(edit chain: Chain, caller: Caller, command: Command, now: Moment) -> 
 
   caller.check_command(chain, command)
   carry_out(edit chain, caller, command, now) catch HeldUp(held) {
-    details = wording.holdup_lines(chain.plan, held.holdups)
+    view = View(chain.plan, caller.private_households(chain))
+    details = wording.holdup_lines(view, held.holdups)
     fail Refusal { code: :held, message: wording.held_up_by(held.holdups), details }
   }
 }
@@ -140,7 +141,7 @@ fn carry_out(edit chain: Chain, caller: Caller, command: Command, now: Moment) -
       reply.ok("version {chain.version}", cancellations(had_permission, chain))
     }
     :exchange(day) => {
-      chain.propose(day, now)
+      chain.propose(day, now, caller.private_households(chain))
       reply.ok(wording.stage(chain), cancellations(had_permission, chain))
     }
     :permit(name, version, limit) => {
@@ -157,12 +158,9 @@ fn carry_out(edit chain: Chain, caller: Caller, command: Command, now: Moment) -
       reply.ok("{name}: no permission")
     }
     :commit(version) => {
-      chain.commit(version, now)
-      var lines = wording.contracts(chain)
-      for position in flow.bottom_up(chain.plan) {
-        lines.append(wording.statement_for(position, chain.moving_day()))
-      }
-
+      view = View(chain.plan, caller.private_households(chain))
+      chain.commit(version, now, view.private)
+      lines = wording.contracts(chain) + wording.statements(view, chain.moving_day())
       reply.ok(wording.stage(chain), lines)
     }
   }

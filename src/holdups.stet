@@ -25,12 +25,14 @@ pub type Problem =
   | offer_over_price(Offer)
   | deposit_short(Pounds)
   | short(Pounds)
+  | funds_not_ready  // Any of the four above, where the household's finances are private.
   | no_permission
   | permission_cancelled
   | permission_expired(Moment)
 
-// The chain's own holdups come first, and then each household's. `clock` is London's.
-pub fn find(plan: Plan, day: time.Date, clock: LocalTime) -> List<Holdup> {
+// The chain's own holdups come first, and then each household's. `clock` is London's, and
+// `private` has the households whose finances mustn't be given away.
+pub fn find(plan: Plan, day: time.Date, clock: LocalTime, private: [Name]) -> List<Holdup> {
   // A day is workable exactly when it suits the banks and every household of one whole chain.
   claim result.is_empty() == is_workable(plan, day, clock)
 
@@ -50,17 +52,17 @@ pub fn find(plan: Plan, day: time.Date, clock: LocalTime) -> List<Holdup> {
       blames(found, other) == (not _rest.has(other) and not can_move(plan.position(other), day))
     }
 
-    found.append(caused_by(plan.position(name), day))
+    found.append(caused_by(plan.position(name), day, private.has(name)))
   }
 
   found
 }
 
-fn caused_by(position: Position, day: time.Date) -> List<Holdup> {
+fn caused_by(position: Position, day: time.Date, is_private: Bool) -> List<Holdup> {
   claim result.is_empty() == can_move(position, day)
   claim every holdup in result { holdup is :household(name, _) and name == position.name }
 
-  problems(position, day).map(problem => Holdup.household(position.name, problem))
+  problems(position, day, is_private).map(problem => Holdup.household(position.name, problem))
 }
 
 pub spec fn blames(found: [Holdup], name: Name) -> Bool {
@@ -75,13 +77,17 @@ pub spec fn is_workable(plan: Plan, day: time.Date, clock: LocalTime) -> Bool {
     and every name, _ in plan.households { can_move(plan.position(name), day) }
 }
 
-// The household is free, its lender will pay, and it has the money both to exchange and to move.
 pub spec fn can_move(position: Position, day: time.Date) -> Bool {
+  is_free = any span in position.household.dates { span.first <= day <= span.last }
+  is_free and can_pay(position, day)
+}
+
+// The household's lender will pay, and it has the money both to exchange and to move.
+pub spec fn can_pay(position: Position, day: time.Date) -> Bool {
   household = position.household
-  is_free = any span in household.dates { span.first <= day <= span.last }
   own_money = household.savings + position.sales.sum(sale => sale.price)
   owed = household.debts.sum(debt => debt.due_on(day))
-  purchase = position.purchase else return is_free and own_money >= owed
+  purchase = position.purchase else return own_money >= owed
 
   has_deposit = household.savings + position.sales.sum(sale => sale.deposit) >= purchase.deposit
   has_price = if household.offer is some(offer) {
@@ -92,16 +98,29 @@ pub spec fn can_move(position: Position, day: time.Date) -> Bool {
     own_money >= purchase.price + owed
   }
 
-  is_free and has_deposit and has_price
+  has_deposit and has_price
 }
 
-fn problems(position: Position, day: time.Date) -> List<Problem> {
+fn problems(position: Position, day: time.Date, is_private: Bool) -> List<Problem> {
   claim result.is_empty() == can_move(position, day)
 
   var found = List<Problem>()
   if not position.household.is_available(day) { found.push(:unavailable) }
-  found.append(funding_problems(position, day))
+  if not is_private { return found + money_problems(position, day) }
+  if not are_funds_ready(position, day) { found.push(:funds_not_ready) }
+  found
+}
 
+pub fn are_funds_ready(position: Position, day: time.Date) -> Bool {
+  claim result == can_pay(position, day)
+
+  money_problems(position, day).is_empty()
+}
+
+fn money_problems(position: Position, day: time.Date) -> List<Problem> {
+  claim result.is_empty() == can_pay(position, day)
+
+  var found = funding_problems(position, day)
   left = statement.surplus(position, day)
   if left < 0 { found.push(:short(-left)) }
   found
@@ -128,7 +147,7 @@ pub data Candidate { day: time.Date, holdups: List<Holdup> }
 pub data Search { workable: List<time.Date>, closest: Candidate? }
 
 // Finds the workable days of the year that begins on `first`, or else the day that comes closest.
-pub fn search(plan: Plan, first: time.Date, clock: LocalTime) -> Search {
+pub fn search(plan: Plan, first: time.Date, clock: LocalTime, private: [Name]) -> Search {
   // It lists every workable day of that year and no other, once each and in order.
   claim every day: time.Date {
     result.workable.has(day) == (is_in_year(first, day) and is_workable(plan, day, clock))
@@ -136,7 +155,7 @@ pub fn search(plan: Plan, first: time.Date, clock: LocalTime) -> Search {
 
   claim every i in 1..result.workable.size { result.workable[i - 1] < result.workable[i] }
 
-  days = candidates(plan, first, clock)
+  days = candidates(plan, first, clock, private)
   workable = days.filter(candidate => candidate.holdups.is_empty()).map(candidate => candidate.day)
   Search { closest: if workable.is_empty() { closest(days) } else { none }, workable }
 }
@@ -146,7 +165,7 @@ spec fn is_in_year(first: time.Date, day: time.Date) -> Bool {
 }
 
 // The working days of the year that begins on `first`, in order.
-fn candidates(plan: Plan, first: time.Date, clock: LocalTime) -> List<Candidate> {
+fn candidates(plan: Plan, first: time.Date, clock: LocalTime, private: [Name]) -> List<Candidate> {
   claim every day: time.Date {
     if is_in_year(first, day) and calendar.is_working_day(day) {
       any candidate in result { candidate.day == day }
@@ -178,7 +197,7 @@ fn candidates(plan: Plan, first: time.Date, clock: LocalTime) -> List<Candidate>
 
     day = first.plus_days(offset) else break  // The calendar ends with the year 9999.
     if calendar.is_working_day(day) {
-      found.push(Candidate { day, holdups: find(plan, day, clock) })
+      found.push(Candidate { day, holdups: find(plan, day, clock, private) })
     }
   }
 

@@ -74,6 +74,15 @@ pub fn Plan.drop_household(edit self, name: Name) {
   @households.retain((other, _) => other != name)
 }
 
+// The plan without these households' savings, offers and debts.
+pub fn Plan.concealed(self, private: [Name]) -> Plan {
+  households = Map.of(@households.keys(), name => {
+    (name, if private.has(name) { @households[name].concealed() } else { @households[name] })
+  })
+
+  Plan { households, sales: @sales }
+}
+
 pub fn Plan.check_has(self, name: Name) { _ = @household(name) }
 
 fn Plan.household(self, name: Name) -> Household {

@@ -6,8 +6,10 @@ import ./flow { Deposit }
 import ./holdups { Holdup, Problem }
 import ./household { Debt, Span }
 import ./money { pounds }
-import ./plan { Plan, Position }
+import ./names { Name }
+import ./plan { Position }
 import ./statement { Item, Line, Statement }
+import ./view { View }
 
 pub fn date(day: time.Date) -> Text { "{zone.format("%a", day.start_of_day())} {day}" }
 
@@ -36,10 +38,11 @@ pub fn contracts(chain: Chain) -> List<Text> {
 // ## Entries
 
 // The plan, as the commands that would enter it again.
-pub fn entries(plan: Plan) -> List<Text> {
+pub fn entries(view: View) -> List<Text> {
   var lines = List<Text>()
-  for name, household in plan.households {
-    lines.push("HOUSEHOLD {name} {pounds(household.savings)}")
+  for name, household in view.plan.households {
+    savings: Text = if view.private.has(name) { "private" } else { pounds(household.savings) }
+    lines.push("HOUSEHOLD {name} {savings}")
     if household.offer is some(offer) {
       lines.push("OFFER {name} {offer.lender} {pounds(offer.amount)} {offer.expires}")
     }
@@ -50,7 +53,7 @@ pub fn entries(plan: Plan) -> List<Text> {
     }
   }
 
-  for sale in plan.sales {
+  for sale in view.plan.sales {
     figures = "{pounds(sale.price)} {pounds(sale.deposit)}"
     lines.push("SALE {sale.property} {sale.seller} {sale.buyer} {figures}")
   }
@@ -73,6 +76,11 @@ fn span_entry(span: Span) -> Text {
 }
 
 // ## Statements
+
+pub fn statements(view: View, day: time.Date) -> List<Text> {
+  clients = flow.bottom_up(view.plan).filter(position => not view.private.has(position.name))
+  clients.flat_map(position => statement_for(position, day))
+}
 
 pub fn statement_for(position: Position, day: time.Date) -> List<Text> {
   figures = Statement(position, day)
@@ -107,13 +115,19 @@ fn label(item: Item) -> Text {
 
 // ## Following the money
 
-pub fn money_trail(plan: Plan, day: time.Date) -> List<Text> {
+// `unready` has the private households whose funds aren't ready that day.
+pub fn money_trail(view: View, unready: [Name], day: time.Date) -> List<Text> {
   var lines: List<Text> = ["at exchange"]
-  for deposit in flow.deposits(plan) { lines.push("  {deposit_trail(deposit)}") }
+  for deposit in flow.deposits(view.plan) { lines.push("  {deposit_trail(deposit)}") }
   lines.push("on {date(day)}")
-  for position in flow.bottom_up(plan) {
-    lines.push("  {moving_day_trail(position, day)}")
-    for warning in warnings(position, day) { lines.push("    {warning}") }
+  for position in flow.bottom_up(view.plan) {
+    if view.private.has(position.name) {
+      lines.push("  {position.name}: private")
+      if unready.has(position.name) { lines.push("    WARNING: {reason(:funds_not_ready)}") }
+    } else {
+      lines.push("  {moving_day_trail(position, day)}")
+      for warning in warnings(position, day) { lines.push("    {warning}") }
+    }
   }
 
   lines
@@ -156,18 +170,18 @@ pub fn held_up_by(found: [Holdup]) -> Text {
   if households.is_empty() { "held up" } else { "held up by {households.join(", ")}" }
 }
 
-pub fn holdup_lines(plan: Plan, found: [Holdup]) -> List<Text> {
-  found.map(holdup => holdup_line(plan, holdup))
+pub fn holdup_lines(view: View, found: [Holdup]) -> List<Text> {
+  found.map(holdup => holdup_line(view, holdup))
 }
 
-fn holdup_line(plan: Plan, holdup: Holdup) -> Text {
+fn holdup_line(view: View, holdup: Holdup) -> Text {
   match holdup {
     :no_sales => "no sale has been entered"
     :in_pieces(tops) => "no sale joins the parts of the chain that end with {tops.join(", ")}"
     :day_has_passed => "the day has passed"
     :too_late_today => "it's too late to send money today"
     :banks_closed => "the banks are closed that day"
-    :household(name, problem) => "{name} ({link(plan.position(name))}): {reason(problem)}"
+    :household(name, problem) => "{name} ({link(view.plan.position(name))}): {reason(problem)}"
   }
 }
 
@@ -184,6 +198,7 @@ fn reason(problem: Problem) -> Text {
     :offer_over_price(offer) => "the offer from {offer.lender} is for more than the price"
     :deposit_short(amount) => "{pounds(amount)} short of the deposit"
     :short(amount) => "{pounds(amount)} short in all"
+    :funds_not_ready => "funds aren't ready"
     :no_permission => "no permission"
     :permission_cancelled => "permission was cancelled by a change"
     :permission_expired(at) => "permission expired at {moment(at)}"
