@@ -11,6 +11,14 @@ fn Caller.acts_for(self, chain: Chain, household: Name) -> Bool {
   chain.conveyancer_for(household, @lead) == @name
 }
 
+// Whether the caller leads the chain, or acts for one of its households.
+pub fn Caller.is_in(self, chain: Chain) -> Bool {
+  claim result
+    == (@name == @lead or any name, _ in chain.plan.households { @is_conveyancer_of(chain, name) })
+
+  @name == @lead or chain.assigned.any((_, conveyancer) => conveyancer == @name)
+}
+
 // The households whose finances the caller may not see.
 pub fn Caller.private_households(self, chain: Chain) -> List<Name> {
   claim every name: Name {

@@ -69,6 +69,13 @@ test "a conveyancer may be named in another case, unless that could mean two of 
   }
 }
 
+test "a lead is named in the same way, even with spaces or a slash" {
+  for lead in ["Quin & Co", "R/S"] {
+    expect protocol.parse("OPEN {lead.lower_ascii()}/Elm", ["Quin & Co", "R/S"])
+      == :read(:open(protocol.Address { lead, name: "elm" }))
+  }
+}
+
 // ## Who may do what
 
 // Each line, and who may give it when Quin acts for Ann, Ros for Ben, and Sam for Cara and Dev.

@@ -11,7 +11,7 @@ import ./state { State }
 with scenarios
 
 fn with_server(scenario: fn()) {
-  pairs = ["pat", "patrick", "sam"].map(name => "{name}:token-of-{name}-0123456789")
+  pairs = ["pat", "patrick", "quin", "ros", "sam"].map(name => "{name}:token-of-{name}-0123456789")
   tokens = "TOKENS={pairs.join(",")}"
   scenarios.run(main, settings: ["--listen", "127.0.0.1:8090", tokens], scenario)
 }
@@ -267,29 +267,36 @@ test "a committed chain can be discarded only after its moving day" {
 
 // ## Typing slips
 
+// README's example, as far as version 11.
+const example_entries: List<Text> = [
+  "NEW elm-road",
+  "HOUSEHOLD ann 25,000",
+  "HOUSEHOLD ben 15,000",
+  "HOUSEHOLD cara 0",
+  "SALE flat ben ann 200,000 20,000",
+  "SALE terrace cara ben 300,000 30,000",
+  "OFFER ann county 180,000 2027-03-31",
+  "OFFER ben northern 210,000 2027-06-30",
+  "DEBT ben old-bank 120,000 14.25 2027-03-01",
+  "DATES ann 2027-03-15..2027-04-30",
+  "DATES ben 2027-03-17..2027-04-09",
+  "DATES cara 2027-03-19 2027-03-24..2027-04-30",
+]
+
 // Signs in, and enters README's example as far as its three permissions, at version 12.
 fn enter_example(connection: Str, moving_day: Str = "2027-03-19") {
   sign_in(connection)
-  send_all(connection, [
-    "NEW elm-road",
-    "HOUSEHOLD ann 25,000",
-    "HOUSEHOLD ben 15,000",
-    "HOUSEHOLD cara 0",
-    "SALE flat ben ann 200,000 20,000",
-    "SALE terrace cara ben 300,000 30,000",
-    "OFFER ann county 180,000 2027-03-31",
-    "OFFER ben northern 210,000 2027-06-30",
-    "DEBT ben old-bank 120,000 14.25 2027-03-01",
-    "DATES ann 2027-03-15..2027-04-30",
-    "DATES ben 2027-03-17..2027-04-09",
-    "DATES cara 2027-03-19 2027-03-24..2027-04-30",
-    "DAYS",
-    "EXCHANGE {moving_day}",
-    "TRACE",
-    "PERMIT ann 12 2h",
-    "PERMIT ben 12 2h",
-    "PERMIT cara 12 2h",
-  ])
+  send_all(
+    connection,
+    example_entries + [
+      "DAYS",
+      "EXCHANGE {moving_day}",
+      "TRACE",
+      "PERMIT ann 12 2h",
+      "PERMIT ben 12 2h",
+      "PERMIT cara 12 2h",
+    ],
+  )
 }
 
 const example_is_ready = "\nOK version 12, exchanging for Fri 2027-03-19, ready to commit"
@@ -545,7 +552,7 @@ fn OwnServers.respond(edit self, desk: Desk, line: Str) -> Text {
 fn OwnServers.latest_version(self, desk: Desk) -> Int {
   own = @states.get(desk.conveyancer) else return 0
   handle = @sessions[Int(desk)].open else return 0
-  (own.chain(handle) catch _ { return 0 }).version
+  (own.chain(desk.conveyancer, handle) catch _ { return 0 }).version
 }
 
 // The real server commits a moment after the model does.
@@ -600,5 +607,100 @@ test "conveyancers who use one name at the same time each get their own chain" {
     for name in names {
       expect send(name, "SHOW") == "  HOUSEHOLD client-of-{name} 1.00\nOK 1 household, 0 sales"
     }
+  })
+}
+
+// ## Sharing a chain
+
+// Each firm has a connection of its own name. Pat enters README's example, and then these lines.
+fn share_example(lines: [Text]) {
+  for firm in ["pat", "quin", "ros", "sam"] { sign_in(firm, firm) }
+  send_all("pat", example_entries + lines)
+}
+
+const no_elm_road = "ERR missing: there's no chain pat/elm-road"
+
+test "a shared chain is reached as lead/chain, by just those who are in it" {
+  with_server(() => {
+    share_example(["ASSIGN ann quin"])
+    expect send("quin", "OPEN elm-road") == "ERR missing: there's no chain elm-road"
+    expect send("quin", "open PAT/Elm-Road") == "OK opened pat/elm-road"
+    expect send("quin", "DISCARD pat/elm-road") == "ERR denied: only the lead, pat, may do that"
+    expect send("quin", "OPNE oak")
+      == "ERR unknown: HELP lists the commands, and pat/elm-road is now closed, so OPEN it again"
+    for verb in ["OPEN", "DISCARD"] { expect send("sam", "{verb} pat/elm-road") == no_elm_road }
+    expect send("pat", "OPEN pat/elm-road") == "OK opened elm-road"
+    expect send("pat", "DISCARD pat/elm-road") == "OK discarded elm-road"
+    expect send("quin", "CHAINS") == "OK 0 chains"
+  })
+}
+
+test "a malformed lead/chain is explained" {
+  with_server(() => {
+    sign_in("desk")
+    for line in ["OPEN pat/", "OPEN /elm", "OPEN a/b/c", "DISCARD pat/é", "NEW pat/elm"] {
+      expect send("desk", line).starts_with("ERR bad: ")
+    }
+
+    for line in ["OPEN", "OPEN elm road", "OPEN pat/elm road", "OPEN oak pat/elm"] {
+      expect send("desk", line) == "ERR usage: OPEN chain"
+    }
+  })
+}
+
+test "CHAINS lists one's own, and then the others once each, by lead and then name" {
+  with_server(() => {
+    for lead in ["sam", "quin", "patrick", "pat"] {
+      sign_in(lead, lead)
+      for name in ["oak", "elm"] {
+        send_all(lead, ["NEW {name}", "HOUSEHOLD ann 0", "HOUSEHOLD ben 0"])
+        if lead == "sam" and name == "oak" { continue }
+        send_all(lead, ["ASSIGN ann quin", "ASSIGN ben quin"])
+      }
+    }
+
+    expect send("quin", "CHAINS") == """
+        elm: drafting
+        oak: drafting
+        pat/elm: drafting
+        pat/oak: drafting
+        patrick/elm: drafting
+        patrick/oak: drafting
+        sam/elm: drafting
+      OK 7 chains
+      """
+  })
+}
+
+test "whoever ceases to act loses the chain at once, and can't tell if it's still there" {
+  (firm, lines) = each(
+    ("quin", "ASSIGN ann ros"),
+    ("pat", "DROP SALE flat; DROP HOUSEHOLD ann; HOUSEHOLD ann 1,000"),
+    ("pat", "DISCARD elm-road"),
+    ("pat", "DISCARD elm-road; NEW elm-road"),
+  )
+  with_server(() => {
+    share_example(["ASSIGN ann quin"])
+    sign_in("laptop", "quin")
+    for desk in ["quin", "laptop"] { send_all(desk, ["OPEN pat/elm-road"]) }
+    for line in lines.split(';') { send_all(firm, [line]) }
+    for desk in ["quin", "laptop"] {
+      for line in ["STATUS", "HOUSEHOLD ann 1", "COMMIT 1", "OPEN pat/elm-road"] {
+        expect send(desk, line) == no_elm_road
+      }
+
+      expect send(desk, "CHAINS") == "OK 0 chains"
+    }
+  })
+}
+
+test "a firm can still reach a chain whose lead has left TOKENS" {
+  with_server(() => {
+    share_example(["ASSIGN ann quin"])
+    power_loss()
+    start(["TOKENS=quin:token-of-quin-0123456789"])
+    sign_in("after", "quin")
+    send_all("after", ["OPEN pat/elm-road", "STATEMENT ann 2027-03-19"])
+    expect send("after", "ASSIGN ann pat") == "ERR missing: there's no such conveyancer"
   })
 }

@@ -1,7 +1,8 @@
-// Proves that a conveyancer can't see or change another's chains. Nothing calls this code.
+// Proves that a conveyancer can't see or change a chain that they neither lead nor act in. Nothing
+// calls this code.
 //
-// A request is made in two worlds that have only the caller's own chains in common. It gets the
-// same reply in both, and leaves them alike in that way, so the same goes for the next request.
+// A request is made in two worlds that have only the caller's chains in common. It gets the same
+// reply in both, and leaves them alike in that way, so the same goes for the next request.
 import ./names { Name }
 import ./protocol { Read, Write }
 import ./refusal { Refusal }
@@ -10,13 +11,14 @@ import ./state { State }
 
 pub data World { state: State, session: Session }
 
-// Other conveyancers' chains may differ in any way. So may the serial numbers, which count theirs.
+// Chains that the caller isn't in may differ in any way. So may the serial numbers, which count
+// theirs.
 spec fn are_alike(one: World, other: World) -> Bool {
   caller = one.session.conveyancer
   same_chain_is_open = match (one.session.open, other.session.open) {
     (none, none) => true
-    (some(handle), some(twin)) =>
-      handle.key == twin.key and one.state.is_current(handle) == other.state.is_current(twin)
+    (some(handle), some(twin)) => handle.key == twin.key
+      and one.state.is_current(caller, handle) == other.state.is_current(caller, twin)
     else => false
   }
 
@@ -27,7 +29,7 @@ spec fn are_alike(one: World, other: World) -> Bool {
 
 spec fn have_same_chains(conveyancer: Text, one: State, other: State) -> Bool {
   one.first_version(conveyancer) == other.first_version(conveyancer) and every key: (Text, Name) {
-    if key.0 == conveyancer { identical(one.chain_at(key), other.chain_at(key)) }
+    identical(one.chain_for(conveyancer, key), other.chain_for(conveyancer, key))
   }
 }
 
@@ -91,9 +93,17 @@ pub fn writes_leave_others_alone(
 ) -> ProofOnly<Bool> fails nothing {
   claim result
 
-  if bystander == world.session.conveyancer { return proof_only(true) }
+  caller = copy world.session.conveyancer
+  if bystander == caller { return proof_only(true) }
   _ = world.change(request, now)
-  proof_only(have_same_chains(bystander, old world.state, world.state))
+  proof_only(
+    world.state.first_version(bystander) == (old world.state).first_version(bystander)
+      and every key: (Text, Name) {
+        if key.0 == bystander and (old world.state).chain_for(caller, key) is none {
+          identical(world.state.chain_at(key), (old world.state).chain_at(key))
+        }
+      }
+  )
 }
 
 // Lists the conveyancer's keys in each state, to show that CHAINS and the quota find the same ones.
@@ -104,5 +114,7 @@ fn list_both(conveyancer: Text, one: State, other: State) {
 
   _keys = (one.keys_of(conveyancer), other.keys_of(conveyancer))
   proof same_members_sorted(_keys.0, _keys.1, (a, b) => a < b)
+  _shared = (one.keys_shared_with(conveyancer), other.keys_shared_with(conveyancer))
+  proof same_members_sorted(_shared.0, _shared.1, (a, b) => a < b)
   _lines = (chain_lines(one, conveyancer), chain_lines(other, conveyancer))
 }

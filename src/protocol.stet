@@ -8,9 +8,9 @@ import ./refusal { Refusal }
 
 table Verb  | arguments: Str                            | purpose: Str {
   new       | "chain"                                   | "start a chain, and open it"
-  open      | "chain"                                   | "choose the chain to work on"
-  chains    | ""                                        | "list your chains"
-  discard   | "chain"                                   | "delete a chain"
+  open      | "chain"                                   | "work on a chain, or another's as lead/chain"
+  chains    | ""                                        | "list those that you lead or act in"
+  discard   | "chain"                                   | "delete a chain that you lead"
   household | "household savings"                       | "add one, or change its savings"
   sale      | "property seller buyer price deposit"     | "link two households"
   price     | "property price [deposit]"                | "change a sale's figures"
@@ -35,9 +35,12 @@ table Verb  | arguments: Str                            | purpose: Str {
 
 pub type Request = read(Read) | write(Write) | help | quit
 
-pub type Read = open(Name) | chains | query(Query)
+// A chain as a request names it. With no lead, it's the caller's own.
+pub data Address { lead: Text?, name: Name }
 
-pub type Write = new(Name) | discard(Name) | command(Command)
+pub type Read = open(Address) | chains | query(Query)
+
+pub type Write = new(Name) | discard(Address) | command(Command)
 
 pub type Command =
   | amend(Amendment)
@@ -88,9 +91,9 @@ pub fn parse(line: Str, conveyancers: [Text]) -> Request {
 
   match (verb, arguments) {
     (:new, [chain]) => :write(:new(name(chain)))
-    (:open, [chain]) => :read(:open(name(chain)))
+    (:open, [_, ..]) => :read(:open(address(verb, after_first_word(line), conveyancers)))
     (:chains, []) => :read(:chains)
-    (:discard, [chain]) => :write(:discard(name(chain)))
+    (:discard, [_, ..]) => :write(:discard(address(verb, after_first_word(line), conveyancers)))
     (:show, []) => :read(:query(:show))
     (:days, []) => :read(:query(:days(none)))
     (:days, [from]) => :read(:query(:days(day(from))))
@@ -153,6 +156,24 @@ pub fn help() -> List<Text> {
 
 fn name(word: Str) -> Name {
   Name.of(word) else fail Refusal(:bad, "a name is 1 to 64 of a-z, 0-9 and -")
+}
+
+fn address(verb: Verb, typed: Str, conveyancers: [Text]) -> Address {
+  (before, after) = typed.cut_last('/')
+  chain = after else typed
+  if chain.words().count() > 1 { fail Refusal(:usage, verb.usage()) }
+  lead: Text? = if after is none { none } else { lead_name(verb, before, conveyancers) }
+  Address { lead, name: name(chain.lower_ascii()) }
+}
+
+// A lead who is no longer in TOKENS still has chains.
+fn lead_name(verb: Verb, typed: Str, known: [Text]) -> Text {
+  if conveyancer(verb, typed, known) is some(lead) { return lead }
+  if typed.is_empty() or typed.contains("/") {
+    fail Refusal(:bad, "a chain is like elm or pat/elm")
+  }
+
+  typed
 }
 
 // A name in TOKENS may have capitals and spaces, so it's read from the line as it was typed.

@@ -2,17 +2,15 @@
 import ./access { Caller }
 import ./chain { Chain }
 import ./commands
-import ./protocol { Read, Write }
+import ./protocol { Address, Read, Write }
 import ./queries
 import ./refusal { Refusal }
 import ./reply
-import ./state { Handle, State }
+import ./state { Handle, label, State }
 import ./wording
 import ./names { Name }
 
 pub type Session { pub readonly conveyancer: Text, pub readonly open: Handle? = none }
-  // The chain that's open is the conveyancer's own.
-  claim if @open is some(handle) { handle.key.0 == @conveyancer }
 
 // A reply, and the session to go on with. A write's may be used only once the write has been saved.
 pub data Answer { reply: Text, session: Session }
@@ -26,22 +24,27 @@ pub fn Session.look_up(self, state: State, request: Read, now: Moment) -> Answer
 
   // OPEN opens the chain that it names, and nothing else here changes which one is open.
   claim if succeeds {
-    if request is :open(name) {
-      result.session.has_open(name, state)
+    if request is :open(address) {
+      result.session.has_open(@key_of(address), state)
     } else {
       result.session == self
     }
   }
 
+  // A chain opens for just its lead and those who act in it.
+  claim if request is :open(address) {
+    succeeds == (state.chain_for(@conveyancer, @key_of(address)) is not none)
+  }
+
   match request {
-    :open(name) => @opened(name, state.open(@conveyancer, name))
+    :open(address) => @opened(state.open(@conveyancer, @key_of(address)))
     :chains => {
       lines = chain_lines(state, @conveyancer)
       @answer(reply.ok(lines.size.with_noun("chain", "chains"), lines))
     }
     :query(query) => {
       handle = @handle()
-      @answer(queries.run(state.chain(handle), @caller(handle), query, now))
+      @answer(queries.run(state.chain(@conveyancer, handle), @caller(handle), query, now))
     }
   }
 }
@@ -64,17 +67,19 @@ pub fn Session.change(self, edit state: State, request: Write, now: Moment) -> A
   }
 
   // With no chain open, every command is refused. Only NEW changes which one is open.
-  claim if request is :command(_) and @open is none { fails }
+  claim if request is :command(_) and @open_chain(old state) is none { fails }
   claim if succeeds and request is not :new(_) { result.session == self }
 
   // NEW opens an empty chain of that name, and DISCARD removes the one that it names.
   claim if succeeds and request is :new(name) {
-    result.session.has_open(name, state)
+    result.session.has_open((@conveyancer, name), state)
       and state.chain_at((@conveyancer, name)) is some(chain)
       and chain == Chain(chain.version)
   }
 
-  claim if succeeds and request is :discard(name) { state.chain_at((@conveyancer, name)) is none }
+  claim if succeeds and request is :discard(address) {
+    @key_of(address).0 == @conveyancer and state.chain_at(@key_of(address)) is none
+  }
 
   // No other chain changes, and a refusal changes none at all.
   claim every key: (Text, Name) {
@@ -94,50 +99,64 @@ pub fn Session.change(self, edit state: State, request: Write, now: Moment) -> A
   }
 
   match request {
-    :new(name) => @opened(name, state.create(@conveyancer, name))
-    :discard(name) => {
-      state.discard(@conveyancer, name, now)
-      @answer(reply.ok("discarded {name}"))
+    :new(name) => @opened(state.create(@conveyancer, name))
+    :discard(address) => {
+      state.discard(@conveyancer, @key_of(address), now)
+      @answer(reply.ok("discarded {address.name}"))
     }
     :command(command) => {
       handle = @handle()
       @answer(
-        state.update(handle, chain => commands.run(edit chain, @caller(handle), command, now))
+        state.update(
+          @conveyancer,
+          handle,
+          chain => commands.run(edit chain, @caller(handle), command, now),
+        )
       )
     }
   }
 }
 
 spec fn Session.open_chain(self, state: State) -> Chain? {
-  if @open is some(handle) and state.is_current(handle) { state.chain_at(handle.key) } else { none }
+  if @open is some(handle) and state.is_current(@conveyancer, handle) {
+    state.chain_at(handle.key)
+  } else {
+    none
+  }
 }
 
-spec fn Session.has_open(self, name: Name, state: State) -> Bool {
-  @open is some(handle) and handle.key.1 == name and state.is_current(handle)
+spec fn Session.has_open(self, key: (Text, Name), state: State) -> Bool {
+  @open is some(handle) and handle.key == key and state.is_current(@conveyancer, handle)
 }
 
 spec fn Session.is_aimed_at(self, request: Write, key: (Text, Name)) -> Bool {
   match request {
-    :new(name) | :discard(name) => key == (@conveyancer, name)
+    :new(name) => key == (@conveyancer, name)
+    :discard(address) => key == (address.lead else @conveyancer, address.name)
     :command(_) => @open?.key == key
   }
 }
 
 pub fn chain_lines(state: State, conveyancer: Str) -> List<Text> {
-  // There's a line for each of the conveyancer's chains, and no other.
-  spec keys = state.keys_of(conveyancer)
+  // There's a line for each chain that the conveyancer leads or acts in, and no other.
+  spec keys = state.keys_of(conveyancer) + state.keys_shared_with(conveyancer)
   claim result.size == keys.size and every at, key in keys {
-    state.chain_at(key) is some(chain) and result[at] == wording.listing(key.1, chain)
+    state.chain_at(key) is some(chain)
+      and result[at] == wording.listing(label(conveyancer, key), chain)
   }
 
-  state.keys_of(conveyancer).map(key => state.describe(key, chain => wording.listing(key.1, chain)))
+  listed = state.keys_of(conveyancer) + state.keys_shared_with(conveyancer)
+  listed.map(key => state.describe(key, chain => wording.listing(label(conveyancer, key), chain)))
 }
 
 fn Session.answer(self, take text: Text) -> Answer { Answer { reply: text, session: self } }
 
-fn Session.opened(self, name: Str, take handle: Handle) -> Answer {
-  proved require handle.key.0 == @conveyancer
+fn Session.key_of(self, address: Address) -> (Text, Name) {
+  (address.lead else @conveyancer, address.name)
+}
 
+fn Session.opened(self, take handle: Handle) -> Answer {
+  name = label(@conveyancer, handle.key)
   Answer { reply: reply.ok("opened {name}"), session: Session { ..self, open: handle } }
 }
 

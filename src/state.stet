@@ -1,6 +1,7 @@
-// The saved chains. Each is filed under its conveyancer, and every way to reach one names them.
+// The saved chains. Each is filed under its lead, and every way to reach one names who is asking.
 import server/saved_state
 import server/store
+import ./access { Caller }
 import ./calendar
 import ./chain { Chain }
 import ./names { Name }
@@ -11,11 +12,30 @@ const max_chains_each = 1_000
 // The serial number tells a chain from an earlier one that had its name.
 data File { serial: Int, chain: Chain }
 
+// Finds the chains in which a conveyancer acts without being the lead.
+data FileIndexes { guest: store.Index<Text> }
+
+FileIndexes is store.Indexes<(Text, Name), File> {
+  fn add_keys(edit self, key: (Text, Name), file: File) {
+    claim every guest: Text {
+      @guest.has(guest) == ((old @guest).has(guest) or is_guest(guest, key, file.chain))
+    }
+
+    for guest in Set.of(file.chain.assigned.values()) {
+      if guest != key.0 { @guest.add(guest) }
+    }
+  }
+}
+
+spec fn is_guest(conveyancer: Text, key: (Text, Name), chain: Chain) -> Bool {
+  conveyancer != key.0 and Caller { name: conveyancer, lead: key.0 }.is_in(chain)
+}
+
 // How a connection remembers the chain that it has open.
 pub type Handle { pub readonly key: (Text, Name), serial: Int }
 
 pub type State {
-  files: store.Table<(Text, Name), File> = store.Table(),
+  files: store.Table<(Text, Name), File, store.InMemory, FileIndexes> = store.Table(),
   last_serial: Int = 0,
   first_versions: store.Table<Text, Int> = store.Table(),  // For those who have discarded a chain.
 }
@@ -58,25 +78,28 @@ pub fn State.create(edit self, conveyancer: Str, name: Name) -> Handle {
   @last_serial += 1
   chain = Chain(@first_version(conveyancer))
   @files.insert((conveyancer, name), File { serial: @last_serial, chain })
-  @open(conveyancer, name)
+  @open(conveyancer, (conveyancer, name))
 }
 
-pub fn State.discard(edit self, conveyancer: Str, name: Name, now: Moment) {
+pub fn State.discard(edit self, conveyancer: Str, key: (Text, Name), now: Moment) {
   claim succeeds
-    == ((old self).chain_at((conveyancer, name)) is some(found) and not is_binding(found, now))
-  claim if succeeds { @chain_at((conveyancer, name)) is none }
+    == (key.0 == conveyancer
+      and (old self).chain_at(key) is some(found)
+      and not is_binding(found, now))
+  claim if succeeds { @chain_at(key) is none }
 
-  chain = @chain(@open(conveyancer, name))
+  chain = @chain(conveyancer, @open(conveyancer, key))
+  Caller { name: conveyancer, lead: key.0 }.check_leads()
   if chain.committed_at is not none and chain.moving_day() >= calendar.today(now) {
     fail Refusal(:stage, "a committed chain is kept until after its moving day")
   }
 
   @first_versions.put(conveyancer, max(@first_version(conveyancer), chain.version + 1))
-  @files.remove((conveyancer, name))
+  @files.remove(key)
 }
 
 // A household may still have a discarded chain's statement, so a new chain begins above every
-// version that its conveyancer has discarded.
+// version that its lead has discarded.
 pub fn State.first_version(self, conveyancer: Str) -> Int {
   @first_versions.get(conveyancer) else 0
 }
@@ -85,7 +108,7 @@ spec fn is_binding(chain: Chain, now: Moment) -> Bool {
   chain.committed_at is not none and chain.day is some(day) and calendar.today(now) <= day
 }
 
-// The keys of a conveyancer's chains, in order.
+// The keys of the chains that a conveyancer leads, in order.
 pub fn State.keys_of(self, conveyancer: Str) -> List<(Text, Name)> {
   claim every key: (Text, Name) {
     result.has(key) == (key.0 == conveyancer and @chain_at(key) is not none)
@@ -95,6 +118,23 @@ pub fn State.keys_of(self, conveyancer: Str) -> List<(Text, Name)> {
   claim result.size == @chain_count(conveyancer)
 
   @files.keys_in(:under(conveyancer))
+}
+
+// The keys of the others in which they act, in order.
+pub fn State.keys_shared_with(self, conveyancer: Str) -> List<(Text, Name)> {
+  claim every key: (Text, Name) {
+    result.has(key) == (key.0 != conveyancer and @chain_for(conveyancer, key) is not none)
+  }
+
+  claim every i in 1..result.size { result[i - 1] < result[i] }
+
+  @files.all_with_key(it => it.guest, conveyancer).keys()
+}
+
+// The chain with this key, if the conveyancer leads it or acts in it.
+pub spec fn State.chain_for(self, conveyancer: Str, key: (Text, Name)) -> Chain? {
+  chain = try @chain_at(key)
+  if key.0 == conveyancer or is_guest(conveyancer, key, chain) { chain } else { none }
 }
 
 pub spec fn State.chain_at(self, key: (Text, Name)) -> Chain? { @files.row(key)?.chain }
@@ -108,32 +148,53 @@ pub spec fn State.chain_count(self, conveyancer: Str) -> Int {
   @files.count_in(:under(conveyancer))
 }
 
-// Whether the chain that was opened is still there.
-pub spec fn State.is_current(self, handle: Handle) -> Bool {
+// Whether the chain that was opened is still there, and the conveyancer is still in it.
+pub spec fn State.is_current(self, conveyancer: Str, handle: Handle) -> Bool {
   @files.row(handle.key)?.serial == handle.serial
+    and @chain_for(conveyancer, handle.key) is not none
 }
 
 pub fn State.describe(self, key: (Text, Name), to_text: fn(Chain) -> Text) -> Text {
-  @files.read(key, file => to_text(file.chain)) else panic("the key is from `keys_of`")
+  @files.read(key, file => to_text(file.chain)) else panic("the key was just listed")
 }
 
-pub fn State.open(self, conveyancer: Str, name: Name) -> Handle {
-  serial = @files.read((conveyancer, name), file => file.serial)
-    else fail Refusal(:missing, "there's no chain {name}")
-  Handle { key: (conveyancer, name), serial }
+// What a conveyancer calls the chain with this key.
+pub fn label(conveyancer: Str, key: (Text, Name)) -> Text {
+  if key.0 == conveyancer { key.1 } else { "{key.0}/{key.1}" }
 }
 
-pub fn State.chain(self, handle: Handle) -> Chain {
-  if @files.get(handle.key) is some(file) and file.serial == handle.serial { return file.chain }
+fn no_such_chain(conveyancer: Str, key: (Text, Name)) -> Refusal {
+  Refusal(:missing, "there's no chain {label(conveyancer, key)}")
+}
+
+pub fn State.open(self, conveyancer: Str, key: (Text, Name)) -> Handle {
+  caller = Caller { name: conveyancer, lead: key.0 }
+  some((serial, true)) = @files.read(key, file => (file.serial, caller.is_in(file.chain)))
+    else fail no_such_chain(conveyancer, key)
+  Handle { key, serial }
+}
+
+// Every use of a handle comes through here, since the conveyancer may have ceased to act.
+pub fn State.chain(self, conveyancer: Str, handle: Handle) -> Chain {
+  caller = Caller { name: conveyancer, lead: handle.key.0 }
+  if @files.get(handle.key) is some(file)
+      and file.serial == handle.serial
+      and caller.is_in(file.chain) {
+    return file.chain
+  }
+
+  // Someone who has left a chain isn't told whether it's still there.
+  if conveyancer != caller.lead { fail no_such_chain(conveyancer, handle.key) }
   fail Refusal(:missing, "the chain that was open has been discarded")
 }
 
 pub fn State.update<T: Owned>(
   edit self,
+  conveyancer: Str,
   handle: Handle,
   change: fn(edit Chain) -> T fails Refusal,
 ) -> T {
-  var chain = @chain(handle)
+  var chain = @chain(conveyancer, handle)
   outcome = change(edit chain)
   @files.put(handle.key, File { serial: handle.serial, chain })
   outcome

@@ -5,7 +5,7 @@ test "a conveyancer who fills their quota doesn't shut out the others" {
   for number in 0..max_chains_each { _ = state.create("pat", "c{number}") }
   expect state.create("pat", "elm") fails Refusal { code: :full, .. }
   _ = state.create("patrick", "elm")
-  state.discard("pat", "c0", monday_morning())
+  state.discard("pat", ("pat", "c0"), monday_morning())
   _ = state.create("pat", "elm")
 }
 
@@ -25,4 +25,16 @@ test "the store refuses to replace or remove a chain that's bound to move" {
 
   saved_state.run_rules(before, after, edit tx)
   expect tx.broken_rule is not none
+}
+
+test "a shared chain uses only its lead's quota" {
+  var state = State {}
+  shared_chain = sample_with(["ASSIGN ann quin"])
+  for number in 0..max_chains_each {
+    state.files.put(("pat", "c{number}"), File { serial: number, chain: shared_chain })
+  }
+
+  expect state.keys_shared_with("quin").size == max_chains_each
+  expect state.create("pat", "elm") fails Refusal { code: :full, .. }
+  _ = state.create("quin", "c0")
 }

@@ -10,7 +10,7 @@ import ./protocol { Read, Request, Write }
 import ./refusal { Refusal }
 import ./reply
 import ./session { Answer, Session }
-import ./state { database }
+import ./state { database, label }
 
 const max_line_size = 4_096
 const signed_in_idle_timeout = 1h  // A conveyancer may be on the phone between commands.
@@ -101,7 +101,7 @@ fn Conversation.respond(edit self, line: Str) -> Text {
 // An unknown command may be a mistyped NEW or OPEN, so it closes the chain as a refused one does.
 fn Conversation.close_after(edit self, unknown: Refusal) -> Refusal {
   handle = @session.open else return unknown
-  message = "{unknown.message}, and {handle.key.1} is now closed, so OPEN it again"
+  message = "{unknown.message}, and {label(@session.conveyancer, handle.key)} is now closed, so OPEN it again"
   @session.close_chain()
   Refusal(:unknown, message)
 }
