@@ -10,10 +10,12 @@ import ./state { State }
 
 with scenarios
 
-fn with_server(scenario: fn()) {
+fn with_server(scenario: fn()) { with_files([], scenario) }
+
+fn with_files(files: [(Str, [u8])], scenario: fn()) {
   pairs = ["pat", "patrick", "quin", "ros", "sam"].map(name => "{name}:token-of-{name}-0123456789")
   tokens = "TOKENS={pairs.join(",")}"
-  scenarios.run(main, settings: ["--listen", "127.0.0.1:8090", tokens], scenario)
+  scenarios.run(main, settings: ["--listen", "127.0.0.1:8090", tokens], files: files, scenario)
 }
 
 // Sends a request on the named connection, which stays open, and returns the reply.
@@ -65,6 +67,7 @@ test "a typing mistake is explained, and the console stays open until QUIT" {
     expect send("desk", "new é") == "ERR bad: a name is 1 to 64 of a-z, 0-9 and -"
     expect send("desk", "help\r").starts_with("  NEW chain ")
     expect send("desk", "HELP").contains("\n  COMMIT version ")
+    expect send("desk", "HELP").contains("\n  ASSIGN household conveyancer ")
 
     answer = write_bytes("desk", "QUIT\nNEW elm\n", 1s)
     expect answer.bytes() == "OK goodbye\n"
@@ -333,9 +336,7 @@ test "COMMIT quotes the latest version, and can be repeated after a lost reply" 
 
     answer = send("desk", "COMMIT 13")
     expect answer.starts_with("  contract: ann buys flat from ben for 197,500.00 ")
-    left_over = answer.lines().filter(line => line.ends_with("left over"))
-    expect left_over.map(line => line.words().get(1) else "")
-      == ["7,500.00", "2,243.50", "300,000.00"]
+    expect left_over(answer) == ["7,500.00", "2,243.50", "300,000.00"]
 
     for line in ["COMMIT 13", "COMMIT 5"] {
       expect send("desk", line) == "ERR stage: the chain is already committed"
@@ -702,5 +703,212 @@ test "a firm can still reach a chain whose lead has left TOKENS" {
     sign_in("after", "quin")
     send_all("after", ["OPEN pat/elm-road", "STATEMENT ann 2027-03-19"])
     expect send("after", "ASSIGN ann pat") == "ERR missing: there's no such conveyancer"
+  })
+}
+
+fn expect_refused(connection: Str, code: Str, lines: [Text]) {
+  for line in lines { expect send(connection, line).starts_with("ERR {code}: ") }
+}
+
+fn left_over(answer: Str) -> List<Str> {
+  answer.lines()
+    .filter(line => line.ends_with("left over"))
+    .map(line => line.words().get(1) else "")
+}
+
+fn hand_out_households() {
+  for firm in ["pat", "quin", "ros", "sam"] { sign_in(firm, firm) }
+  expect send("sam", "OPEN pat/elm-road") == no_elm_road
+  expect send("sam", "DISCARD pat/elm-road") == no_elm_road
+
+  send_all("pat", example_entries)
+  expect send("pat", "ASSIGN ann quin") == "OK version 12"
+  expect send("pat", "ASSIGN cara ros") == "OK version 13"
+  expect_refused("pat", "missing", ["ASSIGN ben nobody"])
+  expect_refused("pat", "denied", ["ASSIGN ann pat"])
+  expect send("pat", "ASSIGN ben pat") == "OK version 13"
+  expect send("quin", "CHAINS") == "  pat/elm-road: drafting\nOK 1 chain"
+  expect_refused("quin", "missing", ["OPEN elm-road"])
+  for firm in ["quin", "ros"] { send_all(firm, ["OPEN pat/elm-road"]) }
+  expect send("sam", "OPEN pat/elm-road") == no_elm_road
+  expect send("sam", "DISCARD pat/elm-road") == no_elm_road
+}
+
+fn try_each_others_households() {
+  expect send("quin", "SHOW") == """
+      HOUSEHOLD ann 25,000.00
+      OFFER ann county 180,000.00 2027-03-31
+      DATES ann 2027-03-15..2027-04-30
+      HOUSEHOLD ben private
+      DATES ben 2027-03-17..2027-04-09
+      HOUSEHOLD cara private
+      DATES cara 2027-03-19 2027-03-24..2027-04-30
+      SALE flat ben ann 200,000.00 20,000.00
+      SALE terrace cara ben 300,000.00 30,000.00
+      ASSIGN ann quin
+      ASSIGN cara ros
+    OK 3 households, 2 sales
+    """
+  expect_refused("quin", "denied", [
+    "STATEMENT ben 2027-03-19",
+    "DROP OFFER ben",
+    "DROP OFFER cara",
+    "HOUSEHOLD dev 0",
+    "PRICE terrace 290,000",
+    "EXCHANGE 2027-03-19",
+    "DISCARD pat/elm-road",
+  ])
+  expect_refused("pat", "denied", ["HOUSEHOLD ann 25,000"])
+}
+
+fn leave_ann_short() {
+  expect send("quin", "HOUSEHOLD ann 15,000") == "OK version 14"
+  expect send("quin", "CHECK 2027-04-01") == """
+      ann (buying flat): the offer from county is good only until 2027-03-31
+      ann (buying flat): 5,000.00 short of the deposit
+      ann (buying flat): 5,000.00 short in all
+    OK held up by ann
+    """
+  expect send("pat", "CHECK 2027-04-01")
+    == "  ann (buying flat): funds aren't ready\nOK held up by ann"
+  expect send("quin", "TRACE 2027-03-19")
+    .contains("flat: ann pays ben 20,000.00 (15,000.00 from ann, 5,000.00 MISSING from ann)\n")
+  expect send("ros", "TRACE 2027-03-19") == """
+      at exchange
+        flat: ann pays ben 20,000.00 (20,000.00 from ann)
+        terrace: ben pays cara 30,000.00 (20,000.00 from ann, 10,000.00 from ben)
+      on Fri 2027-03-19
+        ann: private
+          WARNING: funds aren't ready
+        ben: private
+        cara: 30,000.00 in hand + 270,000.00 from ben = 300,000.00 left over
+    OK estimate
+    """
+  expect send("quin", "HOUSEHOLD ann 25,000") == "OK version 15"
+}
+
+fn permit_and_cut_the_price() {
+  expect send("pat", "EXCHANGE 2027-03-19").starts_with("OK version 16, ")
+  expect_refused("pat", "denied", ["PERMIT ann 16 2h"])
+  for (firm, name) in [("quin", "ann"), ("pat", "ben"), ("ros", "cara")] {
+    send_all(firm, ["PERMIT {name} 16 2h"])
+  }
+
+  expect_refused("ros", "denied", ["REVOKE ann", "COMMIT 16"])
+  expect send("quin", "PRICE flat 195,000") == "  permissions cancelled: ann, ben\nOK version 17"
+  expect send("pat", "STATUS").contains("ben (selling flat, buying terrace): 256.50 short in all\n")
+  expect send("quin", "STATUS").contains("ben (selling flat, buying terrace): funds aren't ready\n")
+}
+
+fn hand_cara_on() {
+  expect send("pat", "PRICE flat 197,500") == "OK version 18"
+  send_all("quin", ["PERMIT ann 18 2h"])
+  send_all("pat", ["PERMIT ben 18 2h"])
+  sign_in("laptop", "ros")
+  send_all("laptop", ["OPEN pat/elm-road"])
+  expect send("ros", "ASSIGN cara quin") == "  permissions cancelled: cara\nOK version 19"
+  for desk in ["ros", "laptop"] { expect send(desk, "STATUS") == no_elm_road }
+  expect send("ros", "CHAINS") == "OK 0 chains"
+  expect send("pat", "COMMIT 19").ends_with("\nERR held: held up by cara")
+}
+
+fn restart_and_commit() {
+  power_loss()
+  start([])
+  for firm in ["pat", "quin"] {
+    sign_in("{firm}-again", firm)
+    send_all("{firm}-again", ["OPEN pat/elm-road"])
+  }
+
+  expect send("quin-again", "CHAINS")
+    == "  pat/elm-road: version 19, exchanging for Fri 2027-03-19\nOK 1 chain"
+  send_all("quin-again", ["PERMIT cara 19 2h"])
+  answer = send("pat-again", "COMMIT 19")
+  expect answer.count("contract: ") == 2 and left_over(answer) == ["2,243.50"]
+  expect left_over(send("quin-again", "STATEMENT ann")) == ["7,500.00"]
+  expect left_over(send("quin-again", "STATEMENT cara")) == ["300,000.00"]
+  expect_refused("quin-again", "stage", ["ASSIGN ann pat"])
+  expect_refused("pat-again", "denied", ["ASSIGN ann pat"])
+}
+
+test "three firms take one chain from its first entries to commitment" {
+  with_server(() => {
+    set_clock("2027-03-01T10:00:00Z")
+    hand_out_households()
+    try_each_others_households()
+    leave_ann_short()
+    permit_and_cut_the_price()
+    hand_cara_on()
+    restart_and_commit()
+  })
+}
+
+// The last build that had no ASSIGN wrote this folder, with README's example ready to commit.
+const saved_before_sharing = embed "../test/before-sharing/"
+
+test "a chain that was saved before there was ASSIGN is all its lead's" {
+  paths = saved_before_sharing.map(((name, _)) => "data/{name}")
+  files = List.filled_by(paths.size, at => (paths[at][..], saved_before_sharing[at].1))
+  with_files(files, () => {
+    sign_in("desk")
+    send_all("desk", ["OPEN elm-road"])
+    shown = send("desk", "SHOW")
+    expect not shown.contains("ASSIGN") and not shown.contains("private")
+    expect left_over(send("desk", "COMMIT 12")) == ["5,000.00", "4,743.50", "300,000.00"]
+  })
+}
+
+// Ann is with Quin, who has the chain open, and everyone has given permission at version 13.
+fn get_shared_chain_ready() {
+  share_example(["ASSIGN ann quin", "EXCHANGE 2027-03-19", "PERMIT ben 13 2h", "PERMIT cara 13 2h"])
+  send_all("quin", ["OPEN pat/elm-road", "PERMIT ann 13 2h"])
+}
+
+test "when the lead's commit races with another firm's change, just one wins" {
+  rival = each("ASSIGN ann ros", "REVOKE ann", "PRICE flat 201000", "HOUSEHOLD ann 1")
+  with_server(() => {
+    get_shared_chain_ready()
+    (commit, other) = simulate(only: [], () => {
+      tasks.all(() => send("pat", "COMMIT 13"), () => send("quin", rival))
+    })
+
+    expect is_ok(commit) != is_ok(other)
+    expect send("pat", "STATUS").contains("contract:") == is_ok(commit)
+  })
+}
+
+test "a permission that races with its household's handover never outlasts it" {
+  version = each(13, 14)
+  with_server(() => {
+    get_shared_chain_ready()
+    sign_in("laptop", "quin")
+    send_all("laptop", ["OPEN pat/elm-road"])
+    (handover, _) = simulate(only: [], () => {
+      tasks.all(
+        () => send("quin", "ASSIGN ann ros"),
+        () => send("laptop", "PERMIT ann {version} 2h"),
+      )
+    })
+
+    expect is_ok(handover)
+    expect send("pat", "COMMIT 14").ends_with("\nERR held: held up by ann")
+  })
+}
+
+test "whatever fails, a household is with just one firm, and has a permission only from that one" {
+  with_server(() => {
+    get_shared_chain_ready()
+    answer = simulate(() => send("quin", "ASSIGN ann ros"))
+    power_loss()
+    start([])
+    for firm in ["pat", "quin", "ros"] { sign_in("{firm}-again", firm) }
+    (stayed, moved) = (send("quin-again", "CHAINS"), send("ros-again", "CHAINS"))
+    has_moved = moved.ends_with("OK 1 chain")
+    expect stayed.ends_with("OK 1 chain") != has_moved
+    expect has_moved or not is_ok(answer)
+
+    send_all("pat-again", ["OPEN elm-road"])
+    expect send("pat-again", "STATUS")
+      .ends_with(if has_moved { "held up by ann" } else { "ready to commit" })
   })
 }

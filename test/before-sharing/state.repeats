@@ -1,0 +1,1 @@
+¡ÄÇ!ø¿é >…pInµ£=ËmJ(h9¢âß&XmÏê;
