@@ -1,6 +1,6 @@
 // Takes the largest chain that the limits allow through every command of the built server, and
-// then has many connections try to commit it at once. The program's path is in PROGRAM, and a free
-// port is in PORT.
+// then has many connections try to commit it at once. Then it commits another, in which each
+// household has its own firm. The program's path is in PROGRAM, and a free port is in PORT.
 import exec
 import net
 import settings
@@ -35,9 +35,11 @@ fn ask(client: net.Conn, request: Str) -> Text {
   reply
 }
 
-fn sign_in(port: net.Port) -> net.Conn {
+fn firm(number: Int) -> Text { "firm-{number}".pad_end(255, '-') }
+
+fn sign_in(port: net.Port, conveyancer: Str = "pat") -> net.Conn {
   client = net.connect("127.0.0.1", port)
-  _ = ask(client, "LOGIN {token}")
+  _ = ask(client, "LOGIN {token}-{conveyancer}")
   client
 }
 
@@ -56,11 +58,42 @@ fn enter_household(client: net.Conn, number: Int) {
   }
 }
 
+fn share_among_firms(port: net.Port, lead: net.Conn) {
+  _ = ask(lead, "NEW shared")
+  for number in 0..households {
+    enter_household(lead, number)
+    _ = ask(lead, "ASSIGN {long_name("household", number)} {firm(number)}")
+  }
+
+  exchanging = ask(lead, "EXCHANGE {moving_day}")
+  (version, _) = exchanging.trim_prefix("OK version ").cut(',')
+  for number in 0..households {
+    (desk, client) = (sign_in(port, firm(number)), long_name("household", number))
+    if not ask(desk, "CHAINS").ends_with("OK 1 chain\n") { panic("wrong chains") }
+    _ = ask(desk, "OPEN pat/shared")
+    if ask(desk, "SHOW").count(" private\n") != households - 1 { panic("wrong entries") }
+    for request in [
+      "DAYS 2999-01-01",
+      "TRACE",
+      "STATUS",
+      "STATEMENT {client}",
+      "PERMIT {client} {version} 1h",
+    ] {
+      _ = ask(desk, request)
+    }
+  }
+
+  answer = ask(lead, "COMMIT {version}")
+  if answer.count("contract: ") != households - 1 { panic("a contract is missing") }
+  if answer.contains("statement for ") { panic("the lead saw another's statement") }
+}
+
 fn main() {
   program = Env.get("PROGRAM") else panic("PROGRAM isn't set")
   port = settings.port("PORT") else panic("PORT isn't set")
+  names = List.filled_by(households, number => firm(number)) + ["pat"]
   command = exec.any_program("env", [
-    "TOKENS=pat:{token}",
+    "TOKENS={names.map(name => "{name}:{token}-{name}").join(",")}",
     copy Str(program),
     "--listen",
     "127.0.0.1:{port}",
@@ -110,6 +143,7 @@ fn main() {
   var statements = 0
   for rival in rivals { statements += receive(rival).count("statement for ") }
   if statements != households { panic("the chain wasn't committed exactly once") }
+  share_among_firms(port, desk)
 
   // On Windows, :term is a kill.
   stopped = exec.stop(server, :term, 10s)
