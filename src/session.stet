@@ -59,7 +59,7 @@ pub fn Session.change(self, edit state: State, request: Write, now: Moment) -> A
     caller = Caller { name: @conveyancer, lead: handle.key.0 }
     succeeds == commands.is_valid(caller, command, before, now)
       and if succeeds {
-        @open_chain(state) is some(after)
+        state.chain_at(handle.key) is some(after)
           and commands.was_done(caller, command, before, after, now)
           and commands.did_no_more(command, before, after)
           and commands.leaves_other_clients_alone(caller, before, after)

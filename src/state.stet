@@ -21,8 +21,14 @@ FileIndexes is store.Indexes<(Text, Name), File> {
       @guest.has(guest) == ((old @guest).has(guest) or is_guest(guest, key, file.chain))
     }
 
-    for guest in Set.of(file.chain.assigned.values()) {
-      if guest != key.0 { @guest.add(guest) }
+    guests = Set.of(file.chain.assigned.values()).keys().filter(guest => guest != key.0)
+    prove every guest: Text { guests.has(guest) == is_guest(guest, key, file.chain) }
+    for done, guest in guests {
+      invariant every other: Text {
+        @guest.has(other) == ((old @guest).has(other) or guests[..done].has(other))
+      }
+
+      @guest.add(guest)
     }
   }
 }
