@@ -16,7 +16,6 @@ pub fn Permission.is_live(self, now: Moment) -> Bool { now < @expires }
 // A sale that its buyer and seller are bound to complete on this day.
 pub data Contract { sale: Sale, day: time.Date }
 
-// A method that finds holdups is told which households' finances are `private` from its caller.
 pub data HeldUp { holdups: List<Holdup> }
 
 pub type Chain {
@@ -24,7 +23,8 @@ pub type Chain {
   pub readonly day: time.Date? = none,  // The moving day, once exchange mode has begun.
   pub readonly version: Int = 0,        // Goes up when the plan, the day or `assigned` changes.
   pub readonly permissions: Map<Name, Permission> = Map(),
-  cancelled: Set<Name> = Set(),  // Those whose latest permission was ended by a change.
+  // Those whose latest permission was ended by a change.
+  cancelled: Set<Name> = Set(),
   pub readonly committed_at: Moment? = none,
   pub readonly assigned: Map<Name, Text> = Map(),  // Who acts for a household, if the lead doesn't.
 }
@@ -95,7 +95,11 @@ pub fn Chain.conveyancer_for(self, name: Name, lead: Text) -> Text { @assigned.g
 // Every change to the plan comes through here.
 pub fn Chain.amend(edit self, plan: Plan) {
   claim succeeds == (old @committed_at is none)
-  claim if succeeds { @plan == plan }
+  claim if succeeds {
+    @plan == plan and @version == old @version + if plan == old @plan { 0 } else { 1 }
+  } else {
+    fails refusal and refusal == already_committed()
+  }
 
   // If a sale changes in any way, its buyer and its seller have to be asked again.
   claim every sale in old @plan.sales {
@@ -302,10 +306,13 @@ pub fn Chain.contracts(self) -> List<Contract> {
 }
 
 fn Chain.check_not_committed(self) {
-  if @committed_at is not none { fail Refusal(:stage, "the chain is already committed") }
+  if @committed_at is not none { fail already_committed() }
 }
 
-// All that stops the chain from being committed now.
+pub fn already_committed() -> Refusal { Refusal(:stage, "the chain is already committed") }
+
+// All that stops the chain from being committed now. Here and in `propose` and `commit`, `private`
+// has the households whose finances a holdup mustn't give away.
 pub fn Chain.holdups(self, now: Moment, private: [Name]) -> List<Holdup> {
   claim succeeds == (@day is not none)
   claim if succeeds { result.is_empty() == @is_ready(now) }
@@ -318,25 +325,40 @@ pub fn Chain.holdups(self, now: Moment, private: [Name]) -> List<Holdup> {
     }
   }
 
+  // This is how a proof compares two calls (confidentiality.stet).
+  claim if succeeds and @day is some(day) {
+    result
+      == holdups.find(@plan, day, calendar.wall_clock(now), private) + @missing_permissions(now)
+  }
+
   holdups.find(@plan, @moving_day(), calendar.wall_clock(now), private) + @missing_permissions(now)
 }
 
-fn Chain.missing_permissions(self, now: Moment) -> List<Holdup> {
+pub spec fn Chain.was_cancelled(self, name: Name) -> Bool { @cancelled.has(name) }
+
+pub fn Chain.missing_permissions(self, now: Moment) -> List<Holdup> {
   claim result.is_empty() == @has_every_permission(now)
   claim every name, _ in @plan.households {
     holdups.blames(result, name) == not @has_permission(name, now)
   }
 
-  var found = List<Holdup>()
-  for name, _ in @plan.households {
-    invariant every other, _ in @plan.households {
-      holdups.blames(found, other) == (not _rest.has(other) and not @has_permission(other, now))
-    }
+  claim result == @plan.households.keys().flat_map(name => @missing_permission(name, now))
 
-    if @permission_problem(name, now) is some(problem) { found.push(:household(name, problem)) }
+  names = @plan.households.keys()
+  found = names.flat_map(name => @missing_permission(name, now))
+  prove every holdup in found {
+    any name in names { @missing_permission(name, now).has(holdup) }
+  }
+
+  prove every name in names {
+    @has_permission(name, now) or found.has(@missing_permission(name, now)[0])
   }
 
   found
+}
+
+fn Chain.missing_permission(self, name: Name, now: Moment) -> List<Holdup> {
+  if @permission_problem(name, now) is some(problem) { [:household(name, problem)] } else { [] }
 }
 
 fn Chain.permission_problem(self, name: Name, now: Moment) -> Problem? {
@@ -345,4 +367,19 @@ fn Chain.permission_problem(self, name: Name, now: Moment) -> Problem? {
   }
 
   if @cancelled.has(name) { :permission_cancelled } else { :no_permission }
+}
+
+// Which permissions are missing doesn't depend on anyone's finances.
+pub proof fn Chain.same_missing_permissions(self, other: Chain, now: Moment) {
+  require @plan.households.keys() == other.plan.households.keys()
+  require every name: Name {
+    @permissions.get(name)?.expires == other.permissions.get(name)?.expires
+      and @was_cancelled(name) == other.was_cancelled(name)
+  }
+
+  claim @missing_permissions(now) == other.missing_permissions(now)
+
+  prove every name: Name {
+    @missing_permission(name, now) == other.missing_permission(name, now)
+  }
 }

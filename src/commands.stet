@@ -134,11 +134,11 @@ fn carry_out(edit chain: Chain, caller: Caller, command: Command, now: Moment) -
   match command {
     :amend(amendment) => {
       chain.amend(amended(chain.plan, amendment))
-      reply.ok("version {chain.version}", cancellations(had_permission, chain))
+      new_version(had_permission, chain)
     }
     :assign(name, conveyancer) => {
       chain.assign(name, conveyancer, caller.lead)
-      reply.ok("version {chain.version}", cancellations(had_permission, chain))
+      new_version(had_permission, chain)
     }
     :exchange(day) => {
       chain.propose(day, now, caller.private_households(chain))
@@ -166,12 +166,16 @@ fn carry_out(edit chain: Chain, caller: Caller, command: Command, now: Moment) -
   }
 }
 
-fn cancellations(had_permission: [Name], chain: Chain) -> List<Text> {
+pub fn new_version(had_permission: [Name], chain: Chain) -> Text {
+  reply.ok("version {chain.version}", cancellations(had_permission, chain))
+}
+
+pub fn cancellations(had_permission: [Name], chain: Chain) -> List<Text> {
   lost = had_permission.filter(name => not chain.permissions.has(name))
   if lost.is_empty() { [] } else { ["permissions cancelled: {lost.join(", ")}"] }
 }
 
-fn amended(take plan: Plan, amendment: Amendment) -> Plan {
+pub fn amended(take plan: Plan, amendment: Amendment) -> Plan {
   claim succeeds == amendments.is_valid(amendment, old plan)
   claim if succeeds { amendments.was_made(amendment, old plan, result) }
 

@@ -1,4 +1,6 @@
 // What stands between a plan and a moving day, and the search for days with nothing in the way.
+part proofs/holdups
+
 import time
 import zone { LocalTime }
 import ./calendar
@@ -41,18 +43,48 @@ pub fn find(plan: Plan, day: time.Date, clock: LocalTime, private: [Name]) -> Li
     blames(result, name) == not can_move(plan.position(name), day)
   }
 
+  // This is how a proof compares two calls (proofs/holdups.stet).
+  claim result == chain_holdups(plan, day, clock) + household_holdups(plan, day, private)
+
+  chain_holdups(plan, day, clock) + household_holdups(plan, day, private)
+}
+
+fn chain_holdups(plan: Plan, day: time.Date, clock: LocalTime) -> List<Holdup> {
+  claim every holdup in result { holdup is not :household(_, _) }
+
   var found = List<Holdup>()
   if plan.sales.is_empty() { found.push(:no_sales) }
   if plan.tops().size > 1 { found.push(:in_pieces(plan.tops())) }
   if day < clock.date { found.push(:day_has_passed) }
   if day == clock.date and calendar.is_past_cut_off(clock) { found.push(:too_late_today) }
   if not calendar.is_working_day(day) { found.push(:banks_closed) }
-  for name, _ in plan.households {
-    invariant every other, _ in plan.households {
-      blames(found, other) == (not _rest.has(other) and not can_move(plan.position(other), day))
-    }
+  found
+}
 
-    found.append(caused_by(plan.position(name), day, private.has(name)))
+fn household_holdups(plan: Plan, day: time.Date, private: [Name]) -> List<Holdup> {
+  claim result.is_empty() == every name, _ in plan.households { can_move(plan.position(name), day) }
+  claim every name, _ in plan.households {
+    blames(result, name) == not can_move(plan.position(name), day)
+  }
+
+  claim result == plan.households.keys()
+    .flat_map(name => caused_by(plan.position(name), day, private.has(name)))
+
+  names = plan.households.keys()
+  found = names.flat_map(name => caused_by(plan.position(name), day, private.has(name)))
+  prove every holdup in found {
+    any name in names {
+      caused_by(plan.position(name), day, private.has(name)).has(holdup)
+    }
+  }
+
+  prove every name in names {
+    every holdup in caused_by(plan.position(name), day, private.has(name)) { found.has(holdup) }
+  }
+
+  prove every name in names {
+    can_move(plan.position(name), day)
+      or found.has(caused_by(plan.position(name), day, private.has(name))[0])
   }
 
   found
@@ -104,6 +136,13 @@ pub spec fn can_pay(position: Position, day: time.Date) -> Bool {
 fn problems(position: Position, day: time.Date, is_private: Bool) -> List<Problem> {
   claim result.is_empty() == can_move(position, day)
 
+  // Of a private household, it tells only whether it's free and whether it can pay.
+  claim if is_private {
+    absence: [Problem] = if position.household.is_available(day) { [] } else { [:unavailable] }
+    money: [Problem] = if can_pay(position, day) { [] } else { [:funds_not_ready] }
+    result == absence + money
+  }
+
   var found = List<Problem>()
   if not position.household.is_available(day) { found.push(:unavailable) }
   if not is_private { return found + money_problems(position, day) }
@@ -111,7 +150,14 @@ fn problems(position: Position, day: time.Date, is_private: Bool) -> List<Proble
   found
 }
 
-pub fn are_funds_ready(position: Position, day: time.Date) -> Bool {
+// Those of these households whose funds aren't ready that day.
+pub fn unready(plan: Plan, day: time.Date, among: [Name]) -> List<Name> {
+  claim result == among.filter(name => not can_pay(plan.position(name), day))
+
+  among.filter(name => not are_funds_ready(plan.position(name), day))
+}
+
+fn are_funds_ready(position: Position, day: time.Date) -> Bool {
   claim result == can_pay(position, day)
 
   money_problems(position, day).is_empty()
@@ -155,7 +201,7 @@ pub fn search(plan: Plan, first: time.Date, clock: LocalTime, private: [Name]) -
 
   claim every i in 1..result.workable.size { result.workable[i - 1] < result.workable[i] }
 
-  days = candidates(plan, first, clock, private)
+  days = working_days(first).map(day => Candidate { day, holdups: find(plan, day, clock, private) })
   workable = days.filter(candidate => candidate.holdups.is_empty()).map(candidate => candidate.day)
   Search { closest: if workable.is_empty() { closest(days) } else { none }, workable }
 }
@@ -165,40 +211,33 @@ spec fn is_in_year(first: time.Date, day: time.Date) -> Bool {
 }
 
 // The working days of the year that begins on `first`, in order.
-fn candidates(plan: Plan, first: time.Date, clock: LocalTime, private: [Name]) -> List<Candidate> {
+fn working_days(first: time.Date) -> List<time.Date> {
   claim every day: time.Date {
-    if is_in_year(first, day) and calendar.is_working_day(day) {
-      any candidate in result { candidate.day == day }
-    }
+    if is_in_year(first, day) and calendar.is_working_day(day) { result.has(day) }
   }
 
-  claim every i, candidate in result {
-    is_in_year(first, candidate.day)
-      and candidate.holdups.is_empty() == is_workable(plan, candidate.day, clock)
-      and every j in 0..i { result[j].day < candidate.day }
+  claim every i, day in result {
+    is_in_year(first, day) and every j in 0..i { result[j] < day }
   }
 
-  var found = List<Candidate>()
+  var found = List<time.Date>()
   for offset in 0..days_searched {
     spec next = time.epoch_day(first) + offset
 
     invariant every earlier: time.Date {
       if time.epoch_day(first) <= time.epoch_day(earlier) < next
           and calendar.is_working_day(earlier) {
-        any candidate in found { candidate.day == earlier }
+        found.has(earlier)
       }
     }
 
-    invariant every i, candidate in found {
-      time.epoch_day(first) <= time.epoch_day(candidate.day) < next
-        and candidate.holdups.is_empty() == is_workable(plan, candidate.day, clock)
-        and every j in 0..i { found[j].day < candidate.day }
+    invariant every i, earlier in found {
+      time.epoch_day(first) <= time.epoch_day(earlier) < next
+        and every j in 0..i { found[j] < earlier }
     }
 
     day = first.plus_days(offset) else break  // The calendar ends with the year 9999.
-    if calendar.is_working_day(day) {
-      found.push(Candidate { day, holdups: find(plan, day, clock, private) })
-    }
+    if calendar.is_working_day(day) { found.push(day) }
   }
 
   found

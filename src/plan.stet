@@ -76,11 +76,17 @@ pub fn Plan.drop_household(edit self, name: Name) {
 
 // The plan without these households' savings, offers and debts.
 pub fn Plan.concealed(self, private: [Name]) -> Plan {
-  households = Map.of(@households.keys(), name => {
-    (name, if private.has(name) { @households[name].concealed() } else { @households[name] })
-  })
+  // This is how a proof compares two calls (confidentiality.stet).
+  claim identical(result.households, Map.of_pairs(@concealed_households(private)))
+  claim result.sales == @sales
 
-  Plan { households, sales: @sales }
+  Plan { households: Map.of_pairs(@concealed_households(private)), sales: @sales }
+}
+
+pub fn Plan.concealed_households(self, private: [Name]) -> List<(Name, Household)> {
+  @households.map((name, household) => {
+    (name, if private.has(name) { household.concealed() } else { household })
+  })
 }
 
 pub fn Plan.check_has(self, name: Name) { _ = @household(name) }
@@ -229,6 +235,7 @@ pub fn Plan.tops(self) -> List<Name> {
   }
 
   claim (result.size <= 1) == @is_one_piece()
+  claim result == @households.keys().filter(name => @purchase_by(name) is none)
 
   found = @households.keys().filter(name => @purchase_by(name) is none)
   prove if found.size > 1 { @top_above(found[0]) != @top_above(found[1]) }

@@ -30,7 +30,7 @@ pub fn run(chain: Chain, caller: Caller, query: Query, now: Moment) -> Text {
     }
     :trace(chosen) => {
       day = chosen else chain.moving_day()
-      unready = view.private.filter(name => not holdups.are_funds_ready(plan.position(name), day))
+      unready = holdups.unready(plan, day, view.private)
       reply.ok(standing(chain, day), wording.money_trail(view, unready, day))
     }
     :statement(name, chosen) => {
@@ -54,11 +54,7 @@ fn status(chain: Chain, view: View, now: Moment) -> Text {
     return reply.ok(wording.stage(chain), wording.contracts(chain))
   }
 
-  var lines = List<Text>()
-  for name, permission in chain.permissions {
-    if permission.is_live(now) { lines.push(wording.permission(name, permission.expires)) }
-  }
-
+  lines = wording.live_permissions(chain, now)
   found = chain.holdups(now, view.private)
   verdict: Text = if found.is_empty() { "ready to commit" } else { wording.held_up_by(found) }
   reply.ok("{wording.stage(chain)}, {verdict}", lines + wording.holdup_lines(view, found))

@@ -36,6 +36,9 @@ pub fn Session.look_up(self, state: State, request: Read, now: Moment) -> Answer
     succeeds == (state.chain_for(@conveyancer, @key_of(address)) is not none)
   }
 
+  // A query is answered as this conveyancer, with the chain's real lead.
+  claim before queries.run(_, caller, _, _) { @asks_as(caller) }
+
   match request {
     :open(address) => @opened(state.open(@conveyancer, @key_of(address)))
     :chains => {
@@ -65,6 +68,9 @@ pub fn Session.change(self, edit state: State, request: Write, now: Moment) -> A
           and commands.leaves_other_clients_alone(caller, before, after)
       }
   }
+
+  // It's carried out as this conveyancer, with the chain's real lead.
+  claim before commands.run(_, caller, _, _) { @asks_as(caller) }
 
   // With no chain open, every command is refused. Only NEW changes which one is open.
   claim if request is :command(_) and @open_chain(old state) is none { fails }
@@ -106,15 +112,15 @@ pub fn Session.change(self, edit state: State, request: Write, now: Moment) -> A
     }
     :command(command) => {
       handle = @handle()
-      @answer(
-        state.update(
-          @conveyancer,
-          handle,
-          chain => commands.run(edit chain, @caller(handle), command, now),
-        )
-      )
+      @answer(state.update(@conveyancer, handle, chain => {
+        commands.run(edit chain, @caller(handle), command, now)
+      }))
     }
   }
+}
+
+spec fn Session.asks_as(self, caller: Caller) -> Bool {
+  caller.name == @conveyancer and @open is some(handle) and caller.lead == handle.key.0
 }
 
 spec fn Session.open_chain(self, state: State) -> Chain? {

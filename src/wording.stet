@@ -27,6 +27,15 @@ pub fn permission(name: Str, expires: Moment) -> Text {
   "{name}: permission until {moment(expires)}"
 }
 
+pub fn live_permissions(chain: Chain, now: Moment) -> List<Text> {
+  chain.permissions.keys().flat_map(name => live_permission(chain, name, now))
+}
+
+pub fn live_permission(chain: Chain, name: Name, now: Moment) -> List<Text> {
+  given = chain.permissions.get(name) else return []
+  if given.is_live(now) { [permission(name, given.expires)] } else { [] }
+}
+
 pub fn contracts(chain: Chain) -> List<Text> {
   chain.contracts().map(contract => {
     sale = contract.sale
