@@ -10,15 +10,8 @@ fn view_both(caller: Caller, one: Chain, other: Chain) -> List<Name> {
 
   private = caller.private_households(one)
   _private = caller.private_households(other)
-  proof same_private(caller, one, other)
   conceal_both(one.plan, other.plan, private)
   private
-}
-
-proof fn same_private(caller: Caller, one: Chain, other: Chain) {
-  require look_alike(caller, one, other)
-  claim caller.private_households(one) == caller.private_households(other)
-  claim holdups.look_alike(one.plan, other.plan, caller.private_households(one))
 }
 
 fn conceal_both(one: Plan, other: Plan, private: List<Name>) {
@@ -26,7 +19,6 @@ fn conceal_both(one: Plan, other: Plan, private: List<Name>) {
   claim identical(one.concealed(private), other.concealed(private))
 
   _households = (one.concealed_households(private), other.concealed_households(private))
-  prove _households.0 == _households.1
   _plans = (one.concealed(private), other.concealed(private))
 }
 

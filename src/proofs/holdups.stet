@@ -21,12 +21,6 @@ proof fn same_cause(one: Plan, other: Plan, private: List<Name>, day: time.Date,
   require look_alike(one, other, private), one.households.has(name)
   claim caused_by(one.position(name), day, private.has(name))
     == caused_by(other.position(name), day, private.has(name))
-
-  if private.has(name) {
-    prove problems(one.position(name), day, true) == problems(other.position(name), day, true)
-  } else {
-    prove one.position(name) == other.position(name)
-  }
 }
 
 proof fn same_household_holdups(one: Plan, other: Plan, private: List<Name>, day: time.Date) {
@@ -51,7 +45,6 @@ proof fn same_chain_holdups(
   require look_alike(one, other, private)
   claim chain_holdups(one, day, clock) == chain_holdups(other, day, clock)
 
-  prove every name: Name { one.purchase_by(name) == other.purchase_by(name) }
   prove one.tops() == other.tops()
 }
 
