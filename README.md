@@ -7,7 +7,7 @@ A TCP console that takes a chain of dependent house sales to a common moving day
     stet build
     TOKENS=pat:replace-with-a-random-token tmp/main --listen 127.0.0.1:7000 --data data
 
-`TOKENS` lists the conveyancers, as `name:token` pairs with commas between them. Each sees only their own chains, which are saved in the `--data` folder. Nothing is encrypted, so use a tunnel to reach it from another machine.
+`TOKENS` lists the conveyancers, as `name:token` pairs with commas between them. Each sees only the chains that they lead or act in. Chains are saved in the `--data` folder. Nothing is encrypted, so use a tunnel to reach it from another machine.
 
 Connect with any line client, such as `nc 127.0.0.1 7000`, and type this (from 17:00 on 19 March 2027, use later dates, and if you've discarded a chain, use the versions that the replies give):
 
@@ -47,12 +47,49 @@ Once they've split the difference, this prints the contracts and the statements:
     PERMIT ben 14 2h
     COMMIT 14
 
+## Sharing a chain between firms
+
+Whoever creates a chain is its *lead*, and acts for each household until `ASSIGN` hands it to another conveyancer. Start the server with `TOKENS=pat:…,quin:…`. Pat types the example above as far as `DATES cara …`, and then:
+
+    ASSIGN ann quin
+    EXCHANGE 2027-03-19
+    PERMIT ben 13 2h
+    PERMIT cara 13 2h
+
+Quin signs in on another connection, where `CHAINS` now lists `pat/elm-road`, and lowers Ann's savings:
+
+    OPEN pat/elm-road
+    HOUSEHOLD ann 15,000
+    STATUS
+
+Quin is told that Ann is 5,000.00 short. Of her money, Pat's `STATUS` says only:
+
+      ann (buying flat): funds aren't ready
+
+Once Ann has found the money, Quin gives her permission:
+
+    HOUSEHOLD ann 25,000
+    PERMIT ann 15 2h
+
+Pat's `COMMIT 15` then prints both contracts, and the statements for Ben and Cara. Quin gets Ann's with `STATEMENT ann`.
+
+| Who | May give |
+|-|-|
+| Only a household's conveyancer, lead or not | `HOUSEHOLD` to change its savings, `OFFER`, `DEBT`, `DATES`, `DROP OFFER`, `DROP DEBT`, `STATEMENT`, `PERMIT`, `REVOKE`, `ASSIGN` |
+| Only the lead | `HOUSEHOLD` to add one, `SALE`, `DROP SALE`, `DROP HOUSEHOLD`, `EXCHANGE`, `COMMIT`, `DISCARD` |
+| The lead, or the buyer's or seller's conveyancer | `PRICE` |
+| Everyone in the chain | `SHOW`, `DAYS`, `CHECK`, `TRACE`, `STATUS` |
+
+Anyone else in the chain gets `ERR denied`. To those outside it, the chain doesn't exist.
+
+Savings, offers and debts are private to the household's conveyancer. Names, sales, prices, deposits, dates, permissions and who acts for whom are shared. For another's household, `SHOW` and `TRACE` say `private`, `TRACE` follows its deposit as though its savings were ample, and any trouble with its money reads "funds aren't ready". Workable days, and whether the chain commits, rest on everyone's true figures.
+
 ## Commands
 
 | Command | What it does |
 |-|-|
 | `LOGIN token`, `HELP`, `QUIT` | `LOGIN` has to be the first line. |
-| `NEW chain`, `OPEN chain`, `CHAINS`, `DISCARD chain` | Start, choose, list and delete chains. |
+| `NEW chain`, `OPEN chain`, `CHAINS`, `DISCARD chain` | Start, choose, list and delete chains. Another's is `lead/chain`, and `CHAINS` lists those after your own. |
 | `HOUSEHOLD household savings` | Add a household, or change its savings. |
 | `SALE property seller buyer price deposit` | Link two households. One may sell several homes, and buy one. |
 | `PRICE property price [deposit]` | Change a sale's figures. |
@@ -60,7 +97,8 @@ Once they've split the difference, this prints the contracts and the statements:
 | `DEBT household creditor amount [daily as-of]` | Set a sum to pay on moving day: an old mortgage, a fee or stamp duty. Each day after `as-of` adds `daily`. |
 | `DATES household day\|first..last ...` | Replace the days on which it can move. |
 | `DROP HOUSEHOLD household`, `DROP SALE property`, `DROP OFFER household`, `DROP DEBT household creditor` | Remove an entry. |
-| `SHOW` | List all that has been entered. |
+| `ASSIGN household conveyancer` | Hand it, with its entries, to a conveyancer in `TOKENS`. This cancels its permission, and only they can hand it back. |
+| `SHOW` | List the entries that you may see, and who acts for whom. |
 | `DAYS [from]` | List a year's workable days, or else explain the closest. |
 | `CHECK day` | Say what holds up one day. |
 | `TRACE [day]` | Show whose savings make up each deposit, and how the rest moves. |
@@ -80,7 +118,9 @@ A change is on disk before its `OK`. After `ERR down` or a lost reply, the chang
 ## Limits
 
 - **A home that's entered in two chains isn't noticed,** so it can be committed in both. Names belong to their chain, and a sale in another chain funds nothing.
-- **There's no quota in bytes.** A conveyancer may keep 1,000 chains, and the largest takes about 2.5 MB, so one conveyancer can take about 2.5 GB of memory. Once memory is short, anyone's change that adds data may get `ERR down`.
+- **Trying prices or days could reveal a household's margin, or when its offer ends.** Everyone in a chain can ask whether its funds are ready on any day, and some can change the price first.
+- **The lead can drop a household and enter it again,** with its sales. The lead then acts for it, but has none of its old entries or its permission. Its former firm isn't told.
+- **There's no quota in bytes.** A conveyancer may lead 1,000 chains, and the largest takes about 2.5 MB, so one conveyancer can take about 2.5 GB of memory. Once memory is short, anyone's change that adds data may get `ERR down`.
 
 ## What's proved
 
@@ -89,15 +129,16 @@ Apart from the rule on unknown commands, the proofs begin with a request that ha
 **Commitment and permissions** (src/chain.stet)
 - Nobody is committed to buying unless each of their sales in the chain is committed for the same day.
 - The buyer and seller of each contract both have a permission on record for that price, deposit and day, and it was still in time when the chain committed.
-- Changing a sale cancels its buyer's and seller's permissions, changing a household's details cancels its own, and changing the moving day cancels them all. The others are kept. `PERMIT` and `REVOKE` affect only the household that they name.
-- Under one chain's name, a version never comes back with other terms, even after `DISCARD` and `NEW`. Chains with different names can be at the same version.
+- Changing a sale cancels its buyer's and seller's permissions, changing a household's details or its conveyancer cancels its own, and changing the moving day cancels them all. The others are kept. `PERMIT` and `REVOKE` affect only the household that they name.
+- Under one chain's name, a version never comes back with other terms or conveyancers, even after `DISCARD` and `NEW`. Chains with different names can be at the same version.
 - Only `COMMIT` commits a chain, and does so exactly when it quotes the chain's latest version, the day is workable and every permission is in time. Every sale then has its contract. Each household is free that day, any offer that it draws is in date, and it can pay its deposit, its purchase and its debts.
 - No chain becomes committed at or after 17:00 London time on its moving day.
 - Once it's committed, no request changes the chain, or deletes it until moving day is over. That's also checked on every save.
 
-**Valid commands are accepted** (src/commands.stet, src/amendments.stet, src/session.stet, src/talk.stet)
+**Valid commands are accepted** (src/commands.stet, src/amendments.stet, src/session.stet, src/talk.stet), from whoever may give them
 - Until a chain is committed, `EXCHANGE` is accepted for any workable day, and `REVOKE` for any of its households. After `EXCHANGE`, so is a `PERMIT` for the latest version that expires after now, and by the end of moving day. Any others are refused.
 - A change to a household or a sale is accepted exactly when it fits the chain and the limits, and changes just the entry that it names.
+- `ASSIGN` is accepted for any household of an uncommitted chain and any known conveyancer, and hands over just that household. Looking the name up in `TOKENS` is only tested.
 - `NEW`, `OPEN` and `DISCARD` act on the chain that they name, and a new chain is empty. Any other change is made to the chain that's open. No other chain is touched.
 - A line that's refused as unknown leaves no chain open. With none open, nothing is entered in a chain or committed, and only a `NEW` or an `OPEN` that succeeds opens one. That's proved of each line. Which lines are unknown, and that a connection remembers from one line to the next, are only tested.
 - A refused command changes no chain. A valid one may still get `ERR down` if it can't be saved.
@@ -110,15 +151,21 @@ Apart from the rule on unknown commands, the proofs begin with a request that ha
 - A statement has exactly the household's savings, its whole offer if it buys, the deposit and balance of each sale and purchase, each debt as it stands that day, and what's left over or short. Its money in equals its money out, and a buyer and a seller see the same deposit and balance.
 - A debt is its quoted amount, plus the daily interest for each day after the quote.
 - Every sale's deposit is traced once, and its sources add up to it. Whatever the deposits that the buyer receives don't cover comes from its savings, as far as they go, and just the rest is called missing from it.
-- Any other part of a deposit came to the buyer in the deposits on its own sales. No part grows on its way up, and no deposit takes more from a household than its savings.
+- Any other part of a deposit came to the buyer in the deposits on its own sales. No part grows on its way up, and no deposit takes more from a household than its savings. For a private household, these two go by the ample savings that `TRACE` assumes.
 
 **Days** (src/holdups.stet), up to the lists that are handed over to be printed
 - From its first day, the search behind `DAYS` finds every workable day of the 366 and no other, once each and in order.
 - A day's holdups name each household that can't move, and none that can. Those behind `STATUS` and a refused `COMMIT` add just the households with no permission in time.
 
-**Keeping conveyancers apart** (src/privacy.stet, src/talk.stet)
+**Sharing a chain** (src/access.stet, src/commands.stet, src/confidentiality.stet)
+- A change to the open chain that isn't the caller's to give, by the table above, gets `ERR denied` before any other refusal. Only the lead can discard a chain. The code for a refused `STATEMENT` or `DISCARD` is only tested.
+- Until it's dropped, a household's details are changed, and it's handed on, only by its conveyancer. Its permission comes only from that conveyancer, and ends if it changes hands.
+- A request about the open chain gets the same reply or refusal whatever the savings, offers and debts of the households that the caller doesn't act for, so long as their funds are ready on the same days, and the version and permissions are the same. That's proved a request at a time, and leaves out `CHAINS`, `OPEN` and `DISCARD`, which print no figures.
+
+**Keeping conveyancers apart** (src/privacy.stet, src/session.stet, src/talk.stet)
 - Each request is answered as the conveyancer that the token check named. A connection reaches the saved chains only through `look_up` and `save`. That those two do nothing more, and pass on the right time, is only tested.
-- The text of a reply or a refusal is the same whatever chains other conveyancers have, and no request changes theirs. For `ERR unknown`, which names the chain that was open, that's only tested.
+- A chain opens for just its lead and those who act in it, and `CHAINS` lists just those.
+- The text of a reply or a refusal is the same whatever other chains there are, even one that the caller has open but has ceased to act in, and no request changes those. For `ERR unknown`, which names the chain that was open, that's only tested.
 - That leaves out how long a reply takes, and the disk, memory and connections that everyone shares. One conveyancer who uses those up can cause another's `ERR down` or "the server is busy".
 
-**Only tested:** bank holidays, London's date and time and the end of its day, which day `DAYS` starts from and which is closest, the reason that's given for each holdup or refusal, whose money is passed on first when a buyer receives more than its own deposit, the moving-day half of `TRACE`, the warnings there and on a statement, reading commands and wording replies, that each query prints the right function's answer, that a connection can't reach a new chain with a discarded one's name, and surviving races, crashes and a failing disk.
+**Only tested:** bank holidays, London's date and time and the end of its day, which day `DAYS` starts from and which is closest, the reason that's given for each holdup or refusal, whose money is passed on first when a buyer receives more than its own deposit, the moving-day half of `TRACE`, the warnings there and on a statement, reading commands and wording replies, that each query prints the right function's answer, what stands in for a private household's figures, that chains saved before there was `ASSIGN` still open, that a connection can't reach a new chain with a discarded one's name, and surviving races, crashes and a failing disk.
