@@ -1,8 +1,8 @@
 # Notes
 
 ## Open questions
-- **What does someone who isn't the lead get for `DROP SALE` or `DROP HOUSEHOLD` of one that isn't there?** Taken to be `ERR denied`, since the command is never theirs to give. The other way is `ERR missing`, which is what anyone gets for `PRICE`, `OFFER` and the rest, where the sale or household decides who may ask.
-- **Should the lead be able to take a household back from a firm that has left `TOKENS`, or that was named by mistake?** Taken to be no, since the lead is no exception. It has to drop the household and its sales, and enter them again. The other way would hand it the household's figures.
+- **Who acts for the households in a copy of a shared chain?** The ticket doesn't say. Taken to be whoever acted for each in the original, since a caller who acted for them all would see other firms' figures, against rule 11. So those firms are in the copy too, and it can't commit without them.
+- **Should someone who doesn't act for every household be able to `COPY` at all?** Taken to be yes, as the ticket says "whoever has a chain open". But they lead the copy, so they can try any sale or price in it, and work out another firm's client's figures from when its "funds aren't ready". Until now only the original's lead could go that far, in the real chain and before it committed. The other ways are `ERR denied`, or a copy without those figures, which couldn't say what a change would do.
 
 ## Rules that must always hold
 1. Nobody is committed to buying unless the sale that funds it is committed for the same day.
@@ -17,11 +17,14 @@
 10. No chain becomes committed at or after 17:00 London time on its moving day.
 11. No reply depends on the savings, offer or debts of a household that the caller doesn't act for, beyond whether its funds are ready on a day and that its entries changed.
 12. Until it's dropped, a household's details are changed only by its conveyancer, and it's committed only on a permission given by the one who then acts for it.
+13. Copying changes nothing in the original, and afterwards no change to either chain affects the other.
+14. No permission or commitment carries over to a copy.
 
 ## Other rules
-- A chain's creator is its lead, and acts for each household until `ASSIGN` hands it to another conveyancer. Whoever acts for a household records its permission. Households don't sign in.
+- A chain's creator is its lead. After `NEW`, it acts for each household until `ASSIGN` hands it to another conveyancer. After `COPY`, each household has the conveyancer that it had in the original, even one that has left `TOKENS`. Whoever acts for a household records its permission. Households don't sign in.
 - `ASSIGN` raises the version and cancels just that household's permission, and handing it back restores nothing. Naming its present conveyancer changes nothing. A dropped household's assignment goes with it.
-- A well-formed command that isn't the caller's to give gets `ERR denied` before any other refusal. A `SALE` whose deposit is over its price isn't well formed. After `ERR denied`, `ASSIGN` is refused for a committed chain, then for the household, and then for the conveyancer.
+- The lead can't take a household back, even from a firm that has left `TOKENS` or was named by mistake. It has to drop the household and its sales, and enter them again.
+- A well-formed command that isn't the caller's to give gets `ERR denied` before any other refusal, even a `DROP SALE` or `DROP HOUSEHOLD` of one that isn't there. A `SALE` whose deposit is over its price isn't well formed. After `ERR denied`, `ASSIGN` is refused for a committed chain, then for the household, and then for the conveyancer.
 - Whoever ceases to act in another's chain gets `ERR missing` at once, in the same words whether or not the chain still exists. If they're given a household in it again, a connection that still has it open carries on.
 - Savings, offers and debts are private to the household's conveyancer. Anyone else in the chain learns only whether its "funds aren't ready" on a day, and `TRACE` shows them its deposit as though its savings were ample.
 - A conveyancer's name is spelled as in `TOKENS`, spaces included. It may be typed in another case, unless that could mean two of them. One that has left `TOKENS` keeps its chains and households, and its name then has to be typed exactly, as one word.
@@ -42,7 +45,8 @@
 - A price change cancels just its buyer's and seller's permissions. The whole chain's money is checked again when it commits.
 - Any change to a household's savings, offer, debts or dates cancels its permission, even a change for the better. Changing something back restores nothing, and entering the same value again cancels nothing.
 - A permission ends at the instant that it expires, by the server's clock, and can't run past the end of moving day. A new one replaces the old. One that expires and then has its terms changed reads "cancelled by a change".
-- A new chain begins at version 0, or just above the highest version that its lead has discarded. So a discarded chain's statement can't permit one that takes its name.
+- A well-formed `COPY` gets `ERR missing` if no chain is open, and then `ERR exists` or `ERR full` as `NEW` does. Every household in a copy reads "no permission", even one whose permission had been cancelled or had expired.
+- A new chain or a copy begins at version 0, or just above the highest version that its lead has discarded. So a discarded chain's statement can't permit one that takes its name.
 - The last permission doesn't commit the chain. Only `COMMIT` does.
 - A well-formed `COMMIT` gets `ERR stage` if the chain is committed or isn't in exchange mode, or else `ERR stale`, naming the latest version, if it quotes any other. Only then are holdups considered.
 - With no workable day, the closest is the one that most households can make, then the one with the fewest holdups that the caller sees, and then the earliest.
