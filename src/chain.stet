@@ -90,6 +90,15 @@ pub fn has_terms(plan: Plan, name: Name, terms: Position) -> Bool {
 
 pub fn Chain.conveyancer_for(self, name: Name, lead: Text) -> Text { @assigned.get(name) else lead }
 
+// A draft of the same plan, for `new_lead` to lead. Each household keeps its conveyancer, or
+// copying a chain would be a way to read the finances of other firms' clients.
+pub fn Chain.redraft(self, version: Int, lead: Text, new_lead: Text) -> Chain {
+  assigned = @plan.households.keys()
+    .filter(name => @conveyancer_for(name, lead) != new_lead)
+    .map(name => (name, @conveyancer_for(name, lead)))
+  Chain { plan: @plan, version, assigned: Map.of_pairs(assigned) }
+}
+
 // ## Changing the terms
 
 // Every change to the plan comes through here.

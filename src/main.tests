@@ -66,6 +66,7 @@ test "a typing mistake is explained, and the console stays open until QUIT" {
     expect send("desk", "new") == "ERR usage: NEW chain"
     expect send("desk", "new é") == "ERR bad: a name is 1 to 64 of a-z, 0-9 and -"
     expect send("desk", "help\r").starts_with("  NEW chain ")
+    expect send("desk", "HELP").contains("\n  COPY chain ")
     expect send("desk", "HELP").contains("\n  COMMIT version ")
     expect send("desk", "HELP").contains("\n  ASSIGN household conveyancer ")
 
@@ -376,6 +377,8 @@ table Typed     | line: Str        | effect: Effect {
   open_oak      | "open oak"       | :opens("oak")
   open_missing  | "OPEN ash"       | :closes
   new_taken     | "NEW oak"        | :closes
+  copy_taken    | "copy oak"       | :closes
+  copy_unnamed  | "COPY"           | :closes
   misspelled    | "OPNE oak"       | :closes
   run_together  | "OPENoak"        | :closes
   not_a_word    | "é"              | :closes
@@ -517,6 +520,7 @@ table Desk | conveyancer: Str {
 table Task | lines: Str {
   start    | "NEW elm; HOUSEHOLD ann 50; HOUSEHOLD ben 0; SALE flat ben ann 40 4"
   another  | "NEW oak"
+  try_out  | "COPY oak; PRICE flat 35"
   slip     | "OPNE oak"
   open     | "OPEN elm"
   discard  | "DISCARD elm"
@@ -532,16 +536,17 @@ data OwnServers { states: Map<Text, State> = Map(), sessions: List<Session> }
 fn OwnServers.respond(edit self, desk: Desk, line: Str) -> Text {
   edit own = @states.get_or_insert(desk.conveyancer, State())
   edit current = @sessions[Int(desk)]
-  if protocol.chooses_chain(line) { current.close_chain() }
   if line.starts_with("OPNE ") and current.open is some(handle) {
     closed = "{handle.key.1} is now closed, so OPEN it again"
     current.close_chain()
     return "ERR unknown: HELP lists the commands, and {closed}"
   }
 
+  asker = copy current
+  if protocol.chooses_chain(line) { current.close_chain() }
   answer = match protocol.parse(line, [desk.conveyancer]) {
-    :read(request) => current.look_up(own, request, Clock.now())
-    :write(request) => current.change(edit own, request, Clock.now())
+    :read(request) => asker.look_up(own, request, Clock.now())
+    :write(request) => asker.change(edit own, request, Clock.now())
     :help | :quit => panic("no task sends that")
   }
 
@@ -910,5 +915,158 @@ test "whatever fails, a household is with just one firm, and has a permission on
     send_all("pat-again", ["OPEN elm-road"])
     expect send("pat-again", "STATUS")
       .ends_with(if has_moved { "held up by ann" } else { "ready to commit" })
+  })
+}
+
+// ## Copying a chain
+
+fn copy_a_ready_chain() {
+  enter_example("desk")
+  entered = send("desk", "SHOW")
+  expect send("desk", "COPY what-if") == "OK opened what-if"
+  expect send("desk", "SHOW") == entered
+  expect send("desk", "STATUS") == "OK drafting"
+  expect_refused("desk", "stage", ["COMMIT 0"])
+  expect send("desk", "CHAINS") == """
+      elm-road: version 12, exchanging for Fri 2027-03-19
+      what-if: drafting
+    OK 2 chains
+    """
+}
+
+fn try_a_price_in_the_copy() {
+  expect send("desk", "PRICE flat 195,000") == "OK version 1"
+  expect send("desk", "CHECK 2027-03-19")
+    == "  ben (selling flat, buying terrace): 256.50 short in all\nOK held up by ben"
+  send_all("desk", ["OPEN elm-road"])
+  expect send("desk", "SHOW").contains("  SALE flat ben ann 200,000.00 ")
+  expect send("desk", "STATUS").ends_with(example_is_ready)
+}
+
+fn try_to_commit_the_copy() {
+  send_all("desk", ["OPEN what-if"])
+  expect send("desk", "PRICE flat 197,500") == "OK version 2"
+  expect send("desk", "EXCHANGE 2027-03-19") == "OK version 3, exchanging for Fri 2027-03-19"
+  expect send("desk", "COMMIT 3") == """
+      ann (buying flat): no permission
+      ben (selling flat, buying terrace): no permission
+      cara (selling terrace): no permission
+    ERR held: held up by ann, ben, cara
+    """
+}
+
+fn have_copies_refused() {
+  for (line, code) in [
+    ("COPY what-if", "exists"),
+    ("COPY elm-road", "exists"),
+    ("COPY", "usage"),
+    ("COPY what_if", "bad"),
+    ("COPY pat/spare", "bad"),
+  ] {
+    send_all("desk", ["OPEN elm-road"])
+    expect_refused("desk", code, [line])
+    expect_refused("desk", "missing", ["PRICE flat 195,000", "COPY spare"])
+  }
+
+  expect send("desk", "CHAINS") == """
+      elm-road: version 12, exchanging for Fri 2027-03-19
+      what-if: version 3, exchanging for Fri 2027-03-19
+    OK 2 chains
+    """
+}
+
+fn copy_a_committed_chain_and_restart() {
+  send_all("desk", ["OPEN elm-road"])
+  expect left_over(send("desk", "COMMIT 12")) == ["5,000.00", "4,743.50", "300,000.00"]
+  expect send("desk", "COPY later") == "OK opened later"
+  expect send("desk", "DATES cara 2027-03-24") == "OK version 1"
+
+  power_loss()
+  start([])
+  sign_in("after")
+  expect without_commit_times(send("after", "CHAINS")) == without_commit_times("""
+      elm-road: committed at 2027-03-01T10:00:00Z for Fri 2027-03-19
+      later: drafting
+      what-if: version 3, exchanging for Fri 2027-03-19
+    OK 3 chains
+    """)
+  send_all("after", ["OPEN later"])
+  expect send("after", "DAYS") == "  Wed 2027-03-24\nOK 1 workable day in the year from 2027-03-01"
+  send_all("after", ["OPEN elm-road"])
+  expect send("after", "SHOW").contains("  DATES cara 2027-03-19 2027-03-24..2027-04-30\n")
+}
+
+test "a change is tried in a copy, and the original commits as it was" {
+  with_server(() => {
+    set_clock("2027-03-01T10:00:00Z")
+    copy_a_ready_chain()
+    try_a_price_in_the_copy()
+    try_to_commit_the_copy()
+    have_copies_refused()
+    copy_a_committed_chain_and_restart()
+
+    send_all("after", ["DISCARD what-if", "OPEN elm-road", "COPY what-if"])
+    expect send("after", "HOUSEHOLD ann 26,000") == "OK version 5"
+  })
+}
+
+test "a copy outlasts its original, and counts towards the quota" {
+  with_server(() => {
+    sign_in("desk")
+    send_all("desk", ["NEW empty", "COPY twin"])
+    expect send("desk", "SHOW") == "OK 0 households, 0 sales"
+    send_all("desk", ["DISCARD empty"])
+    expect send("desk", "HOUSEHOLD ann 1") == "OK version 1"
+
+    for number in 1..1_000 { send_all("desk", ["COPY c{number}"]) }
+    expect_refused("desk", "full", ["COPY extra"])
+    expect send("desk", "SHOW") == no_chain_is_open
+    send_all("desk", ["OPEN twin"])
+    expect_refused("desk", "exists", ["COPY c1"])
+  })
+}
+
+test "COPY's name is read first, then it needs an open chain, and then a free name" {
+  with_server(() => {
+    enter_elm("first")
+    sign_in("second")
+    expect send("second", "COPY oak road") == "ERR usage: COPY chain"
+    expect_refused("second", "bad", ["COPY é"])
+    expect send("second", "COPY elm") == no_chain_is_open
+
+    send_all("second", ["DISCARD elm", "NEW elm"])
+    expect send("first", "COPY elm") == "ERR missing: the chain that was open has been discarded"
+    expect send("second", "copy Oak") == "OK opened oak"
+  })
+}
+
+test "in a copy of a shared chain, each firm sees and acts for just its own clients" {
+  (firm, assignments) = each(
+    ("pat", "  ASSIGN ann quin\n  ASSIGN cara ros\n"),
+    ("quin", "  ASSIGN ben pat\n  ASSIGN cara ros\n"),
+  )
+  with_server(() => {
+    share_example(["ASSIGN ann quin", "ASSIGN cara ros"])
+    for desk in ["quin", "ros"] { send_all(desk, ["OPEN pat/elm-road"]) }
+    expect send(firm, "COPY what-if") == "OK opened what-if"
+
+    for (desk, client) in [("pat", "ben"), ("quin", "ann"), ("ros", "cara")] {
+      send_all(desk, ["OPEN pat/elm-road"])
+      shown = send(desk, "SHOW").replace("  ASSIGN ann quin\n  ASSIGN cara ros\n", assignments)
+      traced = send(desk, "TRACE 2027-03-19")
+      send_all(desk, ["OPEN {firm}/what-if", "STATEMENT {client} 2027-03-19"])
+      expect send(desk, "SHOW") == shown
+      expect send(desk, "TRACE 2027-03-19") == traced
+      for other in ["ann", "ben", "cara"].filter(name => name != client) {
+        expect_refused(desk, "denied", [
+          "STATEMENT {other} 2027-03-19",
+          "ASSIGN {other} {desk}",
+          "HOUSEHOLD {other} 1",
+          "PERMIT {other} 0 2h",
+        ])
+      }
+    }
+
+    expect_refused("sam", "missing", ["OPEN {firm}/what-if"])
   })
 }

@@ -9,6 +9,7 @@ import ./refusal { Refusal }
 table Verb  | arguments: Str                            | purpose: Str {
   new       | "chain"                                   | "start a chain, and open it"
   open      | "chain"                                   | "work on a chain, or another's as lead/chain"
+  copy      | "chain"                                   | "copy the open chain, and open the copy"
   chains    | ""                                        | "list those that you lead or act in"
   discard   | "chain"                                   | "delete a chain that you lead"
   household | "household savings"                       | "add one, or change its savings"
@@ -40,7 +41,7 @@ pub data Address { lead: Text?, name: Name }
 
 pub type Read = open(Address) | chains | query(Query)
 
-pub type Write = new(Name) | discard(Address) | command(Command)
+pub type Write = new(Name) | copy(Name) | discard(Address) | command(Command)
 
 pub type Command =
   | amend(Amendment)
@@ -78,7 +79,7 @@ pub fn parse_login(line: [u8]) -> Text? {
   if verb.equals_no_case_ascii("login") { token } else { none }
 }
 
-pub fn chooses_chain(line: Str) -> Bool { verb_of(line) is some(:new | :open) }
+pub fn chooses_chain(line: Str) -> Bool { verb_of(line) is some(:new | :open | :copy) }
 
 fn verb_of(line: Str) -> Verb? { Verb.from_name((try line.words().first()).lower_ascii()) }
 
@@ -92,6 +93,7 @@ pub fn parse(line: Str, conveyancers: [Text]) -> Request {
   match (verb, arguments) {
     (:new, [chain]) => :write(:new(name(chain)))
     (:open, [_, ..]) => :read(:open(address(verb, after_first_word(line), conveyancers)))
+    (:copy, [chain]) => :write(:copy(name(chain)))
     (:chains, []) => :read(:chains)
     (:discard, [_, ..]) => :write(:discard(address(verb, after_first_word(line), conveyancers)))
     (:show, []) => :read(:query(:show))

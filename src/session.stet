@@ -72,9 +72,9 @@ pub fn Session.change(self, edit state: State, request: Write, now: Moment) -> A
   // It's carried out as this conveyancer, with the chain's real lead.
   claim before commands.run(_, caller, _, _) { @asks_as(caller) }
 
-  // With no chain open, every command is refused. Only NEW changes which one is open.
+  // With no chain open, every command is refused. Only NEW and COPY change which one is open.
   claim if request is :command(_) and @open_chain(old state) is none { fails }
-  claim if succeeds and request is not :new(_) { result.session == self }
+  claim if succeeds and request is not :new(_) | :copy(_) { result.session == self }
 
   // NEW opens an empty chain of that name, and DISCARD removes the one that it names.
   claim if succeeds and request is :new(name) {
@@ -106,6 +106,7 @@ pub fn Session.change(self, edit state: State, request: Write, now: Moment) -> A
 
   match request {
     :new(name) => @opened(state.create(@conveyancer, name))
+    :copy(name) => @opened(state.duplicate(@conveyancer, @handle(), name))
     :discard(address) => {
       state.discard(@conveyancer, @key_of(address), now)
       @answer(reply.ok("discarded {address.name}"))
@@ -137,7 +138,7 @@ spec fn Session.has_open(self, key: (Text, Name), state: State) -> Bool {
 
 spec fn Session.is_aimed_at(self, request: Write, key: (Text, Name)) -> Bool {
   match request {
-    :new(name) => key == (@conveyancer, name)
+    :new(name) | :copy(name) => key == (@conveyancer, name)
     :discard(address) => key == (address.lead else @conveyancer, address.name)
     :command(_) => @open?.key == key
   }

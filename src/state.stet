@@ -76,13 +76,21 @@ pub fn State.create(edit self, conveyancer: Str, name: Name) -> Handle {
     == ((old self).chain_at((conveyancer, name)) is none
       and (old self).chain_count(conveyancer) < 1_000)
 
+  @add(conveyancer, name, Chain(@first_version(conveyancer)))
+}
+
+pub fn State.duplicate(edit self, conveyancer: Str, original: Handle, name: Name) -> Handle {
+  chain = @chain(conveyancer, original)
+  @add(conveyancer, name, chain.redraft(@first_version(conveyancer), original.key.0, conveyancer))
+}
+
+fn State.add(edit self, conveyancer: Str, name: Name, take chain: Chain) -> Handle {
   if @files.has((conveyancer, name)) { fail Refusal(:exists, "there's already a chain {name}") }
   if @files.count_under(conveyancer) >= max_chains_each {
     fail Refusal(:full, "a conveyancer may keep {max_chains_each} chains")
   }
 
   @last_serial += 1
-  chain = Chain(@first_version(conveyancer))
   @files.insert((conveyancer, name), File { serial: @last_serial, chain })
   @open(conveyancer, (conveyancer, name))
 }

@@ -79,13 +79,14 @@ fn Conversation.respond(edit self, line: Str) -> Text {
   // A change isn't sent to a chain that has been closed.
   claim before save(asker, _) { asker.open is none or asker == old @session }
 
-  // Even if it's refused, the lines that follow were meant for another chain.
-  if protocol.chooses_chain(line) { @session.close_chain() }
-
   @run(protocol.parse(line, @conveyancers)) catch e {
     match e {
       Refusal(refusal) if refusal.code == :unknown => reply.refused(@close_after(refusal))
-      Refusal(refusal) => reply.refused(refusal)
+      Refusal(refusal) => {
+        // The lines that follow were meant for another chain.
+        if protocol.chooses_chain(line) { @session.close_chain() }
+        reply.refused(refusal)
+      }
       error.Error(failure) => {
         Log.line("can't save a change: {failure}")
 
@@ -98,7 +99,7 @@ fn Conversation.respond(edit self, line: Str) -> Text {
   }
 }
 
-// An unknown command may be a mistyped NEW or OPEN, so it closes the chain as a refused one does.
+// An unknown command may be a mistyped NEW, OPEN or COPY, so it closes the chain as if it were.
 fn Conversation.close_after(edit self, unknown: Refusal) -> Refusal {
   handle = @session.open else return unknown
   message = "{unknown.message}, and {label(@session.conveyancer, handle.key)} is now closed, so OPEN it again"
