@@ -1070,3 +1070,92 @@ test "in a copy of a shared chain, each firm sees and acts for just its own clie
     expect_refused("sam", "missing", ["OPEN {firm}/what-if"])
   })
 }
+
+test "a firm that has ceased to act in a chain can't copy it" {
+  with_server(() => {
+    share_example(["ASSIGN ann quin"])
+    send_all("quin", ["OPEN pat/elm-road", "ASSIGN ann ros"])
+    expect send("quin", "COPY what-if") == no_elm_road
+    expect send("quin", "CHAINS") == "OK 0 chains"
+  })
+}
+
+test "a copy's lead can't commit it on the permissions that other firms gave in the original" {
+  with_server(() => {
+    get_shared_chain_ready()
+    send_all("quin", ["COPY what-if", "EXCHANGE 2027-03-19", "PERMIT ann 1 2h"])
+    expect send("quin", "COMMIT 1").ends_with("\nERR held: held up by ben, cara")
+    expect send("pat", "STATUS").ends_with("ready to commit")
+  })
+}
+
+fn entries_and_status(connection: Str) -> (Text, Text) {
+  (send(connection, "SHOW"), send(connection, "STATUS"))
+}
+
+test "no change to a copy or its original shows in the other" {
+  (changed, watched) = each(("elm", "oak"), ("oak", "elm"))
+  with_server(() => {
+    get_ready("desk")
+    send_all("desk", ["COPY oak", "OPEN {changed}"])
+    sign_in("other")
+    send_all("other", ["OPEN {watched}"])
+    before = entries_and_status("other")
+
+    send_all("desk", ["HOUSEHOLD ann 30,000", "DROP DEBT ben agent", "DATES dev 2027-03-24"])
+    send_all("desk", ["PRICE flat 201,000", "ASSIGN ann quin", "EXCHANGE 2027-03-24"])
+    expect entries_and_status("other") == before
+    send_all("desk", ["DISCARD {changed}"])
+    expect entries_and_status("other") == before
+  })
+}
+
+test "of two copies that race for one name, just one is made, and the other's entries go nowhere" {
+  with_server(() => {
+    enter_elm("first")
+    open_elm("second")
+    desks = ["first", "second"]
+    answers = simulate(only: [], () => {
+      tasks.map(desks, desk => (send(desk, "COPY oak"), send(desk, "HOUSEHOLD eve 1")))
+    })
+
+    expect answers.sorted() == [
+      ("ERR exists: there's already a chain oak", no_chain_is_open),
+      ("OK opened oak", "OK version 1"),
+    ]
+  })
+}
+
+test "a copy that races with a handover has the household with the firm that had it then" {
+  with_server(() => {
+    get_shared_chain_ready()
+    simulate(only: [], () => {
+      _ = tasks.all(() => send("pat", "COPY what-if"), () => send("quin", "ASSIGN ann ros"))
+    })
+
+    shown = send("pat", "SHOW")
+    expect shown.starts_with("  HOUSEHOLD ann private\n")
+    for firm in ["quin", "ros"] {
+      expect is_ok(send(firm, "OPEN pat/what-if")) == shown.contains("  ASSIGN ann {firm}\n")
+    }
+
+    expect shown.count("ASSIGN ") == 1 and send("pat", "STATUS") == "OK drafting"
+  })
+}
+
+test "whatever fails, a copy is whole or isn't there, and the original is as it was" {
+  with_server(() => {
+    get_ready("before")
+    (entered, status) = entries_and_status("before")
+    answer = simulate(() => send("before", "COPY oak"))
+    power_loss()
+    start([])
+    open_elm("after")
+    expect entries_and_status("after") == (entered, status)
+    if is_ok(send("after", "OPEN oak")) {
+      expect entries_and_status("after") == (entered, "OK drafting")
+    } else {
+      expect not is_ok(answer)
+    }
+  })
+}
