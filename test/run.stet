@@ -83,6 +83,10 @@ fn share_among_firms(port: net.Port, lead: net.Conn) {
     }
   }
 
+  guest = sign_in(port, firm(0))
+  for request in ["OPEN pat/shared", "COPY what-if"] { _ = ask(guest, request) }
+  if ask(guest, "SHOW").count(" private\n") != households - 1 { panic("wrong entries in a copy") }
+
   answer = ask(lead, "COMMIT {version}")
   if answer.count("contract: ") != households - 1 { panic("a contract is missing") }
   if answer.contains("statement for ") { panic("the lead saw another's statement") }
@@ -123,8 +127,12 @@ fn main() {
     _ = ask(desk, "PERMIT {long_name("household", number)} {version} 1h")
   }
 
+  entered = ask(desk, "SHOW")
+  _ = ask(desk, "COPY twin")
+  if ask(desk, "SHOW") != entered { panic("the copy differs") }
+
   for request in [
-    "SHOW",
+    "OPEN largest",
     "TRACE",
     "STATEMENT {top}",
     "STATUS",
