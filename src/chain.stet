@@ -93,10 +93,29 @@ pub fn Chain.conveyancer_for(self, name: Name, lead: Text) -> Text { @assigned.g
 // A draft of the same plan, for `new_lead` to lead. Each household keeps its conveyancer, or
 // copying a chain would be a way to read the finances of other firms' clients.
 pub fn Chain.redraft(self, version: Int, lead: Text, new_lead: Text) -> Chain {
-  assigned = @plan.households.keys()
+  claim result.version == version and result.is_draft_of(new_lead, self, lead)
+
+  // This is how a proof compares two calls (privacy.stet and confidentiality.stet).
+  claim identical(result.assigned, Map.of_pairs(@assignments_under(lead, new_lead)))
+
+  Chain { plan: @plan, version, assigned: Map.of_pairs(@assignments_under(lead, new_lead)) }
+}
+
+// The households that `new_lead` doesn't act for, each with its conveyancer.
+pub fn Chain.assignments_under(self, lead: Text, new_lead: Text) -> List<(Name, Text)> {
+  @plan.households.keys()
     .filter(name => @conveyancer_for(name, lead) != new_lead)
     .map(name => (name, @conveyancer_for(name, lead)))
-  Chain { plan: @plan, version, assigned: Map.of_pairs(assigned) }
+}
+
+pub spec fn Chain.is_draft_of(self, lead: Text, original: Chain, original_lead: Text) -> Bool {
+  carries_nothing_over =
+    @day is none and @committed_at is none and @permissions.is_empty() and @cancelled.is_empty()
+  keeps_conveyancers = every name, _ in @plan.households {
+    (@assigned.get(name) else lead) == (original.assigned.get(name) else original_lead)
+  }
+
+  identical(@plan, original.plan) and carries_nothing_over and keeps_conveyancers
 }
 
 // ## Changing the terms

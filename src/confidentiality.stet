@@ -138,3 +138,22 @@ pub fn commands_keep_confidence(
   prove outcomes.0 == outcomes.1 by { cases command }
   outcomes.0 == outcomes.1
 }
+
+// Copies of two such chains look alike too, to whoever makes them or acts in them. So the proofs
+// above go for requests about a copy, with the same households' finances hidden.
+pub fn copies_keep_confidence(
+  caller: Caller,
+  one: Chain,
+  other: Chain,
+  version: Int,
+  new_lead: Text,
+) -> ProofOnly<Bool> fails nothing {
+  proved require look_alike(caller, one, other)
+  claim result
+
+  _assignments =
+    (one.assignments_under(caller.lead, new_lead), other.assignments_under(caller.lead, new_lead))
+  copies =
+    (one.redraft(version, caller.lead, new_lead), other.redraft(version, caller.lead, new_lead))
+  proof_only(look_alike(Caller { name: caller.name, lead: new_lead }, copies.0, copies.1))
+}

@@ -77,9 +77,11 @@ pub fn writes_reveal_nothing(
   list_both(one.session.conveyancer, one.state, other.state)
   outcomes = (one.change(request, now), other.change(request, now))
   prove if request is :new(_) { outcomes.0 == outcomes.1 }
+  prove if request is :copy(_) { outcomes.0 == outcomes.1 }
   prove if request is :discard(_) { outcomes.0 == outcomes.1 }
   prove if request is :command(_) { outcomes.0 == outcomes.1 }
   prove if request is :new(_) { are_alike(one, other) }
+  prove if request is :copy(_) { are_alike(one, other) }
   prove if request is :discard(_) { are_alike(one, other) }
   prove if request is :command(_) { are_alike(one, other) }
   proof_only(outcomes.0 == outcomes.1 and are_alike(one, other))

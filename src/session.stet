@@ -72,8 +72,8 @@ pub fn Session.change(self, edit state: State, request: Write, now: Moment) -> A
   // It's carried out as this conveyancer, with the chain's real lead.
   claim before commands.run(_, caller, _, _) { @asks_as(caller) }
 
-  // With no chain open, every command is refused. Only NEW and COPY change which one is open.
-  claim if request is :command(_) and @open_chain(old state) is none { fails }
+  // With no chain open, COPY and every command are refused. Only NEW and COPY change which is open.
+  claim if request is :command(_) | :copy(_) and @open_chain(old state) is none { fails }
   claim if succeeds and request is not :new(_) | :copy(_) { result.session == self }
 
   // NEW opens an empty chain of that name, and DISCARD removes the one that it names.
@@ -85,6 +85,27 @@ pub fn Session.change(self, edit state: State, request: Write, now: Moment) -> A
 
   claim if succeeds and request is :discard(address) {
     @key_of(address).0 == @conveyancer and state.chain_at(@key_of(address)) is none
+  }
+
+  // COPY is accepted when NEW would be, and opens a draft of the chain that was open.
+  claim if request is :copy(name)
+      and @open is some(handle)
+      and @open_chain(old state) is some(original) {
+    key = (@conveyancer, name)
+    succeeds == (old state).has_room_for(@conveyancer, name)
+      and if succeeds {
+        result.session.has_open(key, state)
+          and state.chain_at(key) is some(chain)
+          and chain.is_draft_of(@conveyancer, original, handle.key.0)
+          and chain.version == (old state).first_version(@conveyancer)
+      }
+  }
+
+  // It changes no chain that was already there, such as the original.
+  claim every key: (Text, Name) {
+    if request is :copy(_) and (old state).chain_at(key) is not none {
+      identical(state.chain_at(key), (old state).chain_at(key))
+    }
   }
 
   // No other chain changes, and a refusal changes none at all.

@@ -71,10 +71,7 @@ pub State is saved_state.Stored {
 }
 
 pub fn State.create(edit self, conveyancer: Str, name: Name) -> Handle {
-  // Only the conveyancer's own chains can take the name or use up the quota.
-  claim succeeds
-    == ((old self).chain_at((conveyancer, name)) is none
-      and (old self).chain_count(conveyancer) < 1_000)
+  claim succeeds == (old self).has_room_for(conveyancer, name)
 
   @add(conveyancer, name, Chain(@first_version(conveyancer)))
 }
@@ -93,6 +90,11 @@ fn State.add(edit self, conveyancer: Str, name: Name, take chain: Chain) -> Hand
   @last_serial += 1
   @files.insert((conveyancer, name), File { serial: @last_serial, chain })
   @open(conveyancer, (conveyancer, name))
+}
+
+// Only the conveyancer's own chains can take the name or use up the quota.
+pub spec fn State.has_room_for(self, conveyancer: Str, name: Name) -> Bool {
+  @chain_at((conveyancer, name)) is none and @chain_count(conveyancer) < 1_000
 }
 
 pub fn State.discard(edit self, conveyancer: Str, key: (Text, Name), now: Moment) {

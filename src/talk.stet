@@ -70,6 +70,11 @@ fn Conversation.respond(edit self, line: Str) -> Text {
     if refusal.code == :unknown { @session.open is none }
   }
 
+  // So does a NEW, an OPEN or a COPY that's refused, unless the connection ends.
+  claim if protocol.chooses_chain(line) and @session.open is not none {
+    @has_ended or Conversation.run returned _
+  }
+
   // With none open, only a NEW or an OPEN that succeeds can open one.
   claim if old @session.open is none and @session.open is not none {
     (any look_up(_, request) returned _ { request is :open(_) })
