@@ -59,9 +59,6 @@ pub fn reads_reveal_nothing(
 
   list_both(one.session.conveyancer, one.state, other.state)
   outcomes = (one.look_up(request, now), other.look_up(request, now))
-  prove if request is :open(_) { outcomes.0 == outcomes.1 }
-  prove if request is :chains { outcomes.0 == outcomes.1 }
-  prove if request is :query(_) { outcomes.0 == outcomes.1 }
   proof_only(outcomes.0 == outcomes.1 and are_alike(one, other))
 }
 

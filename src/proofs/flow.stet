@@ -16,15 +16,8 @@ proof fn has_been_paid(plan: Plan, order: [Sale], paid: [Deposit]) {
   spec buyer = order[paid.size].buyer
   claim total_paid_to(buyer, paid) == deposits_due_to(buyer, plan.sales)
 
-  sources_add_up(buyer, paid)
-
   // None of its own sales comes later in the order.
   prove deposits_due_to(buyer, order[paid.size..]) == 0
-}
-
-proof fn sources_add_up(seller: Name, paid: [Deposit]) {
-  require every deposit in paid { total(deposit.sources) == deposit.sale.deposit }
-  claim total_paid_to(seller, paid) == deposits_due_to(seller, paid.map(deposit => deposit.sale))
 }
 
 // ## Pooling the deposits that a seller is paid
