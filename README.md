@@ -47,9 +47,24 @@ Once they've split the difference, this prints the contracts and the statements:
     PERMIT ben 14 2h
     COMMIT 14
 
+## Trying a change in a copy
+
+To see what that price cut would do without cancelling anyone's permission, type this in place of `PRICE flat 195,000`:
+
+    COPY what-if
+    PRICE flat 195,000
+    CHECK 2027-03-19
+    OPEN elm-road
+
+`CHECK` says that Ben would be 256.50 short, and elm-road is still ready to commit at version 12.
+
+Whoever has a chain open may copy it, at any stage, and leads the copy. It has the same households and sales, with their savings, offers, debts and dates. It has no moving day and no permissions, and begins at the version that `NEW` would give. From then on it's an ordinary chain, with no tie to the original.
+
+In a copy of a shared chain, each household keeps its conveyancer, so its finances stay private and only that firm can give its permission. Those firms see the copy in `CHAINS`.
+
 ## Sharing a chain between firms
 
-Whoever creates a chain is its *lead*, and acts for each household until `ASSIGN` hands it to another conveyancer. Start the server with `TOKENS=pat:…,quin:…`. Pat types the example above as far as `DATES cara …`, and then:
+Whoever creates a chain with `NEW` is its *lead*, and acts for each household until `ASSIGN` hands it to another conveyancer. Start the server with `TOKENS=pat:…,quin:…`. Pat types the example above as far as `DATES cara …`, and then:
 
     ASSIGN ann quin
     EXCHANGE 2027-03-19
@@ -78,7 +93,7 @@ Pat's `COMMIT 15` then prints both contracts, and the statements for Ben and Car
 | Only a household's conveyancer, lead or not | `HOUSEHOLD` to change its savings, `OFFER`, `DEBT`, `DATES`, `DROP OFFER`, `DROP DEBT`, `STATEMENT`, `PERMIT`, `REVOKE`, `ASSIGN` |
 | Only the lead | `HOUSEHOLD` to add one, `SALE`, `DROP SALE`, `DROP HOUSEHOLD`, `EXCHANGE`, `COMMIT`, `DISCARD` |
 | The lead, or the buyer's or seller's conveyancer | `PRICE` |
-| Everyone in the chain | `SHOW`, `DAYS`, `CHECK`, `TRACE`, `STATUS` |
+| Everyone in the chain | `SHOW`, `DAYS`, `CHECK`, `TRACE`, `STATUS`, `COPY` |
 
 Anyone else in the chain gets `ERR denied`. To those outside it, the chain doesn't exist.
 
@@ -90,6 +105,7 @@ Savings, offers and debts are private to the household's conveyancer. Names, sal
 |-|-|
 | `LOGIN token`, `HELP`, `QUIT` | `LOGIN` has to be the first line. |
 | `NEW chain`, `OPEN chain`, `CHAINS`, `DISCARD chain` | Start, choose, list and delete chains. Another's is `lead/chain`, and `CHAINS` lists those after your own. |
+| `COPY chain` | Start a chain of that name from the one that's open, and open it. |
 | `HOUSEHOLD household savings` | Add a household, or change its savings. |
 | `SALE property seller buyer price deposit` | Link two households. One may sell several homes, and buy one. |
 | `PRICE property price [deposit]` | Change a sale's figures. |
@@ -111,16 +127,17 @@ Savings, offers and debts are private to the household's conveyancer. Names, sal
 
 From 17:00 London time, by the server's clock, it's too late to send money today. Today is then no longer workable, and `DAYS` begins no earlier than tomorrow.
 
-A reply is any number of indented lines, and then `OK …` or `ERR code: …` (src/refusal.stet lists the codes). After `ERR unknown`, or a refused `NEW` or `OPEN`, no chain is open on that connection, so the lines pasted behind it can't land in the wrong one. Other refusals leave the chain open, and don't stop the lines that follow.
+A reply is any number of indented lines, and then `OK …` or `ERR code: …` (src/refusal.stet lists the codes). After `ERR unknown`, or a refused `NEW`, `OPEN` or `COPY`, no chain is open on that connection, so the lines pasted behind it can't land in the wrong one. Other refusals leave the chain open, and don't stop the lines that follow.
 
 A change is on disk before its `OK`. After `ERR down` or a lost reply, the change may still be on its way there, so `STATUS` and `SHOW` may not have it yet. Connect again and repeat the command. A second `COMMIT` says if the chain is already committed, whatever version it quotes.
 
 ## Limits
 
-- **A home that's entered in two chains isn't noticed,** so it can be committed in both. Names belong to their chain, and a sale in another chain funds nothing.
+- **A home that's entered in two chains isn't noticed,** so it can be committed in both. Names belong to their chain, and a sale in another chain funds nothing. This applies to copies: a copy and its original can both be committed.
 - **Trying prices or days could reveal a household's margin, or when its offer ends.** Everyone in a chain can ask whether its funds are ready on any day, and some can change the price first.
+- **Anyone in a chain can take that further in a copy.** As its lead they can try any sale and any price, which is enough to work out another firm's client's savings, offer and total debts as they were when it was copied. That cancels nothing in the original, and goes on working after the original is committed or they've left it.
 - **The lead can drop a household and enter it again,** with its sales. The lead then acts for it, but has none of its old entries or its permission. Its former firm isn't told.
-- **There's no quota in bytes.** A conveyancer may lead 1,000 chains, and the largest takes about 2.5 MB, so one conveyancer can take about 2.5 GB of memory. Once memory is short, anyone's change that adds data may get `ERR down`.
+- **There's no quota in bytes.** A conveyancer may lead 1,000 chains, copies included, and the largest takes about 2.5 MB, so one conveyancer can take about 2.5 GB of memory. Once memory is short, anyone's change that adds data may get `ERR down`.
 
 ## What's proved
 
@@ -143,6 +160,12 @@ Apart from the rule on unknown commands, the proofs begin with a request that ha
 - A line that's refused as unknown leaves no chain open. With none open, nothing is entered in a chain or committed, and only a `NEW` or an `OPEN` that succeeds opens one. That's proved of each line. Which lines are unknown, and that a connection remembers from one line to the next, are only tested.
 - A refused command changes no chain. A valid one may still get `ERR down` if it can't be saved.
 
+**Copies** (src/chain.stet, src/session.stet, src/talk.stet)
+- `COPY` is accepted exactly when a chain is open, the caller leads none of that name, and they lead fewer than 1,000. It opens a chain that they lead, with the same households and sales in the same order, and the same conveyancer for each household, at the version where a new chain would begin.
+- A copy begins with no moving day, permission or commitment.
+- Copying changes no chain that was already there. A later change to either touches only that one, as with any two chains.
+- A refused `NEW`, `OPEN` or `COPY` leaves no chain open, or ends the connection. Which lines count as those is only tested.
+
 **Links** (src/plan.stet)
 - The sales never form a circle, nobody buys two homes, and no home is sold twice in a chain. Saved chains are also checked for these as they're read.
 - Following the links always reaches a top, and a day is workable only if every household's lead to the same one.
@@ -160,7 +183,8 @@ Apart from the rule on unknown commands, the proofs begin with a request that ha
 **Sharing a chain** (src/access.stet, src/commands.stet, src/confidentiality.stet)
 - A change to the open chain that isn't the caller's to give, by the table above, gets `ERR denied` before any other refusal. Only the lead can discard a chain. The code for a refused `STATEMENT` or `DISCARD` is only tested.
 - Until it's dropped, a household's details are changed, and it's handed on, only by its conveyancer. Its permission comes only from that conveyancer, and ends if it changes hands.
-- A request about the open chain gets the same reply or refusal whatever the savings, offers and debts of the households that the caller doesn't act for, so long as their funds are ready on the same days, and the version and permissions are the same. That's proved a request at a time, and leaves out `CHAINS`, `OPEN` and `DISCARD`, which print no figures.
+- A request about the open chain gets the same reply or refusal whatever the savings, offers and debts of the households that the caller doesn't act for, so long as their funds are ready on the same days, and the version and permissions are the same. That's proved a request at a time, and leaves out `CHAINS`, `OPEN`, `COPY` and `DISCARD`, which print no figures.
+- Copies of two chains that differ only in that way also differ only in that way, whoever makes them, so the same goes for a request about a copy. Neither proof stops someone learning from whether funds are ready after each change that they try (see Limits).
 
 **Keeping conveyancers apart** (src/privacy.stet, src/session.stet, src/talk.stet)
 - Each request is answered as the conveyancer that the token check named. A connection reaches the saved chains only through `look_up` and `save`. That those two do nothing more, and pass on the right time, is only tested.
