@@ -156,7 +156,7 @@ Apart from the rule on unknown commands, the proofs begin with a request that ha
 - Until a chain is committed, `EXCHANGE` is accepted for any workable day, and `REVOKE` for any of its households. After `EXCHANGE`, so is a `PERMIT` for the latest version that expires after now, and by the end of moving day. Any others are refused.
 - A change to a household or a sale is accepted exactly when it fits the chain and the limits, and changes just the entry that it names.
 - `ASSIGN` is accepted for any household of an uncommitted chain and any known conveyancer, and hands over just that household. Looking the name up in `TOKENS` is only tested.
-- `NEW`, `OPEN` and `DISCARD` act on the chain that they name, and a new chain is empty. Any other change is made to the chain that's open. No other chain is touched.
+- `NEW`, `OPEN` and `DISCARD` act on the chain that they name, and a new chain is empty. `COPY` adds the one that it names. Any other change is made to the chain that's open. No other chain is touched.
 - A line that's refused as unknown leaves no chain open. With none open, nothing is entered in a chain or committed, and only a `NEW` or an `OPEN` that succeeds opens one. That's proved of each line. Which lines are unknown, and that a connection remembers from one line to the next, are only tested.
 - A refused command changes no chain. A valid one may still get `ERR down` if it can't be saved.
 
