@@ -60,7 +60,7 @@ To see what that price cut would do without cancelling anyone's permission, type
 
 Whoever has a chain open may copy it, at any stage, and leads the copy. It has the same households and sales, with their savings, offers, debts and dates. It has no moving day and no permissions, and begins at the version that `NEW` would give. From then on it's an ordinary chain, with no tie to the original.
 
-In a copy of a shared chain, each household keeps its conveyancer, so its finances stay private and only that firm can give its permission. Those firms see the copy in `CHAINS`.
+In a copy of a shared chain, each household keeps its conveyancer, so only that firm is shown its finances or can give its permission. Those firms see the copy in `CHAINS`. But the copy's lead can work those finances out (see Limits).
 
 ## Sharing a chain between firms
 
@@ -97,7 +97,7 @@ Pat's `COMMIT 15` then prints both contracts, and the statements for Ben and Car
 
 Anyone else in the chain gets `ERR denied`. To those outside it, the chain doesn't exist.
 
-Savings, offers and debts are private to the household's conveyancer. Names, sales, prices, deposits, dates, permissions and who acts for whom are shared. For another's household, `SHOW` and `TRACE` say `private`, `TRACE` follows its deposit as though its savings were ample, and any trouble with its money reads "funds aren't ready". Workable days, and whether the chain commits, rest on everyone's true figures.
+Savings, offers and debts are shown only to the household's conveyancer, though others in the chain can work them out (see Limits). Names, sales, prices, deposits, dates, permissions and who acts for whom are shared. For another's household, `SHOW` and `TRACE` say `private`, `TRACE` follows its deposit as though its savings were ample, and any trouble with its money reads "funds aren't ready". Workable days, and whether the chain commits, rest on everyone's true figures.
 
 ## Commands
 
@@ -141,55 +141,57 @@ A change is on disk before its `OK`. After `ERR down` or a lost reply, the chang
 
 ## What's proved
 
-Apart from the rule on unknown commands, the proofs begin with a request that has been parsed. They cover calls that return. They take the store's word for how its tables work, and the server's clock and the calendar as given.
+The proofs cover what a command does once it has been read, if it runs to its end. The steps before and after are only tested: telling which command a line is and reading it, handing the command on with the right time, remembering which chain is open, and wording and sending the reply. The end of this section lists what else is. The proofs also trust the store, the server's clock and the calendar.
 
 **Commitment and permissions** (src/chain.stet)
 - Nobody is committed to buying unless each of their sales in the chain is committed for the same day.
 - The buyer and seller of each contract both have a permission on record for that price, deposit and day, and it was still in time when the chain committed.
 - Changing a sale cancels its buyer's and seller's permissions, changing a household's details or its conveyancer cancels its own, and changing the moving day cancels them all. The others are kept. `PERMIT` and `REVOKE` affect only the household that they name.
-- Under one chain's name, a version never comes back with other terms or conveyancers, even after `DISCARD` and `NEW`. Chains with different names can be at the same version.
+- Under one chain's name, a version never comes back with other terms or conveyancers, even if the chain is discarded and the name is used again. But two chains, such as a copy and its original, can be at the same version with different prices, and a statement doesn't say which it's from.
 - Only `COMMIT` commits a chain, and does so exactly when it quotes the chain's latest version, the day is workable and every permission is in time. Every sale then has its contract. Each household is free that day, any offer that it draws is in date, and it can pay its deposit, its purchase and its debts.
 - No chain becomes committed at or after 17:00 London time on its moving day.
-- Once it's committed, no request changes the chain, or deletes it until moving day is over. That's also checked on every save.
+- A committed chain never changes, and can't be discarded until moving day is over. That's also checked on every save.
 
 **Valid commands are accepted** (src/commands.stet, src/amendments.stet, src/session.stet, src/talk.stet), from whoever may give them
 - Until a chain is committed, `EXCHANGE` is accepted for any workable day, and `REVOKE` for any of its households. After `EXCHANGE`, so is a `PERMIT` for the latest version that expires after now, and by the end of moving day. Any others are refused.
 - A change to a household or a sale is accepted exactly when it fits the chain and the limits, and changes just the entry that it names.
 - `ASSIGN` is accepted for any household of an uncommitted chain and any known conveyancer, and hands over just that household. Looking the name up in `TOKENS` is only tested.
-- `NEW`, `OPEN` and `DISCARD` act on the chain that they name, and a new chain is empty. `COPY` adds the one that it names. Any other change is made to the chain that's open. No other chain is touched.
-- A line that's refused as unknown leaves no chain open. With none open, nothing is entered in a chain or committed, and only a `NEW` or an `OPEN` that succeeds opens one. That's proved of each line. Which lines are unknown, and that a connection remembers from one line to the next, are only tested.
+- `NEW`, `OPEN` and `DISCARD` act on the chain that they name, and a new chain is empty. `COPY` adds the one that it names. Any other change is made to the chain that's open. No other chain is touched. That a valid `NEW` or `DISCARD` is always accepted is only tested.
+- After `ERR unknown`, or a refused `NEW`, `OPEN` or `COPY`, the connection has no chain open, or has ended. With none open, nothing is entered in a chain or committed, and only a `NEW` or an `OPEN` that succeeds opens one.
 - A refused command changes no chain. A valid one may still get `ERR down` if it can't be saved.
 
-**Copies** (src/chain.stet, src/session.stet, src/talk.stet)
+**Copies** (src/chain.stet, src/session.stet)
 - `COPY` is accepted exactly when a chain is open, the caller leads none of that name, and they lead fewer than 1,000. It opens a chain that they lead, with the same households and sales in the same order, and the same conveyancer for each household, at the version where a new chain would begin.
 - A copy begins with no moving day, permission or commitment.
 - Copying changes no chain that was already there. A later change to either touches only that one, as with any two chains.
-- A refused `NEW`, `OPEN` or `COPY` leaves no chain open, or ends the connection. Which lines count as those is only tested.
 
 **Links** (src/plan.stet)
 - The sales never form a circle, nobody buys two homes, and no home is sold twice in a chain. Saved chains are also checked for these as they're read.
-- Following the links always reaches a top, and a day is workable only if every household's lead to the same one.
+- Following the links always reaches a top, and a day is workable only if the chain is all in one piece.
 
-**Money** (src/statement.stet, src/flow.stet), up to the figures that are handed over to be printed
+**Money** (src/statement.stet, src/flow.stet)
+
+Before `STATEMENT`, `TRACE` or `COMMIT` works out the figures that it prints, the finances of other firms' clients are blanked out. The sums below are proved. That the blanking leaves your own clients' figures alone is only tested. Whether a chain commits is decided on the true figures.
 - A statement has exactly the household's savings, its whole offer if it buys, the deposit and balance of each sale and purchase, each debt as it stands that day, and what's left over or short. Its money in equals its money out, and a buyer and a seller see the same deposit and balance.
 - A debt is its quoted amount, plus the daily interest for each day after the quote.
 - Every sale's deposit is traced once, and its sources add up to it. Whatever the deposits that the buyer receives don't cover comes from its savings, as far as they go, and just the rest is called missing from it.
-- Any other part of a deposit came to the buyer in the deposits on its own sales. No part grows on its way up, and no deposit takes more from a household than its savings. For a private household, these two go by the ample savings that `TRACE` assumes.
+- Any other part of a deposit came to the buyer in the deposits on its own sales. No part grows on its way up, and no deposit takes more from a household than its savings.
+- For another firm's client, those rules on deposits go by the ample savings that `TRACE` assumes, and not by its real ones.
 
-**Days** (src/holdups.stet), up to the lists that are handed over to be printed
+**Days** (src/holdups.stet)
 - From its first day, the search behind `DAYS` finds every workable day of the 366 and no other, once each and in order.
 - A day's holdups name each household that can't move, and none that can. Those behind `STATUS` and a refused `COMMIT` add just the households with no permission in time.
 
 **Sharing a chain** (src/access.stet, src/commands.stet, src/confidentiality.stet)
-- A change to the open chain that isn't the caller's to give, by the table above, gets `ERR denied` before any other refusal. Only the lead can discard a chain. The code for a refused `STATEMENT` or `DISCARD` is only tested.
-- Until it's dropped, a household's details are changed, and it's handed on, only by its conveyancer. Its permission comes only from that conveyancer, and ends if it changes hands.
-- A request about the open chain gets the same reply or refusal whatever the savings, offers and debts of the households that the caller doesn't act for, so long as their funds are ready on the same days, and the version and permissions are the same. That's proved a request at a time, and leaves out `CHAINS`, `OPEN`, `COPY` and `DISCARD`, which print no figures.
-- Copies of two chains that differ only in that way also differ only in that way, whoever makes them, so the same goes for a request about a copy. Neither proof stops someone learning from whether funds are ready after each change that they try (see Limits).
+- A change to the open chain that isn't the caller's to give, by the table above, gets `ERR denied` before any other refusal. Only the lead can discard a chain. Which `ERR` a refused `STATEMENT` or `DISCARD` gets is only tested.
+- Until it's dropped, a household's details are changed, and it's handed on, only by its conveyancer. Its permission comes only from that conveyancer, and ends if it changes hands. The lead can get round this by dropping it and entering it again (see Limits).
+- No single reply about the open chain tells you anything of the savings, offer or debts of a household that you don't act for, beyond the days on which its funds are ready and that its entries changed. The same goes for a copy, whoever makes it. This leaves out the replies to `CHAINS`, `OPEN`, `COPY` and `DISCARD`, which print no figures.
+- **That doesn't keep those figures secret.** Anyone in the chain can work them out to the penny from a series of replies, by trying prices in a copy (see Limits).
 
 **Keeping conveyancers apart** (src/privacy.stet, src/session.stet, src/talk.stet)
-- Each request is answered as the conveyancer that the token check named. A connection reaches the saved chains only through `look_up` and `save`. That those two do nothing more, and pass on the right time, is only tested.
+- Each request is answered as the conveyancer whose token signed in. A connection reaches the saved chains only through two functions, `look_up` and `save`. That they do nothing but run the request is only tested.
 - A chain opens for just its lead and those who act in it, and `CHAINS` lists just those.
-- The text of a reply or a refusal is the same whatever other chains there are, even one that the caller has open but has ceased to act in, and no request changes those. For `ERR unknown`, which names the chain that was open, that's only tested.
+- You can't change a chain that you neither lead nor act in, and no reply depends on it, even if you had it open when you ceased to act. For `ERR unknown`, which names the chain that was open, that's only tested.
 - That leaves out how long a reply takes, and the disk, memory and connections that everyone shares. One conveyancer who uses those up can cause another's `ERR down` or "the server is busy".
 
-**Only tested:** bank holidays, London's date and time and the end of its day, which day `DAYS` starts from and which is closest, the reason that's given for each holdup or refusal, whose money is passed on first when a buyer receives more than its own deposit, the moving-day half of `TRACE`, the warnings there and on a statement, reading commands and wording replies, that each query prints the right function's answer, what stands in for a private household's figures, that chains saved before there was `ASSIGN` still open, that a connection can't reach a new chain with a discarded one's name, and surviving races, crashes and a failing disk.
+**Only tested:** bank holidays, London's date and time and the end of its day, which day `DAYS` starts from and which is closest, the reason that's given for each holdup or refusal, whose money is passed on first when a buyer receives more than its own deposit, the moving-day half of `TRACE`, the warnings there and on a statement, that each query prints the right function's answer, that chains saved before there was `ASSIGN` still open, that a connection can't reach a new chain with a discarded one's name, and surviving races, crashes and a failing disk.
