@@ -24,3 +24,41 @@ Each was seen, and starts from README's first example, as far as `DATES cara …
 5. **The lead can commit another firm's client without that firm.** After `ASSIGN ann quin`, Pat drops the flat and Ann, enters both again with made-up savings, gives her permission and commits. Quin gets only `ERR missing`. *Should dropping a household need its conveyancer?*
 6. **Prices and days give figures away even without a copy.** Acting for Ann, Quin finds that Ben's funds are ready at `PRICE flat 195,256.50` and not a penny lower. `CHECK 2027-06-30` and `CHECK 2027-07-01` show when his offer ends, and change nothing.
 7. **One firm can take 1.2 GB of everyone's memory in 3 seconds,** by copying the largest chain 999 times. *Should there be a quota in bytes?*
+
+## 2027-01-08, at dc63a80 (where the last review didn't look)
+
+**Three bugs, all in reading a conveyancer's name.** The first can delete the wrong chain. None was found in the money, the days or commitment. "The entries" are README's first example, from `NEW elm-road` to `DATES cara …`.
+
+### Bugs, worst first
+1. **Once a firm has left `TOKENS`, its `lead/chain` means the chain of any firm whose name differs only in case, and `DISCARD` deletes that one.**
+   - *Input.* Start with `Pat` and `pat` in `TOKENS`. `Pat` sends the entries and `ASSIGN cara pat`, and `pat` sends the entries. Restart without `Pat`. `pat`'s `CHAINS` lists `elm-road` and `Pat/elm-road`, and `pat` sends `DISCARD Pat/elm-road`.
+   - *Right answer.* `ERR denied: only the lead, Pat, may do that`, as before the restart. NOTES.md says that a firm that has left keeps its chains, and is named by typing its name exactly.
+   - *What it did.* `OK discarded elm-road`. `pat`'s own chain is gone, and `Pat/elm-road` is still listed. `OPEN Pat/elm-road` goes astray too, so a `HOUSEHOLD cara 5` behind it changes `pat`'s own Cara.
+   - The two needn't ever be in `TOKENS` together. `Pat` sends the entries and `ASSIGN ann quin`, and is then respelled `pat`. Quin's `CHAINS` lists `Pat/elm-road`, but opening it gets `ERR missing: there's no chain pat/elm-road`. Once `pat` has entered that chain again and assigned Ann, it opens the new one.
+2. **A chain can't be opened once its lead has left `TOKENS`, if the lead's name has a slash.**
+   - *Input.* A firm `a/b` sends the entries and `ASSIGN ann quin`. Restart without `a/b`. Quin's `CHAINS` lists `a/b/elm-road`, and Quin sends `OPEN a/b/elm-road`.
+   - *Right answer.* `OK opened a/b/elm-road`, by the same line of NOTES.md: it's typed exactly, as one word. `OPEN Zed/elm-road` works after `Zed` leaves.
+   - *What it did.* `ERR bad: a chain is like elm or pat/elm`, so Quin has no way to Ann's entries or statement.
+3. **An accented letter in a firm's name can't be typed in the other case** (minor).
+   - *Input.* With `Émile` in `TOKENS`, send the entries and `ASSIGN ann émile`.
+   - *Right answer.* `OK version 12`, as `ASSIGN ann ÉMILE` gets. NOTES.md says that a conveyancer's name may be typed in another case.
+   - *What it did.* `ERR missing: there's no such conveyancer`. `OPEN émile/elm-road` gets `ERR missing` too.
+
+### For the owner to decide, worst first
+Each was seen. The last review's seven still stand.
+
+1. **When a lead whose name has a space leaves `TOKENS`, the other firms lose its chains, even committed ones.** `Lee & Co` commits a chain in which Quin acts for Ann, and is removed. Quin's `CHAINS` lists `Lee & Co/elm-road` as committed, but opening it gets `ERR usage`, so Ann's statement is out of reach before her moving day. NOTES.md's "as one word" allows this. *Should every name that `CHAINS` lists open?*
+2. **Repeating a `PERMIT` undoes a withdrawal.** Quin's `PERMIT ann 13 2h` loses its reply, and a colleague then sends `REVOKE ann`. Quin connects again and repeats the command, as README.md advises. It's accepted, and Pat's `COMMIT 13` binds Ann. In between, `STATUS` says "no permission", just as if the first had never arrived. *Should `STATUS` say "withdrawn", or a withdrawal need a new version?*
+3. **Setting the clock back revives expired permissions.** In a simulation, `COMMIT 12` was refused at 12:30 for permissions that expired at 12:00. With the clock set to 11:30, it committed. NOTES.md goes by the server's clock. *Should a permission that's been seen to expire stay expired?*
+4. **A token with a space is accepted at startup, and can never sign in.** With `quin:correct horse battery staple`, `LOGIN` gets `ERR login: begin with LOGIN token`, though households can be assigned to Quin. *Should the server refuse to start?*
+5. **With memory full, nobody can give a new permission, and `DAYS` can get no reply.** With `STET_MEMORY=256M`, after one firm's 166 copies of the largest chain, another's `PERMIT` got `ERR down`, and `DAYS` on the largest chain reset its connection. `REVOKE`, `PRICE`, `COMMIT`, `DISCARD` and a restart still worked. This adds to the last review's question about a quota in bytes.
+
+### What else was tried, on the built server
+- The cut-off on the real clock, with the server in Tokyo's time zone: of 399 commits 10 ms apart, just the 200 before 17:00 succeeded, and those survived `kill -9`. Midnight on a summer moving day, in a simulation.
+- The working days of every year from 2028 to 9999, and the last instant of a permission on 1,485 moving days, against a separate calendar. The largest debts over the longest time, and the longest time limit.
+- 2,067 random branching chains shared by two firms, against a separate model of what README.md says is only tested: each deposit's sources in `TRACE`, its moving-day sums, warnings, statement totals, the reasons for holdups and the closest day. `SHOW`, typed in again, gave the same chain.
+- Data from the builds at 8b788d0 and 4723079, which reads the same and can be committed and copied. Going back to those builds is refused.
+- 30 stops by SIGTERM or by a second server taking over, each during six streams of changes: no `OK` was lost. A data folder that's deleted or replaced while in use gives `ERR down`.
+- Memory filled at 256 MB and 1 GB, and a restart while full.
+- Pasted sessions with CRLF, a byte at a time, half closed or never read; a last line with no newline, which isn't run; replies piped back in; a four-minute pause in mid-line; 400 strangers holding connections; floods of `DAYS` and `SHOW`; malformed `TOKENS`.
+- Not tried: the hour's silence, and restoring from a backup.
