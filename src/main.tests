@@ -619,9 +619,9 @@ test "conveyancers who use one name at the same time each get their own chain" {
 // ## Sharing a chain
 
 // Each firm has a connection of its own name. Pat enters README's example, and then these lines.
-fn share_example(lines: [Text]) {
+fn share_example(lines: [Text], entries: [Text] = example_entries) {
   for firm in ["pat", "quin", "ros", "sam"] { sign_in(firm, firm) }
-  send_all("pat", example_entries + lines)
+  send_all("pat", entries + lines)
 }
 
 const no_elm_road = "ERR missing: there's no chain pat/elm-road"
@@ -864,8 +864,9 @@ test "a chain that was saved before there was ASSIGN is all its lead's" {
 }
 
 // Ann is with Quin, who has the chain open, and everyone has given permission at version 13.
-fn get_shared_chain_ready() {
-  share_example(["ASSIGN ann quin", "EXCHANGE 2027-03-19", "PERMIT ben 13 2h", "PERMIT cara 13 2h"])
+fn get_shared_chain_ready(entries: [Text] = example_entries) {
+  share_example(["ASSIGN ann quin", "EXCHANGE 2027-03-19"], entries)
+  send_all("pat", ["PERMIT ben 13 2h", "PERMIT cara 13 2h"])
   send_all("quin", ["OPEN pat/elm-road", "PERMIT ann 13 2h"])
 }
 
@@ -1157,5 +1158,60 @@ test "whatever fails, a copy is whole or isn't there, and the original is as it 
     } else {
       expect not is_ok(answer)
     }
+  })
+}
+
+// ## Copying a shared chain
+
+test "a copy has none of the finances of another firm's client, even after commitment" {
+  (savings, offer) = each(("15,000", "210,000"), ("16,000", "250,000"))
+  is_committed = each(false, true)
+  entries = example_entries.map(line => line.replace("15,000", savings).replace("210,000", offer))
+  with_server(() => {
+    get_shared_chain_ready(entries)
+    if is_committed { send_all("pat", ["COMMIT 13"]) }
+    expect send("quin", "COPY probe") == "OK opened probe"
+    expect send("quin", "SHOW") == """
+        HOUSEHOLD ann 25,000.00
+        OFFER ann county 180,000.00 2027-03-31
+        DATES ann 2027-03-15..2027-04-30
+        HOUSEHOLD ben 0.00
+        DATES ben 2027-03-17..2027-04-09
+        HOUSEHOLD cara 0.00
+        DATES cara 2027-03-19 2027-03-24..2027-04-30
+        SALE flat ben ann 200,000.00 20,000.00
+        SALE terrace cara ben 300,000.00 30,000.00
+      OK 3 households, 2 sales
+      """
+    expect send("quin", "CHECK 2027-03-19") == """
+        ben (selling flat, buying terrace): 10,000.00 short of the deposit
+        ben (selling flat, buying terrace): 100,000.00 short in all
+      OK held up by ben
+      """
+    expect send("pat", "CHAINS").lines() is [only, "OK 1 chain"]
+      and only.starts_with("  elm-road: ")
+    expect send("pat", "OPEN quin/probe") == "ERR missing: there's no chain quin/probe"
+  })
+}
+
+test "the lead tries a price with figures of its own for another's client, and isn't watched" {
+  with_server(() => {
+    get_shared_chain_ready()
+    send_all("pat", ["COPY what-if", "PRICE flat 195,000"])
+    expect send("quin", "CHAINS")
+      == "  pat/elm-road: version 13, exchanging for Fri 2027-03-19\nOK 1 chain"
+    expect send("pat", "CHECK 2027-03-19") == """
+        ann (buying flat): 20,000.00 short of the deposit
+        ann (buying flat): 195,000.00 short in all
+        ben (selling flat, buying terrace): 256.50 short in all
+      OK held up by ann, ben
+      """
+    send_all("pat", ["HOUSEHOLD ann 200,000"])
+    expect send("pat", "CHECK 2027-03-19")
+      == "  ben (selling flat, buying terrace): 256.50 short in all\nOK held up by ben"
+
+    expect send("quin", "SHOW").starts_with("  HOUSEHOLD ann 25,000.00\n")
+    send_all("pat", ["OPEN elm-road"])
+    expect left_over(send("pat", "COMMIT 13")) == ["4,743.50", "300,000.00"]
   })
 }
