@@ -17,6 +17,8 @@ import ./plan { Plan }
 import ./protocol { Amendment, Command, Query }
 import ./queries
 import ./refusal { Refusal }
+import ./session { Session }
+import ./state { State }
 import ./view { View }
 import ./wording
 
@@ -156,4 +158,47 @@ pub fn copies_keep_confidence(
   copies =
     (one.redraft(version, caller.lead, new_lead), other.redraft(version, caller.lead, new_lead))
   proof_only(look_alike(Caller { name: caller.name, lead: new_lead }, copies.0, copies.1))
+}
+
+// ## Copies
+
+// A copy's lead may try any sale or price in it, so here the finances needn't even be ready on the
+// same days.
+spec fn differ_only_in_secrets(caller: Caller, one: Chain, other: Chain) -> Bool {
+  have_same_shared_facts(one, other) and every name, household in one.plan.households {
+    other.plan.households.get(name) is some(twin)
+      and household.dates == twin.dates
+      and if caller.is_conveyancer_of(one, name) { household == twin }
+  }
+}
+
+fn make_copy(session: Session, edit state: State, name: Name, now: Moment) -> Outcome {
+  answer = session.change(edit state, :copy(name), now) catch refusal { return :refused(refusal) }
+  :replied(answer.reply)
+}
+
+// COPY gets the same reply and makes the same chain, so no later reply about it can differ either.
+pub fn copies_hold_no_secrets(
+  session: Session,
+  edit one: State,
+  edit other: State,
+  name: Name,
+  now: Moment,
+) -> ProofOnly<Bool> fails nothing {
+  proved require session.open is some(handle)
+    and session.open_chain(one) is some(original)
+    and session.open_chain(other) is some(twin)
+    and differ_only_in_secrets(
+      Caller { name: session.conveyancer, lead: handle.key.0 },
+      original,
+      twin,
+    )
+  proved require one.first_version(session.conveyancer) == other.first_version(session.conveyancer)
+  proved require one.has_room_for(session.conveyancer, name)
+  proved require other.has_room_for(session.conveyancer, name)
+  claim result
+
+  key = (session.conveyancer, name)
+  outcomes = (make_copy(session, edit one, name, now), make_copy(session, edit other, name, now))
+  proof_only(outcomes.0 == outcomes.1 and one.chain_at(key) == other.chain_at(key))
 }

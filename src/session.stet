@@ -101,6 +101,13 @@ pub fn Session.change(self, edit state: State, request: Write, now: Moment) -> A
       }
   }
 
+  // Nobody else is in the copy, to watch what's tried in it.
+  claim if succeeds and request is :copy(name) {
+    every other: Text {
+      if other != @conveyancer { state.chain_for(other, (@conveyancer, name)) is none }
+    }
+  }
+
   // It changes no chain that was already there, such as the original.
   claim every key: (Text, Name) {
     if request is :copy(_) and (old state).chain_at(key) is not none {
@@ -145,7 +152,7 @@ spec fn Session.asks_as(self, caller: Caller) -> Bool {
   caller.name == @conveyancer and @open is some(handle) and caller.lead == handle.key.0
 }
 
-spec fn Session.open_chain(self, state: State) -> Chain? {
+pub spec fn Session.open_chain(self, state: State) -> Chain? {
   if @open is some(handle) and state.is_current(@conveyancer, handle) {
     state.chain_at(handle.key)
   } else {
