@@ -1,8 +1,7 @@
 # Notes
 
 ## Open questions
-- **Who acts for the households in a copy of a shared chain?** The ticket doesn't say. Taken to be whoever acted for each in the original, since a caller who acted for them all would see other firms' figures, against rule 11. So those firms are in the copy too, and it can't commit without them.
-- **Should someone who doesn't act for every household be able to `COPY` at all?** Taken to be yes, as the ticket says "whoever has a chain open". But they lead the copy, so they can try any sale or price in it, and work out another firm's client's figures from when its "funds aren't ready". Until now only the original's lead could go that far, in the real chain and before it committed. The other ways are `ERR denied`, or a copy without those figures, which couldn't say what a change would do.
+None.
 
 ## Rules that must always hold
 1. Nobody is committed to buying unless the sale that funds it is committed for the same day.
@@ -19,9 +18,10 @@
 12. Until it's dropped, a household's details are changed only by its conveyancer, and it's committed only on a permission given by the one who then acts for it.
 13. Copying changes nothing in the original, and afterwards no change to either chain affects the other.
 14. No permission or commitment carries over to a copy.
+15. Nothing in a new copy, or said about it, depends on the savings, offer or debts of a household that the caller didn't act for.
 
 ## Other rules
-- A chain's creator is its lead. After `NEW`, it acts for each household until `ASSIGN` hands it to another conveyancer. After `COPY`, each household has the conveyancer that it had in the original, even one that has left `TOKENS`. Whoever acts for a household records its permission. Households don't sign in.
+- A chain's creator is its lead. After `NEW` or `COPY`, it acts for each household until `ASSIGN` hands it to another conveyancer. Whoever acts for a household records its permission. Households don't sign in.
 - `ASSIGN` raises the version and cancels just that household's permission, and handing it back restores nothing. Naming its present conveyancer changes nothing. A dropped household's assignment goes with it.
 - The lead can't take a household back, even from a firm that has left `TOKENS` or was named by mistake. It has to drop the household and its sales, and enter them again.
 - A well-formed command that isn't the caller's to give gets `ERR denied` before any other refusal, even a `DROP SALE` or `DROP HOUSEHOLD` of one that isn't there. A `SALE` whose deposit is over its price isn't well formed. After `ERR denied`, `ASSIGN` is refused for a committed chain, then for the household, and then for the conveyancer.

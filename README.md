@@ -58,13 +58,13 @@ To see what that price cut would do without cancelling anyone's permission, type
 
 `CHECK` says that Ben would be 256.50 short, and elm-road is still ready to commit at version 12.
 
-Whoever has a chain open may copy it, at any stage, and leads the copy. It has the same households and sales, with their savings, offers, debts and dates. It has no moving day and no permissions, and begins at the version that `NEW` would give. From then on it's an ordinary chain, with no tie to the original.
+Whoever has a chain open may copy it, at any stage, and leads the copy. It has the same households, sales and dates, and the savings, offers and debts of the households that you act for. It has no moving day and no permissions, and begins at the version that `NEW` would give. From then on it's an ordinary chain, with no tie to the original.
 
-In a copy of a shared chain, each household keeps its conveyancer, so only that firm is shown its finances or can give its permission. Those firms see the copy in `CHAINS`. But the copy's lead can work those finances out (see Limits).
+Another firm's client comes with savings of 0, and no offer or debts, so enter figures of your own to try a change. You act for every household in the copy, and nobody else sees it unless you `ASSIGN` one.
 
 ## Sharing a chain between firms
 
-Whoever creates a chain with `NEW` is its *lead*, and acts for each household until `ASSIGN` hands it to another conveyancer. Start the server with `TOKENS=pat:…,quin:…`. Pat types the example above as far as `DATES cara …`, and then:
+Whoever creates a chain with `NEW` or `COPY` is its *lead*, and acts for each household until `ASSIGN` hands it to another conveyancer. Start the server with `TOKENS=pat:…,quin:…`. Pat types the example above as far as `DATES cara …`, and then:
 
     ASSIGN ann quin
     EXCHANGE 2027-03-19
@@ -97,7 +97,7 @@ Pat's `COMMIT 15` then prints both contracts, and the statements for Ben and Car
 
 Anyone else in the chain gets `ERR denied`. To those outside it, the chain doesn't exist.
 
-Savings, offers and debts are shown only to the household's conveyancer, though others in the chain can work them out (see Limits). Names, sales, prices, deposits, dates, permissions and who acts for whom are shared. For another's household, `SHOW` and `TRACE` say `private`, `TRACE` follows its deposit as though its savings were ample, and any trouble with its money reads "funds aren't ready". Workable days, and whether the chain commits, rest on everyone's true figures.
+Savings, offers and debts are shown only to the household's conveyancer, though trying prices or days can give some of them away (see Limits). Names, sales, prices, deposits, dates, permissions and who acts for whom are shared. For another's household, `SHOW` and `TRACE` say `private`, `TRACE` follows its deposit as though its savings were ample, and any trouble with its money reads "funds aren't ready". Workable days, and whether the chain commits, rest on everyone's true figures.
 
 ## Commands
 
@@ -133,9 +133,9 @@ A change is on disk before its `OK`. After `ERR down` or a lost reply, the chang
 
 ## Limits
 
-- **A home that's entered in two chains isn't noticed,** so it can be committed in both. Names belong to their chain, and a sale in another chain funds nothing. This applies to copies: a copy and its original can both be committed.
-- **Trying prices or days could reveal a household's margin, or when its offer ends.** Everyone in a chain can ask whether its funds are ready on any day, and some can change the price first.
-- **Anyone in a chain can take that further in a copy.** As its lead they can try any sale and any price, which is enough to work out another firm's client's savings, offer and total debts as they were when it was copied. That cancels nothing in the original, and goes on working after the original is committed or they've left it.
+- **A home that's entered in two chains isn't noticed,** so it can be committed in both. Names belong to their chain, and a sale in another chain funds nothing. This applies to copies: a copy and its original can both be committed, and a copy needs no other firm's permission.
+- **Trying prices or days could reveal a household's margin, or when its offer ends.** Everyone in a chain can ask whether its funds are ready on any day, and some can change the price first. The lead can try any sale too, which is enough to find the figures to the penny, but only in the shared chain, where the others see each change, and not once it's committed.
+- **A copy that an earlier build saved may still hold other firms' clients' figures,** and have those firms in it. Its lead can work the figures out as any lead can, even after the original is committed.
 - **The lead can drop a household and enter it again,** with its sales. The lead then acts for it, but has none of its old entries or its permission. Its former firm isn't told.
 - **There's no quota in bytes.** A conveyancer may lead 1,000 chains, copies included, and the largest takes about 2.5 MB, so one conveyancer can take about 2.5 GB of memory. Once memory is short, anyone's change that adds data may get `ERR down`.
 
@@ -161,8 +161,10 @@ The proofs cover what a command does once it has been read, if it runs to its en
 - A refused command changes no chain. A valid one may still get `ERR down` if it can't be saved.
 
 **Copies** (src/chain.stet, src/session.stet)
-- `COPY` is accepted exactly when a chain is open, the caller leads none of that name, and they lead fewer than 1,000. It opens a chain that they lead, with the same households and sales in the same order, and the same conveyancer for each household, at the version where a new chain would begin.
-- A copy begins with no moving day, permission or commitment.
+- `COPY` is accepted exactly when a chain is open, the caller leads none of that name, and they lead fewer than 1,000. It opens a chain that they lead, with the same households and sales in the same order, at the version where a new chain would begin.
+- The caller's own clients are copied whole. Each other household has its dates, savings of 0, and no offer or debts.
+- `COPY` makes the same chain, and gives the same reply, whatever the finances of other firms' clients are (src/confidentiality.stet).
+- A copy begins with no moving day, permission or commitment, and with nobody in it but its lead.
 - Copying changes no chain that was already there. A later change to either touches only that one, as with any two chains.
 
 **Links** (src/plan.stet)
@@ -185,8 +187,8 @@ Before `STATEMENT`, `TRACE` or `COMMIT` works out the figures that it prints, th
 **Sharing a chain** (src/access.stet, src/commands.stet, src/confidentiality.stet)
 - A change to the open chain that isn't the caller's to give, by the table above, gets `ERR denied` before any other refusal. Only the lead can discard a chain. Which `ERR` a refused `STATEMENT` or `DISCARD` gets is only tested.
 - Until it's dropped, a household's details are changed, and it's handed on, only by its conveyancer. Its permission comes only from that conveyancer, and ends if it changes hands. The lead can get round this by dropping it and entering it again (see Limits).
-- No single reply about the open chain tells you anything of the savings, offer or debts of a household that you don't act for, beyond the days on which its funds are ready and that its entries changed. The same goes for a copy, whoever makes it. This leaves out the replies to `CHAINS`, `OPEN`, `COPY` and `DISCARD`, which print no figures.
-- **That doesn't keep those figures secret.** Anyone in the chain can work them out to the penny from a series of replies, by trying prices in a copy (see Limits).
+- No single reply about the open chain tells you anything of the savings, offer or debts of a household that you don't act for, beyond the days on which its funds are ready and that its entries changed. This leaves out the replies to `CHAINS`, `OPEN`, `COPY` and `DISCARD`, which print no figures.
+- **That doesn't keep those figures secret.** A series of replies, with changes to the chain's prices or sales in between, can give them away (see Limits).
 
 **Keeping conveyancers apart** (src/privacy.stet, src/session.stet, src/talk.stet)
 - Each request is answered as the conveyancer whose token signed in. A connection reaches the saved chains only through two functions, `look_up` and `save`. That they do nothing but run the request is only tested.

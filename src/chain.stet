@@ -90,32 +90,21 @@ pub fn has_terms(plan: Plan, name: Name, terms: Position) -> Bool {
 
 pub fn Chain.conveyancer_for(self, name: Name, lead: Text) -> Text { @assigned.get(name) else lead }
 
-// A draft of the same plan, for `new_lead` to lead. Each household keeps its conveyancer, or
-// copying a chain would be a way to read the finances of other firms' clients.
-pub fn Chain.redraft(self, version: Int, lead: Text, new_lead: Text) -> Chain {
-  claim result.version == version and result.is_draft_of(new_lead, self, lead)
+// A draft of the same plan, whose lead acts for everyone. A lead can work out any figure in a chain
+// by trying sales and prices, so it has none of the finances of the `private` households.
+pub fn Chain.redraft(self, version: Int, private: [Name]) -> Chain {
+  claim result.version == version and result.is_fresh()
 
-  // This is how a proof compares two calls (privacy.stet and confidentiality.stet).
-  claim identical(result.assigned, Map.of_pairs(@assignments_under(lead, new_lead)))
-
-  Chain { plan: @plan, version, assigned: Map.of_pairs(@assignments_under(lead, new_lead)) }
+  Chain { plan: @plan.without_finances(private), version }
 }
 
-// The households that `new_lead` doesn't act for, each with its conveyancer.
-pub fn Chain.assignments_under(self, lead: Text, new_lead: Text) -> List<(Name, Text)> {
-  @plan.households.keys()
-    .filter(name => @conveyancer_for(name, lead) != new_lead)
-    .map(name => (name, @conveyancer_for(name, lead)))
-}
-
-pub spec fn Chain.is_draft_of(self, lead: Text, original: Chain, original_lead: Text) -> Bool {
-  carries_nothing_over =
-    @day is none and @committed_at is none and @permissions.is_empty() and @cancelled.is_empty()
-  keeps_conveyancers = every name, _ in @plan.households {
-    (@assigned.get(name) else lead) == (original.assigned.get(name) else original_lead)
-  }
-
-  identical(@plan, original.plan) and carries_nothing_over and keeps_conveyancers
+// It has no moving day, commitment or trace of a permission, and nobody's in it but its lead.
+pub spec fn Chain.is_fresh(self) -> Bool {
+  @day is none
+    and @committed_at is none
+    and @permissions.is_empty()
+    and @cancelled.is_empty()
+    and @assigned.is_empty()
 }
 
 // ## Changing the terms

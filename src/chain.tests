@@ -189,7 +189,7 @@ test "a committed chain refuses every change" {
 test "a copy has no trace of a permission, whether it was live, expired or cancelled" {
   var original = permitted()
   enter(edit original, ["PERMIT dev 17 1h", "HOUSEHOLD ann 26,000"])
-  var chain = original.redraft(0, "pat", "pat")
+  var chain = original.redraft(0, [])
   enter(edit chain, ["EXCHANGE 2027-03-19"])
   expect ask(edit chain, "STATUS", 1h).count("): no permission\n") == everyone.size
 }

@@ -141,25 +141,6 @@ pub fn commands_keep_confidence(
   outcomes.0 == outcomes.1
 }
 
-// Copies of two such chains look alike too, to whoever makes them or acts in them. So the proofs
-// above go for requests about a copy, with the same households' finances hidden.
-pub fn copies_keep_confidence(
-  caller: Caller,
-  one: Chain,
-  other: Chain,
-  version: Int,
-  new_lead: Text,
-) -> ProofOnly<Bool> fails nothing {
-  proved require look_alike(caller, one, other)
-  claim result
-
-  _assignments =
-    (one.assignments_under(caller.lead, new_lead), other.assignments_under(caller.lead, new_lead))
-  copies =
-    (one.redraft(version, caller.lead, new_lead), other.redraft(version, caller.lead, new_lead))
-  proof_only(look_alike(Caller { name: caller.name, lead: new_lead }, copies.0, copies.1))
-}
-
 // ## Copies
 
 // A copy's lead may try any sale or price in it, so here the finances needn't even be ready on the
@@ -200,5 +181,19 @@ pub fn copies_hold_no_secrets(
 
   key = (session.conveyancer, name)
   outcomes = (make_copy(session, edit one, name, now), make_copy(session, edit other, name, now))
+  prove outcomes.0 == outcomes.1
+  proof if one.chain_at(key) is some(draft) and other.chain_at(key) is some(twin) {
+    prove every household: Name {
+      draft.plan.households.has(household) == twin.plan.households.has(household)
+    }
+
+    prove every household: Name {
+      draft.plan.households.get(household) == twin.plan.households.get(household)
+    }
+
+    prove draft.plan == twin.plan
+    prove draft == twin
+  }
+
   proof_only(outcomes.0 == outcomes.1 and one.chain_at(key) == other.chain_at(key))
 }

@@ -1041,34 +1041,21 @@ test "COPY's name is read first, then it needs an open chain, and then a free na
   })
 }
 
-test "in a copy of a shared chain, each firm sees and acts for just its own clients" {
-  (firm, assignments) = each(
-    ("pat", "  ASSIGN ann quin\n  ASSIGN cara ros\n"),
-    ("quin", "  ASSIGN ben pat\n  ASSIGN cara ros\n"),
-  )
+test "a copy of a shared chain has what its maker could see, and is theirs alone" {
+  firm = each("pat", "quin", "ros")
   with_server(() => {
     share_example(["ASSIGN ann quin", "ASSIGN cara ros"])
-    for desk in ["quin", "ros"] { send_all(desk, ["OPEN pat/elm-road"]) }
+    send_all(firm, ["OPEN pat/elm-road"])
+    seen = send(firm, "SHOW").replace("  ASSIGN ann quin\n  ASSIGN cara ros\n", "")
     expect send(firm, "COPY what-if") == "OK opened what-if"
-
-    for (desk, client) in [("pat", "ben"), ("quin", "ann"), ("ros", "cara")] {
-      send_all(desk, ["OPEN pat/elm-road"])
-      shown = send(desk, "SHOW").replace("  ASSIGN ann quin\n  ASSIGN cara ros\n", assignments)
-      traced = send(desk, "TRACE 2027-03-19")
-      send_all(desk, ["OPEN {firm}/what-if", "STATEMENT {client} 2027-03-19"])
-      expect send(desk, "SHOW") == shown
-      expect send(desk, "TRACE 2027-03-19") == traced
-      for other in ["ann", "ben", "cara"].filter(name => name != client) {
-        expect_refused(desk, "denied", [
-          "STATEMENT {other} 2027-03-19",
-          "ASSIGN {other} {desk}",
-          "HOUSEHOLD {other} 1",
-          "PERMIT {other} 0 2h",
-        ])
-      }
+    expect send(firm, "SHOW") == seen.replace(" private\n", " 0.00\n")
+    for name in ["ann", "ben", "cara"] {
+      send_all(firm, ["STATEMENT {name} 2027-03-19", "HOUSEHOLD {name} 1"])
     }
 
-    expect_refused("sam", "missing", ["OPEN {firm}/what-if"])
+    for other in ["pat", "quin", "ros", "sam"].filter(name => name != firm) {
+      expect_refused(other, "missing", ["OPEN {firm}/what-if"])
+    }
   })
 }
 
@@ -1084,8 +1071,9 @@ test "a firm that has ceased to act in a chain can't copy it" {
 test "a copy's lead can't commit it on the permissions that other firms gave in the original" {
   with_server(() => {
     get_shared_chain_ready()
-    send_all("quin", ["COPY what-if", "EXCHANGE 2027-03-19", "PERMIT ann 1 2h"])
-    expect send("quin", "COMMIT 1").ends_with("\nERR held: held up by ben, cara")
+    send_all("quin", ["COPY what-if", "HOUSEHOLD ben 100,000"])
+    send_all("quin", ["EXCHANGE 2027-03-19", "PERMIT ann 2 2h"])
+    expect send("quin", "COMMIT 2").ends_with("\nERR held: held up by ben, cara")
     expect send("pat", "STATUS").ends_with("ready to commit")
   })
 }
@@ -1127,20 +1115,19 @@ test "of two copies that race for one name, just one is made, and the other's en
   })
 }
 
-test "a copy that races with a handover has the household with the firm that had it then" {
+test "a copy that races with a handover has a household's finances only if its maker had them" {
+  successor = each("ros", "pat")
   with_server(() => {
     get_shared_chain_ready()
     simulate(only: [], () => {
-      _ = tasks.all(() => send("pat", "COPY what-if"), () => send("quin", "ASSIGN ann ros"))
+      _ = tasks.all(() => send("pat", "COPY what-if"), () => send("quin", "ASSIGN ann {successor}"))
     })
 
     shown = send("pat", "SHOW")
-    expect shown.starts_with("  HOUSEHOLD ann private\n")
-    for firm in ["quin", "ros"] {
-      expect is_ok(send(firm, "OPEN pat/what-if")) == shown.contains("  ASSIGN ann {firm}\n")
-    }
-
-    expect shown.count("ASSIGN ") == 1 and send("pat", "STATUS") == "OK drafting"
+    expect shown.starts_with("  HOUSEHOLD ann 0.00\n  DATES ann ")
+      or (successor == "pat" and shown.starts_with("  HOUSEHOLD ann 25,000.00\n  OFFER ann "))
+    for firm in ["quin", "ros"] { expect_refused(firm, "missing", ["OPEN pat/what-if"]) }
+    expect not shown.contains("ASSIGN ") and send("pat", "STATUS") == "OK drafting"
   })
 }
 

@@ -74,7 +74,7 @@ pub fn Plan.drop_household(edit self, name: Name) {
   @households.retain((other, _) => other != name)
 }
 
-// The plan without these households' savings, offers and debts.
+// The plan as it's shown to someone who may not see these households' savings, offers and debts.
 pub fn Plan.concealed(self, private: [Name]) -> Plan {
   // This is how a proof compares two calls (confidentiality.stet).
   claim identical(result.households, Map.of_pairs(@concealed_households(private)))
@@ -87,6 +87,16 @@ pub fn Plan.concealed_households(self, private: [Name]) -> List<(Name, Household
   @households.map((name, household) => {
     (name, if private.has(name) { household.concealed() } else { household })
   })
+}
+
+// The plan with no savings, offer or debts for these households.
+pub fn Plan.without_finances(self, private: [Name]) -> Plan {
+  var households = @households
+  for name, edit household in households {
+    if private.has(name) { household = Household { savings: 0, dates: household.dates } }
+  }
+
+  Plan { households, sales: @sales }
 }
 
 pub fn Plan.check_has(self, name: Name) { _ = @household(name) }

@@ -2,6 +2,7 @@
 import ./access { Caller }
 import ./chain { Chain }
 import ./commands
+import ./household { Household }
 import ./protocol { Address, Read, Write }
 import ./queries
 import ./refusal { Refusal }
@@ -96,7 +97,8 @@ pub fn Session.change(self, edit state: State, request: Write, now: Moment) -> A
       and if succeeds {
         result.session.has_open(key, state)
           and state.chain_at(key) is some(chain)
-          and chain.is_draft_of(@conveyancer, original, handle.key.0)
+          and chain.is_fresh()
+          and holds_what_is_seen(chain, original, Caller { name: @conveyancer, lead: handle.key.0 })
           and chain.version == (old state).first_version(@conveyancer)
       }
   }
@@ -146,6 +148,20 @@ pub fn Session.change(self, edit state: State, request: Write, now: Moment) -> A
       }))
     }
   }
+}
+
+// The caller's own clients come whole, and the others with just their dates.
+spec fn holds_what_is_seen(draft: Chain, original: Chain, caller: Caller) -> Bool {
+  draft.plan.sales == original.plan.sales
+    and draft.plan.households.keys() == original.plan.households.keys()
+    and every name, household in original.plan.households {
+      draft.plan.households.get(name)
+        == if caller.is_conveyancer_of(original, name) {
+          household
+        } else {
+          Household { savings: 0, offer: none, debts: [], dates: household.dates }
+        }
+    }
 }
 
 spec fn Session.asks_as(self, caller: Caller) -> Bool {

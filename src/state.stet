@@ -78,7 +78,8 @@ pub fn State.create(edit self, conveyancer: Str, name: Name) -> Handle {
 
 pub fn State.duplicate(edit self, conveyancer: Str, original: Handle, name: Name) -> Handle {
   chain = @chain(conveyancer, original)
-  @add(conveyancer, name, chain.redraft(@first_version(conveyancer), original.key.0, conveyancer))
+  private = Caller { name: conveyancer, lead: original.key.0 }.private_households(chain)
+  @add(conveyancer, name, chain.redraft(@first_version(conveyancer), private))
 }
 
 fn State.add(edit self, conveyancer: Str, name: Name, take chain: Chain) -> Handle {

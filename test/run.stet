@@ -85,7 +85,10 @@ fn share_among_firms(port: net.Port, lead: net.Conn) {
 
   guest = sign_in(port, firm(0))
   for request in ["OPEN pat/shared", "COPY what-if"] { _ = ask(guest, request) }
-  if ask(guest, "SHOW").count(" private\n") != households - 1 { panic("wrong entries in a copy") }
+  copied = ask(guest, "SHOW")
+  if copied.count(" 0.00\n") != households - 1 or copied.count("  DEBT ") != debts_each {
+    panic("wrong entries in a copy")
+  }
 
   answer = ask(lead, "COMMIT {version}")
   if answer.count("contract: ") != households - 1 { panic("a contract is missing") }
