@@ -146,6 +146,21 @@ test "at every stage, a command is denied to just those who may not give it" {
   }
 }
 
+test "REVOKE is refused as PERMIT is: for who is asking, then the stage, and then the household" {
+  (stage, name, code) = each(
+    (Stage.drafting, "ben", "denied"),
+    (Stage.drafting, "ann", "stage"),
+    (Stage.drafting, "zed", "stage"),
+    (Stage.exchanging, "zed", "missing"),
+    (Stage.committed, "ben", "denied"),
+    (Stage.committed, "zed", "stage"),
+  )
+  var chain = handed_out(stage)
+  answer = ask_as(edit chain, "quin", "REVOKE {name}")
+  expect answer.starts_with("ERR {code}: ")
+  expect answer == ask_as(edit chain, "quin", "PERMIT {name} {chain.version} 2h")
+}
+
 test "a malformed command, or one for a household or a sale that isn't there, isn't denied" {
   var chain = handed_out(:exchanging)
   for (line, code) in [

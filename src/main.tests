@@ -1202,3 +1202,42 @@ test "the lead tries a price with figures of its own for another's client, and i
     expect left_over(send("pat", "COMMIT 13")) == ["4,743.50", "300,000.00"]
   })
 }
+
+// ## Withdrawing a permission
+
+test "a COMMIT that's pasted behind a refused REVOKE binds nobody" {
+  (line, code) = each(("REVOKE anne", "missing"), ("REVOKE", "usage"), ("REVOKE a_n", "bad"))
+  with_server(() => {
+    enter_example("desk")
+    expect_refused("desk", code, [line])
+    expect send("desk", "COMMIT 12") == no_chain_is_open
+    send_all("desk", ["OPEN elm-road"])
+    expect send("desk", "STATUS").ends_with(example_is_ready)
+  })
+}
+
+test "a REVOKE that lands in a copy can't be taken for a withdrawal from the original" {
+  with_server(() => {
+    enter_example("desk")
+    send_all("desk", ["COPY what-if"])
+    expect_refused("desk", "stage", ["REVOKE ann"])
+    expect send("desk", "SHOW") == no_chain_is_open
+    send_all("desk", ["OPEN what-if", "EXCHANGE 2027-03-19"])
+    expect send("desk", "REVOKE ann").ends_with(", ann: no permission in what-if")
+    send_all("desk", ["OPEN elm-road"])
+    expect send("desk", "REVOKE ann").ends_with(", ann: no permission in elm-road")
+  })
+}
+
+test "a refused REVOKE closes the chain on just its own connection" {
+  with_server(() => {
+    get_shared_chain_ready()
+    expect_refused("quin", "denied", ["REVOKE ben"])
+    expect send("quin", "STATUS") == no_chain_is_open
+    expect send("pat", "STATUS")
+      .ends_with("\nOK version 13, exchanging for Fri 2027-03-19, ready to commit")
+    send_all("pat", ["COMMIT 13"])
+    expect_refused("pat", "stage", ["REVOKE ben"])
+    expect send("pat", "STATUS") == no_chain_is_open
+  })
+}
