@@ -236,8 +236,9 @@ pub spec fn Chain.may_permit(self, name: Name, version: Int, expires: Moment, no
 }
 
 pub fn Chain.revoke(edit self, name: Name) {
-  // A household can always withdraw until the chain is committed, and withdraws only itself.
-  claim succeeds == (old @committed_at is none and (old @plan).households.has(name))
+  // A household can always withdraw during exchange, and withdraws only itself.
+  claim succeeds
+    == (old @day is not none and old @committed_at is none and (old @plan).households.has(name))
   claim if succeeds { not @permissions.has(name) }
   claim every other: Name {
     if other != name { @permissions.get(other) == (old @permissions).get(other) }

@@ -41,7 +41,7 @@ pub spec fn is_valid(caller: Caller, command: Command, chain: Chain, now: Moment
     :assign(name, conveyancer) => chain.plan.households.has(name) and conveyancer is not none
     :exchange(day) => holdups.is_workable(chain.plan, day, calendar.wall_clock(now))
     :permit(name, version, limit) => chain.may_permit(name, version, expiry(limit, now), now)
-    :revoke(name) => chain.plan.households.has(name)
+    :revoke(name) => chain.day is not none and chain.plan.households.has(name)
     :commit(version) => version == chain.version and chain.is_ready(now)
   }
 }

@@ -379,6 +379,8 @@ table Typed     | line: Str        | effect: Effect {
   new_taken     | "NEW oak"        | :closes
   copy_taken    | "copy oak"       | :closes
   copy_unnamed  | "COPY"           | :closes
+  revoke_early  | "revoke ann"     | :closes
+  revoke_nobody | "REVOKE"         | :closes
   misspelled    | "OPNE oak"       | :closes
   run_together  | "OPENoak"        | :closes
   not_a_word    | "é"              | :closes

@@ -6,32 +6,32 @@ import ./names { Name }
 import ./plan { Sale }
 import ./refusal { Refusal }
 
-table Verb  | arguments: Str                            | purpose: Str {
-  new       | "chain"                                   | "start a chain, and open it"
-  open      | "chain"                                   | "work on a chain, or another's as lead/chain"
-  copy      | "chain"                                   | "copy the open chain, and open the copy"
-  chains    | ""                                        | "list those that you lead or act in"
-  discard   | "chain"                                   | "delete a chain that you lead"
-  household | "household savings"                       | "add one, or change its savings"
-  sale      | "property seller buyer price deposit"     | "link two households"
-  price     | "property price [deposit]"                | "change a sale's figures"
-  offer     | "household lender amount expires"         | "set a mortgage offer"
-  debt      | "household creditor amount [daily as-of]" | "set a sum to pay on moving day"
-  dates     | "household day|first..last ..."           | "set when a household can move"
-  drop      | "HOUSEHOLD|SALE|OFFER|DEBT name [creditor]" | "remove an entry"
-  assign    | "household conveyancer"                   | "hand a household to another firm"
-  show      | ""                                        | "list all that has been entered"
-  days      | "[from]"                                  | "find workable moving days"
-  check     | "day"                                     | "say what holds up a day"
-  trace     | "[day]"                                   | "follow the money up the chain"
-  statement | "household [day]"                         | "show money in and out"
-  exchange  | "day"                                     | "begin to collect permissions"
-  permit    | "household version time-limit"            | "record a permission to commit"
-  revoke    | "household"                               | "withdraw a permission"
-  status    | ""                                        | "say who the chain is waiting for"
-  commit    | "version"                                 | "exchange every contract at once"
-  help      | ""                                        | "list the commands"
-  quit      | ""                                        | "hang up"
+pub table Verb | arguments: Str                            | purpose: Str {
+  new          | "chain"                                   | "start a chain, and open it"
+  open         | "chain"                                   | "work on a chain, or another's as lead/chain"
+  copy         | "chain"                                   | "copy the open chain, and open the copy"
+  chains       | ""                                        | "list those that you lead or act in"
+  discard      | "chain"                                   | "delete a chain that you lead"
+  household    | "household savings"                       | "add one, or change its savings"
+  sale         | "property seller buyer price deposit"     | "link two households"
+  price        | "property price [deposit]"                | "change a sale's figures"
+  offer        | "household lender amount expires"         | "set a mortgage offer"
+  debt         | "household creditor amount [daily as-of]" | "set a sum to pay on moving day"
+  dates        | "household day|first..last ..."           | "set when a household can move"
+  drop         | "HOUSEHOLD|SALE|OFFER|DEBT name [creditor]" | "remove an entry"
+  assign       | "household conveyancer"                   | "hand a household to another firm"
+  show         | ""                                        | "list all that has been entered"
+  days         | "[from]"                                  | "find workable moving days"
+  check        | "day"                                     | "say what holds up a day"
+  trace        | "[day]"                                   | "follow the money up the chain"
+  statement    | "household [day]"                         | "show money in and out"
+  exchange     | "day"                                     | "begin to collect permissions"
+  permit       | "household version time-limit"            | "record a permission to commit"
+  revoke       | "household"                               | "withdraw a permission"
+  status       | ""                                        | "say who the chain is waiting for"
+  commit       | "version"                                 | "exchange every contract at once"
+  help         | ""                                        | "list the commands"
+  quit         | ""                                        | "hang up"
 }
 
 pub type Request = read(Read) | write(Write) | help | quit
@@ -81,7 +81,7 @@ pub fn parse_login(line: [u8]) -> Text? {
 
 pub fn chooses_chain(line: Str) -> Bool { verb_of(line) is some(:new | :open | :copy) }
 
-fn verb_of(line: Str) -> Verb? { Verb.from_name((try line.words().first()).lower_ascii()) }
+pub fn verb_of(line: Str) -> Verb? { Verb.from_name((try line.words().first()).lower_ascii()) }
 
 // `conveyancers` has the names in TOKENS.
 pub fn parse(line: Str, conveyancers: [Text]) -> Request {

@@ -70,8 +70,9 @@ fn Conversation.respond(edit self, line: Str) -> Text {
     if refusal.code == :unknown { @session.open is none }
   }
 
-  // So does a NEW, an OPEN or a COPY that's refused, unless the connection ends.
-  claim if protocol.chooses_chain(line) and @session.open is not none {
+  // So does a NEW, an OPEN, a COPY or a REVOKE that's refused, unless the connection ends.
+  claim if protocol.verb_of(line) is some(:new | :open | :copy | :revoke)
+      and @session.open is not none {
     @has_ended or Conversation.run returned _
   }
 
