@@ -12,7 +12,7 @@ None.
 6. Once a chain is committed, nothing in it changes.
 7. A conveyancer who neither leads a chain nor acts in it can't see or change it.
 8. A chain is committed only at the version that its `COMMIT` quotes.
-9. After an unknown command, nothing is entered in a chain or committed on that connection until `NEW` or `OPEN` succeeds.
+9. After an unknown command or a refused `REVOKE`, nothing is entered in a chain or committed on that connection until `NEW` or `OPEN` succeeds.
 10. No chain becomes committed at or after 17:00 London time on its moving day.
 11. No reply depends on the savings, offer or debts of a household that the caller doesn't act for, beyond whether its funds are ready on a day and that its entries changed.
 12. Until it's dropped, a household's details are changed only by its conveyancer, and it's committed only on a permission given by the one who then acts for it.
@@ -50,7 +50,7 @@ None.
 - The last permission doesn't commit the chain. Only `COMMIT` does.
 - A well-formed `COMMIT` gets `ERR stage` if the chain is committed or isn't in exchange mode, or else `ERR stale`, naming the latest version, if it quotes any other. Only then are holdups considered.
 - With no workable day, the closest is the one that most households can make, then the one with the fewest holdups that the caller sees, and then the earliest.
-- A refused `REVOKE` leaves the chain open, so it doesn't stop a `COMMIT` that's pasted behind it.
+- A well-formed `REVOKE` is refused as `PERMIT` is: `ERR denied`, then `ERR stage` if the chain is committed or drafting, and then `ERR missing` for the household.
 - `ERR unknown` names the chain that it closed, if one was open, as `lead/chain` if it's another's. A second `LOGIN` is an unknown command, and a blank line isn't.
 - The connection closes after a failed sign-in, `ERR down`, a line of over 4,096 bytes, or an hour's silence (a minute's, before sign-in). Any byte breaks the silence.
 - Commands and names may be typed in either case. A name is 1 to 64 of a-z, 0-9 and `-`.

@@ -121,13 +121,13 @@ Savings, offers and debts are shown only to the household's conveyancer, though 
 | `STATEMENT household [day]` | Show its money in and out. This and `TRACE` add a `WARNING` if it can't pay its deposit, or its offer will have expired or is for more than the price. |
 | `EXCHANGE day` | Begin exchange mode for a workable day, or change the day. |
 | `PERMIT household version time-limit` | Record its permission, for a time (`2h`) or until one (`2027-03-01T17:00:00Z`). `version` is on the statement that it agreed to, and has to be the chain's latest. |
-| `REVOKE household` | Withdraw its permission. |
+| `REVOKE household` | Withdraw its permission, during exchange. The reply names the chain, as in `OK version 14, ann: no permission in pat/elm-road`. |
 | `STATUS` | Say who the chain is waiting for. |
 | `COMMIT version` | Commit every sale, or none. This can't be undone. `version` is the one that you mean to commit, and has to be the chain's latest. |
 
 From 17:00 London time, by the server's clock, it's too late to send money today. Today is then no longer workable, and `DAYS` begins no earlier than tomorrow.
 
-A reply is any number of indented lines, and then `OK …` or `ERR code: …` (src/refusal.stet lists the codes). After `ERR unknown`, or a refused `NEW`, `OPEN` or `COPY`, no chain is open on that connection, so the lines pasted behind it can't land in the wrong one. Other refusals leave the chain open, and don't stop the lines that follow.
+A reply is any number of indented lines, and then `OK …` or `ERR code: …` (src/refusal.stet lists the codes). After `ERR unknown`, or a refused `NEW`, `OPEN`, `COPY` or `REVOKE`, no chain is open on that connection, so the lines pasted behind it can't land in the wrong one, or commit a household that meant to withdraw. Other refusals leave the chain open, and don't stop the lines that follow.
 
 A change is on disk before its `OK`. After `ERR down` or a lost reply, the change may still be on its way there, so `STATUS` and `SHOW` may not have it yet. Connect again and repeat the command. A second `COMMIT` says if the chain is already committed, whatever version it quotes.
 
@@ -153,11 +153,11 @@ The proofs cover what a command does once it has been read, if it runs to its en
 - A committed chain never changes, and can't be discarded until moving day is over. That's also checked on every save.
 
 **Valid commands are accepted** (src/commands.stet, src/amendments.stet, src/session.stet, src/talk.stet), from whoever may give them
-- Until a chain is committed, `EXCHANGE` is accepted for any workable day, and `REVOKE` for any of its households. After `EXCHANGE`, so is a `PERMIT` for the latest version that expires after now, and by the end of moving day. Any others are refused.
+- Until a chain is committed, `EXCHANGE` is accepted for any workable day. After `EXCHANGE`, so is a `REVOKE` for any of its households, and a `PERMIT` for the latest version that expires after now, and by the end of moving day. Any others are refused.
 - A change to a household or a sale is accepted exactly when it fits the chain and the limits, and changes just the entry that it names.
 - `ASSIGN` is accepted for any household of an uncommitted chain and any known conveyancer, and hands over just that household. Looking the name up in `TOKENS` is only tested.
 - `NEW`, `OPEN` and `DISCARD` act on the chain that they name, and a new chain is empty. `COPY` adds the one that it names. Any other change is made to the chain that's open. No other chain is touched. That a valid `NEW` or `DISCARD` is always accepted is only tested.
-- After `ERR unknown`, or a refused `NEW`, `OPEN` or `COPY`, the connection has no chain open, or has ended. With none open, nothing is entered in a chain or committed, and only a `NEW` or an `OPEN` that succeeds opens one.
+- After `ERR unknown`, or a refused `NEW`, `OPEN`, `COPY` or `REVOKE`, the connection has no chain open, or has ended. With none open, nothing is entered in a chain or committed, and only a `NEW` or an `OPEN` that succeeds opens one.
 - A refused command changes no chain. A valid one may still get `ERR down` if it can't be saved.
 
 **Copies** (src/chain.stet, src/session.stet)

@@ -245,6 +245,7 @@ pub fn Chain.revoke(edit self, name: Name) {
   }
 
   @check_not_committed()
+  _ = @moving_day()  // A draft has nothing to withdraw, so it's probably the wrong chain.
   @plan.check_has(name)
   _ = @permissions.swap_remove(name)
 }

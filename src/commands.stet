@@ -12,7 +12,8 @@ import ./reply
 import ./view { View }
 import ./wording
 
-pub fn run(edit chain: Chain, caller: Caller, command: Command, now: Moment) -> Text {
+// `label` is what the caller calls the chain.
+pub fn run(edit chain: Chain, label: Str, caller: Caller, command: Command, now: Moment) -> Text {
   // A command is accepted exactly when it's valid. Then it's carried out, and otherwise nothing is.
   claim succeeds == is_valid(caller, command, old chain, now)
   claim if succeeds {
@@ -28,7 +29,7 @@ pub fn run(edit chain: Chain, caller: Caller, command: Command, now: Moment) -> 
   claim if not caller.may_give(old chain, command) { fails Refusal { code: :denied, .. } }
 
   caller.check_command(chain, command)
-  carry_out(edit chain, caller, command, now) catch HeldUp(held) {
+  carry_out(edit chain, label, caller, command, now) catch HeldUp(held) {
     view = View(chain.plan, caller.private_households(chain))
     details = wording.holdup_lines(view, held.holdups)
     fail Refusal { code: :held, message: wording.held_up_by(held.holdups), details }
@@ -129,7 +130,7 @@ spec fn expiry(limit: TimeLimit, now: Moment) -> Moment {
   }
 }
 
-fn carry_out(edit chain: Chain, caller: Caller, command: Command, now: Moment) -> Text {
+fn carry_out(edit chain: Chain, label: Str, caller: Caller, command: Command, now: Moment) -> Text {
   had_permission = chain.permissions.keys()
   match command {
     :amend(amendment) => {
@@ -155,7 +156,7 @@ fn carry_out(edit chain: Chain, caller: Caller, command: Command, now: Moment) -
     }
     :revoke(name) => {
       chain.revoke(name)
-      reply.ok("{name}: no permission")
+      reply.ok("version {chain.version}, {name}: no permission in {label}")
     }
     :commit(version) => {
       view = View(chain.plan, caller.private_households(chain))

@@ -96,8 +96,8 @@ pub fn queries_keep_confidence(
   outcomes.0 == outcomes.1
 }
 
-fn tell(edit chain: Chain, caller: Caller, command: Command, now: Moment) -> Outcome {
-  :replied(commands.run(edit chain, caller, command, now) catch refusal {
+fn tell(edit chain: Chain, label: Str, caller: Caller, command: Command, now: Moment) -> Outcome {
+  :replied(commands.run(edit chain, label, caller, command, now) catch refusal {
     return :refused(refusal)
   })
 }
@@ -106,6 +106,7 @@ pub fn commands_keep_confidence(
   caller: Caller,
   edit one: Chain,
   edit other: Chain,
+  label: Str,
   command: Command,
   now: Moment,
 ) -> Bool fails nothing {
@@ -121,14 +122,15 @@ pub fn commands_keep_confidence(
   private = view_both(caller, one, other)
   match command {
     :amend(amendment) if is_allowed(caller, one, command) =>
-      return amend_both(caller, edit one, edit other, amendment, now)
+      return amend_both(caller, edit one, edit other, label, amendment, now)
     :exchange(day) => check_both(one.plan, other.plan, private, day, calendar.wall_clock(now))
     :commit(_) => hold_up_both(one, other, private, now)
     else => {}
   }
 
   had_permission = one.permissions.keys()
-  outcomes = (tell(edit one, caller, command, now), tell(edit other, caller, command, now))
+  outcomes =
+    (tell(edit one, label, caller, command, now), tell(edit other, label, caller, command, now))
   prove (outcomes.0 is :replied(_)) == (outcomes.1 is :replied(_)) by { cases command }
   prove if outcomes.0 is :refused(_) { outcomes.0 == outcomes.1 } by { cases command }
   prove one.version == other.version by { cases command }

@@ -545,7 +545,7 @@ fn OwnServers.respond(edit self, desk: Desk, line: Str) -> Text {
   }
 
   asker = copy current
-  if protocol.chooses_chain(line) { current.close_chain() }
+  if line.words().first() is some("NEW" | "OPEN" | "COPY" | "REVOKE") { current.close_chain() }
   answer = match protocol.parse(line, [desk.conveyancer]) {
     :read(request) => asker.look_up(own, request, Clock.now())
     :write(request) => asker.change(edit own, request, Clock.now())
@@ -801,7 +801,8 @@ fn permit_and_cut_the_price() {
     send_all(firm, ["PERMIT {name} 16 2h"])
   }
 
-  expect_refused("ros", "denied", ["REVOKE ann", "COMMIT 16"])
+  expect_refused("ros", "denied", ["COMMIT 16", "REVOKE ann"])
+  send_all("ros", ["OPEN pat/elm-road"])
   expect send("quin", "PRICE flat 195,000") == "  permissions cancelled: ann, ben\nOK version 17"
   expect send("pat", "STATUS").contains("ben (selling flat, buying terrace): 256.50 short in all\n")
   expect send("quin", "STATUS").contains("ben (selling flat, buying terrace): funds aren't ready\n")

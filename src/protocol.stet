@@ -79,7 +79,10 @@ pub fn parse_login(line: [u8]) -> Text? {
   if verb.equals_no_case_ascii("login") { token } else { none }
 }
 
-pub fn chooses_chain(line: Str) -> Bool { verb_of(line) is some(:new | :open | :copy) }
+// The lines behind one of these were meant for another chain, or count on a withdrawal.
+pub fn closes_chain_if_refused(line: Str) -> Bool {
+  verb_of(line) is some(:new | :open | :copy | :revoke)
+}
 
 pub fn verb_of(line: Str) -> Verb? { Verb.from_name((try line.words().first()).lower_ascii()) }
 

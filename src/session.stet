@@ -71,7 +71,7 @@ pub fn Session.change(self, edit state: State, request: Write, now: Moment) -> A
   }
 
   // It's carried out as this conveyancer, with the chain's real lead.
-  claim before commands.run(_, caller, _, _) { @asks_as(caller) }
+  claim before commands.run(_, _, caller, _, _) { @asks_as(caller) }
 
   // With no chain open, COPY and every command are refused. Only NEW and COPY change which is open.
   claim if request is :command(_) | :copy(_) and @open_chain(old state) is none { fails }
@@ -144,7 +144,7 @@ pub fn Session.change(self, edit state: State, request: Write, now: Moment) -> A
     :command(command) => {
       handle = @handle()
       @answer(state.update(@conveyancer, handle, chain => {
-        commands.run(edit chain, @caller(handle), command, now)
+        commands.run(edit chain, label(@conveyancer, handle.key), @caller(handle), command, now)
       }))
     }
   }

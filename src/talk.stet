@@ -89,8 +89,7 @@ fn Conversation.respond(edit self, line: Str) -> Text {
     match e {
       Refusal(refusal) if refusal.code == :unknown => reply.refused(@close_after(refusal))
       Refusal(refusal) => {
-        // The lines that follow were meant for another chain.
-        if protocol.chooses_chain(line) { @session.close_chain() }
+        if protocol.closes_chain_if_refused(line) { @session.close_chain() }
         reply.refused(refusal)
       }
       error.Error(failure) => {
@@ -105,7 +104,7 @@ fn Conversation.respond(edit self, line: Str) -> Text {
   }
 }
 
-// An unknown command may be a mistyped NEW, OPEN or COPY, so it closes the chain as if it were.
+// An unknown command may be a mistyped NEW, OPEN, COPY or REVOKE, so it closes the chain too.
 fn Conversation.close_after(edit self, unknown: Refusal) -> Refusal {
   handle = @session.open else return unknown
   message = "{unknown.message}, and {label(@session.conveyancer, handle.key)} is now closed, so OPEN it again"

@@ -98,6 +98,7 @@ fn amend_both(
   caller: Caller,
   edit one: Chain,
   edit other: Chain,
+  label: Str,
   amendment: Amendment,
   now: Moment,
 ) -> Bool fails nothing {
@@ -116,8 +117,10 @@ fn amend_both(
   }
 
   had_permission = one.permissions.keys()
-  outcomes =
-    (amend_one(caller, edit one, amendment, now), amend_one(caller, edit other, amendment, now))
+  outcomes = (
+    amend_one(caller, edit one, label, amendment, now),
+    amend_one(caller, edit other, label, amendment, now),
+  )
   prove if outcomes.0 is :refused(_) { outcomes.0 == outcomes.1 }
   prove one.version == other.version
   prove every name: Name { one.permissions.has(name) == other.permissions.has(name) }
@@ -125,8 +128,13 @@ fn amend_both(
   outcomes.0 == outcomes.1
 }
 
-fn amend_one(caller: Caller, edit chain: Chain, amendment: Amendment, now: Moment) -> Outcome
-    fails nothing {
+fn amend_one(
+  caller: Caller,
+  edit chain: Chain,
+  label: Str,
+  amendment: Amendment,
+  now: Moment,
+) -> Outcome fails nothing {
   proved require caller.may_give(chain, :amend(amendment))
   spec tried = try_amendment(old chain.plan, amendment)
   claim if tried is :refused(refusal) { result == :refused(refusal) }
@@ -151,7 +159,7 @@ fn amend_one(caller: Caller, edit chain: Chain, amendment: Amendment, now: Momen
   }
 
   _tried = try_amendment(chain.plan, amendment)
-  tell(edit chain, caller, :amend(amendment), now)
+  tell(edit chain, label, caller, :amend(amendment), now)
 }
 
 type Amended = made(Plan) | refused(Refusal)
