@@ -1226,9 +1226,9 @@ test "a REVOKE that lands in a copy can't be taken for a withdrawal from the ori
     expect_refused("desk", "stage", ["REVOKE ann"])
     expect send("desk", "SHOW") == no_chain_is_open
     send_all("desk", ["OPEN what-if", "EXCHANGE 2027-03-19"])
-    expect send("desk", "REVOKE ann").ends_with(", ann: no permission in what-if")
+    expect send("desk", "REVOKE ann") == "OK version 2, ann: no permission in what-if"
     send_all("desk", ["OPEN elm-road"])
-    expect send("desk", "REVOKE ann").ends_with(", ann: no permission in elm-road")
+    expect send("desk", "REVOKE ann") == "OK version 13, ann: no permission in elm-road"
   })
 }
 
@@ -1242,5 +1242,56 @@ test "a refused REVOKE closes the chain on just its own connection" {
     send_all("pat", ["COMMIT 13"])
     expect_refused("pat", "stage", ["REVOKE ben"])
     expect send("pat", "STATUS") == no_chain_is_open
+  })
+}
+
+test "a PERMIT that's repeated after a withdrawal is stale, even after a restart" {
+  with_server(() => {
+    get_shared_chain_ready()
+    answer = send("quin", "REVOKE ann")
+    expect_refused("quin", "stale", ["PERMIT ann 13 2h"])
+    expect answer == "OK version 14, ann: no permission in pat/elm-road"
+    expect_refused("pat", "stale", ["COMMIT 13"])
+    expect send("pat", "COMMIT 14")
+      == "  ann (buying flat): no permission\nERR held: held up by ann"
+    expect send("quin", "REVOKE ann") == "OK version 15, ann: no permission in pat/elm-road"
+
+    power_loss()
+    start([])
+    for firm in ["pat", "quin"] {
+      sign_in("{firm}-again", firm)
+      send_all("{firm}-again", ["OPEN pat/elm-road"])
+    }
+
+    expect_refused("quin-again", "stale", ["PERMIT ann 14 2h"])
+    send_all("quin-again", ["PERMIT ann 15 2h"])
+    send_all("pat-again", ["COMMIT 15"])
+  })
+}
+
+test "a permission that races with its withdrawal never outlasts it" {
+  with_server(() => {
+    share_example(["ASSIGN ann quin", "EXCHANGE 2027-03-19"])
+    sign_in("laptop", "quin")
+    for desk in ["quin", "laptop"] { send_all(desk, ["OPEN pat/elm-road"]) }
+    (withdrawal, _) = simulate(only: [], () => {
+      tasks.all(() => send("quin", "REVOKE ann"), () => send("laptop", "PERMIT ann 13 2h"))
+    })
+
+    expect is_ok(withdrawal)
+    expect send("pat", "STATUS").contains("  ann (buying flat): no permission\n")
+  })
+}
+
+test "whatever fails, a confirmed withdrawal is kept, and an old PERMIT can't undo it" {
+  with_server(() => {
+    get_ready("before")
+    answer = simulate(() => send("before", "REVOKE ann"))
+    power_loss()
+    start([])
+    open_elm("after")
+    was_withdrawn = send("after", "STATUS").ends_with("held up by ann")
+    expect was_withdrawn or not is_ok(answer)
+    expect is_ok(send("after", "PERMIT ann 17 2h")) != was_withdrawn
   })
 }
