@@ -13,6 +13,7 @@ import ./confidentiality
 import ./privacy
 import ./state { database }
 import ./talk
+import ./withdrawals
 
 data Options is cli.Cli {
   listen: net.Address,  // where conveyancers connect
