@@ -19,6 +19,7 @@ None.
 13. Copying changes nothing in the original, and afterwards no change to either chain affects the other.
 14. No permission or commitment carries over to a copy.
 15. Nothing in a new copy, or said about it, depends on the savings, offer or debts of a household that the caller didn't act for.
+16. Once a withdrawal is accepted, that household is committed only on a permission that quotes a version from the withdrawal on.
 
 ## Other rules
 - A chain's creator is its lead. After `NEW` or `COPY`, it acts for each household until `ASSIGN` hands it to another conveyancer. Whoever acts for a household records its permission. Households don't sign in.

@@ -121,7 +121,7 @@ Savings, offers and debts are shown only to the household's conveyancer, though 
 | `STATEMENT household [day]` | Show its money in and out. This and `TRACE` add a `WARNING` if it can't pay its deposit, or its offer will have expired or is for more than the price. |
 | `EXCHANGE day` | Begin exchange mode for a workable day, or change the day. |
 | `PERMIT household version time-limit` | Record its permission, for a time (`2h`) or until one (`2027-03-01T17:00:00Z`). `version` is on the statement that it agreed to, and has to be the chain's latest. |
-| `REVOKE household` | Withdraw its permission, during exchange. The reply names the chain, as in `OK version 14, ann: no permission in pat/elm-road`. |
+| `REVOKE household` | Withdraw its permission, during exchange. This raises the version by one, even if it had none, so an earlier `PERMIT` or `COMMIT` gets `ERR stale`. Others keep their permissions. The reply names the chain, as in `OK version 14, ann: no permission in pat/elm-road`. |
 | `STATUS` | Say who the chain is waiting for. |
 | `COMMIT version` | Commit every sale, or none. This can't be undone. `version` is the one that you mean to commit, and has to be the chain's latest. |
 
@@ -129,7 +129,7 @@ From 17:00 London time, by the server's clock, it's too late to send money today
 
 A reply is any number of indented lines, and then `OK …` or `ERR code: …` (src/refusal.stet lists the codes). After `ERR unknown`, or a refused `NEW`, `OPEN`, `COPY` or `REVOKE`, no chain is open on that connection, so the lines pasted behind it can't land in the wrong one, or commit a household that meant to withdraw. Other refusals leave the chain open, and don't stop the lines that follow.
 
-A change is on disk before its `OK`. After `ERR down` or a lost reply, the change may still be on its way there, so `STATUS` and `SHOW` may not have it yet. Connect again and repeat the command. A second `COMMIT` says if the chain is already committed, whatever version it quotes.
+A change is on disk before its `OK`. After `ERR down` or a lost reply, the change may still be on its way there, so `STATUS` and `SHOW` may not have it yet. Connect again and repeat the command as it was, so that a `PERMIT` gets `ERR stale` if the household has since withdrawn. A second `COMMIT` says if the chain is already committed, whatever version it quotes.
 
 ## Limits
 
@@ -146,7 +146,8 @@ The proofs cover what a command does once it has been read, if it runs to its en
 **Commitment and permissions** (src/chain.stet)
 - Nobody is committed to buying unless each of their sales in the chain is committed for the same day.
 - The buyer and seller of each contract both have a permission on record for that price, deposit and day, and it was still in time when the chain committed.
-- Changing a sale cancels its buyer's and seller's permissions, changing a household's details or its conveyancer cancels its own, and changing the moving day cancels them all. The others are kept. `PERMIT` and `REVOKE` affect only the household that they name.
+- Changing a sale cancels its buyer's and seller's permissions, changing a household's details or its conveyancer cancels its own, and changing the moving day cancels them all. The others are kept. `PERMIT` and `REVOKE` affect the permission of only the household that they name.
+- An accepted `REVOKE` raises the version by one. Whatever is sent afterwards, that household is committed in that chain only if a `PERMIT` for it quotes that version or a later one (src/withdrawals.stet).
 - Under one chain's name, a version never comes back with other terms or conveyancers, even if the chain is discarded and the name is used again. But two chains, such as a copy and its original, can be at the same version with different prices, and a statement doesn't say which it's from.
 - Only `COMMIT` commits a chain, and does so exactly when it quotes the chain's latest version, the day is workable and every permission is in time. Every sale then has its contract. Each household is free that day, any offer that it draws is in date, and it can pay its deposit, its purchase and its debts.
 - No chain becomes committed at or after 17:00 London time on its moving day.

@@ -21,7 +21,7 @@ pub data HeldUp { holdups: List<Holdup> }
 pub type Chain {
   pub readonly plan: Plan = Plan(),
   pub readonly day: time.Date? = none,  // The moving day, once exchange mode has begun.
-  pub readonly version: Int = 0,        // Goes up when the plan, the day or `assigned` changes.
+  pub readonly version: Int = 0,  // Goes up with a new plan, day or `assigned`, or a withdrawal.
   pub readonly permissions: Map<Name, Permission> = Map(),
   // Those whose latest permission was ended by a change.
   cancelled: Set<Name> = Set(),
@@ -40,13 +40,18 @@ pub type Chain {
       @permissions.get(name) is some(permission) and moment < permission.expires
     }
   }
-  // A version always stands for the same plan, day and conveyancers, and stays current until one of
-  // them changes.
+  // A version always stands for the same plan, day and conveyancers.
   claim every method {
+    @version > old @version
+      or (@version == old @version
+        and @plan == old @plan
+        and @day == old @day
+        and @assigned == old @assigned)
+  }
+  // It stays current until one of them changes, or a household withdraws.
+  claim every method except [revoke] {
     if @plan == old @plan and @day == old @day and @assigned == old @assigned {
       @version == old @version
-    } else {
-      @version > old @version
     }
   }
   // Nothing but `permit` gives or extends a permission.
@@ -235,11 +240,12 @@ pub spec fn Chain.may_permit(self, name: Name, version: Int, expires: Moment, no
     and now < expires <= calendar.end_of(day)
 }
 
+// It raises the version even if there's no permission, since a PERMIT may be late or be repeated.
 pub fn Chain.revoke(edit self, name: Name) {
   // A household can always withdraw during exchange, and withdraws only itself.
   claim succeeds
     == (old @day is not none and old @committed_at is none and (old @plan).households.has(name))
-  claim if succeeds { not @permissions.has(name) }
+  claim if succeeds { not @permissions.has(name) and @version == old @version + 1 }
   claim every other: Name {
     if other != name { @permissions.get(other) == (old @permissions).get(other) }
   }
@@ -248,6 +254,7 @@ pub fn Chain.revoke(edit self, name: Name) {
   _ = @moving_day()  // A draft has nothing to withdraw, so it's probably the wrong chain.
   @plan.check_has(name)
   _ = @permissions.swap_remove(name)
+  @version += 1
 }
 
 pub fn Chain.moving_day(self) -> time.Date {

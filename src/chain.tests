@@ -54,7 +54,7 @@ test "changing a price back doesn't restore its permissions" {
       ann (buying flat): permission was cancelled by a change
       ben (selling flat, buying terrace): permission was cancelled by a change
       dev (selling cottage): no permission
-    OK version 19, exchanging for Fri 2027-03-19, held up by ann, ben, dev
+    OK version 20, exchanging for Fri 2027-03-19, held up by ann, ben, dev
     """
 }
 
@@ -131,7 +131,7 @@ test "committing binds every sale for one day, and gives each household its stat
 test "one revoked or expired permission commits nobody" {
   var chain = permitted()
   enter(edit chain, [each("REVOKE dev", "PERMIT dev 17 1h")])
-  expect ask(edit chain, "COMMIT 17", 1h).ends_with("\nERR held: held up by dev")
+  expect ask(edit chain, "COMMIT {chain.version}", 1h).ends_with("\nERR held: held up by dev")
   expect chain.contracts().is_empty()
 }
 

@@ -59,7 +59,7 @@ pub spec fn was_done(
     :assign(name, conveyancer) => conveyancer == after.conveyancer_for(name, caller.lead)
     :exchange(day) => after.day == day
     :permit(name, _, limit) => after.permissions.get(name)?.expires == expiry(limit, now)
-    :revoke(name) => not after.permissions.has(name)
+    :revoke(name) => not after.permissions.has(name) and after.version == before.version + 1
     :commit(version) => after.committed_at == now and after.version == version
   }
 }
@@ -78,7 +78,7 @@ pub spec fn did_no_more(command: Command, before: Chain, after: Chain) -> Bool {
 
   has_same_terms =
     after.plan == before.plan and after.day == before.day and after.assigned == before.assigned
-  version_follows_terms = if has_same_terms {
+  version_follows_terms = if has_same_terms and command is not :revoke(_) {
     after.version == before.version
   } else {
     after.version > before.version

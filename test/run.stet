@@ -123,9 +123,9 @@ fn main() {
     _ = ask(desk, request)
   }
 
-  exchanging = ask(desk, "EXCHANGE {moving_day}")
-  (version, _) = exchanging.trim_prefix("OK version ").cut(',')
-  _ = ask(desk, "REVOKE {top}")
+  _ = ask(desk, "EXCHANGE {moving_day}")
+  withdrawn = ask(desk, "REVOKE {top}")
+  (version, _) = withdrawn.trim_prefix("OK version ").cut(',')
   for number in 0..households {
     _ = ask(desk, "PERMIT {long_name("household", number)} {version} 1h")
   }
