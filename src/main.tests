@@ -13,9 +13,14 @@ with scenarios
 fn with_server(scenario: fn()) { with_files([], scenario) }
 
 fn with_files(files: [(Str, [u8])], scenario: fn()) {
-  pairs = ["pat", "patrick", "quin", "ros", "sam"].map(name => "{name}:token-of-{name}-0123456789")
-  tokens = "TOKENS={pairs.join(",")}"
+  tokens = tokens_setting(["pat", "patrick", "quin", "ros", "sam"])
   scenarios.run(main, settings: ["--listen", "127.0.0.1:8090", tokens], files: files, scenario)
+}
+
+fn token_of(conveyancer: Str) -> Text { "token-of-{conveyancer.replace(" ", "-")}-0123456789" }
+
+fn tokens_setting(conveyancers: [Str]) -> Text {
+  "TOKENS={conveyancers.map(name => "{name}:{token_of(name)}").join(",")}"
 }
 
 // Sends a request on the named connection, which stays open, and returns the reply.
@@ -24,8 +29,7 @@ fn send(connection: Str, request: Str) -> Text {
 }
 
 fn sign_in(connection: Str, conveyancer: Str = "pat") {
-  expect send(connection, "LOGIN token-of-{conveyancer}-0123456789")
-    == "OK signed in as {conveyancer}"
+  expect send(connection, "LOGIN {token_of(conveyancer)}") == "OK signed in as {conveyancer}"
 }
 
 fn send_all(connection: Str, requests: [Text]) {
@@ -1293,5 +1297,45 @@ test "whatever fails, a confirmed withdrawal is kept, and an old PERMIT can't un
     was_withdrawn = send("after", "STATUS").ends_with("held up by ann")
     expect was_withdrawn or not is_ok(answer)
     expect is_ok(send("after", "PERMIT ann 17 2h")) != was_withdrawn
+  })
+}
+
+// ## Naming another's chain
+
+fn restart_with(conveyancers: [Str]) {
+  power_loss()
+  start([tokens_setting(conveyancers)])
+}
+
+test "a firm that has left TOKENS isn't taken for one whose name differs only in case" {
+  with_server(() => {
+    restart_with(["Pat", "pat"])
+    for firm in ["Pat", "pat"] {
+      sign_in(firm, firm)
+      send_all(firm, example_entries)
+    }
+
+    send_all("Pat", ["ASSIGN cara pat"])
+    restart_with(["pat"])
+    sign_in("desk")
+    expect send("desk", "DISCARD Pat/elm-road") == "ERR denied: only the lead, Pat, may do that"
+    expect send("desk", "DISCARD PAT/elm-road") == "ERR missing: there's no chain PAT/elm-road"
+    expect send("desk", "CHAINS") == "  elm-road: drafting\n  Pat/elm-road: drafting\nOK 2 chains"
+    expect send("desk", "OPEN Pat/ELM-ROAD") == "OK opened Pat/elm-road"
+    expect send("desk", "HOUSEHOLD cara 5") == "OK version 13"
+    expect send("desk", "OPEN pat/elm-road") == "OK opened elm-road"
+    expect send("desk", "SHOW").contains("  HOUSEHOLD cara 0.00\n")
+  })
+}
+
+test "a chain keeps its lead's spelling when the firm is respelled in TOKENS" {
+  with_server(() => {
+    restart_with(["Pat", "quin"])
+    sign_in("lead", "Pat")
+    send_all("lead", example_entries + ["ASSIGN ann QUIN"])
+    restart_with(["pat", "quin"])
+    sign_in("quin", "quin")
+    expect send("quin", "OPEN Pat/elm-road") == "OK opened Pat/elm-road"
+    expect send("quin", "OPEN pat/elm-road") == no_elm_road
   })
 }
