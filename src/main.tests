@@ -1339,3 +1339,22 @@ test "a chain keeps its lead's spelling when the firm is respelled in TOKENS" {
     expect send("quin", "OPEN pat/elm-road") == no_elm_road
   })
 }
+
+test "a chain opens once its lead has left TOKENS, even if the name has spaces or a slash" {
+  lead = each("Lee & Co", "a/b")
+  with_server(() => {
+    restart_with([lead, "quin"])
+    sign_in("lead", lead)
+    send_all("lead", example_entries + ["ASSIGN ann quin", "EXCHANGE 2027-03-19"])
+    sign_in("before", "quin")
+    send_all("before", ["OPEN {lead}/elm-road", "PERMIT ann 13 2h"])
+    send_all("lead", ["PERMIT ben 13 2h", "PERMIT cara 13 2h", "COMMIT 13"])
+
+    restart_with(["quin"])
+    sign_in("quin", "quin")
+    expect send("quin", "OPEN {lead}/elm-road") == "OK opened {lead}/elm-road"
+    expect left_over(send("quin", "STATEMENT ann")) == ["5,000.00"]
+    expect_refused("quin", "denied", ["DISCARD {lead}/elm-road"])
+    expect_refused("quin", "usage", ["OPEN elm road"])
+  })
+}
