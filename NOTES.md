@@ -20,6 +20,7 @@ None.
 14. No permission or commitment carries over to a copy.
 15. Nothing in a new copy, or said about it, depends on the savings, offer or debts of a household that the caller didn't act for.
 16. Once a withdrawal is accepted, that household is committed only on a permission that quotes a version from the withdrawal on.
+17. A name that `CHAINS` lists means that chain and no other, in `OPEN` and `DISCARD`, whoever is in `TOKENS`.
 
 ## Other rules
 - A chain's creator is its lead. After `NEW` or `COPY`, it acts for each household until `ASSIGN` hands it to another conveyancer. Whoever acts for a household records its permission. Households don't sign in.
@@ -28,7 +29,7 @@ None.
 - A well-formed command that isn't the caller's to give gets `ERR denied` before any other refusal, even a `DROP SALE` or `DROP HOUSEHOLD` of one that isn't there. A `SALE` whose deposit is over its price isn't well formed. After `ERR denied`, `ASSIGN` is refused for a committed chain, then for the household, and then for the conveyancer.
 - Whoever ceases to act in another's chain gets `ERR missing` at once, in the same words whether or not the chain still exists. If they're given a household in it again, a connection that still has it open carries on.
 - Savings, offers and debts are private to the household's conveyancer. Anyone else in the chain learns only whether its "funds aren't ready" on a day, and `TRACE` shows them its deposit as though its savings were ample.
-- A conveyancer's name is spelled as in `TOKENS`, spaces included. It may be typed in another case, unless that could mean two of them. One that has left `TOKENS` keeps its chains and households, and its name then has to be typed exactly, as one word.
+- A conveyancer's name is spelled as in `TOKENS`, spaces included. In `ASSIGN` it may be typed in another case, unless that could mean two of them. One that has left `TOKENS` keeps its chains and households, and one that's respelled there is another firm.
 - The lead may also write its own chain as `lead/chain`, but replies give the bare name. `SHOW` lists `ASSIGN` lines in the order of the households.
 - The law and calendar are those of England and Wales: pounds, London time, its bank holidays, and a deposit that a seller may pass up the chain.
 - Households can't swap homes, or buy two.
@@ -54,5 +55,5 @@ None.
 - A well-formed `REVOKE` is refused as `PERMIT` is: `ERR denied`, then `ERR stage` if the chain is committed or drafting, and then `ERR missing` for the household.
 - `ERR unknown` names the chain that it closed, if one was open, as `lead/chain` if it's another's. A second `LOGIN` is an unknown command, and a blank line isn't.
 - The connection closes after a failed sign-in, `ERR down`, a line of over 4,096 bytes, or an hour's silence (a minute's, before sign-in). Any byte breaks the silence.
-- Commands and names may be typed in either case. A name is 1 to 64 of a-z, 0-9 and `-`.
+- Commands and names, apart from the lead in `lead/chain`, may be typed in either case. A name is 1 to 64 of a-z, 0-9 and `-`.
 - A conveyancer may lead 1,000 chains and act in any number, a chain may have 50 households, and a household 20 debts. No amount that's entered may be over a billion pounds.

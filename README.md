@@ -104,7 +104,7 @@ Savings, offers and debts are shown only to the household's conveyancer, though 
 | Command | What it does |
 |-|-|
 | `LOGIN token`, `HELP`, `QUIT` | `LOGIN` has to be the first line. |
-| `NEW chain`, `OPEN chain`, `CHAINS`, `DISCARD chain` | Start, choose, list and delete chains. Another's is `lead/chain`, and `CHAINS` lists those after your own. |
+| `NEW chain`, `OPEN chain`, `CHAINS`, `DISCARD chain` | Start, choose, list and delete chains. Another's is `lead/chain`, and `CHAINS` lists those after your own. The lead is everything before the last slash, spelled exactly as it's listed, even if it has left `TOKENS`. |
 | `COPY chain` | Start a chain of that name from the one that's open, and open it. |
 | `HOUSEHOLD household savings` | Add a household, or change its savings. |
 | `SALE property seller buyer price deposit` | Link two households. One may sell several homes, and buy one. |
@@ -197,4 +197,4 @@ Before `STATEMENT`, `TRACE` or `COMMIT` works out the figures that it prints, th
 - You can't change a chain that you neither lead nor act in, and no reply depends on it, even if you had it open when you ceased to act. For `ERR unknown`, which names the chain that was open, that's only tested.
 - That leaves out how long a reply takes, and the disk, memory and connections that everyone shares. One conveyancer who uses those up can cause another's `ERR down` or "the server is busy".
 
-**Only tested:** bank holidays, London's date and time and the end of its day, which day `DAYS` starts from and which is closest, the reason that's given for each holdup or refusal, whose money is passed on first when a buyer receives more than its own deposit, the moving-day half of `TRACE`, the warnings there and on a statement, that each query prints the right function's answer, that chains saved before there was `ASSIGN` still open, that a connection can't reach a new chain with a discarded one's name, and surviving races, crashes and a failing disk.
+**Only tested:** bank holidays, London's date and time and the end of its day, which day `DAYS` starts from and which is closest, the reason that's given for each holdup or refusal, whose money is passed on first when a buyer receives more than its own deposit, the moving-day half of `TRACE`, the warnings there and on a statement, that each query prints the right function's answer, that a name which `CHAINS` lists is read as that chain, that an accepted `REVOKE` names its chain, that chains saved before there was `ASSIGN` still open, that a connection can't reach a new chain with a discarded one's name, and surviving races, crashes and a failing disk.

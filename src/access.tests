@@ -69,11 +69,10 @@ test "a conveyancer may be named in another case, unless that could mean two of 
   }
 }
 
-test "a lead is named in the same way, even with spaces or a slash" {
-  for lead in ["Quin & Co", "R/S"] {
-    expect protocol.parse("OPEN {lead.lower_ascii()}/Elm", ["Quin & Co", "R/S"])
-      == :read(:open(protocol.Address { lead, name: "elm" }))
-  }
+test "a lead is named exactly, even with spaces or a slash" {
+  lead: Text = each("Quin & Co", "quin & co", "R/S", "r/s")
+  expect protocol.parse("OPEN {lead}/Elm", ["Quin & Co", "R/S"])
+    == :read(:open(protocol.Address { lead, name: "elm" }))
 }
 
 // ## Who may do what

@@ -636,7 +636,8 @@ test "a shared chain is reached as lead/chain, by just those who are in it" {
   with_server(() => {
     share_example(["ASSIGN ann quin"])
     expect send("quin", "OPEN elm-road") == "ERR missing: there's no chain elm-road"
-    expect send("quin", "open PAT/Elm-Road") == "OK opened pat/elm-road"
+    expect send("quin", "open PAT/Elm-Road") == "ERR missing: there's no chain PAT/elm-road"
+    expect send("quin", "open pat/Elm-Road") == "OK opened pat/elm-road"
     expect send("quin", "DISCARD pat/elm-road") == "ERR denied: only the lead, pat, may do that"
     expect send("quin", "OPNE oak")
       == "ERR unknown: HELP lists the commands, and pat/elm-road is now closed, so OPEN it again"
@@ -650,12 +651,16 @@ test "a shared chain is reached as lead/chain, by just those who are in it" {
 test "a malformed lead/chain is explained" {
   with_server(() => {
     sign_in("desk")
-    for line in ["OPEN pat/", "OPEN /elm", "OPEN a/b/c", "DISCARD pat/é", "NEW pat/elm"] {
+    for line in ["OPEN pat/", "OPEN /elm", "DISCARD pat/é", "NEW pat/elm"] {
       expect send("desk", line).starts_with("ERR bad: ")
     }
 
-    for line in ["OPEN", "OPEN elm road", "OPEN pat/elm road", "OPEN oak pat/elm"] {
+    for line in ["OPEN", "OPEN elm road", "OPEN pat/elm road"] {
       expect send("desk", line) == "ERR usage: OPEN chain"
+    }
+
+    for name in ["a/b/c", "oak pat/elm"] {
+      expect send("desk", "OPEN {name}") == "ERR missing: there's no chain {name}"
     }
   })
 }

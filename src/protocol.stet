@@ -1,4 +1,4 @@
-// Parses a line into a request. Commands and names may be typed in either case.
+// Parses a line into a request. Commands, and names other than a lead's, may be in either case.
 import time
 import ./household { Debt, Interest, Offer, Span }
 import ./money { Amount }
@@ -95,10 +95,10 @@ pub fn parse(line: Str, conveyancers: [Text]) -> Request {
 
   match (verb, arguments) {
     (:new, [chain]) => :write(:new(name(chain)))
-    (:open, [_, ..]) => :read(:open(address(verb, after_first_word(line), conveyancers)))
+    (:open, [_, ..]) => :read(:open(address(verb, after_first_word(line))))
     (:copy, [chain]) => :write(:copy(name(chain)))
     (:chains, []) => :read(:chains)
-    (:discard, [_, ..]) => :write(:discard(address(verb, after_first_word(line), conveyancers)))
+    (:discard, [_, ..]) => :write(:discard(address(verb, after_first_word(line))))
     (:show, []) => :read(:query(:show))
     (:days, []) => :read(:query(:days(none)))
     (:days, [from]) => :read(:query(:days(day(from))))
@@ -163,22 +163,14 @@ fn name(word: Str) -> Name {
   Name.of(word) else fail Refusal(:bad, "a name is 1 to 64 of a-z, 0-9 and -")
 }
 
-fn address(verb: Verb, typed: Str, conveyancers: [Text]) -> Address {
+// The lead is taken exactly as it's typed, since one that has left TOKENS still has chains.
+fn address(verb: Verb, typed: Str) -> Address {
   (before, after) = typed.cut_last('/')
   chain = after else typed
   if chain.words().count() > 1 { fail Refusal(:usage, verb.usage()) }
-  lead: Text? = if after is none { none } else { lead_name(verb, before, conveyancers) }
+  lead: Text? = if after is none { none } else { before }
+  if lead == "" { fail Refusal(:bad, "a chain is like elm or pat/elm") }
   Address { lead, name: name(chain.lower_ascii()) }
-}
-
-// A lead who is no longer in TOKENS still has chains.
-fn lead_name(verb: Verb, typed: Str, known: [Text]) -> Text {
-  if conveyancer(verb, typed, known) is some(lead) { return lead }
-  if typed.is_empty() or typed.contains("/") {
-    fail Refusal(:bad, "a chain is like elm or pat/elm")
-  }
-
-  typed
 }
 
 // A name in TOKENS may have capitals and spaces, so it's read from the line as it was typed.
