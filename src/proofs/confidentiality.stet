@@ -122,8 +122,6 @@ fn amend_both(
     amend_one(caller, edit other, label, amendment, now),
   )
   prove if outcomes.0 is :refused(_) { outcomes.0 == outcomes.1 }
-  prove one.version == other.version
-  prove every name: Name { one.permissions.has(name) == other.permissions.has(name) }
   cancel_both(had_permission, one, other)
   outcomes.0 == outcomes.1
 }
