@@ -147,7 +147,7 @@ The proofs cover what a command does once it has been read, if it runs to its en
 - Nobody is committed to buying unless each of their sales in the chain is committed for the same day.
 - The buyer and seller of each contract both have a permission on record for that price, deposit and day, and it was still in time when the chain committed.
 - Changing a sale cancels its buyer's and seller's permissions, changing a household's details or its conveyancer cancels its own, and changing the moving day cancels them all. The others are kept. `PERMIT` and `REVOKE` affect the permission of only the household that they name.
-- An accepted `REVOKE` raises the version by one. Whatever is sent afterwards, that household is committed in that chain only if a `PERMIT` for it quotes that version or a later one (src/withdrawals.stet).
+- An accepted `REVOKE` raises the version by one. Whatever is sent afterwards, that household is committed in that chain only if it's permitted again, at that version or a later one (src/withdrawals.stet).
 - Under one chain's name, a version never comes back with other terms or conveyancers, even if the chain is discarded and the name is used again. But two chains, such as a copy and its original, can be at the same version with different prices, and a statement doesn't say which it's from.
 - Only `COMMIT` commits a chain, and does so exactly when it quotes the chain's latest version, the day is workable and every permission is in time. Every sale then has its contract. Each household is free that day, any offer that it draws is in date, and it can pay its deposit, its purchase and its debts.
 - No chain becomes committed at or after 17:00 London time on its moving day.
@@ -164,7 +164,7 @@ The proofs cover what a command does once it has been read, if it runs to its en
 **Copies** (src/chain.stet, src/session.stet)
 - `COPY` is accepted exactly when a chain is open, the caller leads none of that name, and they lead fewer than 1,000. It opens a chain that they lead, with the same households and sales in the same order, at the version where a new chain would begin.
 - The caller's own clients are copied whole. Each other household has its dates, savings of 0, and no offer or debts.
-- `COPY` makes the same chain, and gives the same reply, whatever the finances of other firms' clients are (src/confidentiality.stet).
+- An accepted `COPY` makes the same chain, and gives the same reply, whatever the finances of other firms' clients are (src/confidentiality.stet).
 - A copy begins with no moving day, permission or commitment, and with nobody in it but its lead.
 - Copying changes no chain that was already there. A later change to either touches only that one, as with any two chains.
 

@@ -15,8 +15,8 @@ fn is_accepted(edit chain: Chain, sent: Sent) -> Bool {
   true
 }
 
-// Once its withdrawal is accepted, a household isn't committed unless a PERMIT for it quotes a
-// version that nobody could have seen before.
+// Once its withdrawal is accepted, a household isn't committed unless it's permitted again, at
+// a version that nobody could have seen before.
 pub fn withdrawal_holds(edit chain: Chain, name: Name, withdrawal: Sent, later: [Sent]) -> Bool {
   proved require withdrawal.command == :revoke(name)
   claim result
@@ -26,11 +26,8 @@ pub fn withdrawal_holds(edit chain: Chain, name: Name, withdrawal: Sent, later: 
   for sent in later {
     invariant chain.version > last_seen and not chain.permissions.has(name)
 
-    if sent.command is :permit(who, version, _) and who == name and version > last_seen {
-      return true
-    }
-
-    _ = is_accepted(edit chain, sent)
+    is_fresh = sent.command is :permit(who, version, _) and who == name and version > last_seen
+    if is_accepted(edit chain, sent) and is_fresh { return true }
   }
 
   chain.committed_at is none or not chain.plan.households.has(name)
