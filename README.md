@@ -138,6 +138,9 @@ A change is on disk before its `OK`. After `ERR down` or a lost reply, the chang
 - **A copy that an earlier build saved may still hold other firms' clients' figures,** and have those firms in it. Its lead can work the figures out as any lead can, even after the original is committed.
 - **The lead can drop a household and enter it again,** with its sales. The lead then acts for it, but has none of its old entries or its permission. Its former firm isn't told.
 - **There's no quota in bytes.** A conveyancer may lead 1,000 chains, copies included, and the largest takes about 2.5 MB, so one conveyancer can take about 2.5 GB of memory. Once memory is short, anyone's change that adds data may get `ERR down`.
+- **Setting the server's clock back revives permissions that had expired,** and the chain can then commit on them.
+- **A token with a space can never sign in,** though the server starts with it, and households can be assigned to its conveyancer.
+- **In `ASSIGN`, an accented letter has to be in the same case as in `TOKENS`.** `ÉMILE` finds `Émile`, but `émile` doesn't.
 
 ## What's proved
 
