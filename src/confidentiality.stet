@@ -185,9 +185,8 @@ pub fn copies_hold_no_secrets(
   outcomes = (make_copy(session, edit one, name, now), make_copy(session, edit other, name, now))
   prove outcomes.0 == outcomes.1
   proof if one.chain_at(key) is some(draft) and other.chain_at(key) is some(twin) {
-    prove every household: Name {
-      draft.plan.households.has(household) == twin.plan.households.has(household)
-    }
+    prove draft.plan.households.keys() == twin.plan.households.keys()
+    proof same_names(draft.plan, twin.plan)
 
     prove every household: Name {
       draft.plan.households.get(household) == twin.plan.households.get(household)

@@ -211,3 +211,10 @@ proof fn same_terms_change(one: Plan, plan: Plan, other: Plan, twin: Plan) {
     has_terms(plan, name, one.position(name)) == has_terms(twin, name, other.position(name))
   }
 }
+
+// ## Copies
+
+proof fn same_names(one: Plan, other: Plan) {
+  require one.households.keys() == other.households.keys()
+  claim every name: Name { one.households.has(name) == other.households.has(name) }
+}
