@@ -1,40 +1,17 @@
 // These tests run the real main on a simulated network, disk and clock. Each begins on Monday
 // 2027-03-01, just after 09:00.
-import time
-import server/scenarios { move_clock, power_loss, set_disk_fault, start, write_bytes }
+import server/scenarios { move_clock, set_disk_fault, write_bytes }
 import ./helpers { is_ok, sample }
 import ./protocol
 import ./reply
+import ./scenes/console {
+  entries_and_status, expect_refused, left_over, no_chain_is_open, restart, restart_with, send,
+  send_all, set_clock, sign_in, with_files, with_server, without_commit_times,
+}
 import ./session { Session }
 import ./state { State }
 
 with scenarios
-
-fn with_server(scenario: fn()) { with_files([], scenario) }
-
-fn with_files(files: [(Str, [u8])], scenario: fn()) {
-  tokens = tokens_setting(["pat", "patrick", "quin", "ros", "sam"])
-  scenarios.run(main, settings: ["--listen", "127.0.0.1:8090", tokens], files: files, scenario)
-}
-
-fn token_of(conveyancer: Str) -> Text { "token-of-{conveyancer.replace(" ", "-")}-0123456789" }
-
-fn tokens_setting(conveyancers: [Str]) -> Text {
-  "TOKENS={conveyancers.map(name => "{name}:{token_of(name)}").join(",")}"
-}
-
-// Sends a request on the named connection, which stays open, and returns the reply.
-fn send(connection: Str, request: Str) -> Text {
-  write_bytes(connection, "{request}\n", 10s).bytes().utf8_lossy().trim_end()
-}
-
-fn sign_in(connection: Str, conveyancer: Str = "pat") {
-  expect send(connection, "LOGIN {token_of(conveyancer)}") == "OK signed in as {conveyancer}"
-}
-
-fn send_all(connection: Str, requests: [Text]) {
-  for request in requests { expect is_ok(send(connection, request)) }
-}
 
 // Signs in, and enters the sample chain under the name elm.
 fn enter_elm(connection: Str) {
@@ -91,8 +68,7 @@ test "a chain is still there after a power failure" {
   with_server(() => {
     enter_elm("before")
     entered = send("before", "SHOW")
-    power_loss()
-    start([])
+    restart()
     open_elm("after")
     expect send("after", "SHOW") == entered
     expect send("after", "NEW Elm") == "ERR exists: there's already a chain elm"
@@ -113,8 +89,6 @@ test "a conveyancer can't see or change another's chain" {
   })
 }
 
-const no_chain_is_open = "ERR missing: no chain is open, so use NEW or OPEN"
-
 test "after a refused NEW or OPEN, entries don't land in the chain that was open" {
   with_server(() => {
     enter_elm("desk")
@@ -133,8 +107,7 @@ fn get_ready(connection: Str) {
 test "permissions outlast a restart, and expire by the server's clock" {
   with_server(() => {
     get_ready("before")
-    power_loss()
-    start([])
+    restart()
     open_elm("after")
     expect send("after", "STATUS").ends_with("ready to commit")
     move_clock(2h)
@@ -247,8 +220,7 @@ test "agreeing to a discarded chain's statement doesn't permit the chain that to
     // While Ann thinks it over, a colleague enters the chain again, with her price 3,000 higher.
     sign_in("colleague")
     send_all("colleague", ["DISCARD elm"])
-    power_loss()
-    start([])
+    restart()
     sign_in("after")
     dearer = sample.map(line => line.replace("ann 200,000", "ann 203,000"))
     send_all("after", ["NEW elm"] + dearer + ["EXCHANGE 2027-03-19"])
@@ -436,10 +408,6 @@ test "an entry lands in the chain that was last chosen, or in none if a choice m
 
 // ## The cut-off on moving day
 
-fn set_clock(moment: Str) {
-  move_clock((time.parse(moment) else panic("that's a time")) - Clock.now())
-}
-
 const too_late = "  it's too late to send money today\n"
 
 test "from 17:00, a chain can't commit for today, but keeps its version and permissions" {
@@ -565,14 +533,6 @@ fn OwnServers.latest_version(self, desk: Desk) -> Int {
   own = @states.get(desk.conveyancer) else return 0
   handle = @sessions[Int(desk)].open else return 0
   (own.chain(desk.conveyancer, handle) catch _ { return 0 }).version
-}
-
-// The real server commits a moment after the model does.
-fn without_commit_times(answer: Str) -> List<Text> {
-  answer.trim_end()
-    .split(' ')
-    .filter(word => not word.starts_with("2027-03-01T"))
-    .map(word => copy word)
 }
 
 fn compare_with_own_servers(steps: [(Desk, Task)]) {
@@ -714,22 +674,11 @@ test "whoever ceases to act loses the chain at once, and can't tell if it's stil
 test "a firm can still reach a chain whose lead has left TOKENS" {
   with_server(() => {
     share_example(["ASSIGN ann quin"])
-    power_loss()
-    start(["TOKENS=quin:token-of-quin-0123456789"])
+    restart_with(["quin"])
     sign_in("after", "quin")
     send_all("after", ["OPEN pat/elm-road", "STATEMENT ann 2027-03-19"])
     expect send("after", "ASSIGN ann pat") == "ERR missing: there's no such conveyancer"
   })
-}
-
-fn expect_refused(connection: Str, code: Str, lines: [Text]) {
-  for line in lines { expect send(connection, line).starts_with("ERR {code}: ") }
-}
-
-fn left_over(answer: Str) -> List<Str> {
-  answer.lines()
-    .filter(line => line.ends_with("left over"))
-    .map(line => line.words().get(1) else "")
 }
 
 fn hand_out_households() {
@@ -830,8 +779,7 @@ fn hand_cara_on() {
 }
 
 fn restart_and_commit() {
-  power_loss()
-  start([])
+  restart()
   for firm in ["pat", "quin"] {
     sign_in("{firm}-again", firm)
     send_all("{firm}-again", ["OPEN pat/elm-road"])
@@ -917,8 +865,7 @@ test "whatever fails, a household is with just one firm, and has a permission on
   with_server(() => {
     get_shared_chain_ready()
     answer = simulate(() => send("quin", "ASSIGN ann ros"))
-    power_loss()
-    start([])
+    restart()
     for firm in ["pat", "quin", "ros"] { sign_in("{firm}-again", firm) }
     (stayed, moved) = (send("quin-again", "CHAINS"), send("ros-again", "CHAINS"))
     has_moved = moved.ends_with("OK 1 chain")
@@ -994,8 +941,7 @@ fn copy_a_committed_chain_and_restart() {
   expect send("desk", "COPY later") == "OK opened later"
   expect send("desk", "DATES cara 2027-03-24") == "OK version 1"
 
-  power_loss()
-  start([])
+  restart()
   sign_in("after")
   expect without_commit_times(send("after", "CHAINS")) == without_commit_times("""
       elm-road: committed at 2027-03-01T10:00:00Z for Fri 2027-03-19
@@ -1090,10 +1036,6 @@ test "a copy's lead can't commit it on the permissions that other firms gave in 
   })
 }
 
-fn entries_and_status(connection: Str) -> (Text, Text) {
-  (send(connection, "SHOW"), send(connection, "STATUS"))
-}
-
 test "no change to a copy or its original shows in the other" {
   (changed, watched) = each(("elm", "oak"), ("oak", "elm"))
   with_server(() => {
@@ -1148,8 +1090,7 @@ test "whatever fails, a copy is whole or isn't there, and the original is as it 
     get_ready("before")
     (entered, status) = entries_and_status("before")
     answer = simulate(() => send("before", "COPY oak"))
-    power_loss()
-    start([])
+    restart()
     open_elm("after")
     expect entries_and_status("after") == (entered, status)
     if is_ok(send("after", "OPEN oak")) {
@@ -1265,8 +1206,7 @@ test "a PERMIT that's repeated after a withdrawal is stale, even after a restart
       == "  ann (buying flat): no permission\nERR held: held up by ann"
     expect send("quin", "REVOKE ann") == "OK version 15, ann: no permission in pat/elm-road"
 
-    power_loss()
-    start([])
+    restart()
     for firm in ["pat", "quin"] {
       sign_in("{firm}-again", firm)
       send_all("{firm}-again", ["OPEN pat/elm-road"])
@@ -1296,8 +1236,7 @@ test "whatever fails, a confirmed withdrawal is kept, and an old PERMIT can't un
   with_server(() => {
     get_ready("before")
     answer = simulate(() => send("before", "REVOKE ann"))
-    power_loss()
-    start([])
+    restart()
     open_elm("after")
     was_withdrawn = send("after", "STATUS").ends_with("held up by ann")
     expect was_withdrawn or not is_ok(answer)
@@ -1306,11 +1245,6 @@ test "whatever fails, a confirmed withdrawal is kept, and an old PERMIT can't un
 }
 
 // ## Naming another's chain
-
-fn restart_with(conveyancers: [Str]) {
-  power_loss()
-  start([tokens_setting(conveyancers)])
-}
 
 test "a firm that has left TOKENS isn't taken for one whose name differs only in case" {
   with_server(() => {
