@@ -1,11 +1,10 @@
-import ./helpers { ask, ask_as, conveyancers, enter, sample_with }
+import ./helpers { ask, ask_as, conveyancers, enter, permits, ready_sample, sample_with }
 import ./protocol
 
 // ## Handing a household over
 
 test "ASSIGN raises the version, and cancels just that household's permission" {
-  permits = ["ann", "ben", "cara", "dev"].map(name => "PERMIT {name} 17 2h")
-  var chain = sample_with(["EXCHANGE 2027-03-19"] + permits)
+  var chain = ready_sample()
   expect ask(edit chain, "ASSIGN ben quin") == "  permissions cancelled: ben\nOK version 18"
   expect ask_as(edit chain, "quin", "ASSIGN ben pat") == "OK version 19"
   expect ask(edit chain, "STATUS") == """
@@ -33,8 +32,7 @@ test "ASSIGN is refused for the stage, then the household, and then the conveyan
   expect ask(edit chain, each("ASSIGN ann", "ASSIGN ann quin ros"))
     == "ERR usage: ASSIGN household conveyancer"
 
-  enter(edit chain, ["ann", "ben", "cara", "dev"].map(name => "PERMIT {name} 17 2h"))
-  enter(edit chain, ["COMMIT 17"])
+  enter(edit chain, permits(17) + ["COMMIT 17"])
   for names in ["ann quin", "ann pat", "ann nobody", "zed quin"] {
     expect ask(edit chain, "ASSIGN {names}") == "ERR stage: the chain is already committed"
   }

@@ -1,13 +1,4 @@
-import ./helpers { ask, enter, sample_with }
-
-const everyone: List<Text> = ["ann", "ben", "cara", "dev"]
-
-// The sample, with everyone's permission for 19 March until 11:00.
-fn permitted() -> Chain {
-  var chain = sample_with(["EXCHANGE 2027-03-19"])
-  enter(edit chain, everyone.map(name => "PERMIT {name} 17 2h"))
-  chain
-}
+import ./helpers { ask, enter, everyone, ready_sample, sample_with }
 
 test "exchange mode begins only for a workable day, and comes before any permission" {
   var chain = sample_with([])
@@ -33,7 +24,7 @@ test "a change cancels just the permissions that relied on it" {
     ("HOUSEHOLD dev 1", "dev"),
     ("EXCHANGE 2027-03-24", "ann, ben, cara, dev"),
   ] {
-    var chain = permitted()
+    var chain = ready_sample()
     expect ask(edit chain, change)
       .starts_with("  permissions cancelled: {cancelled}\nOK version 18")
     expect chain.permissions.keys() == everyone.filter(name => not cancelled.contains(name))
@@ -41,13 +32,13 @@ test "a change cancels just the permissions that relied on it" {
 }
 
 test "entering the same price or day again cancels nothing" {
-  var chain = permitted()
+  var chain = ready_sample()
   enter(edit chain, ["PRICE flat 200000", "EXCHANGE 2027-03-19", "DEBT ben agent 2400.50"])
-  expect chain == permitted()
+  expect chain == ready_sample()
 }
 
 test "changing a price back doesn't restore its permissions" {
-  var chain = permitted()
+  var chain = ready_sample()
   enter(edit chain, ["PRICE flat 199000", "PRICE flat 200000", "REVOKE dev"])
   expect ask(edit chain, "STATUS") == """
       cara: permission until 2027-03-01T11:00:00Z
@@ -65,7 +56,7 @@ test "a permission can't be given for terms that have since changed" {
 }
 
 test "a permission ends at the moment that it expires, and a new one replaces it" {
-  var chain = permitted()
+  var chain = ready_sample()
   expect ask(edit chain, "PERMIT dev 17 2027-03-01T11:00:00+01:00")
     == "OK dev: permission until 2027-03-01T10:00:00Z"
   expect ask(edit chain, "STATUS", 1h - 1ms).ends_with(", ready to commit")
@@ -74,7 +65,7 @@ test "a permission ends at the moment that it expires, and a new one replaces it
 }
 
 test "a permission needs a real time limit" {
-  var chain = permitted()
+  var chain = ready_sample()
   limit = each(
     "0s",
     "-1h",
@@ -85,7 +76,7 @@ test "a permission needs a real time limit" {
     "9999-12-31T23:59:59Z",
   )
   expect ask(edit chain, "PERMIT ann 17 {limit}").starts_with("ERR bad: ")
-  expect chain == permitted()
+  expect chain == ready_sample()
 }
 
 test "a permission may last until London's midnight on moving day, in winter and summer" {
@@ -100,7 +91,7 @@ test "a permission may last until London's midnight on moving day, in winter and
 }
 
 test "after the cut-off, a permission can still be given until midnight, but commits nobody" {
-  var chain = permitted()
+  var chain = ready_sample()
   evening = 24h * 18 + 9h
   for name in everyone {
     expect ask(edit chain, "PERMIT {name} 17 6h", evening)
@@ -113,7 +104,7 @@ test "after the cut-off, a permission can still be given until midnight, but com
 }
 
 test "committing binds every sale for one day, and gives each household its statement" {
-  var chain = permitted()
+  var chain = ready_sample()
   contracts = """
       contract: ann buys flat from ben for 200,000.00 on Fri 2027-03-19
       contract: ben buys terrace from cara for 300,000.00 on Fri 2027-03-19
@@ -129,21 +120,21 @@ test "committing binds every sale for one day, and gives each household its stat
 }
 
 test "one revoked or expired permission commits nobody" {
-  var chain = permitted()
+  var chain = ready_sample()
   enter(edit chain, [each("REVOKE dev", "PERMIT dev 17 1h")])
   expect ask(edit chain, "COMMIT {chain.version}", 1h).ends_with("\nERR held: held up by dev")
   expect chain.contracts().is_empty()
 }
 
 test "everyone's permission can't commit a buyer whose sale no longer pays for it" {
-  var chain = permitted()
+  var chain = ready_sample()
   enter(edit chain, ["PRICE flat 190000", "PERMIT ann 18 1h", "PERMIT ben 18 1h"])
   expect ask(edit chain, "COMMIT 18")
     == "  ben (selling flat, buying terrace): 7,657.00 short in all\nERR held: held up by ben"
 }
 
 test "a household that joins during exchange has to give its permission too" {
-  var chain = permitted()
+  var chain = ready_sample()
   enter(edit chain, [
     "HOUSEHOLD eve 0",
     "DATES eve 2027-03-19",
@@ -173,7 +164,7 @@ test "COMMIT is refused for its form, then the stage, then the version, and then
 }
 
 test "a committed chain refuses every change" {
-  var chain = permitted()
+  var chain = ready_sample()
   enter(edit chain, ["COMMIT 17"])
   line = each(
     "PRICE flat 199000",
@@ -187,7 +178,7 @@ test "a committed chain refuses every change" {
 }
 
 test "a copy has no trace of a permission, whether it was live, expired or cancelled" {
-  var original = permitted()
+  var original = ready_sample()
   enter(edit original, ["PERMIT dev 17 1h", "HOUSEHOLD ann 26,000"])
   var chain = original.redraft(0, [])
   enter(edit chain, ["EXCHANGE 2027-03-19"])

@@ -28,6 +28,8 @@ pub const sample: List<Text> = [
   "SALE cottage dev cara 250,000.00 25,000.00",
 ]
 
+pub const everyone: List<Text> = ["ann", "ben", "cara", "dev"]
+
 // A day in March 2027, which begins on a Monday.
 pub fn march(day: Int) -> time.Date { time.Date.of(2027, 3, day) else panic("no such day") }
 
@@ -69,3 +71,11 @@ pub fn sample_with(lines: [Text]) -> Chain {
   enter(edit chain, sample + lines)
   chain
 }
+
+// The lines that give these households' permission for the next two hours.
+pub fn permits(version: Int, households: [Text] = everyone) -> List<Text> {
+  households.map(name => "PERMIT {name} {version} 2h")
+}
+
+// The sample, with everyone's permission for 19 March until 11:00. It's at version 17.
+pub fn ready_sample() -> Chain { sample_with(["EXCHANGE 2027-03-19"] + permits(17)) }

@@ -6,23 +6,15 @@ import ./protocol
 import ./reply
 import ./scenes/console {
   entries_and_status, expect_refused, left_over, no_chain_is_open, restart, restart_with, send,
-  send_all, set_clock, sign_in, with_files, with_server, without_commit_times,
+  send_all, set_clock, sign_in, sign_in_and_open, with_files, with_server, without_commit_times,
+}
+import ./scenes/samples {
+  elm_road_entries, elm_road_is_ready, enter_elm, enter_elm_road, no_elm_road, share_elm_road,
 }
 import ./session { Session }
 import ./state { State }
 
 with scenarios
-
-// Signs in, and enters the sample chain under the name elm.
-fn enter_elm(connection: Str) {
-  sign_in(connection)
-  send_all(connection, ["NEW elm"] + sample)
-}
-
-fn open_elm(connection: Str) {
-  sign_in(connection)
-  expect send(connection, "OPEN elm") == "OK opened elm"
-}
 
 test "a caller who doesn't sign in is cut off, and their later lines aren't run" {
   with_server(() => {
@@ -66,10 +58,10 @@ test "a line that's too long ends the connection" {
 
 test "a chain is still there after a power failure" {
   with_server(() => {
-    enter_elm("before")
+    enter_elm("before", :drafted)
     entered = send("before", "SHOW")
     restart()
-    open_elm("after")
+    sign_in_and_open("after", "elm")
     expect send("after", "SHOW") == entered
     expect send("after", "NEW Elm") == "ERR exists: there's already a chain elm"
   })
@@ -77,7 +69,7 @@ test "a chain is still there after a power failure" {
 
 test "a conveyancer can't see or change another's chain" {
   with_server(() => {
-    enter_elm("pat")
+    enter_elm("pat", :drafted)
     entered = send("pat", "SHOW")
     sign_in("sam", "sam")
     expect send("sam", "OPEN elm") == "ERR missing: there's no chain elm"
@@ -91,24 +83,17 @@ test "a conveyancer can't see or change another's chain" {
 
 test "after a refused NEW or OPEN, entries don't land in the chain that was open" {
   with_server(() => {
-    enter_elm("desk")
+    enter_elm("desk", :drafted)
     expect not is_ok(send("desk", each("NEW elm", "OPEN oak", "OPEN oak road", "NEW é")))
     expect send("desk", "HOUSEHOLD ann 1") == no_chain_is_open
   })
 }
 
-// Enters elm, and collects everyone's permission for the next two hours.
-fn get_ready(connection: Str) {
-  enter_elm(connection)
-  send_all(connection, ["EXCHANGE 2027-03-19"])
-  send_all(connection, ["ann", "ben", "cara", "dev"].map(name => "PERMIT {name} 17 2h"))
-}
-
 test "permissions outlast a restart, and expire by the server's clock" {
   with_server(() => {
-    get_ready("before")
+    enter_elm("before", :ready)
     restart()
-    open_elm("after")
+    sign_in_and_open("after", "elm")
     expect send("after", "STATUS").ends_with("ready to commit")
     move_clock(2h)
     expect send("after", "COMMIT 17").ends_with("ERR held: held up by ann, ben, cara, dev")
@@ -118,8 +103,8 @@ test "permissions outlast a restart, and expire by the server's clock" {
 test "when a commit races with a change, a revocation or another commit, just one wins" {
   rival = each("PRICE flat 201000", "EXCHANGE 2027-03-24", "REVOKE ben", "COMMIT 17")
   with_server(() => {
-    get_ready("first")
-    open_elm("second")
+    enter_elm("first", :ready)
+    sign_in_and_open("second", "elm")
     (commit, other) = simulate(only: [], () => {
       tasks.all(() => send("first", "COMMIT 17"), () => send("second", rival))
     })
@@ -134,9 +119,9 @@ test "when a commit races with a change, a revocation or another commit, just on
 // These run many times, with a crash, a power loss or a bad disk at each step inside `simulate`.
 test "whatever fails, every sale is committed or none is, and a confirmed commit is kept" {
   with_server(() => {
-    get_ready("before")
+    enter_elm("before", :ready)
     answer = simulate(() => send("before", "COMMIT 17"))
-    open_elm("after")
+    sign_in_and_open("after", "elm")
     status = send("after", "STATUS")
     expect status.count("contract:") == 3
       or (status.ends_with("ready to commit") and not is_ok(answer))
@@ -145,13 +130,13 @@ test "whatever fails, every sale is committed or none is, and a confirmed commit
 
 test "whatever fails, a chain that's said to be already committed stays committed" {
   with_server(() => {
-    get_ready("first")
-    open_elm("second")
+    enter_elm("first", :ready)
+    sign_in_and_open("second", "elm")
     answers = simulate(() => tasks.map(["first", "second"], desk => send(desk, "COMMIT 17")))
     already = "ERR stage: the chain is already committed"
     was_told = answers.any(answer => is_ok(answer) or answer == already)
 
-    open_elm("after")
+    sign_in_and_open("after", "elm")
     again = send("after", "COMMIT 17")
     expect again == already or (is_ok(again) and not was_told)
   })
@@ -159,7 +144,7 @@ test "whatever fails, a chain that's said to be already committed stays committe
 
 // A change whose reply was lost may still be on its way to the disk, and land between two reads.
 fn expect_price_and_permissions_agree(answer: Str) {
-  open_elm("after")
+  sign_in_and_open("after", "elm")
   was_saved = send("after", "SHOW").contains("201,000.00")
   status = send("after", "STATUS")
   is_saved = send("after", "SHOW").contains("201,000.00")
@@ -174,14 +159,14 @@ fn expect_price_and_permissions_agree(answer: Str) {
 
 test "whatever fails, a new price is never saved without cancelling its permissions" {
   with_server(() => {
-    get_ready("before")
+    enter_elm("before", :ready)
     expect_price_and_permissions_agree(simulate(() => send("before", "PRICE flat 201000")))
   })
 }
 
 test "a price that's saved after its connection was reset still cancels its permissions" {
   with_server(() => {
-    get_ready("before")
+    enter_elm("before", :ready)
     answer = simulate(
       replay: "random_fault(step, 1), random_fault(step, 2), random_fault(step, 4), order(4027085824), dice(738336)",
       () => send("before", "PRICE flat 201000"),
@@ -193,7 +178,7 @@ test "a price that's saved after its connection was reset still cancels its perm
 
 test "if a revocation can't be saved, a commit that was sent behind it isn't run" {
   with_server(() => {
-    get_ready("desk")
+    enter_elm("desk", :ready)
     set_disk_fault(:full)
     answer = write_bytes("desk", "REVOKE ann\nCOMMIT 17\n", 10s)
     expect answer.bytes() == "ERR down: the change wasn't saved\n"
@@ -203,7 +188,7 @@ test "if a revocation can't be saved, a commit that was sent behind it isn't run
 
 test "a connection whose chain was discarded can't reach a new one of the same name" {
   with_server(() => {
-    enter_elm("first")
+    enter_elm("first", :drafted)
     sign_in("second")
     send_all("second", ["DISCARD elm", "NEW elm"])
     expect send("first", "HOUSEHOLD ann 1")
@@ -213,8 +198,7 @@ test "a connection whose chain was discarded can't reach a new one of the same n
 
 test "agreeing to a discarded chain's statement doesn't permit the chain that took its name" {
   with_server(() => {
-    enter_elm("desk")
-    send_all("desk", ["EXCHANGE 2027-03-19"])
+    enter_elm("desk", :exchanging)
     expect send("desk", "STATEMENT ann").contains("\nOK version 17, ")
 
     // While Ann thinks it over, a colleague enters the chain again, with her price 3,000 higher.
@@ -225,7 +209,7 @@ test "agreeing to a discarded chain's statement doesn't permit the chain that to
     dearer = sample.map(line => line.replace("ann 200,000", "ann 203,000"))
     send_all("after", ["NEW elm"] + dearer + ["EXCHANGE 2027-03-19"])
 
-    open_elm("later")
+    sign_in_and_open("later", "elm")
     expect send("later", "PERMIT ann 17 2h").starts_with("ERR stale: ")
     expect send("later", "STATEMENT ann").contains("\nOK version 35, ")
     send_all("later", ["PERMIT ann 35 2h"])
@@ -234,7 +218,7 @@ test "agreeing to a discarded chain's statement doesn't permit the chain that to
 
 test "a committed chain can be discarded only after its moving day" {
   with_server(() => {
-    get_ready("desk")
+    enter_elm("desk", :ready)
     send_all("desk", ["COMMIT 17", "NEW oak"])
     move_clock(24h * 18)
     expect send("desk", "DISCARD elm")
@@ -247,52 +231,18 @@ test "a committed chain can be discarded only after its moving day" {
 
 // ## Typing slips
 
-// README's example, as far as version 11.
-const example_entries: List<Text> = [
-  "NEW elm-road",
-  "HOUSEHOLD ann 25,000",
-  "HOUSEHOLD ben 15,000",
-  "HOUSEHOLD cara 0",
-  "SALE flat ben ann 200,000 20,000",
-  "SALE terrace cara ben 300,000 30,000",
-  "OFFER ann county 180,000 2027-03-31",
-  "OFFER ben northern 210,000 2027-06-30",
-  "DEBT ben old-bank 120,000 14.25 2027-03-01",
-  "DATES ann 2027-03-15..2027-04-30",
-  "DATES ben 2027-03-17..2027-04-09",
-  "DATES cara 2027-03-19 2027-03-24..2027-04-30",
-]
-
-// Signs in, and enters README's example as far as its three permissions, at version 12.
-fn enter_example(connection: Str, moving_day: Str = "2027-03-19") {
-  sign_in(connection)
-  send_all(
-    connection,
-    example_entries + [
-      "DAYS",
-      "EXCHANGE {moving_day}",
-      "TRACE",
-      "PERMIT ann 12 2h",
-      "PERMIT ben 12 2h",
-      "PERMIT cara 12 2h",
-    ],
-  )
-}
-
-const example_is_ready = "\nOK version 12, exchanging for Fri 2027-03-19, ready to commit"
-
 test "a COMMIT that's pasted behind a mistyped price doesn't bind anyone at the old price" {
   commit = each("COMMIT", "COMMIT 13")
   with_server(() => {
-    enter_example("desk")
+    enter_elm_road("desk", :ready)
     _ = send("desk", "PRICE flat 197,50\nPERMIT ann 13 2h\nPERMIT ben 13 2h\n{commit}")
-    expect send("desk", "STATUS").ends_with(example_is_ready)
+    expect send("desk", "STATUS").ends_with(elm_road_is_ready)
   })
 }
 
 test "COMMIT quotes the latest version, and can be repeated after a lost reply" {
   with_server(() => {
-    enter_example("desk")
+    enter_elm_road("desk", :ready)
     for (line, code) in [
       ("PRICE flat 197,50", "bad"),
       ("PERMIT ann 13 2h", "stale"),
@@ -305,7 +255,7 @@ test "COMMIT quotes the latest version, and can be repeated after a lost reply" 
       expect send("desk", line).starts_with("ERR {code}: ")
     }
 
-    expect send("desk", "STATUS").ends_with(example_is_ready)
+    expect send("desk", "STATUS").ends_with(elm_road_is_ready)
     expect send("desk", "PRICE flat 197,500").ends_with("\nOK version 13")
     expect send("desk", "COMMIT 12").starts_with("ERR stale: the chain is at version 13,")
     expect send("desk", "COMMIT 13").ends_with("\nERR held: held up by ann, ben")
@@ -327,9 +277,8 @@ test "COMMIT quotes the latest version, and can be repeated after a lost reply" 
 test "after a mistyped OPEN or NEW, the next lines don't reach the chain that was open" {
   slip = each("OPNE oak", "NWE ash")
   with_server(() => {
-    enter_example("first")
-    sign_in("second")
-    send_all("second", ["OPEN elm-road"])
+    enter_elm_road("first", :ready)
+    sign_in_and_open("second", "elm-road")
 
     answer = send("first", slip)
     for line in ["COMMIT 12", "HOUSEHOLD ann 5,000"] {
@@ -339,7 +288,7 @@ test "after a mistyped OPEN or NEW, the next lines don't reach the chain that wa
     expect answer
       == "ERR unknown: HELP lists the commands, and elm-road is now closed, so OPEN it again"
     expect send("first", slip) == "ERR unknown: HELP lists the commands"
-    expect send("second", "STATUS").ends_with(example_is_ready)
+    expect send("second", "STATUS").ends_with(elm_road_is_ready)
     send_all("first", ["OPEN elm-road"])
     expect send("first", "SHOW").starts_with("  HOUSEHOLD ann 25,000.00\n")
   })
@@ -413,7 +362,7 @@ const too_late = "  it's too late to send money today\n"
 test "from 17:00, a chain can't commit for today, but keeps its version and permissions" {
   with_server(() => {
     set_clock("2027-03-19T16:00:00Z")
-    enter_example("desk")
+    enter_elm_road("desk", :ready)
     set_clock("2027-03-19T17:00:00Z")
     for line in ["COMMIT 12", "EXCHANGE 2027-03-19"] {
       expect send("desk", line) == "{too_late}ERR held: held up"
@@ -438,7 +387,7 @@ test "from 17:00, a chain can't commit for today, but keeps its version and perm
 test "a chain that commits a second before the cut-off is untouched by it" {
   with_server(() => {
     set_clock("2027-03-19T16:00:00Z")
-    enter_example("desk")
+    enter_elm_road("desk", :ready)
     set_clock("2027-03-19T16:59:59Z")
     expect send("desk", "DAYS") == """
         Fri 2027-03-19
@@ -468,7 +417,7 @@ test "in summer time, the cut-off is at 16:00 UTC" {
   )
   with_server(() => {
     set_clock("2027-03-31T15:00:00Z")
-    enter_example("desk", "2027-03-31")
+    enter_elm_road("desk", :ready, "2027-03-31")
     set_clock(moment)
     expect send("desk", "COMMIT 12").ends_with(ending)
   })
@@ -477,7 +426,7 @@ test "in summer time, the cut-off is at 16:00 UTC" {
 test "a chain can commit late on the evening before the move" {
   with_server(() => {
     set_clock("2027-03-18T22:00:00Z")
-    enter_example("desk")
+    enter_elm_road("desk", :ready)
     send_all("desk", ["COMMIT 12"])
   })
 }
@@ -584,17 +533,9 @@ test "conveyancers who use one name at the same time each get their own chain" {
 
 // ## Sharing a chain
 
-// Each firm has a connection of its own name. Pat enters README's example, and then these lines.
-fn share_example(lines: [Text], entries: [Text] = example_entries) {
-  for firm in ["pat", "quin", "ros", "sam"] { sign_in(firm, firm) }
-  send_all("pat", entries + lines)
-}
-
-const no_elm_road = "ERR missing: there's no chain pat/elm-road"
-
 test "a shared chain is reached as lead/chain, by just those who are in it" {
   with_server(() => {
-    share_example(["ASSIGN ann quin"])
+    share_elm_road(:drafted)
     expect send("quin", "OPEN elm-road") == "ERR missing: there's no chain elm-road"
     expect send("quin", "open PAT/Elm-Road") == "ERR missing: there's no chain PAT/elm-road"
     expect send("quin", "open pat/Elm-Road") == "OK opened pat/elm-road"
@@ -657,9 +598,8 @@ test "whoever ceases to act loses the chain at once, and can't tell if it's stil
     ("pat", "DISCARD elm-road; NEW elm-road"),
   )
   with_server(() => {
-    share_example(["ASSIGN ann quin"])
-    sign_in("laptop", "quin")
-    for desk in ["quin", "laptop"] { send_all(desk, ["OPEN pat/elm-road"]) }
+    share_elm_road(:drafted)
+    sign_in_and_open("laptop", "pat/elm-road", "quin")
     for line in lines.split(';') { send_all(firm, [line]) }
     for desk in ["quin", "laptop"] {
       for line in ["STATUS", "HOUSEHOLD ann 1", "COMMIT 1", "OPEN pat/elm-road"] {
@@ -673,7 +613,7 @@ test "whoever ceases to act loses the chain at once, and can't tell if it's stil
 
 test "a firm can still reach a chain whose lead has left TOKENS" {
   with_server(() => {
-    share_example(["ASSIGN ann quin"])
+    share_elm_road(:drafted)
     restart_with(["quin"])
     sign_in("after", "quin")
     send_all("after", ["OPEN pat/elm-road", "STATEMENT ann 2027-03-19"])
@@ -686,7 +626,7 @@ fn hand_out_households() {
   expect send("sam", "OPEN pat/elm-road") == no_elm_road
   expect send("sam", "DISCARD pat/elm-road") == no_elm_road
 
-  send_all("pat", example_entries)
+  send_all("pat", elm_road_entries)
   expect send("pat", "ASSIGN ann quin") == "OK version 12"
   expect send("pat", "ASSIGN cara ros") == "OK version 13"
   expect_refused("pat", "missing", ["ASSIGN ben nobody"])
@@ -770,8 +710,7 @@ fn hand_cara_on() {
   expect send("pat", "PRICE flat 197,500") == "OK version 18"
   send_all("quin", ["PERMIT ann 18 2h"])
   send_all("pat", ["PERMIT ben 18 2h"])
-  sign_in("laptop", "ros")
-  send_all("laptop", ["OPEN pat/elm-road"])
+  sign_in_and_open("laptop", "pat/elm-road", "ros")
   expect send("ros", "ASSIGN cara quin") == "  permissions cancelled: cara\nOK version 19"
   for desk in ["ros", "laptop"] { expect send(desk, "STATUS") == no_elm_road }
   expect send("ros", "CHAINS") == "OK 0 chains"
@@ -808,32 +747,24 @@ test "three firms take one chain from its first entries to commitment" {
   })
 }
 
-// The last build that had no ASSIGN wrote this folder, with README's example ready to commit.
+// The last build that had no ASSIGN wrote this folder, with elm-road ready to commit.
 const saved_before_sharing = embed "../test/before-sharing/"
 
 test "a chain that was saved before there was ASSIGN is all its lead's" {
   paths = saved_before_sharing.map(((name, _)) => "data/{name}")
   files = List.filled_by(paths.size, at => (paths[at][..], saved_before_sharing[at].1))
   with_files(files, () => {
-    sign_in("desk")
-    send_all("desk", ["OPEN elm-road"])
+    sign_in_and_open("desk", "elm-road")
     shown = send("desk", "SHOW")
     expect not shown.contains("ASSIGN") and not shown.contains("private")
     expect left_over(send("desk", "COMMIT 12")) == ["5,000.00", "4,743.50", "300,000.00"]
   })
 }
 
-// Ann is with Quin, who has the chain open, and everyone has given permission at version 13.
-fn get_shared_chain_ready(entries: [Text] = example_entries) {
-  share_example(["ASSIGN ann quin", "EXCHANGE 2027-03-19"], entries)
-  send_all("pat", ["PERMIT ben 13 2h", "PERMIT cara 13 2h"])
-  send_all("quin", ["OPEN pat/elm-road", "PERMIT ann 13 2h"])
-}
-
 test "when the lead's commit races with another firm's change, just one wins" {
   rival = each("ASSIGN ann ros", "REVOKE ann", "PRICE flat 201000", "HOUSEHOLD ann 1")
   with_server(() => {
-    get_shared_chain_ready()
+    share_elm_road(:ready)
     (commit, other) = simulate(only: [], () => {
       tasks.all(() => send("pat", "COMMIT 13"), () => send("quin", rival))
     })
@@ -846,9 +777,8 @@ test "when the lead's commit races with another firm's change, just one wins" {
 test "a permission that races with its household's handover never outlasts it" {
   version = each(13, 14)
   with_server(() => {
-    get_shared_chain_ready()
-    sign_in("laptop", "quin")
-    send_all("laptop", ["OPEN pat/elm-road"])
+    share_elm_road(:ready)
+    sign_in_and_open("laptop", "pat/elm-road", "quin")
     (handover, _) = simulate(only: [], () => {
       tasks.all(
         () => send("quin", "ASSIGN ann ros"),
@@ -863,7 +793,7 @@ test "a permission that races with its household's handover never outlasts it" {
 
 test "whatever fails, a household is with just one firm, and has a permission only from that one" {
   with_server(() => {
-    get_shared_chain_ready()
+    share_elm_road(:ready)
     answer = simulate(() => send("quin", "ASSIGN ann ros"))
     restart()
     for firm in ["pat", "quin", "ros"] { sign_in("{firm}-again", firm) }
@@ -881,7 +811,7 @@ test "whatever fails, a household is with just one firm, and has a permission on
 // ## Copying a chain
 
 fn copy_a_ready_chain() {
-  enter_example("desk")
+  enter_elm_road("desk", :ready)
   entered = send("desk", "SHOW")
   expect send("desk", "COPY what-if") == "OK opened what-if"
   expect send("desk", "SHOW") == entered
@@ -900,7 +830,7 @@ fn try_a_price_in_the_copy() {
     == "  ben (selling flat, buying terrace): 256.50 short in all\nOK held up by ben"
   send_all("desk", ["OPEN elm-road"])
   expect send("desk", "SHOW").contains("  SALE flat ben ann 200,000.00 ")
-  expect send("desk", "STATUS").ends_with(example_is_ready)
+  expect send("desk", "STATUS").ends_with(elm_road_is_ready)
 }
 
 fn try_to_commit_the_copy() {
@@ -987,7 +917,7 @@ test "a copy outlasts its original, and counts towards the quota" {
 
 test "COPY's name is read first, then it needs an open chain, and then a free name" {
   with_server(() => {
-    enter_elm("first")
+    enter_elm("first", :drafted)
     sign_in("second")
     expect send("second", "COPY oak road") == "ERR usage: COPY chain"
     expect_refused("second", "bad", ["COPY é"])
@@ -1002,7 +932,8 @@ test "COPY's name is read first, then it needs an open chain, and then a free na
 test "a copy of a shared chain has what its maker could see, and is theirs alone" {
   firm = each("pat", "quin", "ros")
   with_server(() => {
-    share_example(["ASSIGN ann quin", "ASSIGN cara ros"])
+    share_elm_road(:drafted)
+    send_all("pat", ["ASSIGN cara ros"])
     send_all(firm, ["OPEN pat/elm-road"])
     seen = send(firm, "SHOW").replace("  ASSIGN ann quin\n  ASSIGN cara ros\n", "")
     expect send(firm, "COPY what-if") == "OK opened what-if"
@@ -1019,8 +950,8 @@ test "a copy of a shared chain has what its maker could see, and is theirs alone
 
 test "a firm that has ceased to act in a chain can't copy it" {
   with_server(() => {
-    share_example(["ASSIGN ann quin"])
-    send_all("quin", ["OPEN pat/elm-road", "ASSIGN ann ros"])
+    share_elm_road(:drafted)
+    send_all("quin", ["ASSIGN ann ros"])
     expect send("quin", "COPY what-if") == no_elm_road
     expect send("quin", "CHAINS") == "OK 0 chains"
   })
@@ -1028,7 +959,7 @@ test "a firm that has ceased to act in a chain can't copy it" {
 
 test "a copy's lead can't commit it on the permissions that other firms gave in the original" {
   with_server(() => {
-    get_shared_chain_ready()
+    share_elm_road(:ready)
     send_all("quin", ["COPY what-if", "HOUSEHOLD ben 100,000"])
     send_all("quin", ["EXCHANGE 2027-03-19", "PERMIT ann 2 2h"])
     expect send("quin", "COMMIT 2").ends_with("\nERR held: held up by ben, cara")
@@ -1039,10 +970,9 @@ test "a copy's lead can't commit it on the permissions that other firms gave in 
 test "no change to a copy or its original shows in the other" {
   (changed, watched) = each(("elm", "oak"), ("oak", "elm"))
   with_server(() => {
-    get_ready("desk")
+    enter_elm("desk", :ready)
     send_all("desk", ["COPY oak", "OPEN {changed}"])
-    sign_in("other")
-    send_all("other", ["OPEN {watched}"])
+    sign_in_and_open("other", "{watched}")
     before = entries_and_status("other")
 
     send_all("desk", ["HOUSEHOLD ann 30,000", "DROP DEBT ben agent", "DATES dev 2027-03-24"])
@@ -1055,8 +985,8 @@ test "no change to a copy or its original shows in the other" {
 
 test "of two copies that race for one name, just one is made, and the other's entries go nowhere" {
   with_server(() => {
-    enter_elm("first")
-    open_elm("second")
+    enter_elm("first", :drafted)
+    sign_in_and_open("second", "elm")
     desks = ["first", "second"]
     answers = simulate(only: [], () => {
       tasks.map(desks, desk => (send(desk, "COPY oak"), send(desk, "HOUSEHOLD eve 1")))
@@ -1072,7 +1002,7 @@ test "of two copies that race for one name, just one is made, and the other's en
 test "a copy that races with a handover has a household's finances only if its maker had them" {
   successor = each("ros", "pat")
   with_server(() => {
-    get_shared_chain_ready()
+    share_elm_road(:ready)
     simulate(only: [], () => {
       _ = tasks.all(() => send("pat", "COPY what-if"), () => send("quin", "ASSIGN ann {successor}"))
     })
@@ -1087,11 +1017,11 @@ test "a copy that races with a handover has a household's finances only if its m
 
 test "whatever fails, a copy is whole or isn't there, and the original is as it was" {
   with_server(() => {
-    get_ready("before")
+    enter_elm("before", :ready)
     (entered, status) = entries_and_status("before")
     answer = simulate(() => send("before", "COPY oak"))
     restart()
-    open_elm("after")
+    sign_in_and_open("after", "elm")
     expect entries_and_status("after") == (entered, status)
     if is_ok(send("after", "OPEN oak")) {
       expect entries_and_status("after") == (entered, "OK drafting")
@@ -1106,9 +1036,9 @@ test "whatever fails, a copy is whole or isn't there, and the original is as it 
 test "a copy has none of the finances of another firm's client, even after commitment" {
   (savings, offer) = each(("15,000", "210,000"), ("16,000", "250,000"))
   is_committed = each(false, true)
-  entries = example_entries.map(line => line.replace("15,000", savings).replace("210,000", offer))
+  entries = elm_road_entries.map(line => line.replace("15,000", savings).replace("210,000", offer))
   with_server(() => {
-    get_shared_chain_ready(entries)
+    share_elm_road(:ready, entries)
     if is_committed { send_all("pat", ["COMMIT 13"]) }
     expect send("quin", "COPY probe") == "OK opened probe"
     expect send("quin", "SHOW") == """
@@ -1136,7 +1066,7 @@ test "a copy has none of the finances of another firm's client, even after commi
 
 test "the lead tries a price with figures of its own for another's client, and isn't watched" {
   with_server(() => {
-    get_shared_chain_ready()
+    share_elm_road(:ready)
     send_all("pat", ["COPY what-if", "PRICE flat 195,000"])
     expect send("quin", "CHAINS")
       == "  pat/elm-road: version 13, exchanging for Fri 2027-03-19\nOK 1 chain"
@@ -1161,17 +1091,17 @@ test "the lead tries a price with figures of its own for another's client, and i
 test "a COMMIT that's pasted behind a refused REVOKE binds nobody" {
   (line, code) = each(("REVOKE anne", "missing"), ("REVOKE", "usage"), ("REVOKE a_n", "bad"))
   with_server(() => {
-    enter_example("desk")
+    enter_elm_road("desk", :ready)
     expect_refused("desk", code, [line])
     expect send("desk", "COMMIT 12") == no_chain_is_open
     send_all("desk", ["OPEN elm-road"])
-    expect send("desk", "STATUS").ends_with(example_is_ready)
+    expect send("desk", "STATUS").ends_with(elm_road_is_ready)
   })
 }
 
 test "a REVOKE that lands in a copy can't be taken for a withdrawal from the original" {
   with_server(() => {
-    enter_example("desk")
+    enter_elm_road("desk", :ready)
     send_all("desk", ["COPY what-if"])
     expect_refused("desk", "stage", ["REVOKE ann"])
     expect send("desk", "SHOW") == no_chain_is_open
@@ -1184,7 +1114,7 @@ test "a REVOKE that lands in a copy can't be taken for a withdrawal from the ori
 
 test "a refused REVOKE closes the chain on just its own connection" {
   with_server(() => {
-    get_shared_chain_ready()
+    share_elm_road(:ready)
     expect_refused("quin", "denied", ["REVOKE ben"])
     expect send("quin", "STATUS") == no_chain_is_open
     expect send("pat", "STATUS")
@@ -1197,7 +1127,7 @@ test "a refused REVOKE closes the chain on just its own connection" {
 
 test "a PERMIT that's repeated after a withdrawal is stale, even after a restart" {
   with_server(() => {
-    get_shared_chain_ready()
+    share_elm_road(:ready)
     answer = send("quin", "REVOKE ann")
     expect_refused("quin", "stale", ["PERMIT ann 13 2h"])
     expect answer == "OK version 14, ann: no permission in pat/elm-road"
@@ -1220,9 +1150,8 @@ test "a PERMIT that's repeated after a withdrawal is stale, even after a restart
 
 test "a permission that races with its withdrawal never outlasts it" {
   with_server(() => {
-    share_example(["ASSIGN ann quin", "EXCHANGE 2027-03-19"])
-    sign_in("laptop", "quin")
-    for desk in ["quin", "laptop"] { send_all(desk, ["OPEN pat/elm-road"]) }
+    share_elm_road(:exchanging)
+    sign_in_and_open("laptop", "pat/elm-road", "quin")
     (withdrawal, _) = simulate(only: [], () => {
       tasks.all(() => send("quin", "REVOKE ann"), () => send("laptop", "PERMIT ann 13 2h"))
     })
@@ -1234,10 +1163,10 @@ test "a permission that races with its withdrawal never outlasts it" {
 
 test "whatever fails, a confirmed withdrawal is kept, and an old PERMIT can't undo it" {
   with_server(() => {
-    get_ready("before")
+    enter_elm("before", :ready)
     answer = simulate(() => send("before", "REVOKE ann"))
     restart()
-    open_elm("after")
+    sign_in_and_open("after", "elm")
     was_withdrawn = send("after", "STATUS").ends_with("held up by ann")
     expect was_withdrawn or not is_ok(answer)
     expect is_ok(send("after", "PERMIT ann 17 2h")) != was_withdrawn
@@ -1251,7 +1180,7 @@ test "a firm that has left TOKENS isn't taken for one whose name differs only in
     restart_with(["Pat", "pat"])
     for firm in ["Pat", "pat"] {
       sign_in(firm, firm)
-      send_all(firm, example_entries)
+      send_all(firm, elm_road_entries)
     }
 
     send_all("Pat", ["ASSIGN cara pat"])
@@ -1271,7 +1200,7 @@ test "a chain keeps its lead's spelling when the firm is respelled in TOKENS" {
   with_server(() => {
     restart_with(["Pat", "quin"])
     sign_in("lead", "Pat")
-    send_all("lead", example_entries + ["ASSIGN ann QUIN"])
+    send_all("lead", elm_road_entries + ["ASSIGN ann QUIN"])
     restart_with(["pat", "quin"])
     sign_in("quin", "quin")
     expect send("quin", "OPEN Pat/elm-road") == "OK opened Pat/elm-road"
@@ -1284,7 +1213,7 @@ test "a chain opens once its lead has left TOKENS, even if the name has spaces o
   with_server(() => {
     restart_with([lead, "quin"])
     sign_in("lead", lead)
-    send_all("lead", example_entries + ["ASSIGN ann quin", "EXCHANGE 2027-03-19"])
+    send_all("lead", elm_road_entries + ["ASSIGN ann quin", "EXCHANGE 2027-03-19"])
     sign_in("before", "quin")
     send_all("before", ["OPEN {lead}/elm-road", "PERMIT ann 13 2h"])
     send_all("lead", ["PERMIT ben 13 2h", "PERMIT cara 13 2h", "COMMIT 13"])

@@ -1,4 +1,4 @@
-import ./helpers { monday_morning, sample_with }
+import ./helpers { monday_morning, permits, sample_with }
 
 test "a conveyancer who fills their quota doesn't shut out the others" {
   var state = State {}
@@ -11,8 +11,7 @@ test "a conveyancer who fills their quota doesn't shut out the others" {
 
 // The commands never try this, so it's done by hand.
 test "the store refuses to replace or remove a chain that's bound to move" {
-  permits = ["ann", "ben", "cara", "dev"].map(name => "PERMIT {name} 17 2h")
-  chain = sample_with(["EXCHANGE 2027-03-19"] + permits + ["COMMIT 17"])
+  chain = sample_with(["EXCHANGE 2027-03-19"] + permits(17) + ["COMMIT 17"])
   var before = State {}
   before.files.put(("pat", "elm"), File { serial: 1, chain })
 

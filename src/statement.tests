@@ -1,4 +1,4 @@
-import ./helpers { ask, sample_with }
+import ./helpers { ask, permits, sample_with }
 
 // The figures here were worked out by hand.
 test "a statement for the middle of a chain" {
@@ -31,8 +31,8 @@ test "a household that buys nothing doesn't draw its mortgage" {
 }
 
 test "an offer that has expired is still on a statement, but nobody is committed to it" {
-  permits = ["ann", "ben", "cara", "dev"].map(name => "PERMIT {name} 18 2h")
-  var chain = sample_with(["EXCHANGE 2027-03-19", "OFFER ann county 180000 2027-03-18"] + permits)
+  var chain =
+    sample_with(["EXCHANGE 2027-03-19", "OFFER ann county 180000 2027-03-18"] + permits(18))
   expect ask(edit chain, "STATEMENT ann").contains("in       180,000.00  mortgage from county\n")
   expect ask(edit chain, "COMMIT 18") == """
       ann (buying flat): the offer from county is good only until 2027-03-18

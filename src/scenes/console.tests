@@ -47,6 +47,12 @@ pub fn sign_in(connection: Str, conveyancer: Str = "pat") {
   expect send(connection, "LOGIN {token_of(conveyancer)}") == "OK signed in as {conveyancer}"
 }
 
+// Signs in on a new connection, and opens a chain there.
+pub fn sign_in_and_open(connection: Str, chain: Str, conveyancer: Str = "pat") {
+  sign_in(connection, conveyancer)
+  expect send(connection, "OPEN {chain}") == "OK opened {chain}"
+}
+
 // Each request has to be accepted.
 pub fn send_all(connection: Str, requests: [Text]) {
   for request in requests { expect is_ok(send(connection, request)) }
