@@ -4,15 +4,16 @@ import server/scenarios { move_clock, set_disk_fault, write_bytes }
 import ./helpers { is_ok, sample }
 import ./protocol
 import ./reply
+import ./session { Session }
+import ./state { State }
 import ./scenes/console {
   entries_and_status, expect_refused, left_over, no_chain_is_open, restart, restart_with, send,
   send_all, set_clock, sign_in, sign_in_and_open, with_files, with_server, without_commit_times,
 }
 import ./scenes/samples {
   elm_road_entries, elm_road_is_ready, enter_elm, enter_elm_road, no_elm_road, share_elm_road,
+  share_elm_road_draft_three_ways,
 }
-import ./session { Session }
-import ./state { State }
 
 with scenarios
 
@@ -621,129 +622,131 @@ test "a firm can still reach a chain whose lead has left TOKENS" {
   })
 }
 
-fn hand_out_households() {
-  for firm in ["pat", "quin", "ros", "sam"] { sign_in(firm, firm) }
-  expect send("sam", "OPEN pat/elm-road") == no_elm_road
-  expect send("sam", "DISCARD pat/elm-road") == no_elm_road
+test "a household is handed to a known firm by its own, and that lets just that firm in" {
+  with_server(() => {
+    for firm in ["pat", "quin", "ros", "sam"] { sign_in(firm, firm) }
+    expect send("sam", "OPEN pat/elm-road") == no_elm_road
+    expect send("sam", "DISCARD pat/elm-road") == no_elm_road
 
-  send_all("pat", elm_road_entries)
-  expect send("pat", "ASSIGN ann quin") == "OK version 12"
-  expect send("pat", "ASSIGN cara ros") == "OK version 13"
-  expect_refused("pat", "missing", ["ASSIGN ben nobody"])
-  expect_refused("pat", "denied", ["ASSIGN ann pat"])
-  expect send("pat", "ASSIGN ben pat") == "OK version 13"
-  expect send("quin", "CHAINS") == "  pat/elm-road: drafting\nOK 1 chain"
-  expect_refused("quin", "missing", ["OPEN elm-road"])
-  for firm in ["quin", "ros"] { send_all(firm, ["OPEN pat/elm-road"]) }
-  expect send("sam", "OPEN pat/elm-road") == no_elm_road
-  expect send("sam", "DISCARD pat/elm-road") == no_elm_road
+    send_all("pat", elm_road_entries)
+    expect send("pat", "ASSIGN ann quin") == "OK version 12"
+    expect send("pat", "ASSIGN cara ros") == "OK version 13"
+    expect_refused("pat", "missing", ["ASSIGN ben nobody"])
+    expect_refused("pat", "denied", ["ASSIGN ann pat"])
+    expect send("pat", "ASSIGN ben pat") == "OK version 13"
+    expect send("quin", "CHAINS") == "  pat/elm-road: drafting\nOK 1 chain"
+    expect_refused("quin", "missing", ["OPEN elm-road"])
+    for firm in ["quin", "ros"] { send_all(firm, ["OPEN pat/elm-road"]) }
+    expect send("sam", "OPEN pat/elm-road") == no_elm_road
+    expect send("sam", "DISCARD pat/elm-road") == no_elm_road
+  })
 }
 
-fn try_each_others_households() {
-  expect send("quin", "SHOW") == """
-      HOUSEHOLD ann 25,000.00
-      OFFER ann county 180,000.00 2027-03-31
-      DATES ann 2027-03-15..2027-04-30
-      HOUSEHOLD ben private
-      DATES ben 2027-03-17..2027-04-09
-      HOUSEHOLD cara private
-      DATES cara 2027-03-19 2027-03-24..2027-04-30
-      SALE flat ben ann 200,000.00 20,000.00
-      SALE terrace cara ben 300,000.00 30,000.00
-      ASSIGN ann quin
-      ASSIGN cara ros
-    OK 3 households, 2 sales
-    """
-  expect_refused("quin", "denied", [
-    "STATEMENT ben 2027-03-19",
-    "DROP OFFER ben",
-    "DROP OFFER cara",
-    "HOUSEHOLD dev 0",
-    "PRICE terrace 290,000",
-    "EXCHANGE 2027-03-19",
-    "DISCARD pat/elm-road",
-  ])
-  expect_refused("pat", "denied", ["HOUSEHOLD ann 25,000"])
+test "a firm can't see or change the finances of another's household, or do the lead's work" {
+  with_server(() => {
+    share_elm_road_draft_three_ways()
+    expect send("quin", "SHOW") == """
+        HOUSEHOLD ann 25,000.00
+        OFFER ann county 180,000.00 2027-03-31
+        DATES ann 2027-03-15..2027-04-30
+        HOUSEHOLD ben private
+        DATES ben 2027-03-17..2027-04-09
+        HOUSEHOLD cara private
+        DATES cara 2027-03-19 2027-03-24..2027-04-30
+        SALE flat ben ann 200,000.00 20,000.00
+        SALE terrace cara ben 300,000.00 30,000.00
+        ASSIGN ann quin
+        ASSIGN cara ros
+      OK 3 households, 2 sales
+      """
+    expect_refused("quin", "denied", [
+      "STATEMENT ben 2027-03-19",
+      "DROP OFFER ben",
+      "DROP OFFER cara",
+      "HOUSEHOLD dev 0",
+      "PRICE terrace 290,000",
+      "EXCHANGE 2027-03-19",
+      "DISCARD pat/elm-road",
+    ])
+    expect_refused("pat", "denied", ["HOUSEHOLD ann 25,000"])
+  })
 }
 
-fn leave_ann_short() {
-  expect send("quin", "HOUSEHOLD ann 15,000") == "OK version 14"
-  expect send("quin", "CHECK 2027-04-01") == """
-      ann (buying flat): the offer from county is good only until 2027-03-31
-      ann (buying flat): 5,000.00 short of the deposit
-      ann (buying flat): 5,000.00 short in all
-    OK held up by ann
-    """
-  expect send("pat", "CHECK 2027-04-01")
-    == "  ann (buying flat): funds aren't ready\nOK held up by ann"
-  expect send("quin", "TRACE 2027-03-19")
-    .contains("flat: ann pays ben 20,000.00 (15,000.00 from ann, 5,000.00 MISSING from ann)\n")
-  expect send("ros", "TRACE 2027-03-19") == """
-      at exchange
-        flat: ann pays ben 20,000.00 (20,000.00 from ann)
-        terrace: ben pays cara 30,000.00 (20,000.00 from ann, 10,000.00 from ben)
-      on Fri 2027-03-19
-        ann: private
-          WARNING: funds aren't ready
-        ben: private
-        cara: 30,000.00 in hand + 270,000.00 from ben = 300,000.00 left over
-    OK estimate
-    """
-  expect send("quin", "HOUSEHOLD ann 25,000") == "OK version 15"
-}
-
-fn permit_and_cut_the_price() {
-  expect send("pat", "EXCHANGE 2027-03-19").starts_with("OK version 16, ")
-  expect_refused("pat", "denied", ["PERMIT ann 16 2h"])
-  for (firm, name) in [("quin", "ann"), ("pat", "ben"), ("ros", "cara")] {
-    send_all(firm, ["PERMIT {name} 16 2h"])
-  }
-
-  expect_refused("ros", "denied", ["COMMIT 16", "REVOKE ann"])
-  send_all("ros", ["OPEN pat/elm-road"])
-  expect send("quin", "PRICE flat 195,000") == "  permissions cancelled: ann, ben\nOK version 17"
-  expect send("pat", "STATUS").contains("ben (selling flat, buying terrace): 256.50 short in all\n")
-  expect send("quin", "STATUS").contains("ben (selling flat, buying terrace): funds aren't ready\n")
-}
-
-fn hand_cara_on() {
-  expect send("pat", "PRICE flat 197,500") == "OK version 18"
-  send_all("quin", ["PERMIT ann 18 2h"])
-  send_all("pat", ["PERMIT ben 18 2h"])
-  sign_in_and_open("laptop", "pat/elm-road", "ros")
-  expect send("ros", "ASSIGN cara quin") == "  permissions cancelled: cara\nOK version 19"
-  for desk in ["ros", "laptop"] { expect send(desk, "STATUS") == no_elm_road }
-  expect send("ros", "CHAINS") == "OK 0 chains"
-  expect send("pat", "COMMIT 19").ends_with("\nERR held: held up by cara")
-}
-
-fn restart_and_commit() {
-  restart()
-  for firm in ["pat", "quin"] {
-    sign_in("{firm}-again", firm)
-    send_all("{firm}-again", ["OPEN pat/elm-road"])
-  }
-
-  expect send("quin-again", "CHAINS")
-    == "  pat/elm-road: version 19, exchanging for Fri 2027-03-19\nOK 1 chain"
-  send_all("quin-again", ["PERMIT cara 19 2h"])
-  answer = send("pat-again", "COMMIT 19")
-  expect answer.count("contract: ") == 2 and left_over(answer) == ["2,243.50"]
-  expect left_over(send("quin-again", "STATEMENT ann")) == ["7,500.00"]
-  expect left_over(send("quin-again", "STATEMENT cara")) == ["300,000.00"]
-  expect_refused("quin-again", "stage", ["ASSIGN ann pat"])
-  expect_refused("pat-again", "denied", ["ASSIGN ann pat"])
+test "only its own firm is told how a household is short" {
+  with_server(() => {
+    share_elm_road_draft_three_ways()
+    expect send("quin", "HOUSEHOLD ann 15,000") == "OK version 14"
+    expect send("quin", "CHECK 2027-04-01") == """
+        ann (buying flat): the offer from county is good only until 2027-03-31
+        ann (buying flat): 5,000.00 short of the deposit
+        ann (buying flat): 5,000.00 short in all
+      OK held up by ann
+      """
+    expect send("pat", "CHECK 2027-04-01")
+      == "  ann (buying flat): funds aren't ready\nOK held up by ann"
+    expect send("quin", "TRACE 2027-03-19")
+      .contains("flat: ann pays ben 20,000.00 (15,000.00 from ann, 5,000.00 MISSING from ann)\n")
+    expect send("ros", "TRACE 2027-03-19") == """
+        at exchange
+          flat: ann pays ben 20,000.00 (20,000.00 from ann)
+          terrace: ben pays cara 30,000.00 (20,000.00 from ann, 10,000.00 from ben)
+        on Fri 2027-03-19
+          ann: private
+            WARNING: funds aren't ready
+          ben: private
+          cara: 30,000.00 in hand + 270,000.00 from ben = 300,000.00 left over
+      OK estimate
+      """
+    expect send("quin", "HOUSEHOLD ann 25,000") == "OK version 15"
+    expect send("pat", "EXCHANGE 2027-03-19").starts_with("OK version 16, ")
+  })
 }
 
 test "three firms take one chain from its first entries to commitment" {
   with_server(() => {
     set_clock("2027-03-01T10:00:00Z")
-    hand_out_households()
-    try_each_others_households()
-    leave_ann_short()
-    permit_and_cut_the_price()
-    hand_cara_on()
-    restart_and_commit()
+    share_elm_road_draft_three_ways()
+
+    // Only its own firm permits a household, and a price cut cancels two of the permissions.
+    expect send("pat", "EXCHANGE 2027-03-19").starts_with("OK version 14, ")
+    expect_refused("pat", "denied", ["PERMIT ann 14 2h"])
+    for (firm, name) in [("quin", "ann"), ("pat", "ben"), ("ros", "cara")] {
+      send_all(firm, ["PERMIT {name} 14 2h"])
+    }
+
+    expect_refused("ros", "denied", ["COMMIT 14", "REVOKE ann"])
+    send_all("ros", ["OPEN pat/elm-road"])
+    expect send("quin", "PRICE flat 195,000") == "  permissions cancelled: ann, ben\nOK version 15"
+    expect send("pat", "STATUS")
+      .contains("ben (selling flat, buying terrace): 256.50 short in all\n")
+    expect send("quin", "STATUS")
+      .contains("ben (selling flat, buying terrace): funds aren't ready\n")
+
+    // They split the difference, but Ros hands Cara on to Quin.
+    expect send("pat", "PRICE flat 197,500") == "OK version 16"
+    send_all("quin", ["PERMIT ann 16 2h"])
+    send_all("pat", ["PERMIT ben 16 2h"])
+    sign_in_and_open("laptop", "pat/elm-road", "ros")
+    expect send("ros", "ASSIGN cara quin") == "  permissions cancelled: cara\nOK version 17"
+    for desk in ["ros", "laptop"] { expect send(desk, "STATUS") == no_elm_road }
+    expect send("ros", "CHAINS") == "OK 0 chains"
+    expect send("pat", "COMMIT 17").ends_with("\nERR held: held up by cara")
+
+    restart()
+    for firm in ["pat", "quin"] {
+      sign_in("{firm}-again", firm)
+      send_all("{firm}-again", ["OPEN pat/elm-road"])
+    }
+
+    expect send("quin-again", "CHAINS")
+      == "  pat/elm-road: version 17, exchanging for Fri 2027-03-19\nOK 1 chain"
+    send_all("quin-again", ["PERMIT cara 17 2h"])
+    answer = send("pat-again", "COMMIT 17")
+    expect answer.count("contract: ") == 2 and left_over(answer) == ["2,243.50"]
+    expect left_over(send("quin-again", "STATEMENT ann")) == ["7,500.00"]
+    expect left_over(send("quin-again", "STATEMENT cara")) == ["300,000.00"]
+    expect_refused("quin-again", "stage", ["ASSIGN ann pat"])
+    expect_refused("pat-again", "denied", ["ASSIGN ann pat"])
   })
 }
 
@@ -810,89 +813,94 @@ test "whatever fails, a household is with just one firm, and has a permission on
 
 // ## Copying a chain
 
-fn copy_a_ready_chain() {
-  enter_elm_road("desk", :ready)
-  entered = send("desk", "SHOW")
-  expect send("desk", "COPY what-if") == "OK opened what-if"
-  expect send("desk", "SHOW") == entered
-  expect send("desk", "STATUS") == "OK drafting"
-  expect_refused("desk", "stage", ["COMMIT 0"])
-  expect send("desk", "CHAINS") == """
-      elm-road: version 12, exchanging for Fri 2027-03-19
-      what-if: drafting
-    OK 2 chains
-    """
-}
+test "a change is tried in a copy, which leaves the original ready and has none of its permissions" {
+  with_server(() => {
+    enter_elm_road("desk", :ready)
+    entered = send("desk", "SHOW")
+    expect send("desk", "COPY what-if") == "OK opened what-if"
+    expect send("desk", "SHOW") == entered
+    expect send("desk", "STATUS") == "OK drafting"
+    expect_refused("desk", "stage", ["COMMIT 0"])
+    expect send("desk", "CHAINS") == """
+        elm-road: version 12, exchanging for Fri 2027-03-19
+        what-if: drafting
+      OK 2 chains
+      """
 
-fn try_a_price_in_the_copy() {
-  expect send("desk", "PRICE flat 195,000") == "OK version 1"
-  expect send("desk", "CHECK 2027-03-19")
-    == "  ben (selling flat, buying terrace): 256.50 short in all\nOK held up by ben"
-  send_all("desk", ["OPEN elm-road"])
-  expect send("desk", "SHOW").contains("  SALE flat ben ann 200,000.00 ")
-  expect send("desk", "STATUS").ends_with(elm_road_is_ready)
-}
-
-fn try_to_commit_the_copy() {
-  send_all("desk", ["OPEN what-if"])
-  expect send("desk", "PRICE flat 197,500") == "OK version 2"
-  expect send("desk", "EXCHANGE 2027-03-19") == "OK version 3, exchanging for Fri 2027-03-19"
-  expect send("desk", "COMMIT 3") == """
-      ann (buying flat): no permission
-      ben (selling flat, buying terrace): no permission
-      cara (selling terrace): no permission
-    ERR held: held up by ann, ben, cara
-    """
-}
-
-fn have_copies_refused() {
-  for (line, code) in [
-    ("COPY what-if", "exists"),
-    ("COPY elm-road", "exists"),
-    ("COPY", "usage"),
-    ("COPY what_if", "bad"),
-    ("COPY pat/spare", "bad"),
-  ] {
+    expect send("desk", "PRICE flat 195,000") == "OK version 1"
+    expect send("desk", "CHECK 2027-03-19")
+      == "  ben (selling flat, buying terrace): 256.50 short in all\nOK held up by ben"
     send_all("desk", ["OPEN elm-road"])
-    expect_refused("desk", code, [line])
-    expect_refused("desk", "missing", ["PRICE flat 195,000", "COPY spare"])
-  }
+    expect send("desk", "SHOW").contains("  SALE flat ben ann 200,000.00 ")
+    expect send("desk", "STATUS").ends_with(elm_road_is_ready)
 
-  expect send("desk", "CHAINS") == """
-      elm-road: version 12, exchanging for Fri 2027-03-19
-      what-if: version 3, exchanging for Fri 2027-03-19
-    OK 2 chains
-    """
+    send_all("desk", ["OPEN what-if"])
+    expect send("desk", "PRICE flat 197,500") == "OK version 2"
+    expect send("desk", "EXCHANGE 2027-03-19") == "OK version 3, exchanging for Fri 2027-03-19"
+    expect send("desk", "COMMIT 3") == """
+        ann (buying flat): no permission
+        ben (selling flat, buying terrace): no permission
+        cara (selling terrace): no permission
+      ERR held: held up by ann, ben, cara
+      """
+  })
 }
 
-fn copy_a_committed_chain_and_restart() {
-  send_all("desk", ["OPEN elm-road"])
-  expect left_over(send("desk", "COMMIT 12")) == ["5,000.00", "4,743.50", "300,000.00"]
-  expect send("desk", "COPY later") == "OK opened later"
-  expect send("desk", "DATES cara 2027-03-24") == "OK version 1"
+// These leave a copy called what-if at version 3.
+const trial_in_a_copy: List<Text> = [
+  "COPY what-if",
+  "PRICE flat 195,000",
+  "PRICE flat 197,500",
+  "EXCHANGE 2027-03-19",
+]
 
-  restart()
-  sign_in("after")
-  expect without_commit_times(send("after", "CHAINS")) == without_commit_times("""
-      elm-road: committed at 2027-03-01T10:00:00Z for Fri 2027-03-19
-      later: drafting
-      what-if: version 3, exchanging for Fri 2027-03-19
-    OK 3 chains
-    """)
-  send_all("after", ["OPEN later"])
-  expect send("after", "DAYS") == "  Wed 2027-03-24\nOK 1 workable day in the year from 2027-03-01"
-  send_all("after", ["OPEN elm-road"])
-  expect send("after", "SHOW").contains("  DATES cara 2027-03-19 2027-03-24..2027-04-30\n")
+test "a refused COPY makes nothing, and closes the chain that was open" {
+  with_server(() => {
+    enter_elm_road("desk", :ready)
+    send_all("desk", trial_in_a_copy)
+    for (line, code) in [
+      ("COPY what-if", "exists"),
+      ("COPY elm-road", "exists"),
+      ("COPY", "usage"),
+      ("COPY what_if", "bad"),
+      ("COPY pat/spare", "bad"),
+    ] {
+      send_all("desk", ["OPEN elm-road"])
+      expect_refused("desk", code, [line])
+      expect_refused("desk", "missing", ["PRICE flat 195,000", "COPY spare"])
+    }
+
+    expect send("desk", "CHAINS") == """
+        elm-road: version 12, exchanging for Fri 2027-03-19
+        what-if: version 3, exchanging for Fri 2027-03-19
+      OK 2 chains
+      """
+  })
 }
 
-test "a change is tried in a copy, and the original commits as it was" {
+test "the original commits as it was, and can still be copied, before and after a restart" {
   with_server(() => {
     set_clock("2027-03-01T10:00:00Z")
-    copy_a_ready_chain()
-    try_a_price_in_the_copy()
-    try_to_commit_the_copy()
-    have_copies_refused()
-    copy_a_committed_chain_and_restart()
+    enter_elm_road("desk", :ready)
+    send_all("desk", trial_in_a_copy)
+    send_all("desk", ["OPEN elm-road"])
+    expect left_over(send("desk", "COMMIT 12")) == ["5,000.00", "4,743.50", "300,000.00"]
+    expect send("desk", "COPY later") == "OK opened later"
+    expect send("desk", "DATES cara 2027-03-24") == "OK version 1"
+
+    restart()
+    sign_in("after")
+    expect without_commit_times(send("after", "CHAINS")) == without_commit_times("""
+        elm-road: committed at 2027-03-01T10:00:00Z for Fri 2027-03-19
+        later: drafting
+        what-if: version 3, exchanging for Fri 2027-03-19
+      OK 3 chains
+      """)
+    send_all("after", ["OPEN later"])
+    expect send("after", "DAYS")
+      == "  Wed 2027-03-24\nOK 1 workable day in the year from 2027-03-01"
+    send_all("after", ["OPEN elm-road"])
+    expect send("after", "SHOW").contains("  DATES cara 2027-03-19 2027-03-24..2027-04-30\n")
 
     send_all("after", ["DISCARD what-if", "OPEN elm-road", "COPY what-if"])
     expect send("after", "HOUSEHOLD ann 26,000") == "OK version 5"
@@ -932,9 +940,7 @@ test "COPY's name is read first, then it needs an open chain, and then a free na
 test "a copy of a shared chain has what its maker could see, and is theirs alone" {
   firm = each("pat", "quin", "ros")
   with_server(() => {
-    share_elm_road(:drafted)
-    send_all("pat", ["ASSIGN cara ros"])
-    send_all(firm, ["OPEN pat/elm-road"])
+    share_elm_road_draft_three_ways()
     seen = send(firm, "SHOW").replace("  ASSIGN ann quin\n  ASSIGN cara ros\n", "")
     expect send(firm, "COPY what-if") == "OK opened what-if"
     expect send(firm, "SHOW") == seen.replace(" private\n", " 0.00\n")

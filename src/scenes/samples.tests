@@ -61,4 +61,11 @@ pub fn share_elm_road(progress: Progress, entries: [Text] = elm_road_entries) {
   send_all("quin", permits(13, ["ann"]))
 }
 
+// The same as a draft, with Cara handed to Ros, who opens it too. It's at version 13.
+pub fn share_elm_road_draft_three_ways() {
+  share_elm_road(:drafted)
+  send_all("pat", ["ASSIGN cara ros"])
+  send_all("ros", ["OPEN pat/elm-road"])
+}
+
 pub const no_elm_road = "ERR missing: there's no chain pat/elm-road"
