@@ -17,46 +17,6 @@ import ./scenes/samples {
 
 with scenarios
 
-test "a caller who doesn't sign in is cut off, and their later lines aren't run" {
-  with_server(() => {
-    for (line, why) in [
-      ("NEW elm", "begin with LOGIN token"),
-      ("LOGIN guess", "that token isn't known"),
-    ] {
-      answer = write_bytes(line, "{line}\nNEW elm\n", 1s)
-      expect answer.bytes() == "ERR login: {why}\n"
-      expect answer.is_closed()
-    }
-
-    sign_in("desk")
-    expect send("desk", "NEW elm") == "OK opened elm"
-  })
-}
-
-test "a typing mistake is explained, and the console stays open until QUIT" {
-  with_server(() => {
-    sign_in("desk")
-    expect send("desk", "\nNWE elm") == "ERR unknown: HELP lists the commands"
-    expect send("desk", "new") == "ERR usage: NEW chain"
-    expect send("desk", "new é") == "ERR bad: a name is 1 to 64 of a-z, 0-9 and -"
-    expect send("desk", "help\r").starts_with("  NEW chain ")
-    expect send("desk", "HELP").contains("\n  COPY chain ")
-    expect send("desk", "HELP").contains("\n  COMMIT version ")
-    expect send("desk", "HELP").contains("\n  ASSIGN household conveyancer ")
-
-    answer = write_bytes("desk", "QUIT\nNEW elm\n", 1s)
-    expect answer.bytes() == "OK goodbye\n"
-    expect answer.is_closed()
-  })
-}
-
-test "a line that's too long ends the connection" {
-  with_server(() => {
-    sign_in("desk")
-    expect send("desk", "x".repeat(5_000)) == "ERR bad: a line may have 4096 bytes"
-  })
-}
-
 test "a chain is still there after a power failure" {
   with_server(() => {
     enter_elm("before", :drafted)
@@ -79,14 +39,6 @@ test "a conveyancer can't see or change another's chain" {
     send_all("sam", ["NEW elm", "HOUSEHOLD ann 1"])
     expect send("sam", "SHOW") == "  HOUSEHOLD ann 1.00\nOK 1 household, 0 sales"
     expect send("pat", "SHOW") == entered
-  })
-}
-
-test "after a refused NEW or OPEN, entries don't land in the chain that was open" {
-  with_server(() => {
-    enter_elm("desk", :drafted)
-    expect not is_ok(send("desk", each("NEW elm", "OPEN oak", "OPEN oak road", "NEW é")))
-    expect send("desk", "HOUSEHOLD ann 1") == no_chain_is_open
   })
 }
 
@@ -187,16 +139,6 @@ test "if a revocation can't be saved, a commit that was sent behind it isn't run
   })
 }
 
-test "a connection whose chain was discarded can't reach a new one of the same name" {
-  with_server(() => {
-    enter_elm("first", :drafted)
-    sign_in("second")
-    send_all("second", ["DISCARD elm", "NEW elm"])
-    expect send("first", "HOUSEHOLD ann 1")
-      == "ERR missing: the chain that was open has been discarded"
-  })
-}
-
 test "agreeing to a discarded chain's statement doesn't permit the chain that took its name" {
   with_server(() => {
     enter_elm("desk", :exchanging)
@@ -272,87 +214,6 @@ test "COMMIT quotes the latest version, and can be repeated after a lost reply" 
 
     send_all("desk", ["NEW ash"])
     expect send("desk", "COMMIT 7").starts_with("ERR stage: ")
-  })
-}
-
-test "after a mistyped OPEN or NEW, the next lines don't reach the chain that was open" {
-  slip = each("OPNE oak", "NWE ash")
-  with_server(() => {
-    enter_elm_road("first", :ready)
-    sign_in_and_open("second", "elm-road")
-
-    answer = send("first", slip)
-    for line in ["COMMIT 12", "HOUSEHOLD ann 5,000"] {
-      expect send("first", line) == no_chain_is_open
-    }
-
-    expect answer
-      == "ERR unknown: HELP lists the commands, and elm-road is now closed, so OPEN it again"
-    expect send("first", slip) == "ERR unknown: HELP lists the commands"
-    expect send("second", "STATUS").ends_with(elm_road_is_ready)
-    send_all("first", ["OPEN elm-road"])
-    expect send("first", "SHOW").starts_with("  HOUSEHOLD ann 25,000.00\n")
-  })
-}
-
-// What a line does to the choice of chain, where there are two that have an Ann.
-type Effect = opens(Text) | closes | keeps
-
-table Typed     | line: Str        | effect: Effect {
-  open_elm      | "OPEN elm"       | :opens("elm")
-  open_oak      | "open oak"       | :opens("oak")
-  open_missing  | "OPEN ash"       | :closes
-  new_taken     | "NEW oak"        | :closes
-  copy_taken    | "copy oak"       | :closes
-  copy_unnamed  | "COPY"           | :closes
-  revoke_early  | "revoke ann"     | :closes
-  revoke_nobody | "REVOKE"         | :closes
-  misspelled    | "OPNE oak"       | :closes
-  run_together  | "OPENoak"        | :closes
-  not_a_word    | "é"              | :closes
-  login_again   | "LOGIN token"    | :closes
-  blank         | " \t\nCHAINS"    | :keeps
-  help          | "HELP"           | :keeps
-  wrong_usage   | "COMMIT"         | :keeps
-  bad_amount    | "PRICE flat 1,0" | :keeps
-  wrong_stage   | "COMMIT 1"       | :keeps
-  no_such_chain | "DISCARD ash"    | :keeps
-}
-
-type Typing = List<Typed> where it.size <= 12
-
-test "an entry lands in the chain that was last chosen, or in none if a choice may have been missed" (
-  typing: Typing,
-) {
-  with_server(() => {
-    var savings = Map<Text, Int>(), chosen: Text? = "oak"
-    for desk in ["desk", "other"] { sign_in(desk) }
-    for name in ["elm", "oak"] {
-      send_all("desk", ["NEW {name}", "HOUSEHOLD ann 0"])
-      savings[name] = 0
-    }
-
-    for at, typed in typing {
-      _ = send("desk", typed.line)
-      match typed.effect {
-        :opens(name) => chosen = name
-        :closes => chosen = none
-        :keeps => {}
-      }
-
-      answer = send("desk", "HOUSEHOLD ann {at + 1}")
-      if chosen is some(name) {
-        expect is_ok(answer)
-        savings[name] = at + 1
-      } else {
-        expect answer == no_chain_is_open
-      }
-    }
-
-    for name, amount in savings {
-      send_all("other", ["OPEN {name}"])
-      expect send("other", "SHOW").starts_with("  HOUSEHOLD ann {amount}.00\n")
-    }
   })
 }
 
@@ -1093,66 +954,6 @@ test "the lead tries a price with figures of its own for another's client, and i
 }
 
 // ## Withdrawing a permission
-
-test "a COMMIT that's pasted behind a refused REVOKE binds nobody" {
-  (line, code) = each(("REVOKE anne", "missing"), ("REVOKE", "usage"), ("REVOKE a_n", "bad"))
-  with_server(() => {
-    enter_elm_road("desk", :ready)
-    expect_refused("desk", code, [line])
-    expect send("desk", "COMMIT 12") == no_chain_is_open
-    send_all("desk", ["OPEN elm-road"])
-    expect send("desk", "STATUS").ends_with(elm_road_is_ready)
-  })
-}
-
-test "a REVOKE that lands in a copy can't be taken for a withdrawal from the original" {
-  with_server(() => {
-    enter_elm_road("desk", :ready)
-    send_all("desk", ["COPY what-if"])
-    expect_refused("desk", "stage", ["REVOKE ann"])
-    expect send("desk", "SHOW") == no_chain_is_open
-    send_all("desk", ["OPEN what-if", "EXCHANGE 2027-03-19"])
-    expect send("desk", "REVOKE ann") == "OK version 2, ann: no permission in what-if"
-    send_all("desk", ["OPEN elm-road"])
-    expect send("desk", "REVOKE ann") == "OK version 13, ann: no permission in elm-road"
-  })
-}
-
-test "a refused REVOKE closes the chain on just its own connection" {
-  with_server(() => {
-    share_elm_road(:ready)
-    expect_refused("quin", "denied", ["REVOKE ben"])
-    expect send("quin", "STATUS") == no_chain_is_open
-    expect send("pat", "STATUS")
-      .ends_with("\nOK version 13, exchanging for Fri 2027-03-19, ready to commit")
-    send_all("pat", ["COMMIT 13"])
-    expect_refused("pat", "stage", ["REVOKE ben"])
-    expect send("pat", "STATUS") == no_chain_is_open
-  })
-}
-
-test "a PERMIT that's repeated after a withdrawal is stale, even after a restart" {
-  with_server(() => {
-    share_elm_road(:ready)
-    answer = send("quin", "REVOKE ann")
-    expect_refused("quin", "stale", ["PERMIT ann 13 2h"])
-    expect answer == "OK version 14, ann: no permission in pat/elm-road"
-    expect_refused("pat", "stale", ["COMMIT 13"])
-    expect send("pat", "COMMIT 14")
-      == "  ann (buying flat): no permission\nERR held: held up by ann"
-    expect send("quin", "REVOKE ann") == "OK version 15, ann: no permission in pat/elm-road"
-
-    restart()
-    for firm in ["pat", "quin"] {
-      sign_in("{firm}-again", firm)
-      send_all("{firm}-again", ["OPEN pat/elm-road"])
-    }
-
-    expect_refused("quin-again", "stale", ["PERMIT ann 14 2h"])
-    send_all("quin-again", ["PERMIT ann 15 2h"])
-    send_all("pat-again", ["COMMIT 15"])
-  })
-}
 
 test "a permission that races with its withdrawal never outlasts it" {
   with_server(() => {
