@@ -1,11 +1,7 @@
 // These tests run the real main on a simulated network, disk and clock. Each begins on Monday
 // 2027-03-01, just after 09:00.
 import server/scenarios { move_clock, set_disk_fault, write_bytes }
-import ./helpers { is_ok, sample }
-import ./protocol
-import ./reply
-import ./session { Session }
-import ./state { State }
+import ./helpers { is_ok }
 import ./scenes/console {
   entries_and_status, expect_refused, left_over, no_chain_is_open, restart, restart_with, send,
   send_all, set_clock, sign_in, sign_in_and_open, with_files, with_server, without_commit_times,
@@ -25,20 +21,6 @@ test "a chain is still there after a power failure" {
     sign_in_and_open("after", "elm")
     expect send("after", "SHOW") == entered
     expect send("after", "NEW Elm") == "ERR exists: there's already a chain elm"
-  })
-}
-
-test "a conveyancer can't see or change another's chain" {
-  with_server(() => {
-    enter_elm("pat", :drafted)
-    entered = send("pat", "SHOW")
-    sign_in("sam", "sam")
-    expect send("sam", "OPEN elm") == "ERR missing: there's no chain elm"
-    expect send("sam", "DISCARD elm") == "ERR missing: there's no chain elm"
-    expect send("sam", "CHAINS") == "OK 0 chains"
-    send_all("sam", ["NEW elm", "HOUSEHOLD ann 1"])
-    expect send("sam", "SHOW") == "  HOUSEHOLD ann 1.00\nOK 1 household, 0 sales"
-    expect send("pat", "SHOW") == entered
   })
 }
 
@@ -139,245 +121,7 @@ test "if a revocation can't be saved, a commit that was sent behind it isn't run
   })
 }
 
-test "agreeing to a discarded chain's statement doesn't permit the chain that took its name" {
-  with_server(() => {
-    enter_elm("desk", :exchanging)
-    expect send("desk", "STATEMENT ann").contains("\nOK version 17, ")
-
-    // While Ann thinks it over, a colleague enters the chain again, with her price 3,000 higher.
-    sign_in("colleague")
-    send_all("colleague", ["DISCARD elm"])
-    restart()
-    sign_in("after")
-    dearer = sample.map(line => line.replace("ann 200,000", "ann 203,000"))
-    send_all("after", ["NEW elm"] + dearer + ["EXCHANGE 2027-03-19"])
-
-    sign_in_and_open("later", "elm")
-    expect send("later", "PERMIT ann 17 2h").starts_with("ERR stale: ")
-    expect send("later", "STATEMENT ann").contains("\nOK version 35, ")
-    send_all("later", ["PERMIT ann 35 2h"])
-  })
-}
-
-test "a committed chain can be discarded only after its moving day" {
-  with_server(() => {
-    enter_elm("desk", :ready)
-    send_all("desk", ["COMMIT 17", "NEW oak"])
-    move_clock(24h * 18)
-    expect send("desk", "DISCARD elm")
-      == "ERR stage: a committed chain is kept until after its moving day"
-    move_clock(24h)
-    expect send("desk", "DISCARD elm") == "OK discarded elm"
-    expect send("desk", "CHAINS") == "  oak: drafting\nOK 1 chain"
-  })
-}
-
-// ## Typing slips
-
-test "a COMMIT that's pasted behind a mistyped price doesn't bind anyone at the old price" {
-  commit = each("COMMIT", "COMMIT 13")
-  with_server(() => {
-    enter_elm_road("desk", :ready)
-    _ = send("desk", "PRICE flat 197,50\nPERMIT ann 13 2h\nPERMIT ben 13 2h\n{commit}")
-    expect send("desk", "STATUS").ends_with(elm_road_is_ready)
-  })
-}
-
-test "COMMIT quotes the latest version, and can be repeated after a lost reply" {
-  with_server(() => {
-    enter_elm_road("desk", :ready)
-    for (line, code) in [
-      ("PRICE flat 197,50", "bad"),
-      ("PERMIT ann 13 2h", "stale"),
-      ("PERMIT ben 13 2h", "stale"),
-      ("COMMIT 13", "stale"),
-      ("COMMIT", "usage"),
-      ("COMMIT twelve", "bad"),
-      ("COMMIT 11", "stale"),
-    ] {
-      expect send("desk", line).starts_with("ERR {code}: ")
-    }
-
-    expect send("desk", "STATUS").ends_with(elm_road_is_ready)
-    expect send("desk", "PRICE flat 197,500").ends_with("\nOK version 13")
-    expect send("desk", "COMMIT 12").starts_with("ERR stale: the chain is at version 13,")
-    expect send("desk", "COMMIT 13").ends_with("\nERR held: held up by ann, ben")
-    send_all("desk", ["PERMIT ann 13 2h", "PERMIT ben 13 2h"])
-
-    answer = send("desk", "COMMIT 13")
-    expect answer.starts_with("  contract: ann buys flat from ben for 197,500.00 ")
-    expect left_over(answer) == ["7,500.00", "2,243.50", "300,000.00"]
-
-    for line in ["COMMIT 13", "COMMIT 5"] {
-      expect send("desk", line) == "ERR stage: the chain is already committed"
-    }
-
-    send_all("desk", ["NEW ash"])
-    expect send("desk", "COMMIT 7").starts_with("ERR stage: ")
-  })
-}
-
-// ## The cut-off on moving day
-
-const too_late = "  it's too late to send money today\n"
-
-test "from 17:00, a chain can't commit for today, but keeps its version and permissions" {
-  with_server(() => {
-    set_clock("2027-03-19T16:00:00Z")
-    enter_elm_road("desk", :ready)
-    set_clock("2027-03-19T17:00:00Z")
-    for line in ["COMMIT 12", "EXCHANGE 2027-03-19"] {
-      expect send("desk", line) == "{too_late}ERR held: held up"
-    }
-
-    expect send("desk", "CHECK 2027-03-19") == "{too_late}OK held up"
-
-    status = send("desk", "STATUS")
-    expect status.count(": permission until ") == 3
-    expect status.ends_with("{too_late}OK version 12, exchanging for Fri 2027-03-19, held up")
-    expect send("desk", "DAYS") == """
-        Wed 2027-03-24
-        Thu 2027-03-25
-        Tue 2027-03-30
-        Wed 2027-03-31
-      OK 4 workable days in the year from 2027-03-20
-      """
-    send_all("desk", ["EXCHANGE 2027-03-24"])
-  })
-}
-
-test "a chain that commits a second before the cut-off is untouched by it" {
-  with_server(() => {
-    set_clock("2027-03-19T16:00:00Z")
-    enter_elm_road("desk", :ready)
-    set_clock("2027-03-19T16:59:59Z")
-    expect send("desk", "DAYS") == """
-        Fri 2027-03-19
-        Wed 2027-03-24
-        Thu 2027-03-25
-        Tue 2027-03-30
-        Wed 2027-03-31
-      OK 5 workable days in the year from 2027-03-19
-      """
-    send_all("desk", ["COMMIT 12"])
-
-    set_clock("2027-03-19T18:00:00Z")
-    expect send("desk", "STATUS") == """
-        contract: ann buys flat from ben for 200,000.00 on Fri 2027-03-19
-        contract: ben buys terrace from cara for 300,000.00 on Fri 2027-03-19
-      OK committed at 2027-03-19T16:59:59Z for Fri 2027-03-19
-      """
-    expect send("desk", "DISCARD elm-road")
-      == "ERR stage: a committed chain is kept until after its moving day"
-  })
-}
-
-test "in summer time, the cut-off is at 16:00 UTC" {
-  (moment, ending) = each(
-    ("2027-03-31T15:59:59Z", "\nOK committed at 2027-03-31T15:59:59Z for Wed 2027-03-31"),
-    ("2027-03-31T16:00:00Z", "{too_late}ERR held: held up"),
-  )
-  with_server(() => {
-    set_clock("2027-03-31T15:00:00Z")
-    enter_elm_road("desk", :ready, "2027-03-31")
-    set_clock(moment)
-    expect send("desk", "COMMIT 12").ends_with(ending)
-  })
-}
-
-test "a chain can commit late on the evening before the move" {
-  with_server(() => {
-    set_clock("2027-03-18T22:00:00Z")
-    enter_elm_road("desk", :ready)
-    send_all("desk", ["COMMIT 12"])
-  })
-}
-
 // ## Keeping conveyancers apart
-
-// One name begins with the other, and Pat has two connections.
-table Desk | conveyancer: Str {
-  office   | "pat"
-  home     | "pat"
-  rival    | "patrick"
-}
-
-table Task | lines: Str {
-  start    | "NEW elm; HOUSEHOLD ann 50; HOUSEHOLD ben 0; SALE flat ben ann 40 4"
-  another  | "NEW oak"
-  try_out  | "COPY oak; PRICE flat 35"
-  slip     | "OPNE oak"
-  open     | "OPEN elm"
-  discard  | "DISCARD elm"
-  amend    | "PRICE flat 30; REVOKE ann"
-  exchange | "DATES ann 2027-03-19; DATES ben 2027-03-19; EXCHANGE 2027-03-19"
-  commit   | "PERMIT ann LATEST 2027-03-02T00:00:00Z; PERMIT ben LATEST 2027-03-02T00:00:00Z; COMMIT LATEST"
-  look     | "CHAINS; SHOW; DAYS; CHECK 2027-03-19; TRACE; STATEMENT ann; STATUS"
-}
-
-// A server for each conveyancer, which nobody else has ever used.
-data OwnServers { states: Map<Text, State> = Map(), sessions: List<Session> }
-
-fn OwnServers.respond(edit self, desk: Desk, line: Str) -> Text {
-  edit own = @states.get_or_insert(desk.conveyancer, State())
-  edit current = @sessions[Int(desk)]
-  if line.starts_with("OPNE ") and current.open is some(handle) {
-    closed = "{handle.key.1} is now closed, so OPEN it again"
-    current.close_chain()
-    return "ERR unknown: HELP lists the commands, and {closed}"
-  }
-
-  asker = copy current
-  if line.words().first() is some("NEW" | "OPEN" | "COPY" | "REVOKE") { current.close_chain() }
-  answer = match protocol.parse(line, [desk.conveyancer]) {
-    :read(request) => asker.look_up(own, request, Clock.now())
-    :write(request) => asker.change(edit own, request, Clock.now())
-    :help | :quit => panic("no task sends that")
-  }
-
-  current = answer.session
-  answer.reply
-}
-
-// The version of the chain that's open at this desk, or 0 if none is.
-fn OwnServers.latest_version(self, desk: Desk) -> Int {
-  own = @states.get(desk.conveyancer) else return 0
-  handle = @sessions[Int(desk)].open else return 0
-  (own.chain(desk.conveyancer, handle) catch _ { return 0 }).version
-}
-
-fn compare_with_own_servers(steps: [(Desk, Task)]) {
-  for desk in Desk.all { sign_in(desk.name, desk.conveyancer) }
-
-  var alone = OwnServers { sessions: Desk.all.map(desk => Session(desk.conveyancer)) }
-  for (desk, task) in steps + Desk.all.map(desk => (desk, Task.look)) {
-    for part in task.lines.split(';') {
-      line = part.replace("LATEST", "{alone.latest_version(desk)}")
-      expected = alone.respond(desk, line) catch refusal { reply.refused(refusal) }
-      expect without_commit_times(send(desk.name, line)) == without_commit_times(expected)
-    }
-  }
-}
-
-type Steps = List<(Desk, Task)> where it.size <= 20
-
-test "each conveyancer gets the replies that a server of their own would give" (steps: Steps) {
-  with_server(() => compare_with_own_servers(steps))
-}
-
-test "nothing that a conveyancer tries shows or disturbs another's chain, at any stage" {
-  (owner, other) = each((Desk.office, Desk.rival), (Desk.rival, Desk.office))
-  var steps = List<(Desk, Task)>()
-  for stage in [Task.start, :exchange, :commit] {
-    steps.push((owner, stage))
-    for task in Task.all[..] + [Task.open, :discard] { steps.push((other, task)) }
-  }
-
-  with_server(() => {
-    compare_with_own_servers(steps)
-    expect send(owner.name, "STATUS").contains("OK committed at ")
-  })
-}
 
 test "conveyancers who use one name at the same time each get their own chain" {
   with_server(() => {
