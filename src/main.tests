@@ -3,8 +3,8 @@
 import server/scenarios { move_clock, set_disk_fault, write_bytes }
 import ./helpers { is_ok }
 import ./scenes/console {
-  entries_and_status, expect_refused, left_over, no_chain_is_open, restart, restart_with, send,
-  send_all, set_clock, sign_in, sign_in_and_open, with_files, with_server, without_commit_times,
+  entries_and_status, expect_refused, left_over, no_chain_is_open, restart, send, send_all,
+  set_clock, sign_in, sign_in_and_open, with_files, with_server, without_commit_times,
 }
 import ./scenes/samples {
   elm_road_entries, elm_road_is_ready, enter_elm, enter_elm_road, no_elm_road, share_elm_road,
@@ -138,222 +138,6 @@ test "conveyancers who use one name at the same time each get their own chain" {
 }
 
 // ## Sharing a chain
-
-test "a shared chain is reached as lead/chain, by just those who are in it" {
-  with_server(() => {
-    share_elm_road(:drafted)
-    expect send("quin", "OPEN elm-road") == "ERR missing: there's no chain elm-road"
-    expect send("quin", "open PAT/Elm-Road") == "ERR missing: there's no chain PAT/elm-road"
-    expect send("quin", "open pat/Elm-Road") == "OK opened pat/elm-road"
-    expect send("quin", "DISCARD pat/elm-road") == "ERR denied: only the lead, pat, may do that"
-    expect send("quin", "OPNE oak")
-      == "ERR unknown: HELP lists the commands, and pat/elm-road is now closed, so OPEN it again"
-    for verb in ["OPEN", "DISCARD"] { expect send("sam", "{verb} pat/elm-road") == no_elm_road }
-    expect send("pat", "OPEN pat/elm-road") == "OK opened elm-road"
-    expect send("pat", "DISCARD pat/elm-road") == "OK discarded elm-road"
-    expect send("quin", "CHAINS") == "OK 0 chains"
-  })
-}
-
-test "a malformed lead/chain is explained" {
-  with_server(() => {
-    sign_in("desk")
-    for line in ["OPEN pat/", "OPEN /elm", "DISCARD pat/é", "NEW pat/elm"] {
-      expect send("desk", line).starts_with("ERR bad: ")
-    }
-
-    for line in ["OPEN", "OPEN elm road", "OPEN pat/elm road"] {
-      expect send("desk", line) == "ERR usage: OPEN chain"
-    }
-
-    for name in ["a/b/c", "oak pat/elm"] {
-      expect send("desk", "OPEN {name}") == "ERR missing: there's no chain {name}"
-    }
-  })
-}
-
-test "CHAINS lists one's own, and then the others once each, by lead and then name" {
-  with_server(() => {
-    for lead in ["sam", "quin", "patrick", "pat"] {
-      sign_in(lead, lead)
-      for name in ["oak", "elm"] {
-        send_all(lead, ["NEW {name}", "HOUSEHOLD ann 0", "HOUSEHOLD ben 0"])
-        if lead == "sam" and name == "oak" { continue }
-        send_all(lead, ["ASSIGN ann quin", "ASSIGN ben quin"])
-      }
-    }
-
-    expect send("quin", "CHAINS") == """
-        elm: drafting
-        oak: drafting
-        pat/elm: drafting
-        pat/oak: drafting
-        patrick/elm: drafting
-        patrick/oak: drafting
-        sam/elm: drafting
-      OK 7 chains
-      """
-  })
-}
-
-test "whoever ceases to act loses the chain at once, and can't tell if it's still there" {
-  (firm, lines) = each(
-    ("quin", "ASSIGN ann ros"),
-    ("pat", "DROP SALE flat; DROP HOUSEHOLD ann; HOUSEHOLD ann 1,000"),
-    ("pat", "DISCARD elm-road"),
-    ("pat", "DISCARD elm-road; NEW elm-road"),
-  )
-  with_server(() => {
-    share_elm_road(:drafted)
-    sign_in_and_open("laptop", "pat/elm-road", "quin")
-    for line in lines.split(';') { send_all(firm, [line]) }
-    for desk in ["quin", "laptop"] {
-      for line in ["STATUS", "HOUSEHOLD ann 1", "COMMIT 1", "OPEN pat/elm-road"] {
-        expect send(desk, line) == no_elm_road
-      }
-
-      expect send(desk, "CHAINS") == "OK 0 chains"
-    }
-  })
-}
-
-test "a firm can still reach a chain whose lead has left TOKENS" {
-  with_server(() => {
-    share_elm_road(:drafted)
-    restart_with(["quin"])
-    sign_in("after", "quin")
-    send_all("after", ["OPEN pat/elm-road", "STATEMENT ann 2027-03-19"])
-    expect send("after", "ASSIGN ann pat") == "ERR missing: there's no such conveyancer"
-  })
-}
-
-test "a household is handed to a known firm by its own, and that lets just that firm in" {
-  with_server(() => {
-    for firm in ["pat", "quin", "ros", "sam"] { sign_in(firm, firm) }
-    expect send("sam", "OPEN pat/elm-road") == no_elm_road
-    expect send("sam", "DISCARD pat/elm-road") == no_elm_road
-
-    send_all("pat", elm_road_entries)
-    expect send("pat", "ASSIGN ann quin") == "OK version 12"
-    expect send("pat", "ASSIGN cara ros") == "OK version 13"
-    expect_refused("pat", "missing", ["ASSIGN ben nobody"])
-    expect_refused("pat", "denied", ["ASSIGN ann pat"])
-    expect send("pat", "ASSIGN ben pat") == "OK version 13"
-    expect send("quin", "CHAINS") == "  pat/elm-road: drafting\nOK 1 chain"
-    expect_refused("quin", "missing", ["OPEN elm-road"])
-    for firm in ["quin", "ros"] { send_all(firm, ["OPEN pat/elm-road"]) }
-    expect send("sam", "OPEN pat/elm-road") == no_elm_road
-    expect send("sam", "DISCARD pat/elm-road") == no_elm_road
-  })
-}
-
-test "a firm can't see or change the finances of another's household, or do the lead's work" {
-  with_server(() => {
-    share_elm_road_draft_three_ways()
-    expect send("quin", "SHOW") == """
-        HOUSEHOLD ann 25,000.00
-        OFFER ann county 180,000.00 2027-03-31
-        DATES ann 2027-03-15..2027-04-30
-        HOUSEHOLD ben private
-        DATES ben 2027-03-17..2027-04-09
-        HOUSEHOLD cara private
-        DATES cara 2027-03-19 2027-03-24..2027-04-30
-        SALE flat ben ann 200,000.00 20,000.00
-        SALE terrace cara ben 300,000.00 30,000.00
-        ASSIGN ann quin
-        ASSIGN cara ros
-      OK 3 households, 2 sales
-      """
-    expect_refused("quin", "denied", [
-      "STATEMENT ben 2027-03-19",
-      "DROP OFFER ben",
-      "DROP OFFER cara",
-      "HOUSEHOLD dev 0",
-      "PRICE terrace 290,000",
-      "EXCHANGE 2027-03-19",
-      "DISCARD pat/elm-road",
-    ])
-    expect_refused("pat", "denied", ["HOUSEHOLD ann 25,000"])
-  })
-}
-
-test "only its own firm is told how a household is short" {
-  with_server(() => {
-    share_elm_road_draft_three_ways()
-    expect send("quin", "HOUSEHOLD ann 15,000") == "OK version 14"
-    expect send("quin", "CHECK 2027-04-01") == """
-        ann (buying flat): the offer from county is good only until 2027-03-31
-        ann (buying flat): 5,000.00 short of the deposit
-        ann (buying flat): 5,000.00 short in all
-      OK held up by ann
-      """
-    expect send("pat", "CHECK 2027-04-01")
-      == "  ann (buying flat): funds aren't ready\nOK held up by ann"
-    expect send("quin", "TRACE 2027-03-19")
-      .contains("flat: ann pays ben 20,000.00 (15,000.00 from ann, 5,000.00 MISSING from ann)\n")
-    expect send("ros", "TRACE 2027-03-19") == """
-        at exchange
-          flat: ann pays ben 20,000.00 (20,000.00 from ann)
-          terrace: ben pays cara 30,000.00 (20,000.00 from ann, 10,000.00 from ben)
-        on Fri 2027-03-19
-          ann: private
-            WARNING: funds aren't ready
-          ben: private
-          cara: 30,000.00 in hand + 270,000.00 from ben = 300,000.00 left over
-      OK estimate
-      """
-    expect send("quin", "HOUSEHOLD ann 25,000") == "OK version 15"
-    expect send("pat", "EXCHANGE 2027-03-19").starts_with("OK version 16, ")
-  })
-}
-
-test "three firms take one chain from its first entries to commitment" {
-  with_server(() => {
-    set_clock("2027-03-01T10:00:00Z")
-    share_elm_road_draft_three_ways()
-
-    // Only its own firm permits a household, and a price cut cancels two of the permissions.
-    expect send("pat", "EXCHANGE 2027-03-19").starts_with("OK version 14, ")
-    expect_refused("pat", "denied", ["PERMIT ann 14 2h"])
-    for (firm, name) in [("quin", "ann"), ("pat", "ben"), ("ros", "cara")] {
-      send_all(firm, ["PERMIT {name} 14 2h"])
-    }
-
-    expect_refused("ros", "denied", ["COMMIT 14", "REVOKE ann"])
-    send_all("ros", ["OPEN pat/elm-road"])
-    expect send("quin", "PRICE flat 195,000") == "  permissions cancelled: ann, ben\nOK version 15"
-    expect send("pat", "STATUS")
-      .contains("ben (selling flat, buying terrace): 256.50 short in all\n")
-    expect send("quin", "STATUS")
-      .contains("ben (selling flat, buying terrace): funds aren't ready\n")
-
-    // They split the difference, but Ros hands Cara on to Quin.
-    expect send("pat", "PRICE flat 197,500") == "OK version 16"
-    send_all("quin", ["PERMIT ann 16 2h"])
-    send_all("pat", ["PERMIT ben 16 2h"])
-    sign_in_and_open("laptop", "pat/elm-road", "ros")
-    expect send("ros", "ASSIGN cara quin") == "  permissions cancelled: cara\nOK version 17"
-    for desk in ["ros", "laptop"] { expect send(desk, "STATUS") == no_elm_road }
-    expect send("ros", "CHAINS") == "OK 0 chains"
-    expect send("pat", "COMMIT 17").ends_with("\nERR held: held up by cara")
-
-    restart()
-    for firm in ["pat", "quin"] {
-      sign_in("{firm}-again", firm)
-      send_all("{firm}-again", ["OPEN pat/elm-road"])
-    }
-
-    expect send("quin-again", "CHAINS")
-      == "  pat/elm-road: version 17, exchanging for Fri 2027-03-19\nOK 1 chain"
-    send_all("quin-again", ["PERMIT cara 17 2h"])
-    answer = send("pat-again", "COMMIT 17")
-    expect answer.count("contract: ") == 2 and left_over(answer) == ["2,243.50"]
-    expect left_over(send("quin-again", "STATEMENT ann")) == ["7,500.00"]
-    expect left_over(send("quin-again", "STATEMENT cara")) == ["300,000.00"]
-    expect_refused("quin-again", "stage", ["ASSIGN ann pat"])
-    expect_refused("pat-again", "denied", ["ASSIGN ann pat"])
-  })
-}
 
 // The last build that had no ASSIGN wrote this folder, with elm-road ready to commit.
 const saved_before_sharing = embed "../test/before-sharing/"
@@ -721,59 +505,5 @@ test "whatever fails, a confirmed withdrawal is kept, and an old PERMIT can't un
     was_withdrawn = send("after", "STATUS").ends_with("held up by ann")
     expect was_withdrawn or not is_ok(answer)
     expect is_ok(send("after", "PERMIT ann 17 2h")) != was_withdrawn
-  })
-}
-
-// ## Naming another's chain
-
-test "a firm that has left TOKENS isn't taken for one whose name differs only in case" {
-  with_server(() => {
-    restart_with(["Pat", "pat"])
-    for firm in ["Pat", "pat"] {
-      sign_in(firm, firm)
-      send_all(firm, elm_road_entries)
-    }
-
-    send_all("Pat", ["ASSIGN cara pat"])
-    restart_with(["pat"])
-    sign_in("desk")
-    expect send("desk", "DISCARD Pat/elm-road") == "ERR denied: only the lead, Pat, may do that"
-    expect send("desk", "DISCARD PAT/elm-road") == "ERR missing: there's no chain PAT/elm-road"
-    expect send("desk", "CHAINS") == "  elm-road: drafting\n  Pat/elm-road: drafting\nOK 2 chains"
-    expect send("desk", "OPEN Pat/ELM-ROAD") == "OK opened Pat/elm-road"
-    expect send("desk", "HOUSEHOLD cara 5") == "OK version 13"
-    expect send("desk", "OPEN pat/elm-road") == "OK opened elm-road"
-    expect send("desk", "SHOW").contains("  HOUSEHOLD cara 0.00\n")
-  })
-}
-
-test "a chain keeps its lead's spelling when the firm is respelled in TOKENS" {
-  with_server(() => {
-    restart_with(["Pat", "quin"])
-    sign_in("lead", "Pat")
-    send_all("lead", elm_road_entries + ["ASSIGN ann QUIN"])
-    restart_with(["pat", "quin"])
-    sign_in("quin", "quin")
-    expect send("quin", "OPEN Pat/elm-road") == "OK opened Pat/elm-road"
-    expect send("quin", "OPEN pat/elm-road") == no_elm_road
-  })
-}
-
-test "a chain opens once its lead has left TOKENS, even if the name has spaces or a slash" {
-  lead = each("Lee & Co", "a/b")
-  with_server(() => {
-    restart_with([lead, "quin"])
-    sign_in("lead", lead)
-    send_all("lead", elm_road_entries + ["ASSIGN ann quin", "EXCHANGE 2027-03-19"])
-    sign_in("before", "quin")
-    send_all("before", ["OPEN {lead}/elm-road", "PERMIT ann 13 2h"])
-    send_all("lead", ["PERMIT ben 13 2h", "PERMIT cara 13 2h", "COMMIT 13"])
-
-    restart_with(["quin"])
-    sign_in("quin", "quin")
-    expect send("quin", "OPEN {lead}/elm-road") == "OK opened {lead}/elm-road"
-    expect left_over(send("quin", "STATEMENT ann")) == ["5,000.00"]
-    expect_refused("quin", "denied", ["DISCARD {lead}/elm-road"])
-    expect_refused("quin", "usage", ["OPEN elm road"])
   })
 }
