@@ -1,14 +1,123 @@
-// These tests run the real main on a simulated network, disk and clock. Each begins on Monday
-// 2027-03-01, just after 09:00.
+// Races and failures, on the real main with a simulated network, disk and clock. The other tests
+// that need a server are in scenes/.
 import server/scenarios { move_clock, set_disk_fault, write_bytes }
 import ./helpers { is_ok }
 import ./scenes/console {
-  entries_and_status, expect_refused, left_over, no_chain_is_open, restart, send, send_all, sign_in,
-  sign_in_and_open, with_files, with_server,
+  entries_and_status, expect_refused, no_chain_is_open, restart, send, send_all, sign_in,
+  sign_in_and_open, with_server,
 }
 import ./scenes/samples { enter_elm, share_elm_road }
 
 with scenarios
+
+// ## Races
+
+test "when a commit races with a change, a revocation or another commit, just one wins" {
+  rival = each("PRICE flat 201000", "EXCHANGE 2027-03-24", "REVOKE ben", "COMMIT 17")
+  with_server(() => {
+    enter_elm("first", :ready)
+    sign_in_and_open("second", "elm")
+    (commit, other) = simulate(only: [], () => {
+      tasks.all(() => send("first", "COMMIT 17"), () => send("second", rival))
+    })
+
+    expect is_ok(commit) != is_ok(other)
+
+    contracts = send("first", "STATUS").count("contract:")
+    expect contracts == if is_ok(commit) or rival == "COMMIT 17" { 3 } else { 0 }
+  })
+}
+
+test "when the lead's commit races with another firm's change, just one wins" {
+  rival = each("ASSIGN ann ros", "REVOKE ann", "PRICE flat 201000", "HOUSEHOLD ann 1")
+  with_server(() => {
+    share_elm_road(:ready)
+    (commit, other) = simulate(only: [], () => {
+      tasks.all(() => send("pat", "COMMIT 13"), () => send("quin", rival))
+    })
+
+    expect is_ok(commit) != is_ok(other)
+    expect send("pat", "STATUS").contains("contract:") == is_ok(commit)
+  })
+}
+
+test "a permission that races with its household's handover never outlasts it" {
+  version = each(13, 14)
+  with_server(() => {
+    share_elm_road(:ready)
+    sign_in_and_open("laptop", "pat/elm-road", "quin")
+    (handover, _) = simulate(only: [], () => {
+      tasks.all(
+        () => send("quin", "ASSIGN ann ros"),
+        () => send("laptop", "PERMIT ann {version} 2h"),
+      )
+    })
+
+    expect is_ok(handover)
+    expect send("pat", "COMMIT 14").ends_with("\nERR held: held up by ann")
+  })
+}
+
+test "a permission that races with its withdrawal never outlasts it" {
+  with_server(() => {
+    share_elm_road(:exchanging)
+    sign_in_and_open("laptop", "pat/elm-road", "quin")
+    (withdrawal, _) = simulate(only: [], () => {
+      tasks.all(() => send("quin", "REVOKE ann"), () => send("laptop", "PERMIT ann 13 2h"))
+    })
+
+    expect is_ok(withdrawal)
+    expect send("pat", "STATUS").contains("  ann (buying flat): no permission\n")
+  })
+}
+
+test "conveyancers who use one name at the same time each get their own chain" {
+  with_server(() => {
+    names = ["pat", "patrick", "sam"]
+    for name in names { sign_in(name, name) }
+    simulate(only: [], () => {
+      _ = tasks.map(names, name => send_all(name, ["NEW elm", "HOUSEHOLD client-of-{name} 1"]))
+    })
+
+    for name in names {
+      expect send(name, "SHOW") == "  HOUSEHOLD client-of-{name} 1.00\nOK 1 household, 0 sales"
+    }
+  })
+}
+
+test "of two copies that race for one name, just one is made, and the other's entries go nowhere" {
+  with_server(() => {
+    enter_elm("first", :drafted)
+    sign_in_and_open("second", "elm")
+    desks = ["first", "second"]
+    answers = simulate(only: [], () => {
+      tasks.map(desks, desk => (send(desk, "COPY oak"), send(desk, "HOUSEHOLD eve 1")))
+    })
+
+    expect answers.sorted() == [
+      ("ERR exists: there's already a chain oak", no_chain_is_open),
+      ("OK opened oak", "OK version 1"),
+    ]
+  })
+}
+
+test "a copy that races with a handover has a household's finances only if its maker had them" {
+  successor = each("ros", "pat")
+  with_server(() => {
+    share_elm_road(:ready)
+    simulate(only: [], () => {
+      _ = tasks.all(() => send("pat", "COPY what-if"), () => send("quin", "ASSIGN ann {successor}"))
+    })
+
+    shown = send("pat", "SHOW")
+    expect shown.starts_with("  HOUSEHOLD ann 0.00\n  DATES ann ")
+      or (successor == "pat" and shown.starts_with("  HOUSEHOLD ann 25,000.00\n  OFFER ann "))
+    for firm in ["quin", "ros"] { expect_refused(firm, "missing", ["OPEN pat/what-if"]) }
+    expect not shown.contains("ASSIGN ") and send("pat", "STATUS") == "OK drafting"
+  })
+}
+
+// ## Failures
 
 test "a chain is still there after a power failure" {
   with_server(() => {
@@ -32,21 +141,17 @@ test "permissions outlast a restart, and expire by the server's clock" {
   })
 }
 
-test "when a commit races with a change, a revocation or another commit, just one wins" {
-  rival = each("PRICE flat 201000", "EXCHANGE 2027-03-24", "REVOKE ben", "COMMIT 17")
+test "if a revocation can't be saved, a commit that was sent behind it isn't run" {
   with_server(() => {
-    enter_elm("first", :ready)
-    sign_in_and_open("second", "elm")
-    (commit, other) = simulate(only: [], () => {
-      tasks.all(() => send("first", "COMMIT 17"), () => send("second", rival))
-    })
-
-    expect is_ok(commit) != is_ok(other)
-
-    contracts = send("first", "STATUS").count("contract:")
-    expect contracts == if is_ok(commit) or rival == "COMMIT 17" { 3 } else { 0 }
+    enter_elm("desk", :ready)
+    set_disk_fault(:full)
+    answer = write_bytes("desk", "REVOKE ann\nCOMMIT 17\n", 10s)
+    expect answer.bytes() == "ERR down: the change wasn't saved\n"
+    expect answer.is_closed()
   })
 }
+
+// ## Any failure, at any step
 
 // These run many times, with a crash, a power loss or a bad disk at each step inside `simulate`.
 test "whatever fails, every sale is committed or none is, and a confirmed commit is kept" {
@@ -108,78 +213,6 @@ test "a price that's saved after its connection was reset still cancels its perm
   })
 }
 
-test "if a revocation can't be saved, a commit that was sent behind it isn't run" {
-  with_server(() => {
-    enter_elm("desk", :ready)
-    set_disk_fault(:full)
-    answer = write_bytes("desk", "REVOKE ann\nCOMMIT 17\n", 10s)
-    expect answer.bytes() == "ERR down: the change wasn't saved\n"
-    expect answer.is_closed()
-  })
-}
-
-// ## Keeping conveyancers apart
-
-test "conveyancers who use one name at the same time each get their own chain" {
-  with_server(() => {
-    names = ["pat", "patrick", "sam"]
-    for name in names { sign_in(name, name) }
-    simulate(only: [], () => {
-      _ = tasks.map(names, name => send_all(name, ["NEW elm", "HOUSEHOLD client-of-{name} 1"]))
-    })
-
-    for name in names {
-      expect send(name, "SHOW") == "  HOUSEHOLD client-of-{name} 1.00\nOK 1 household, 0 sales"
-    }
-  })
-}
-
-// ## Sharing a chain
-
-// The last build that had no ASSIGN wrote this folder, with elm-road ready to commit.
-const saved_before_sharing = embed "../test/before-sharing/"
-
-test "a chain that was saved before there was ASSIGN is all its lead's" {
-  paths = saved_before_sharing.map(((name, _)) => "data/{name}")
-  files = List.filled_by(paths.size, at => (paths[at][..], saved_before_sharing[at].1))
-  with_files(files, () => {
-    sign_in_and_open("desk", "elm-road")
-    shown = send("desk", "SHOW")
-    expect not shown.contains("ASSIGN") and not shown.contains("private")
-    expect left_over(send("desk", "COMMIT 12")) == ["5,000.00", "4,743.50", "300,000.00"]
-  })
-}
-
-test "when the lead's commit races with another firm's change, just one wins" {
-  rival = each("ASSIGN ann ros", "REVOKE ann", "PRICE flat 201000", "HOUSEHOLD ann 1")
-  with_server(() => {
-    share_elm_road(:ready)
-    (commit, other) = simulate(only: [], () => {
-      tasks.all(() => send("pat", "COMMIT 13"), () => send("quin", rival))
-    })
-
-    expect is_ok(commit) != is_ok(other)
-    expect send("pat", "STATUS").contains("contract:") == is_ok(commit)
-  })
-}
-
-test "a permission that races with its household's handover never outlasts it" {
-  version = each(13, 14)
-  with_server(() => {
-    share_elm_road(:ready)
-    sign_in_and_open("laptop", "pat/elm-road", "quin")
-    (handover, _) = simulate(only: [], () => {
-      tasks.all(
-        () => send("quin", "ASSIGN ann ros"),
-        () => send("laptop", "PERMIT ann {version} 2h"),
-      )
-    })
-
-    expect is_ok(handover)
-    expect send("pat", "COMMIT 14").ends_with("\nERR held: held up by ann")
-  })
-}
-
 test "whatever fails, a household is with just one firm, and has a permission only from that one" {
   with_server(() => {
     share_elm_road(:ready)
@@ -197,40 +230,6 @@ test "whatever fails, a household is with just one firm, and has a permission on
   })
 }
 
-// ## Copying a chain
-
-test "of two copies that race for one name, just one is made, and the other's entries go nowhere" {
-  with_server(() => {
-    enter_elm("first", :drafted)
-    sign_in_and_open("second", "elm")
-    desks = ["first", "second"]
-    answers = simulate(only: [], () => {
-      tasks.map(desks, desk => (send(desk, "COPY oak"), send(desk, "HOUSEHOLD eve 1")))
-    })
-
-    expect answers.sorted() == [
-      ("ERR exists: there's already a chain oak", no_chain_is_open),
-      ("OK opened oak", "OK version 1"),
-    ]
-  })
-}
-
-test "a copy that races with a handover has a household's finances only if its maker had them" {
-  successor = each("ros", "pat")
-  with_server(() => {
-    share_elm_road(:ready)
-    simulate(only: [], () => {
-      _ = tasks.all(() => send("pat", "COPY what-if"), () => send("quin", "ASSIGN ann {successor}"))
-    })
-
-    shown = send("pat", "SHOW")
-    expect shown.starts_with("  HOUSEHOLD ann 0.00\n  DATES ann ")
-      or (successor == "pat" and shown.starts_with("  HOUSEHOLD ann 25,000.00\n  OFFER ann "))
-    for firm in ["quin", "ros"] { expect_refused(firm, "missing", ["OPEN pat/what-if"]) }
-    expect not shown.contains("ASSIGN ") and send("pat", "STATUS") == "OK drafting"
-  })
-}
-
 test "whatever fails, a copy is whole or isn't there, and the original is as it was" {
   with_server(() => {
     enter_elm("before", :ready)
@@ -244,21 +243,6 @@ test "whatever fails, a copy is whole or isn't there, and the original is as it 
     } else {
       expect not is_ok(answer)
     }
-  })
-}
-
-// ## Withdrawing a permission
-
-test "a permission that races with its withdrawal never outlasts it" {
-  with_server(() => {
-    share_elm_road(:exchanging)
-    sign_in_and_open("laptop", "pat/elm-road", "quin")
-    (withdrawal, _) = simulate(only: [], () => {
-      tasks.all(() => send("quin", "REVOKE ann"), () => send("laptop", "PERMIT ann 13 2h"))
-    })
-
-    expect is_ok(withdrawal)
-    expect send("pat", "STATUS").contains("  ann (buying flat): no permission\n")
   })
 }
 
