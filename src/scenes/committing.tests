@@ -1,12 +1,58 @@
-// The version that a chain commits at, and the times at which it may.
+// What a chain waits for, the version that it commits at, and the times at which it may.
 import server/scenarios { move_clock }
 import ../helpers { sample }
 import ./console {
-  left_over, restart, send, send_all, set_clock, sign_in, sign_in_and_open, with_server,
+  expect_refused, left_over, restart, send, send_all, set_clock, sign_in, sign_in_and_open,
+  with_server,
 }
 import ./samples { elm_road_is_ready, enter_elm, enter_elm_road }
 
 with scenarios
+
+// ## Stages
+
+test "a household that's in no sale holds up a draft, which has no day to draw figures for" {
+  with_server(() => {
+    enter_elm_road("desk", :drafted)
+    send_all("desk", ["HOUSEHOLD dev 0"])
+    expect send("desk", "CHECK 2027-03-19") == """
+        no sale joins the parts of the chain that end with cara, dev
+        dev (in no sale): not available that day
+      OK held up by dev
+      """
+    expect_refused("desk", "stage", ["TRACE", "STATEMENT ann"])
+    expect_refused("desk", "missing", ["STATEMENT zed"])
+  })
+}
+
+test "a permission that has expired, and then has its terms changed, reads as cancelled" {
+  with_server(() => {
+    enter_elm_road("desk", :exchanging)
+    set_clock("2027-03-01T10:00:00Z")
+    expect send("desk", "PERMIT ann 12 1h30m") == "OK ann: permission until 2027-03-01T11:30:00Z"
+    set_clock("2027-03-01T12:00:00Z")
+    expect send("desk", "STATUS")
+      .starts_with("  ann (buying flat): permission expired at 2027-03-01T11:30:00Z\n")
+    expect send("desk", "PRICE flat 201,000") == "  permissions cancelled: ann\nOK version 13"
+    expect send("desk", "STATUS") == """
+        ann (buying flat): permission was cancelled by a change
+        ben (selling flat, buying terrace): no permission
+        cara (selling terrace): no permission
+      OK version 13, exchanging for Fri 2027-03-19, held up by ann, ben, cara
+      """
+  })
+}
+
+test "in a committed chain, a change that doesn't fit is refused for that before the stage" {
+  with_server(() => {
+    enter_elm_road("desk", :ready)
+    send_all("desk", ["COMMIT 12"])
+    expect_refused("desk", "bad", ["PRICE flat 1"])
+    expect_refused("desk", "missing", ["DROP SALE barn"])
+    expect_refused("desk", "stage", ["PRICE flat 200,000"])
+    expect send("desk", "STATUS").count("  contract: ") == 2
+  })
+}
 
 // ## Versions
 

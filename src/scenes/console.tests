@@ -7,9 +7,12 @@ import ../main
 
 // ## The server
 
-pub fn with_server(scene: fn()) { with_files([], scene) }
+pub fn with_server(scene: fn()) { with_saved_data([], scene) }
 
-pub fn with_files(files: [(Str, [u8])], scene: fn()) {
+// `saved` has the name and contents of each file in the data folder.
+pub fn with_saved_data(saved: [(Str, [u8])], scene: fn()) {
+  paths = saved.map(((name, _)) => "data/{name}")
+  files = List.filled_by(paths.size, at => (paths[at][..], saved[at].1))
   tokens = tokens_setting(["pat", "patrick", "quin", "ros", "sam"])
   scenarios.run(main.main, settings: ["--listen", "127.0.0.1:8090", tokens], files: files, scene)
 }

@@ -241,3 +241,20 @@ test "the lead tries a price with figures of its own for another's client, and i
     expect left_over(send("pat", "COMMIT 13")) == ["4,743.50", "300,000.00"]
   })
 }
+
+test "a copy can be shared in its turn, and has just the figures that were copied" {
+  with_server(() => {
+    share_elm_road(:drafted)
+    send_all("pat", ["COPY what-if"])
+    expect send("pat", "ASSIGN ann quin") == "OK version 1"
+    expect send("pat", "CHECK 2027-03-19")
+      == "  ann (buying flat): funds aren't ready\nOK held up by ann"
+    expect send("quin", "CHAINS")
+      == "  pat/elm-road: drafting\n  pat/what-if: drafting\nOK 2 chains"
+
+    send_all("quin", ["OPEN pat/what-if"])
+    shown = send("quin", "SHOW")
+    expect shown.contains("  HOUSEHOLD ann 0.00\n") and shown.contains("  HOUSEHOLD ben private\n")
+    expect not shown.contains("OFFER")
+  })
+}

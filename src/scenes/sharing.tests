@@ -58,6 +58,16 @@ test "a firm can't see or change the finances of another's household, or do the 
   })
 }
 
+test "a denial says who may give the command, and comes before any refusal but a malformed one" {
+  with_server(() => {
+    share_elm_road(:drafted)
+    expect send("quin", "PRICE terrace 1 2")
+      == "ERR denied: only the lead, or the buyer's or seller's conveyancer, may do that"
+    expect send("quin", "DROP OFFER ben") == "ERR denied: only pat acts for ben"
+    expect_refused("quin", "bad", ["SALE barn ben ann 1 2"])
+  })
+}
+
 test "only its own firm is told how a household is short" {
   with_server(() => {
     share_elm_road_draft_three_ways()
@@ -154,5 +164,16 @@ test "whoever ceases to act loses the chain at once, and can't tell if it's stil
 
       expect send(desk, "CHAINS") == "OK 0 chains"
     }
+  })
+}
+
+test "a firm that's given a household again carries on with the chain that it had open" {
+  with_server(() => {
+    share_elm_road(:drafted)
+    expect send("quin", "ASSIGN ann pat") == "OK version 13"
+    expect send("quin", "SHOW") == no_elm_road
+    expect send("pat", "ASSIGN cara quin") == "OK version 14"
+    shown = send("quin", "SHOW")
+    expect shown.contains("  HOUSEHOLD ann private\n") and shown.contains("  HOUSEHOLD cara 0.00\n")
   })
 }

@@ -1,7 +1,9 @@
 // Signing in, and what a slip in typing does to the connection and to the chain that's open.
 import server/scenarios { write_bytes }
 import ../helpers { is_ok }
-import ./console { no_chain_is_open, send, send_all, sign_in, sign_in_and_open, with_server }
+import ./console {
+  expect_refused, no_chain_is_open, send, send_all, sign_in, sign_in_and_open, with_server,
+}
 import ./samples { elm_road_is_ready, enter_elm, enter_elm_road }
 
 with scenarios
@@ -55,6 +57,19 @@ test "after a refused NEW or OPEN, entries don't land in the chain that was open
     enter_elm("desk", :drafted)
     expect not is_ok(send("desk", each("NEW elm", "OPEN oak", "OPEN oak road", "NEW é")))
     expect send("desk", "HOUSEHOLD ann 1") == no_chain_is_open
+  })
+}
+
+test "the wrong number of arguments closes the chain for REVOKE, and not for most commands" {
+  with_server(() => {
+    enter_elm_road("desk", :drafted)
+    expect send("desk", "SHOW all") == "ERR usage: SHOW"
+    expect send("desk", "QUIT now") == "ERR usage: QUIT"
+    expect send("desk", "DISCARD elm road") == "ERR usage: DISCARD chain"
+    expect_refused("desk", "usage", ["ASSIGN a_n quin ros", "DROP ann"])
+    expect send("desk", "STATUS") == "OK drafting"
+    expect send("desk", "  rEvOkE ann ben") == "ERR usage: REVOKE household"
+    expect send("desk", "STATUS") == no_chain_is_open
   })
 }
 

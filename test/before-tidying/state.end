@@ -1,0 +1,2 @@
+
+1207725021 7558 24 2 2069

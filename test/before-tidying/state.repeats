@@ -1,0 +1,1 @@
+}ΰ+²x7ƒβ9¦’ϊΦTύκ¶E­δHρ~ί'ΐύΰ»	3hZ¦
