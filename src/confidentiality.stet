@@ -12,7 +12,7 @@ import ./calendar
 import ./chain { already_committed, Chain, has_terms }
 import ./commands
 import ./holdups { can_pay }
-import ./names { Name }
+import ./names { ChainKey, Name }
 import ./plan { Plan }
 import ./protocol { Amendment, Command, Query }
 import ./queries
@@ -172,7 +172,7 @@ pub fn copies_hold_no_secrets(
     and session.open_chain(one) is some(original)
     and session.open_chain(other) is some(twin)
     and differ_only_in_secrets(
-      Caller { name: session.conveyancer, lead: handle.key.0 },
+      Caller { name: session.conveyancer, lead: handle.key.lead },
       original,
       twin,
     )
@@ -181,7 +181,7 @@ pub fn copies_hold_no_secrets(
   proved require other.has_room_for(session.conveyancer, name)
   claim result
 
-  key = (session.conveyancer, name)
+  key = ChainKey(session.conveyancer, name)
   outcomes = (make_copy(session, edit one, name, now), make_copy(session, edit other, name, now))
   prove outcomes.0 == outcomes.1
   proof if one.chain_at(key) is some(draft) and other.chain_at(key) is some(twin) {

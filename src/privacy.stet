@@ -3,7 +3,7 @@
 //
 // A request is made in two worlds that have only the caller's chains in common. It gets the same
 // reply in both, and leaves them alike in that way, so the same goes for the next request.
-import ./names { Name }
+import ./names { ChainKey }
 import ./protocol { Read, Write }
 import ./refusal { Refusal }
 import ./session { chain_lines, Session }
@@ -28,7 +28,7 @@ spec fn are_alike(one: World, other: World) -> Bool {
 }
 
 spec fn have_same_chains(conveyancer: Text, one: State, other: State) -> Bool {
-  one.first_version(conveyancer) == other.first_version(conveyancer) and every key: (Text, Name) {
+  one.first_version(conveyancer) == other.first_version(conveyancer) and every key: ChainKey {
     identical(one.chain_for(conveyancer, key), other.chain_for(conveyancer, key))
   }
 }
@@ -97,8 +97,8 @@ pub fn writes_leave_others_alone(
   _ = world.change(request, now)
   proof_only(
     world.state.first_version(bystander) == (old world.state).first_version(bystander)
-      and every key: (Text, Name) {
-        if key.0 == bystander and (old world.state).chain_for(caller, key) is none {
+      and every key: ChainKey {
+        if key.lead == bystander and (old world.state).chain_for(caller, key) is none {
           identical(world.state.chain_at(key), (old world.state).chain_at(key))
         }
       }

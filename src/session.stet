@@ -7,9 +7,9 @@ import ./protocol { Address, Read, Write }
 import ./queries
 import ./refusal { Refusal }
 import ./reply
-import ./state { Handle, label, State }
+import ./state { Handle, State }
 import ./wording
-import ./names { Name }
+import ./names { ChainKey, Name }
 
 pub type Session { pub readonly conveyancer: Text, pub readonly open: Handle? = none }
 
@@ -60,7 +60,7 @@ pub fn Session.change(self, edit state: State, request: Write, now: Moment) -> A
   claim if request is :command(command)
       and @open is some(handle)
       and @open_chain(old state) is some(before) {
-    caller = Caller { name: @conveyancer, lead: handle.key.0 }
+    caller = Caller { name: @conveyancer, lead: handle.key.lead }
     succeeds == commands.is_valid(caller, command, before, now)
       and if succeeds {
         state.chain_at(handle.key) is some(after)
@@ -79,26 +79,29 @@ pub fn Session.change(self, edit state: State, request: Write, now: Moment) -> A
 
   // NEW opens an empty chain of that name, and DISCARD removes the one that it names.
   claim if succeeds and request is :new(name) {
-    result.session.has_open((@conveyancer, name), state)
-      and state.chain_at((@conveyancer, name)) is some(chain)
+    result.session.has_open(ChainKey(@conveyancer, name), state)
+      and state.chain_at(ChainKey(@conveyancer, name)) is some(chain)
       and chain == Chain(chain.version)
   }
 
   claim if succeeds and request is :discard(address) {
-    @key_of(address).0 == @conveyancer and state.chain_at(@key_of(address)) is none
+    @key_of(address).lead == @conveyancer and state.chain_at(@key_of(address)) is none
   }
 
   // COPY is accepted when NEW would be, and opens a draft of the chain that was open.
   claim if request is :copy(name)
       and @open is some(handle)
       and @open_chain(old state) is some(original) {
-    key = (@conveyancer, name)
+    key = ChainKey(@conveyancer, name)
     succeeds == (old state).has_room_for(@conveyancer, name)
       and if succeeds {
         result.session.has_open(key, state)
           and state.chain_at(key) is some(chain)
           and chain.is_fresh()
-          and holds_what_is_seen(chain, original, Caller { name: @conveyancer, lead: handle.key.0 })
+          and holds_what_is_seen(chain, original, Caller {
+            name: @conveyancer,
+            lead: handle.key.lead,
+          })
           and chain.version == (old state).first_version(@conveyancer)
       }
   }
@@ -106,26 +109,26 @@ pub fn Session.change(self, edit state: State, request: Write, now: Moment) -> A
   // Nobody else is in the copy, to watch what's tried in it.
   claim if succeeds and request is :copy(name) {
     every other: Text {
-      if other != @conveyancer { state.chain_for(other, (@conveyancer, name)) is none }
+      if other != @conveyancer { state.chain_for(other, ChainKey(@conveyancer, name)) is none }
     }
   }
 
   // It changes no chain that was already there, such as the original.
-  claim every key: (Text, Name) {
+  claim every key: ChainKey {
     if request is :copy(_) and (old state).chain_at(key) is not none {
       identical(state.chain_at(key), (old state).chain_at(key))
     }
   }
 
   // No other chain changes, and a refusal changes none at all.
-  claim every key: (Text, Name) {
+  claim every key: ChainKey {
     (succeeds and @is_aimed_at(request, key))
       or identical(state.chain_at(key), (old state).chain_at(key))
   }
 
   // Under one name, a version never comes back with other terms, even if the chain is discarded.
-  claim every key: (Text, Name) { state.version_at(key) >= (old state).version_at(key) }
-  claim every key: (Text, Name) {
+  claim every key: ChainKey { state.version_at(key) >= (old state).version_at(key) }
+  claim every key: ChainKey {
     if (old state).chain_at(key) is some(before) and state.version_at(key) == before.version {
       state.chain_at(key) is some(after)
         and after.plan == before.plan
@@ -144,7 +147,13 @@ pub fn Session.change(self, edit state: State, request: Write, now: Moment) -> A
     :command(command) => {
       handle = @handle()
       @answer(state.update(@conveyancer, handle, chain => {
-        commands.run(edit chain, label(@conveyancer, handle.key), @caller(handle), command, now)
+        commands.run(
+          edit chain,
+          handle.key.spelled_for(@conveyancer),
+          @caller(handle),
+          command,
+          now,
+        )
       }))
     }
   }
@@ -165,7 +174,7 @@ spec fn holds_what_is_seen(draft: Chain, original: Chain, caller: Caller) -> Boo
 }
 
 spec fn Session.asks_as(self, caller: Caller) -> Bool {
-  caller.name == @conveyancer and @open is some(handle) and caller.lead == handle.key.0
+  caller.name == @conveyancer and @open is some(handle) and caller.lead == handle.key.lead
 }
 
 pub spec fn Session.open_chain(self, state: State) -> Chain? {
@@ -176,14 +185,14 @@ pub spec fn Session.open_chain(self, state: State) -> Chain? {
   }
 }
 
-spec fn Session.has_open(self, key: (Text, Name), state: State) -> Bool {
+spec fn Session.has_open(self, key: ChainKey, state: State) -> Bool {
   @open is some(handle) and handle.key == key and state.is_current(@conveyancer, handle)
 }
 
-spec fn Session.is_aimed_at(self, request: Write, key: (Text, Name)) -> Bool {
+spec fn Session.is_aimed_at(self, request: Write, key: ChainKey) -> Bool {
   match request {
-    :new(name) | :copy(name) => key == (@conveyancer, name)
-    :discard(address) => key == (address.lead else @conveyancer, address.name)
+    :new(name) | :copy(name) => key == ChainKey(@conveyancer, name)
+    :discard(address) => key == ChainKey(address.lead else @conveyancer, address.name)
     :command(_) => @open?.key == key
   }
 }
@@ -193,26 +202,28 @@ pub fn chain_lines(state: State, conveyancer: Str) -> List<Text> {
   spec keys = state.keys_of(conveyancer) + state.keys_shared_with(conveyancer)
   claim result.size == keys.size and every at, key in keys {
     state.chain_at(key) is some(chain)
-      and result[at] == wording.listing(label(conveyancer, key), chain)
+      and result[at] == wording.listing(key.spelled_for(conveyancer), chain)
   }
 
   listed = state.keys_of(conveyancer) + state.keys_shared_with(conveyancer)
-  listed.map(key => state.describe(key, chain => wording.listing(label(conveyancer, key), chain)))
+  listed.map(
+    key => state.describe(key, chain => wording.listing(key.spelled_for(conveyancer), chain))
+  )
 }
 
 fn Session.answer(self, take text: Text) -> Answer { Answer { reply: text, session: self } }
 
-fn Session.key_of(self, address: Address) -> (Text, Name) {
-  (address.lead else @conveyancer, address.name)
+fn Session.key_of(self, address: Address) -> ChainKey {
+  ChainKey(address.lead else @conveyancer, address.name)
 }
 
 fn Session.opened(self, take handle: Handle) -> Answer {
-  name = label(@conveyancer, handle.key)
+  name = handle.key.spelled_for(@conveyancer)
   Answer { reply: reply.ok("opened {name}"), session: Session { ..self, open: handle } }
 }
 
 fn Session.caller(self, handle: Handle) -> Caller {
-  Caller { name: @conveyancer, lead: handle.key.0 }
+  Caller { name: @conveyancer, lead: handle.key.lead }
 }
 
 fn Session.handle(self) -> Handle {

@@ -4,7 +4,7 @@ import server/store
 import ./access { Caller }
 import ./calendar
 import ./chain { Chain }
-import ./names { Name }
+import ./names { ChainKey, Name }
 import ./refusal { Refusal }
 
 const max_chains_each = 1_000
@@ -12,17 +12,25 @@ const max_chains_each = 1_000
 // The serial number tells a chain from an earlier one that had its name.
 data File { serial: Int, chain: Chain }
 
+// A key as the table has it. It stays a tuple, since only that can be searched by its first part.
+type RowKey = (Text, Name)
+
+fn row_key(key: ChainKey) -> RowKey { (key.lead, key.name) }
+
+fn chain_keys(rows: [RowKey]) -> List<ChainKey> { rows.map(((lead, name)) => ChainKey(lead, name)) }
+
 // Finds the chains in which a conveyancer acts without being the lead.
 data FileIndexes { guest: store.Index<Text> }
 
-FileIndexes is store.Indexes<(Text, Name), File> {
-  fn add_keys(edit self, key: (Text, Name), file: File) {
+FileIndexes is store.Indexes<RowKey, File> {
+  fn add_keys(edit self, key: RowKey, file: File) {
+    spec chain_key = ChainKey(key.0, key.1)
     claim every guest: Text {
-      @guest.has(guest) == ((old @guest).has(guest) or is_guest(guest, key, file.chain))
+      @guest.has(guest) == ((old @guest).has(guest) or is_guest(guest, chain_key, file.chain))
     }
 
     guests = Set.of(file.chain.assigned.values()).keys().filter(guest => guest != key.0)
-    prove every guest: Text { guests.has(guest) == is_guest(guest, key, file.chain) }
+    prove every guest: Text { guests.has(guest) == is_guest(guest, chain_key, file.chain) }
     for done, guest in guests {
       invariant every other: Text {
         @guest.has(other) == ((old @guest).has(other) or guests[..done].has(other))
@@ -33,15 +41,15 @@ FileIndexes is store.Indexes<(Text, Name), File> {
   }
 }
 
-spec fn is_guest(conveyancer: Text, key: (Text, Name), chain: Chain) -> Bool {
-  conveyancer != key.0 and Caller { name: conveyancer, lead: key.0 }.is_in(chain)
+spec fn is_guest(conveyancer: Text, key: ChainKey, chain: Chain) -> Bool {
+  conveyancer != key.lead and Caller { name: conveyancer, lead: key.lead }.is_in(chain)
 }
 
 // How a connection remembers the chain that it has open.
-pub type Handle { pub readonly key: (Text, Name), serial: Int }
+pub type Handle { pub readonly key: ChainKey, serial: Int }
 
 pub type State {
-  files: store.Table<(Text, Name), File, store.InMemory, FileIndexes> = store.Table(),
+  files: store.Table<RowKey, File, store.InMemory, FileIndexes> = store.Table(),
   last_serial: Int = 0,
   first_versions: store.Table<Text, Int> = store.Table(),  // For those who have discarded a chain.
 }
@@ -78,7 +86,7 @@ pub fn State.create(edit self, conveyancer: Str, name: Name) -> Handle {
 
 pub fn State.duplicate(edit self, conveyancer: Str, original: Handle, name: Name) -> Handle {
   chain = @chain(conveyancer, original)
-  private = Caller { name: conveyancer, lead: original.key.0 }.private_households(chain)
+  private = Caller { name: conveyancer, lead: original.key.lead }.private_households(chain)
   @add(conveyancer, name, chain.redraft(@first_version(conveyancer), private))
 }
 
@@ -90,29 +98,29 @@ fn State.add(edit self, conveyancer: Str, name: Name, take chain: Chain) -> Hand
 
   @last_serial += 1
   @files.insert((conveyancer, name), File { serial: @last_serial, chain })
-  @open(conveyancer, (conveyancer, name))
+  @open(conveyancer, ChainKey(conveyancer, name))
 }
 
 // Only the conveyancer's own chains can take the name or use up the quota.
 pub spec fn State.has_room_for(self, conveyancer: Str, name: Name) -> Bool {
-  @chain_at((conveyancer, name)) is none and @chain_count(conveyancer) < 1_000
+  @chain_at(ChainKey(conveyancer, name)) is none and @chain_count(conveyancer) < 1_000
 }
 
-pub fn State.discard(edit self, conveyancer: Str, key: (Text, Name), now: Moment) {
+pub fn State.discard(edit self, conveyancer: Str, key: ChainKey, now: Moment) {
   claim succeeds
-    == (key.0 == conveyancer
+    == (key.lead == conveyancer
       and (old self).chain_at(key) is some(found)
       and not is_binding(found, now))
   claim if succeeds { @chain_at(key) is none }
 
   chain = @chain(conveyancer, @open(conveyancer, key))
-  Caller { name: conveyancer, lead: key.0 }.check_leads()
+  Caller { name: conveyancer, lead: key.lead }.check_leads()
   if chain.committed_at is not none and chain.moving_day() >= calendar.today(now) {
     fail Refusal(:stage, "a committed chain is kept until after its moving day")
   }
 
   @first_versions.put(conveyancer, max(@first_version(conveyancer), chain.version + 1))
-  @files.remove(key)
+  @files.remove(row_key(key))
 }
 
 // A household may still have a discarded chain's statement, so a new chain begins above every
@@ -126,39 +134,39 @@ spec fn is_binding(chain: Chain, now: Moment) -> Bool {
 }
 
 // The keys of the chains that a conveyancer leads, in order.
-pub fn State.keys_of(self, conveyancer: Str) -> List<(Text, Name)> {
-  claim every key: (Text, Name) {
-    result.has(key) == (key.0 == conveyancer and @chain_at(key) is not none)
+pub fn State.keys_of(self, conveyancer: Str) -> List<ChainKey> {
+  claim every key: ChainKey {
+    result.has(key) == (key.lead == conveyancer and @chain_at(key) is not none)
   }
 
   claim every i in 1..result.size { result[i - 1] < result[i] }
   claim result.size == @chain_count(conveyancer)
 
-  @files.keys_in(:under(conveyancer))
+  chain_keys(@files.keys_in(:under(conveyancer)))
 }
 
 // The keys of the others in which they act, in order.
-pub fn State.keys_shared_with(self, conveyancer: Str) -> List<(Text, Name)> {
-  claim every key: (Text, Name) {
-    result.has(key) == (key.0 != conveyancer and @chain_for(conveyancer, key) is not none)
+pub fn State.keys_shared_with(self, conveyancer: Str) -> List<ChainKey> {
+  claim every key: ChainKey {
+    result.has(key) == (key.lead != conveyancer and @chain_for(conveyancer, key) is not none)
   }
 
   claim every i in 1..result.size { result[i - 1] < result[i] }
 
-  @files.all_with_key(it => it.guest, conveyancer).keys()
+  chain_keys(@files.all_with_key(it => it.guest, conveyancer).keys())
 }
 
 // The chain with this key, if the conveyancer leads it or acts in it.
-pub spec fn State.chain_for(self, conveyancer: Str, key: (Text, Name)) -> Chain? {
+pub spec fn State.chain_for(self, conveyancer: Str, key: ChainKey) -> Chain? {
   chain = try @chain_at(key)
-  if key.0 == conveyancer or is_guest(conveyancer, key, chain) { chain } else { none }
+  if key.lead == conveyancer or is_guest(conveyancer, key, chain) { chain } else { none }
 }
 
-pub spec fn State.chain_at(self, key: (Text, Name)) -> Chain? { @files.row(key)?.chain }
+pub spec fn State.chain_at(self, key: ChainKey) -> Chain? { @files.row(row_key(key))?.chain }
 
 // The version of the chain with this key, or else the one at which it would begin.
-pub spec fn State.version_at(self, key: (Text, Name)) -> Int {
-  @chain_at(key)?.version else @first_version(key.0)
+pub spec fn State.version_at(self, key: ChainKey) -> Int {
+  @chain_at(key)?.version else @first_version(key.lead)
 }
 
 pub spec fn State.chain_count(self, conveyancer: Str) -> Int {
@@ -167,34 +175,29 @@ pub spec fn State.chain_count(self, conveyancer: Str) -> Int {
 
 // Whether the chain that was opened is still there, and the conveyancer is still in it.
 pub spec fn State.is_current(self, conveyancer: Str, handle: Handle) -> Bool {
-  @files.row(handle.key)?.serial == handle.serial
+  @files.row(row_key(handle.key))?.serial == handle.serial
     and @chain_for(conveyancer, handle.key) is not none
 }
 
-pub fn State.describe(self, key: (Text, Name), to_text: fn(Chain) -> Text) -> Text {
-  @files.read(key, file => to_text(file.chain)) else panic("the key was just listed")
+pub fn State.describe(self, key: ChainKey, to_text: fn(Chain) -> Text) -> Text {
+  @files.read(row_key(key), file => to_text(file.chain)) else panic("the key was just listed")
 }
 
-// What a conveyancer calls the chain with this key.
-pub fn label(conveyancer: Str, key: (Text, Name)) -> Text {
-  if key.0 == conveyancer { key.1 } else { "{key.0}/{key.1}" }
+fn no_such_chain(conveyancer: Str, key: ChainKey) -> Refusal {
+  Refusal(:missing, "there's no chain {key.spelled_for(conveyancer)}")
 }
 
-fn no_such_chain(conveyancer: Str, key: (Text, Name)) -> Refusal {
-  Refusal(:missing, "there's no chain {label(conveyancer, key)}")
-}
-
-pub fn State.open(self, conveyancer: Str, key: (Text, Name)) -> Handle {
-  caller = Caller { name: conveyancer, lead: key.0 }
-  some((serial, true)) = @files.read(key, file => (file.serial, caller.is_in(file.chain)))
+pub fn State.open(self, conveyancer: Str, key: ChainKey) -> Handle {
+  caller = Caller { name: conveyancer, lead: key.lead }
+  some((serial, true)) = @files.read(row_key(key), file => (file.serial, caller.is_in(file.chain)))
     else fail no_such_chain(conveyancer, key)
   Handle { key, serial }
 }
 
 // Every use of a handle comes through here, since the conveyancer may have ceased to act.
 pub fn State.chain(self, conveyancer: Str, handle: Handle) -> Chain {
-  caller = Caller { name: conveyancer, lead: handle.key.0 }
-  if @files.get(handle.key) is some(file)
+  caller = Caller { name: conveyancer, lead: handle.key.lead }
+  if @files.get(row_key(handle.key)) is some(file)
       and file.serial == handle.serial
       and caller.is_in(file.chain) {
     return file.chain
@@ -213,6 +216,6 @@ pub fn State.update<T: Owned>(
 ) -> T {
   var chain = @chain(conveyancer, handle)
   outcome = change(edit chain)
-  @files.put(handle.key, File { serial: handle.serial, chain })
+  @files.put(row_key(handle.key), File { serial: handle.serial, chain })
   outcome
 }

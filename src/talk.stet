@@ -10,7 +10,7 @@ import ./protocol { Read, Request, Write }
 import ./refusal { Refusal }
 import ./reply
 import ./session { Answer, Session }
-import ./state { database, label }
+import ./state { database }
 
 const max_line_size = 4_096
 const signed_in_idle_timeout = 1h  // A conveyancer may be on the phone between commands.
@@ -107,7 +107,7 @@ fn Conversation.respond(edit self, line: Str) -> Text {
 // An unknown command may be a mistyped NEW, OPEN, COPY or REVOKE, so it closes the chain too.
 fn Conversation.close_after(edit self, unknown: Refusal) -> Refusal {
   handle = @session.open else return unknown
-  message = "{unknown.message}, and {label(@session.conveyancer, handle.key)} is now closed, so OPEN it again"
+  message = "{unknown.message}, and {handle.key.spelled_for(@session.conveyancer)} is now closed, so OPEN it again"
   @session.close_chain()
   Refusal(:unknown, message)
 }

@@ -52,7 +52,7 @@ fn OwnServers.respond(edit self, desk: Desk, line: Str) -> Text {
   edit own = @states.get_or_insert(desk.conveyancer, State())
   edit current = @sessions[Int(desk)]
   if line.starts_with("OPNE ") and current.open is some(handle) {
-    closed = "{handle.key.1} is now closed, so OPEN it again"
+    closed = "{handle.key.name} is now closed, so OPEN it again"
     current.close_chain()
     return "ERR unknown: HELP lists the commands, and {closed}"
   }
