@@ -1,22 +1,28 @@
 // Who may do what in a chain that several conveyancers share.
 import ./chain { Chain }
-import ./names { Name }
+import ./names { ChainKey, Name }
 import ./protocol { Command }
 import ./refusal { Refusal }
 
-// The conveyancer who is asking, and the one who leads the chain that they're asking about.
-pub data Caller { name: Text, lead: Text }
+// The conveyancer who is asking, and the chain that they're asking about.
+pub data Caller { name: Text, key: ChainKey }
+
+pub fn Caller.new(take name: Text, take key: ChainKey) -> Caller { Caller { name, key } }
+
+// What the caller calls the chain.
+pub fn Caller.chain_name(self) -> Text { @key.spelled_for(@name) }
 
 fn Caller.acts_for(self, chain: Chain, household: Name) -> Bool {
-  chain.conveyancer_for(household, @lead) == @name
+  chain.conveyancer_for(household, @key.lead) == @name
 }
 
 // Whether the caller leads the chain, or acts for one of its households.
 pub fn Caller.is_in(self, chain: Chain) -> Bool {
   claim result
-    == (@name == @lead or any name, _ in chain.plan.households { @is_conveyancer_of(chain, name) })
+    == (@name == @key.lead
+      or any name, _ in chain.plan.households { @is_conveyancer_of(chain, name) })
 
-  @name == @lead or chain.assigned.any((_, conveyancer) => conveyancer == @name)
+  @name == @key.lead or chain.assigned.any((_, conveyancer) => conveyancer == @name)
 }
 
 // The households whose finances the caller may not see.
@@ -45,26 +51,28 @@ pub fn Caller.check_command(self, chain: Chain, command: Command) {
 }
 
 pub fn Caller.check_leads(self) {
-  if @name != @lead { fail Refusal(:denied, "only the lead, {@lead}, may do that") }
+  if @name != @key.lead {
+    fail Refusal(:denied, "only the lead, {@key.lead}, may do that")
+  }
 }
 
 // A household that isn't there is left for the request itself to refuse.
 pub fn Caller.check_acts_for(self, chain: Chain, name: Name) {
   if chain.plan.households.has(name) and not @acts_for(chain, name) {
-    fail Refusal(:denied, "only {chain.conveyancer_for(name, @lead)} acts for {name}")
+    fail Refusal(:denied, "only {chain.conveyancer_for(name, @key.lead)} acts for {name}")
   }
 }
 
 fn Caller.check_may_price(self, chain: Chain, property: Name) {
   sale = chain.plan.sales.first_where(sale => sale.property == property) else return
-  if @name == @lead or @acts_for(chain, sale.buyer) or @acts_for(chain, sale.seller) { return }
+  if @name == @key.lead or @acts_for(chain, sale.buyer) or @acts_for(chain, sale.seller) { return }
   fail Refusal(:denied, "only the lead, or the buyer's or seller's conveyancer, may do that")
 }
 
 // ## Terms for the claims
 
 pub spec fn Caller.may_give(self, chain: Chain, command: Command) -> Bool {
-  is_lead = @name == @lead
+  is_lead = @name == @key.lead
   match command {
     :amend(:set_savings(name, _)) => if chain.plan.households.has(name) {
       @is_conveyancer_of(chain, name)
@@ -88,6 +96,6 @@ pub spec fn Caller.may_give(self, chain: Chain, command: Command) -> Bool {
 pub spec fn Caller.is_conveyancer_of(self, chain: Chain, household: Name) -> Bool {
   match chain.assigned.get(household) {
     some(conveyancer) => @name == conveyancer
-    none => @name == @lead
+    none => @name == @key.lead
   }
 }

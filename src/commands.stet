@@ -12,8 +12,7 @@ import ./reply
 import ./view { View }
 import ./wording
 
-// `label` is what the caller calls the chain.
-pub fn run(edit chain: Chain, label: Str, caller: Caller, command: Command, now: Moment) -> Text {
+pub fn run(edit chain: Chain, caller: Caller, command: Command, now: Moment) -> Text {
   // A command is accepted exactly when it's valid. Then it's carried out, and otherwise nothing is.
   claim succeeds == is_valid(caller, command, old chain, now)
   claim if succeeds {
@@ -29,7 +28,7 @@ pub fn run(edit chain: Chain, label: Str, caller: Caller, command: Command, now:
   claim if not caller.may_give(old chain, command) { fails Refusal { code: :denied, .. } }
 
   caller.check_command(chain, command)
-  carry_out(edit chain, label, caller, command, now) catch HeldUp(held) {
+  carry_out(edit chain, caller, command, now) catch HeldUp(held) {
     view = View(chain.plan, caller.private_households(chain))
     details = wording.holdup_lines(view, held.holdups)
     fail Refusal { code: :held, message: wording.held_up_by(held.holdups), details }
@@ -56,7 +55,7 @@ pub spec fn was_done(
 ) -> Bool {
   match command {
     :amend(amendment) => amendments.was_made(amendment, before.plan, after.plan)
-    :assign(name, conveyancer) => conveyancer == after.conveyancer_for(name, caller.lead)
+    :assign(name, conveyancer) => conveyancer == after.conveyancer_for(name, caller.key.lead)
     :exchange(day) => after.day == day
     :permit(name, _, limit) => after.permissions.get(name)?.expires == expiry(limit, now)
     :revoke(name) => not after.permissions.has(name) and after.version == before.version + 1
@@ -130,7 +129,7 @@ spec fn expiry(limit: TimeLimit, now: Moment) -> Moment {
   }
 }
 
-fn carry_out(edit chain: Chain, label: Str, caller: Caller, command: Command, now: Moment) -> Text {
+fn carry_out(edit chain: Chain, caller: Caller, command: Command, now: Moment) -> Text {
   had_permission = chain.permissions.keys()
   match command {
     :amend(amendment) => {
@@ -138,7 +137,7 @@ fn carry_out(edit chain: Chain, label: Str, caller: Caller, command: Command, no
       new_version(had_permission, chain)
     }
     :assign(name, conveyancer) => {
-      chain.assign(name, conveyancer, caller.lead)
+      chain.assign(name, conveyancer, caller.key.lead)
       new_version(had_permission, chain)
     }
     :exchange(day) => {
@@ -156,7 +155,7 @@ fn carry_out(edit chain: Chain, label: Str, caller: Caller, command: Command, no
     }
     :revoke(name) => {
       chain.revoke(name)
-      reply.ok("version {chain.version}, {name}: no permission in {label}")
+      reply.ok("version {chain.version}, {name}: no permission in {caller.chain_name()}")
     }
     :commit(version) => {
       view = View(chain.plan, caller.private_households(chain))

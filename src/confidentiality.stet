@@ -96,8 +96,8 @@ pub fn queries_keep_confidence(
   outcomes.0 == outcomes.1
 }
 
-fn tell(edit chain: Chain, label: Str, caller: Caller, command: Command, now: Moment) -> Outcome {
-  :replied(commands.run(edit chain, label, caller, command, now) catch refusal {
+fn tell(edit chain: Chain, caller: Caller, command: Command, now: Moment) -> Outcome {
+  :replied(commands.run(edit chain, caller, command, now) catch refusal {
     return :refused(refusal)
   })
 }
@@ -106,7 +106,6 @@ pub fn commands_keep_confidence(
   caller: Caller,
   edit one: Chain,
   edit other: Chain,
-  label: Str,
   command: Command,
   now: Moment,
 ) -> Bool fails nothing {
@@ -122,15 +121,14 @@ pub fn commands_keep_confidence(
   private = view_both(caller, one, other)
   match command {
     :amend(amendment) if is_allowed(caller, one, command) =>
-      return amend_both(caller, edit one, edit other, label, amendment, now)
+      return amend_both(caller, edit one, edit other, amendment, now)
     :exchange(day) => check_both(one.plan, other.plan, private, day, calendar.wall_clock(now))
     :commit(_) => hold_up_both(one, other, private, now)
     else => {}
   }
 
   had_permission = one.permissions.keys()
-  outcomes =
-    (tell(edit one, label, caller, command, now), tell(edit other, label, caller, command, now))
+  outcomes = (tell(edit one, caller, command, now), tell(edit other, caller, command, now))
   prove (outcomes.0 is :replied(_)) == (outcomes.1 is :replied(_)) by { cases command }
   prove if outcomes.0 is :refused(_) { outcomes.0 == outcomes.1 } by { cases command }
   prove one.version == other.version by { cases command }
@@ -171,11 +169,7 @@ pub fn copies_hold_no_secrets(
   proved require session.open is some(handle)
     and session.open_chain(one) is some(original)
     and session.open_chain(other) is some(twin)
-    and differ_only_in_secrets(
-      Caller { name: session.conveyancer, lead: handle.key.lead },
-      original,
-      twin,
-    )
+    and differ_only_in_secrets(handle.caller, original, twin)
   proved require one.first_version(session.conveyancer) == other.first_version(session.conveyancer)
   proved require one.has_room_for(session.conveyancer, name)
   proved require other.has_room_for(session.conveyancer, name)

@@ -3,6 +3,7 @@ import time
 import ./access { Caller }
 import ./chain { Chain }
 import ./commands
+import ./names { ChainKey }
 import ./protocol
 import ./queries
 import ./refusal { Refusal }
@@ -44,14 +45,14 @@ pub fn ask(edit chain: Chain, line: Str, later: Duration = 0s) -> Text {
 }
 
 pub fn ask_as(edit chain: Chain, conveyancer: Str, line: Str, later: Duration = 0s) -> Text {
-  caller = Caller { name: conveyancer, lead: "pat" }
+  caller = Caller(conveyancer, ChainKey("pat", "elm"))
   answer = respond(edit chain, caller, line, monday_morning() + later) catch e { reply.refused(e) }
   answer.trim_end()
 }
 
 fn respond(edit chain: Chain, caller: Caller, line: Str, now: Moment) -> Text {
   match protocol.parse(line, conveyancers) {
-    :write(:command(command)) => commands.run(edit chain, "elm", caller, command, now)
+    :write(:command(command)) => commands.run(edit chain, caller, command, now)
     :read(:query(query)) => queries.run(chain, caller, query, now)
     else => fail Refusal(:down, "that request needs a server")
   }

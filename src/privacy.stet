@@ -17,8 +17,8 @@ spec fn are_alike(one: World, other: World) -> Bool {
   caller = one.session.conveyancer
   same_chain_is_open = match (one.session.open, other.session.open) {
     (none, none) => true
-    (some(handle), some(twin)) => handle.key == twin.key
-      and one.state.is_current(caller, handle) == other.state.is_current(caller, twin)
+    (some(handle), some(twin)) =>
+      handle.caller == twin.caller and one.state.is_current(handle) == other.state.is_current(twin)
     else => false
   }
 

@@ -12,6 +12,8 @@ import ./wording
 import ./names { ChainKey, Name }
 
 pub type Session { pub readonly conveyancer: Text, pub readonly open: Handle? = none }
+  // A chain is only ever open for the conveyancer who signed in.
+  claim if @open is some(handle) { handle.caller.name == @conveyancer }
 
 // A reply, and the session to go on with. A write's may be used only once the write has been saved.
 pub data Answer { reply: Text, session: Session }
@@ -37,18 +39,18 @@ pub fn Session.look_up(self, state: State, request: Read, now: Moment) -> Answer
     succeeds == (state.chain_for(@conveyancer, @key_of(address)) is not none)
   }
 
-  // A query is answered as this conveyancer, with the chain's real lead.
+  // A query is answered as this conveyancer, and about the chain that's open.
   claim before queries.run(_, caller, _, _) { @asks_as(caller) }
 
   match request {
-    :open(address) => @opened(state.open(@conveyancer, @key_of(address)))
+    :open(address) => @opened(state.open(@caller_for(address)))
     :chains => {
       lines = chain_lines(state, @conveyancer)
       @answer(reply.ok(lines.size.with_noun("chain", "chains"), lines))
     }
     :query(query) => {
       handle = @handle()
-      @answer(queries.run(state.chain(@conveyancer, handle), @caller(handle), query, now))
+      @answer(queries.run(state.chain(handle), handle.caller, query, now))
     }
   }
 }
@@ -60,18 +62,18 @@ pub fn Session.change(self, edit state: State, request: Write, now: Moment) -> A
   claim if request is :command(command)
       and @open is some(handle)
       and @open_chain(old state) is some(before) {
-    caller = Caller { name: @conveyancer, lead: handle.key.lead }
+    caller = handle.caller
     succeeds == commands.is_valid(caller, command, before, now)
       and if succeeds {
-        state.chain_at(handle.key) is some(after)
+        state.chain_at(handle.caller.key) is some(after)
           and commands.was_done(caller, command, before, after, now)
           and commands.did_no_more(command, before, after)
           and commands.leaves_other_clients_alone(caller, before, after)
       }
   }
 
-  // It's carried out as this conveyancer, with the chain's real lead.
-  claim before commands.run(_, _, caller, _, _) { @asks_as(caller) }
+  // It's carried out as this conveyancer, and about the chain that's open.
+  claim before commands.run(_, caller, _, _) { @asks_as(caller) }
 
   // With no chain open, COPY and every command are refused. Only NEW and COPY change which is open.
   claim if request is :command(_) | :copy(_) and @open_chain(old state) is none { fails }
@@ -98,10 +100,7 @@ pub fn Session.change(self, edit state: State, request: Write, now: Moment) -> A
         result.session.has_open(key, state)
           and state.chain_at(key) is some(chain)
           and chain.is_fresh()
-          and holds_what_is_seen(chain, original, Caller {
-            name: @conveyancer,
-            lead: handle.key.lead,
-          })
+          and holds_what_is_seen(chain, original, handle.caller)
           and chain.version == (old state).first_version(@conveyancer)
       }
   }
@@ -139,22 +138,14 @@ pub fn Session.change(self, edit state: State, request: Write, now: Moment) -> A
 
   match request {
     :new(name) => @opened(state.create(@conveyancer, name))
-    :copy(name) => @opened(state.duplicate(@conveyancer, @handle(), name))
+    :copy(name) => @opened(state.duplicate(@handle(), name))
     :discard(address) => {
-      state.discard(@conveyancer, @key_of(address), now)
+      state.discard(@caller_for(address), now)
       @answer(reply.ok("discarded {address.name}"))
     }
     :command(command) => {
       handle = @handle()
-      @answer(state.update(@conveyancer, handle, chain => {
-        commands.run(
-          edit chain,
-          handle.key.spelled_for(@conveyancer),
-          @caller(handle),
-          command,
-          now,
-        )
-      }))
+      @answer(state.update(handle, chain => commands.run(edit chain, handle.caller, command, now)))
     }
   }
 }
@@ -174,26 +165,26 @@ spec fn holds_what_is_seen(draft: Chain, original: Chain, caller: Caller) -> Boo
 }
 
 spec fn Session.asks_as(self, caller: Caller) -> Bool {
-  caller.name == @conveyancer and @open is some(handle) and caller.lead == handle.key.lead
+  caller.name == @conveyancer and @open?.caller == caller
 }
 
 pub spec fn Session.open_chain(self, state: State) -> Chain? {
-  if @open is some(handle) and state.is_current(@conveyancer, handle) {
-    state.chain_at(handle.key)
+  if @open is some(handle) and state.is_current(handle) {
+    state.chain_at(handle.caller.key)
   } else {
     none
   }
 }
 
 spec fn Session.has_open(self, key: ChainKey, state: State) -> Bool {
-  @open is some(handle) and handle.key == key and state.is_current(@conveyancer, handle)
+  @open is some(handle) and handle.caller.key == key and state.is_current(handle)
 }
 
 spec fn Session.is_aimed_at(self, request: Write, key: ChainKey) -> Bool {
   match request {
     :new(name) | :copy(name) => key == ChainKey(@conveyancer, name)
     :discard(address) => key == ChainKey(address.lead else @conveyancer, address.name)
-    :command(_) => @open?.key == key
+    :command(_) => @open?.caller.key == key
   }
 }
 
@@ -217,13 +208,11 @@ fn Session.key_of(self, address: Address) -> ChainKey {
   ChainKey(address.lead else @conveyancer, address.name)
 }
 
-fn Session.opened(self, take handle: Handle) -> Answer {
-  name = handle.key.spelled_for(@conveyancer)
-  Answer { reply: reply.ok("opened {name}"), session: Session { ..self, open: handle } }
-}
+fn Session.caller_for(self, address: Address) -> Caller { Caller(@conveyancer, @key_of(address)) }
 
-fn Session.caller(self, handle: Handle) -> Caller {
-  Caller { name: @conveyancer, lead: handle.key.lead }
+fn Session.opened(self, take handle: Handle) -> Answer {
+  name = handle.caller.chain_name()
+  Answer { reply: reply.ok("opened {name}"), session: Session { ..self, open: handle } }
 }
 
 fn Session.handle(self) -> Handle {

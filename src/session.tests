@@ -57,7 +57,7 @@ test "a name that CHAINS lists means that chain and no other, whoever is in TOKE
     name: Text = if firm == caller { "elm" } else { "{firm.spelling}/elm" }
     expect listed.has("{name}: drafting")
     expect desk.send(edit state, "OPEN {name}", tokens) == "OK opened {name}\n"
-    expect desk.open?.key == ChainKey(firm.spelling, "elm")
+    expect desk.open?.caller.key == ChainKey(firm.spelling, "elm")
 
     var trial = copy state
     expect (desk.send(edit trial, "DISCARD {name}", tokens) is not none) == (firm == caller)

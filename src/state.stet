@@ -42,11 +42,11 @@ FileIndexes is store.Indexes<RowKey, File> {
 }
 
 spec fn is_guest(conveyancer: Text, key: ChainKey, chain: Chain) -> Bool {
-  conveyancer != key.lead and Caller { name: conveyancer, lead: key.lead }.is_in(chain)
+  conveyancer != key.lead and Caller(conveyancer, key).is_in(chain)
 }
 
-// How a connection remembers the chain that it has open.
-pub type Handle { pub readonly key: ChainKey, serial: Int }
+// How a connection remembers the chain that it has open, and who opened it.
+pub type Handle { pub readonly caller: Caller, serial: Int }
 
 pub type State {
   files: store.Table<RowKey, File, store.InMemory, FileIndexes> = store.Table(),
@@ -84,10 +84,10 @@ pub fn State.create(edit self, conveyancer: Str, name: Name) -> Handle {
   @add(conveyancer, name, Chain(@first_version(conveyancer)))
 }
 
-pub fn State.duplicate(edit self, conveyancer: Str, original: Handle, name: Name) -> Handle {
-  chain = @chain(conveyancer, original)
-  private = Caller { name: conveyancer, lead: original.key.lead }.private_households(chain)
-  @add(conveyancer, name, chain.redraft(@first_version(conveyancer), private))
+pub fn State.duplicate(edit self, original: Handle, name: Name) -> Handle {
+  (caller, chain) = (original.caller, @chain(original))
+  draft = chain.redraft(@first_version(caller.name), caller.private_households(chain))
+  @add(caller.name, name, draft)
 }
 
 fn State.add(edit self, conveyancer: Str, name: Name, take chain: Chain) -> Handle {
@@ -98,7 +98,7 @@ fn State.add(edit self, conveyancer: Str, name: Name, take chain: Chain) -> Hand
 
   @last_serial += 1
   @files.insert((conveyancer, name), File { serial: @last_serial, chain })
-  @open(conveyancer, ChainKey(conveyancer, name))
+  @open(Caller(conveyancer, ChainKey(conveyancer, name)))
 }
 
 // Only the conveyancer's own chains can take the name or use up the quota.
@@ -106,21 +106,21 @@ pub spec fn State.has_room_for(self, conveyancer: Str, name: Name) -> Bool {
   @chain_at(ChainKey(conveyancer, name)) is none and @chain_count(conveyancer) < 1_000
 }
 
-pub fn State.discard(edit self, conveyancer: Str, key: ChainKey, now: Moment) {
+pub fn State.discard(edit self, caller: Caller, now: Moment) {
   claim succeeds
-    == (key.lead == conveyancer
-      and (old self).chain_at(key) is some(found)
+    == (caller.key.lead == caller.name
+      and (old self).chain_at(caller.key) is some(found)
       and not is_binding(found, now))
-  claim if succeeds { @chain_at(key) is none }
+  claim if succeeds { @chain_at(caller.key) is none }
 
-  chain = @chain(conveyancer, @open(conveyancer, key))
-  Caller { name: conveyancer, lead: key.lead }.check_leads()
+  chain = @chain(@open(caller))
+  caller.check_leads()
   if chain.committed_at is not none and chain.moving_day() >= calendar.today(now) {
     fail Refusal(:stage, "a committed chain is kept until after its moving day")
   }
 
-  @first_versions.put(conveyancer, max(@first_version(conveyancer), chain.version + 1))
-  @files.remove(row_key(key))
+  @first_versions.put(caller.name, max(@first_version(caller.name), chain.version + 1))
+  @files.remove(row_key(caller.key))
 }
 
 // A household may still have a discarded chain's statement, so a new chain begins above every
@@ -173,49 +173,48 @@ pub spec fn State.chain_count(self, conveyancer: Str) -> Int {
   @files.count_in(:under(conveyancer))
 }
 
-// Whether the chain that was opened is still there, and the conveyancer is still in it.
-pub spec fn State.is_current(self, conveyancer: Str, handle: Handle) -> Bool {
-  @files.row(row_key(handle.key))?.serial == handle.serial
-    and @chain_for(conveyancer, handle.key) is not none
+// Whether the chain that was opened is still there, and whoever opened it is still in it.
+pub spec fn State.is_current(self, handle: Handle) -> Bool {
+  caller = handle.caller
+  @files.row(row_key(caller.key))?.serial == handle.serial
+    and @chain_for(caller.name, caller.key) is not none
 }
 
 pub fn State.describe(self, key: ChainKey, to_text: fn(Chain) -> Text) -> Text {
   @files.read(row_key(key), file => to_text(file.chain)) else panic("the key was just listed")
 }
 
-fn no_such_chain(conveyancer: Str, key: ChainKey) -> Refusal {
-  Refusal(:missing, "there's no chain {key.spelled_for(conveyancer)}")
+fn no_such_chain(caller: Caller) -> Refusal {
+  Refusal(:missing, "there's no chain {caller.chain_name()}")
 }
 
-pub fn State.open(self, conveyancer: Str, key: ChainKey) -> Handle {
-  caller = Caller { name: conveyancer, lead: key.lead }
-  some((serial, true)) = @files.read(row_key(key), file => (file.serial, caller.is_in(file.chain)))
-    else fail no_such_chain(conveyancer, key)
-  Handle { key, serial }
+pub fn State.open(self, take caller: Caller) -> Handle {
+  found = @files.read(row_key(caller.key), file => (file.serial, caller.is_in(file.chain)))
+  some((serial, true)) = found else fail no_such_chain(caller)
+  Handle { caller, serial }
 }
 
 // Every use of a handle comes through here, since the conveyancer may have ceased to act.
-pub fn State.chain(self, conveyancer: Str, handle: Handle) -> Chain {
-  caller = Caller { name: conveyancer, lead: handle.key.lead }
-  if @files.get(row_key(handle.key)) is some(file)
+pub fn State.chain(self, handle: Handle) -> Chain {
+  caller = handle.caller
+  if @files.get(row_key(caller.key)) is some(file)
       and file.serial == handle.serial
       and caller.is_in(file.chain) {
     return file.chain
   }
 
   // Someone who has left a chain isn't told whether it's still there.
-  if conveyancer != caller.lead { fail no_such_chain(conveyancer, handle.key) }
+  if caller.name != caller.key.lead { fail no_such_chain(caller) }
   fail Refusal(:missing, "the chain that was open has been discarded")
 }
 
 pub fn State.update<T: Owned>(
   edit self,
-  conveyancer: Str,
   handle: Handle,
   change: fn(edit Chain) -> T fails Refusal,
 ) -> T {
-  var chain = @chain(conveyancer, handle)
+  var chain = @chain(handle)
   outcome = change(edit chain)
-  @files.put(row_key(handle.key), File { serial: handle.serial, chain })
+  @files.put(row_key(handle.caller.key), File { serial: handle.serial, chain })
   outcome
 }

@@ -5,7 +5,7 @@ test "a conveyancer who fills their quota doesn't shut out the others" {
   for number in 0..max_chains_each { _ = state.create("pat", "c{number}") }
   expect state.create("pat", "elm") fails Refusal { code: :full, .. }
   _ = state.create("patrick", "elm")
-  state.discard("pat", ChainKey("pat", "c0"), monday_morning())
+  state.discard(Caller("pat", ChainKey("pat", "c0")), monday_morning())
   _ = state.create("pat", "elm")
 }
 

@@ -107,7 +107,7 @@ fn Conversation.respond(edit self, line: Str) -> Text {
 // An unknown command may be a mistyped NEW, OPEN, COPY or REVOKE, so it closes the chain too.
 fn Conversation.close_after(edit self, unknown: Refusal) -> Refusal {
   handle = @session.open else return unknown
-  message = "{unknown.message}, and {handle.key.spelled_for(@session.conveyancer)} is now closed, so OPEN it again"
+  message = "{unknown.message}, and {handle.caller.chain_name()} is now closed, so OPEN it again"
   @session.close_chain()
   Refusal(:unknown, message)
 }

@@ -5,12 +5,10 @@ import ./commands
 import ./names { Name }
 import ./protocol { Command }
 
-pub data Sent { caller: Caller, label: Text, command: Command, at: Moment }
+pub data Sent { caller: Caller, command: Command, at: Moment }
 
 fn is_accepted(edit chain: Chain, sent: Sent) -> Bool {
-  _ = commands.run(edit chain, sent.label, sent.caller, sent.command, sent.at) catch _ {
-    return false
-  }
+  _ = commands.run(edit chain, sent.caller, sent.command, sent.at) catch _ { return false }
 
   true
 }

@@ -108,9 +108,11 @@ fn warnings(position: Position, day: time.Date) -> List<Text> {
   holdups.funding_problems(position, day).map(problem => "WARNING: {reason(problem)}")
 }
 
-fn statement_line(line: Line) -> Text { "{pounds(line.amount).pad_start(15)}  {label(line.item)}" }
+fn statement_line(line: Line) -> Text {
+  "{pounds(line.amount).pad_start(15)}  {description(line.item)}"
+}
 
-fn label(item: Item) -> Text {
+fn description(item: Item) -> Text {
   match item {
     :savings => "savings"
     :mortgage(lender) => "mortgage from {lender}"

@@ -98,7 +98,6 @@ fn amend_both(
   caller: Caller,
   edit one: Chain,
   edit other: Chain,
-  label: Str,
   amendment: Amendment,
   now: Moment,
 ) -> Bool fails nothing {
@@ -117,22 +116,15 @@ fn amend_both(
   }
 
   had_permission = one.permissions.keys()
-  outcomes = (
-    amend_one(caller, edit one, label, amendment, now),
-    amend_one(caller, edit other, label, amendment, now),
-  )
+  outcomes =
+    (amend_one(caller, edit one, amendment, now), amend_one(caller, edit other, amendment, now))
   prove if outcomes.0 is :refused(_) { outcomes.0 == outcomes.1 }
   cancel_both(had_permission, one, other)
   outcomes.0 == outcomes.1
 }
 
-fn amend_one(
-  caller: Caller,
-  edit chain: Chain,
-  label: Str,
-  amendment: Amendment,
-  now: Moment,
-) -> Outcome fails nothing {
+fn amend_one(caller: Caller, edit chain: Chain, amendment: Amendment, now: Moment) -> Outcome
+    fails nothing {
   proved require caller.may_give(chain, :amend(amendment))
   spec tried = try_amendment(old chain.plan, amendment)
   claim if tried is :refused(refusal) { result == :refused(refusal) }
@@ -157,7 +149,7 @@ fn amend_one(
   }
 
   _tried = try_amendment(chain.plan, amendment)
-  tell(edit chain, label, caller, :amend(amendment), now)
+  tell(edit chain, caller, :amend(amendment), now)
 }
 
 type Amended = made(Plan) | refused(Refusal)

@@ -52,7 +52,7 @@ fn OwnServers.respond(edit self, desk: Desk, line: Str) -> Text {
   edit own = @states.get_or_insert(desk.conveyancer, State())
   edit current = @sessions[Int(desk)]
   if line.starts_with("OPNE ") and current.open is some(handle) {
-    closed = "{handle.key.name} is now closed, so OPEN it again"
+    closed = "{handle.caller.key.name} is now closed, so OPEN it again"
     current.close_chain()
     return "ERR unknown: HELP lists the commands, and {closed}"
   }
@@ -73,7 +73,7 @@ fn OwnServers.respond(edit self, desk: Desk, line: Str) -> Text {
 fn OwnServers.latest_version(self, desk: Desk) -> Int {
   own = @states.get(desk.conveyancer) else return 0
   handle = @sessions[Int(desk)].open else return 0
-  (own.chain(desk.conveyancer, handle) catch _ { return 0 }).version
+  (own.chain(handle) catch _ { return 0 }).version
 }
 
 fn compare_with_own_servers(steps: [(Desk, Task)]) {
