@@ -63,13 +63,14 @@ test "a conveyancer may be named in another case, unless that could mean two of 
     ("quin", none),
   ]
   for (typed, meant) in cases {
-    expect protocol.parse(" assign  Ann\t{typed}", known) == :write(:command(:assign("ann", meant)))
+    expect protocol.parse(protocol.Line(" assign  Ann\t{typed}"), known)
+      == :write(:command(:assign("ann", meant)))
   }
 }
 
 test "a lead is named exactly, even with spaces or a slash" {
   lead: Text = each("Quin & Co", "quin & co", "R/S", "r/s")
-  expect protocol.parse("OPEN {lead}/Elm", ["Quin & Co", "R/S"])
+  expect protocol.parse(protocol.Line("OPEN {lead}/Elm"), ["Quin & Co", "R/S"])
     == :read(:open(protocol.Address { lead, name: "elm" }))
 }
 

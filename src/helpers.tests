@@ -51,7 +51,7 @@ pub fn ask_as(edit chain: Chain, conveyancer: Str, line: Str, later: Duration = 
 }
 
 fn respond(edit chain: Chain, caller: Caller, line: Str, now: Moment) -> Text {
-  match protocol.parse(line, conveyancers) {
+  match protocol.parse(protocol.Line(line), conveyancers) {
     :write(:command(command)) => commands.run(edit chain, caller, command, now)
     :read(:query(query)) => queries.run(chain, caller, query, now)
     else => fail Refusal(:down, "that request needs a server")

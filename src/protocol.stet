@@ -79,39 +79,53 @@ pub fn parse_login(line: [u8]) -> Text? {
   if verb.equals_no_case_ascii("login") { token } else { none }
 }
 
-// The lines behind one of these were meant for another chain, or count on a withdrawal.
-pub fn closes_chain_if_refused(line: Str) -> Bool {
-  verb_of(line) is some(:new | :open | :copy | :revoke)
+// A line's command, if its first word is one, and the rest as it was typed.
+pub data Line { verb: Verb?, rest: Str }
+
+pub fn Line.new(text: Str) -> Line {
+  (word, rest) = cut_word(text)
+  Line { verb: Verb.from_name(word.lower_ascii()), rest }
 }
 
-pub fn verb_of(line: Str) -> Verb? { Verb.from_name((try line.words().first()).lower_ascii()) }
+// The first word, and what follows it, with no spaces around either.
+fn cut_word(text: Str) -> (Str, Str) {
+  word = text.words().first() else ""
+  (word, text.trim().trim_prefix(word).trim())
+}
+
+// The lines behind one of these were meant for another chain, or count on a withdrawal. An unknown
+// command may be any of them, mistyped.
+pub fn Line.closes_chain_if_refused(self) -> Bool {
+  @verb is none | some(:new | :open | :copy | :revoke)
+}
 
 // `conveyancers` has the names in TOKENS.
-pub fn parse(line: Str, conveyancers: [Text]) -> Request {
-  verb = verb_of(line) else fail Refusal(:unknown, "HELP lists the commands")
-  lowered = line.lower_ascii()
-  words = lowered.words().list()
-  arguments = words[1..]
+pub fn parse(line: Line, conveyancers: [Text]) -> Request {
+  verb = line.verb else fail Refusal(:unknown, "HELP lists the commands")
+  request(verb, line.rest, conveyancers) else fail Refusal(:usage, verb.usage())
+}
 
+// This and the functions below return none if the arguments don't fit the command's usage, and
+// fail if one of them is malformed.
+fn request(verb: Verb, typed: Str, conveyancers: [Text]) -> Request? {
+  // These three end in a firm's name, which may have capitals and spaces.
+  match verb {
+    :open => :read(:open(try address(typed)))
+    :discard => :write(:discard(try address(typed)))
+    :assign => :write(:command(try assignment(typed, conveyancers)))
+    else => plain_request(verb, typed.lower_ascii().words().list())
+  }
+}
+
+fn plain_request(verb: Verb, arguments: [Str]) -> Request? {
   match (verb, arguments) {
     (:new, [chain]) => :write(:new(name(chain)))
-    (:open, [_, ..]) => :read(:open(address(verb, after_first_word(line))))
     (:copy, [chain]) => :write(:copy(name(chain)))
     (:chains, []) => :read(:chains)
-    (:discard, [_, ..]) => :write(:discard(address(verb, after_first_word(line))))
-    (:show, []) => :read(:query(:show))
-    (:days, []) => :read(:query(:days(none)))
-    (:days, [from]) => :read(:query(:days(day(from))))
-    (:check, [when]) => :read(:query(:check(day(when))))
-    (:trace, []) => :read(:query(:trace(none)))
-    (:trace, [when]) => :read(:query(:trace(day(when))))
-    (:statement, [who]) => :read(:query(:statement(name(who), none)))
-    (:statement, [who, when]) => :read(:query(:statement(name(who), day(when))))
-    (:status, []) => :read(:query(:status))
-    (:assign, [who, _, ..]) => {
-      successor = conveyancer(verb, after_first_word(after_first_word(line)), conveyancers)
-      :write(:command(:assign(name(who), successor)))
-    }
+    (:show | :days | :check | :trace | :statement | :status, _) =>
+      :read(:query(try query(verb, arguments)))
+    (:household | :sale | :price | :offer | :debt | :dates | :drop, _) =>
+      :write(:command(:amend(try amendment(verb, arguments))))
     (:exchange, [when]) => :write(:command(:exchange(day(when))))
     (:permit, [who, seen, limit]) =>
       :write(:command(:permit(name(who), version(seen), time_limit(limit))))
@@ -119,11 +133,26 @@ pub fn parse(line: Str, conveyancers: [Text]) -> Request {
     (:commit, [seen]) => :write(:command(:commit(version(seen))))
     (:help, []) => :help
     (:quit, []) => :quit
-    else => :write(:command(:amend(amendment(verb, arguments))))
+    else => none
   }
 }
 
-fn amendment(verb: Verb, arguments: [Str]) -> Amendment {
+fn query(verb: Verb, arguments: [Str]) -> Query? {
+  match (verb, arguments) {
+    (:show, []) => :show
+    (:days, []) => :days(none)
+    (:days, [from]) => :days(day(from))
+    (:check, [when]) => :check(day(when))
+    (:trace, []) => :trace(none)
+    (:trace, [when]) => :trace(day(when))
+    (:statement, [who]) => :statement(name(who), none)
+    (:statement, [who, when]) => :statement(name(who), day(when))
+    (:status, []) => :status
+    else => none
+  }
+}
+
+fn amendment(verb: Verb, arguments: [Str]) -> Amendment? {
   match (verb, arguments) {
     (:household, [who, savings]) => :set_savings(name(who), amount(savings))
     (:sale, [property, seller, buyer, price, deposit]) =>
@@ -147,8 +176,26 @@ fn amendment(verb: Verb, arguments: [Str]) -> Amendment {
     (:drop, ["debt", who, creditor]) => :drop_debt(name(who), name(creditor))
     (:drop, ["household", who]) => :drop_household(name(who))
     (:drop, ["sale", property]) => :drop_sale(name(property))
-    else => fail Refusal(:usage, verb.usage())
+    else => none
   }
+}
+
+// The lead is taken exactly as it's typed, since one that has left TOKENS still has chains.
+fn address(typed: Str) -> Address? {
+  (before, after) = typed.cut_last('/')
+  chain = after else typed
+  if typed.is_empty() or chain.words().count() > 1 { return none }
+  lead: Text? = if after is none { none } else { before }
+  if lead == "" { fail Refusal(:bad, "a chain is like elm or pat/elm") }
+  Address { lead, name: name(chain.lower_ascii()) }
+}
+
+// Several words are too many arguments, unless they name a conveyancer.
+fn assignment(typed: Str, conveyancers: [Text]) -> Command? {
+  (who, firm) = cut_word(typed)
+  successor = conveyancer(firm, conveyancers)
+  if successor is none and firm.words().count() != 1 { return none }
+  :assign(name(who.lower_ascii()), successor)
 }
 
 fn Verb.usage(self) -> Text { "{@name.upper_ascii()} {@arguments}".trim_end() }
@@ -163,26 +210,10 @@ fn name(word: Str) -> Name {
   Name.of(word) else fail Refusal(:bad, "a name is 1 to 64 of a-z, 0-9 and -")
 }
 
-// The lead is taken exactly as it's typed, since one that has left TOKENS still has chains.
-fn address(verb: Verb, typed: Str) -> Address {
-  (before, after) = typed.cut_last('/')
-  chain = after else typed
-  if chain.words().count() > 1 { fail Refusal(:usage, verb.usage()) }
-  lead: Text? = if after is none { none } else { before }
-  if lead == "" { fail Refusal(:bad, "a chain is like elm or pat/elm") }
-  Address { lead, name: name(chain.lower_ascii()) }
-}
-
-// A name in TOKENS may have capitals and spaces, so it's read from the line as it was typed.
-fn conveyancer(verb: Verb, typed: Str, known: [Text]) -> Text? {
+// The one that's spelled exactly so, or else the only one that differs just in case.
+fn conveyancer(typed: Str, known: [Text]) -> Text? {
   if known.any(other => other == typed) { return typed }
-  if known.filter(other => other.equals_no_case_ascii(typed)) is [only] { return only }
-  if typed.words().count() > 1 { fail Refusal(:usage, verb.usage()) }
-  none
-}
-
-fn after_first_word(text: Str) -> Str {
-  text.trim().trim_prefix(text.words().first() else "").trim()
+  if known.filter(other => other.equals_no_case_ascii(typed)) is [only] { only } else { none }
 }
 
 fn amount(word: Str) -> Amount {

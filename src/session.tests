@@ -18,7 +18,7 @@ table Firm  | spelling: Str {
 
 // Returns the reply, or none if the line is refused.
 fn Session.send(edit self, edit state: State, line: Str, tokens: [Text]) -> Text? {
-  answer = match protocol.parse(line, tokens) {
+  answer = match protocol.parse(protocol.Line(line), tokens) {
     :read(request) => @look_up(state, request, monday_morning())
     :write(request) => @change(edit state, request, monday_morning())
     :help | :quit => panic("no test sends that")

@@ -6,7 +6,7 @@ import server/config
 import server/listener
 import server/rules
 import server/saved_state
-import ./protocol { Read, Request, Write }
+import ./protocol { Line, Read, Request, Write }
 import ./refusal { Refusal }
 import ./reply
 import ./session { Answer, Session }
@@ -48,7 +48,7 @@ pub fn handle_connection(edit connection: listener.Connection, tokens: config.To
   while not conversation.has_ended {
     connection.mark_idle()  // A shutdown doesn't wait for a connection that is between requests.
     line = connection.read_line(max_line_size).utf8_lossy()
-    if not line.is_blank() { connection.send(conversation.respond(line)) }
+    if not line.is_blank() { connection.send(conversation.respond(Line(line))) }
   }
 }
 
@@ -64,15 +64,14 @@ fn sign_in(socket: net.Conn, line: [u8], tokens: config.Tokens) -> Text {
   }
 }
 
-fn Conversation.respond(edit self, line: Str) -> Text {
+fn Conversation.respond(edit self, line: Line) -> Text {
   // An unknown command leaves no chain open.
   claim every protocol.parse(_, _) failed refusal {
     if refusal.code == :unknown { @session.open is none }
   }
 
   // So does a NEW, an OPEN, a COPY or a REVOKE that's refused, unless the connection ends.
-  claim if protocol.verb_of(line) is some(:new | :open | :copy | :revoke)
-      and @session.open is not none {
+  claim if line.verb is some(:new | :open | :copy | :revoke) and @session.open is not none {
     @has_ended or Conversation.run returned _
   }
 
@@ -89,7 +88,7 @@ fn Conversation.respond(edit self, line: Str) -> Text {
     match e {
       Refusal(refusal) if refusal.code == :unknown => reply.refused(@close_after(refusal))
       Refusal(refusal) => {
-        if protocol.closes_chain_if_refused(line) { @session.close_chain() }
+        if line.closes_chain_if_refused() { @session.close_chain() }
         reply.refused(refusal)
       }
       error.Error(failure) => {

@@ -59,7 +59,7 @@ fn OwnServers.respond(edit self, desk: Desk, line: Str) -> Text {
 
   asker = copy current
   if line.words().first() is some("NEW" | "OPEN" | "COPY" | "REVOKE") { current.close_chain() }
-  answer = match protocol.parse(line, [desk.conveyancer]) {
+  answer = match protocol.parse(protocol.Line(line), [desk.conveyancer]) {
     :read(request) => asker.look_up(own, request, Clock.now())
     :write(request) => asker.change(edit own, request, Clock.now())
     :help | :quit => panic("no task sends that")
