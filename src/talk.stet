@@ -36,6 +36,9 @@ pub fn handle_connection(edit connection: listener.Connection, tokens: config.To
   // It has no other way to the saved chains.
   claim never uses saved_state.Store except [look_up, save]
 
+  // No line is run after a change that couldn't be saved.
+  claim before Conversation.respond(_, _) { Conversation.respond never failed }
+
   connection.mark_idle()
   first_line = connection.read_line(max_line_size)
   conveyancer = sign_in(connection.socket, first_line, tokens) catch refusal {
@@ -48,8 +51,20 @@ pub fn handle_connection(edit connection: listener.Connection, tokens: config.To
   while not conversation.has_ended {
     connection.mark_idle()  // A shutdown doesn't wait for a connection that is between requests.
     line = connection.read_line(max_line_size).utf8_lossy()
-    if not line.is_blank() { connection.send(conversation.respond(Line(line))) }
+    if line.is_blank() { continue }
+    answer = conversation.respond(Line(line)) catch failure {
+      // The lines that follow may count on this change, so they mustn't run.
+      return connection.send(report_unsaved(failure))
+    }
+
+    connection.send(answer)
   }
+}
+
+fn report_unsaved(failure: error.Error) -> Text {
+  Log.line("can't save a change: {failure}")
+  outcome = if failure.had_no_effect() { "wasn't" } else { "may not have been" }
+  reply.refused(Refusal(:down, "the change {outcome} saved"))
 }
 
 // Returns the conveyancer's name.
@@ -64,15 +79,16 @@ fn sign_in(socket: net.Conn, line: [u8], tokens: config.Tokens) -> Text {
   }
 }
 
+// Fails if a change can't be saved.
 fn Conversation.respond(edit self, line: Line) -> Text {
   // An unknown command leaves no chain open.
   claim every protocol.parse(_, _) failed refusal {
     if refusal.code == :unknown { @session.open is none }
   }
 
-  // So does a NEW, an OPEN, a COPY or a REVOKE that's refused, unless the connection ends.
+  // So does a NEW, an OPEN, a COPY or a REVOKE that's refused.
   claim if line.verb is some(:new | :open | :copy | :revoke) and @session.open is not none {
-    @has_ended or Conversation.run returned _
+    fails or Conversation.run returned _
   }
 
   // With none open, only a NEW or an OPEN that succeeds can open one.
@@ -84,31 +100,19 @@ fn Conversation.respond(edit self, line: Line) -> Text {
   // A change isn't sent to a chain that has been closed.
   claim before save(asker, _) { asker.open is none or asker == old @session }
 
-  @run(protocol.parse(line, @conveyancers)) catch e {
-    match e {
-      Refusal(refusal) if refusal.code == :unknown => reply.refused(@close_after(refusal))
-      Refusal(refusal) => {
-        if line.closes_chain_if_refused() { @session.close_chain() }
-        reply.refused(refusal)
-      }
-      error.Error(failure) => {
-        Log.line("can't save a change: {failure}")
-
-        // The lines that follow may count on this change, so they mustn't run.
-        @has_ended = true
-        outcome = if failure.had_no_effect() { "wasn't" } else { "may not have been" }
-        reply.refused(Refusal(:down, "the change {outcome} saved"))
-      }
-    }
-  }
+  @run(protocol.parse(line, @conveyancers)) catch Refusal(refusal) { @refuse(line, refusal) }
 }
 
-// An unknown command may be a mistyped NEW, OPEN, COPY or REVOKE, so it closes the chain too.
-fn Conversation.close_after(edit self, unknown: Refusal) -> Refusal {
-  handle = @session.open else return unknown
-  message = "{unknown.message}, and {handle.caller.chain_name()} is now closed, so OPEN it again"
-  @session.close_chain()
-  Refusal(:unknown, message)
+fn Conversation.refuse(edit self, line: Line, take refusal: Refusal) -> Text {
+  if line.closes_chain_if_refused() and @session.open is some(handle) {
+    if refusal.code == :unknown {
+      refusal.message.add(", and {handle.caller.chain_name()} is now closed, so OPEN it again")
+    }
+
+    @session.close_chain()
+  }
+
+  reply.refused(refusal)
 }
 
 fn Conversation.run(edit self, request: Request) -> Text {
