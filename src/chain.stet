@@ -100,7 +100,7 @@ pub fn Chain.conveyancer_for(self, name: Name, lead: Text) -> Text { @assigned.g
 pub fn Chain.redraft(self, version: Int, private: [Name]) -> Chain {
   claim result.version == version and result.is_fresh()
 
-  Chain { plan: @plan.without_finances(private), version }
+  Chain { plan: @plan.with_stand_ins(private, savings: 0), version }
 }
 
 // It has no moving day, commitment or trace of a permission, and nobody's in it but its lead.

@@ -29,7 +29,7 @@ pub fn run(edit chain: Chain, caller: Caller, command: Command, now: Moment) -> 
 
   caller.check_command(chain, command)
   carry_out(edit chain, caller, command, now) catch HeldUp(held) {
-    view = View(chain.plan, caller.private_households(chain))
+    view = View(chain, caller)
     details = wording.holdup_lines(view, held.holdups)
     fail Refusal { code: :held, message: wording.held_up_by(held.holdups), details }
   }
@@ -158,7 +158,7 @@ fn carry_out(edit chain: Chain, caller: Caller, command: Command, now: Moment) -
       reply.ok("version {chain.version}, {name}: no permission in {caller.chain_name()}")
     }
     :commit(version) => {
-      view = View(chain.plan, caller.private_households(chain))
+      view = View(chain, caller)
       chain.commit(version, now, view.private)
       lines = wording.contracts(chain) + wording.statements(view, chain.moving_day())
       reply.ok(wording.stage(chain), lines)

@@ -39,13 +39,6 @@ pub fn Debt.due_on(self, day: time.Date) -> Pounds {
   @amount + interest.daily * max(day.day_number() - interest.as_of.day_number(), 0)
 }
 
-// What stands in for the household where its finances are private. Its savings cover any deposit.
-pub fn Household.concealed(self) -> Household {
-  claim every deposit: Amount { deposit <= result.savings }
-
-  Household { savings: 1_000_000_000, dates: @dates }
-}
-
 pub fn Household.owed_on(self, day: time.Date) -> Pounds { @debts.sum(debt => debt.due_on(day)) }
 
 pub fn Household.is_available(self, day: time.Date) -> Bool {

@@ -74,26 +74,23 @@ pub fn Plan.drop_household(edit self, name: Name) {
   @households.retain((other, _) => other != name)
 }
 
-// The plan as it's shown to someone who may not see these households' savings, offers and debts.
-pub fn Plan.concealed(self, private: [Name]) -> Plan {
-  // This is how a proof compares two calls (confidentiality.stet).
-  claim identical(result.households, Map.of_pairs(@concealed_households(private)))
-  claim result.sales == @sales
+// The plan with a stand-in for each of these households, which has its dates, these savings, and no
+// offer or debts.
+pub fn Plan.with_stand_ins(self, private: [Name], savings: Amount) -> Plan {
+  claim result.sales == @sales and result.households.keys() == @households.keys()
+  claim every name, household in @households {
+    result.households.get(name)
+      == if private.has(name) { Household { savings, dates: household.dates } } else { household }
+  }
 
-  Plan { households: Map.of_pairs(@concealed_households(private)), sales: @sales }
-}
-
-pub fn Plan.concealed_households(self, private: [Name]) -> List<(Name, Household)> {
-  @households.map((name, household) => {
-    (name, if private.has(name) { household.concealed() } else { household })
-  })
-}
-
-// The plan with no savings, offer or debts for these households.
-pub fn Plan.without_finances(self, private: [Name]) -> Plan {
-  var households = @households
-  for name, edit household in households {
-    if private.has(name) { household = Household { savings: 0, dates: household.dates } }
+  var households = Map<Name, Household>()
+  households.reserve(@households.size)
+  for name, household in @households {
+    households[name] = if private.has(name) {
+      Household { savings, dates: household.dates }
+    } else {
+      household
+    }
   }
 
   Plan { households, sales: @sales }

@@ -13,7 +13,7 @@ import ./wording
 
 pub fn run(chain: Chain, caller: Caller, query: Query, now: Moment) -> Text {
   plan = chain.plan
-  view = View(plan, caller.private_households(chain))
+  view = View(chain, caller)
   clock = calendar.wall_clock(now)
   match query {
     :show => {

@@ -1,10 +1,20 @@
-// A plan as one conveyancer sees it. Replies are worded from this, and not from the plan itself.
+// A chain's plan as one conveyancer sees it. A reply's lines about households are worded from this,
+// and not from the plan itself.
+import ./access { Caller }
+import ./chain { Chain }
+import ./money { Amount }
 import ./names { Name }
 import ./plan { Plan }
+
+// What a private household is taken to have, so that TRACE never calls its deposit missing.
+const ample_savings: Amount = 1_000_000_000
+
+claim every deposit: Amount { deposit <= ample_savings }
 
 // `private` has the households that the conveyancer doesn't act for.
 pub type View { pub readonly plan: Plan, pub readonly private: List<Name> }
 
-pub fn View.new(plan: Plan, private: [Name]) -> View {
-  View { plan: plan.concealed(private), private }
+pub fn View.new(chain: Chain, caller: Caller) -> View {
+  private = caller.private_households(chain)
+  View { plan: chain.plan.with_stand_ins(private, ample_savings), private }
 }

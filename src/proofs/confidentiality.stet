@@ -6,20 +6,25 @@ fn view_both(caller: Caller, one: Chain, other: Chain) -> List<Name> {
   proved require look_alike(caller, one, other)
   claim result == caller.private_households(one) and result == caller.private_households(other)
   claim holdups.look_alike(one.plan, other.plan, result)
-  claim identical(View(one.plan, result), View(other.plan, result))
+  claim identical(View(one, caller), View(other, caller))
 
   private = caller.private_households(one)
   _private = caller.private_households(other)
-  conceal_both(one.plan, other.plan, private)
+  _views = (View(one, caller), View(other, caller))
+  proof same_entries(_views.0.plan, _views.1.plan)
   private
 }
 
-fn conceal_both(one: Plan, other: Plan, private: List<Name>) {
-  proved require holdups.look_alike(one, other, private)
-  claim identical(one.concealed(private), other.concealed(private))
+proof fn same_entries(one: Plan, other: Plan) {
+  require one.sales == other.sales, one.households.keys() == other.households.keys()
+  require every name, household in one.households { other.households.get(name) == household }
+  claim identical(one, other)
 
-  _households = (one.concealed_households(private), other.concealed_households(private))
-  _plans = (one.concealed(private), other.concealed(private))
+  maps_go_by_entries()
+  prove every at in 0..one.households.size {
+    one.households.key_at(at) == other.households.key_at(at)
+      and one.households.value_at(at) == other.households.value_at(at)
+  }
 }
 
 fn word_both(one: Chain, other: Chain, now: Moment) {
