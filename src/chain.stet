@@ -11,10 +11,15 @@ import ./refusal { Refusal }
 // A household's permission to commit it to these terms on this day, until the moment it expires.
 pub data Permission { terms: Position, day: time.Date, expires: Moment }
 
-pub fn Permission.is_live(self, now: Moment) -> Bool { now < @expires }
+fn Permission.is_live(self, now: Moment) -> Bool { now < @expires }
 
 // A sale that its buyer and seller are bound to complete on this day.
 pub data Contract { sale: Sale, day: time.Date }
+
+pub type Stage =
+  | drafting
+  | exchanging(version: Int, day: time.Date)
+  | committed(at: Moment, day: time.Date)
 
 pub data HeldUp { holdups: List<Holdup> }
 
@@ -94,6 +99,11 @@ pub fn has_terms(plan: Plan, name: Name, terms: Position) -> Bool {
 }
 
 pub fn Chain.conveyancer_for(self, name: Name, lead: Text) -> Text { @assigned.get(name) else lead }
+
+pub fn Chain.stage(self) -> Stage {
+  day = @day else return :drafting
+  if @committed_at is some(at) { :committed(at, day) } else { :exchanging(@version, day) }
+}
 
 // A draft of the same plan, whose lead acts for everyone. A lead can work out any figure in a chain
 // by trying sales and prices, so it has none of the finances of the `private` households.
@@ -255,6 +265,15 @@ pub fn Chain.revoke(edit self, name: Name) {
   @plan.check_has(name)
   _ = @permissions.swap_remove(name)
   @version += 1
+}
+
+// The households whose permissions are still in time, and when each expires.
+pub fn Chain.live_permissions(self, now: Moment) -> List<(Name, Moment)> {
+  @permissions.filter_map((name, given) => if given.is_live(now) {
+    (name, given.expires)
+  } else {
+    none
+  })
 }
 
 pub fn Chain.moving_day(self) -> time.Date {

@@ -142,7 +142,7 @@ fn carry_out(edit chain: Chain, caller: Caller, command: Command, now: Moment) -
     }
     :exchange(day) => {
       chain.propose(day, now, caller.private_households(chain))
-      reply.ok(wording.stage(chain), cancellations(had_permission, chain))
+      reply.ok(wording.stage(chain.stage()), cancellations(had_permission, chain))
     }
     :permit(name, version, limit) => {
       expires = match limit {
@@ -160,8 +160,8 @@ fn carry_out(edit chain: Chain, caller: Caller, command: Command, now: Moment) -
     :commit(version) => {
       view = View(chain, caller)
       chain.commit(version, now, view.private)
-      lines = wording.contracts(chain) + wording.statements(view, chain.moving_day())
-      reply.ok(wording.stage(chain), lines)
+      lines = wording.contracts(chain.contracts()) + wording.statements(view, chain.moving_day())
+      reply.ok(wording.stage(chain.stage()), lines)
     }
   }
 }

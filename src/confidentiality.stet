@@ -20,7 +20,6 @@ import ./refusal { Refusal }
 import ./session { Session }
 import ./state { State }
 import ./view { View }
-import ./wording
 
 spec fn look_alike(caller: Caller, one: Chain, other: Chain) -> Bool {
   have_same_shared_facts(one, other) and every name, household in one.plan.households {
@@ -68,7 +67,7 @@ pub fn queries_keep_confidence(
   claim result
 
   (private, clock) = (view_both(caller, one, other), calendar.wall_clock(now))
-  word_both(one, other, now)
+  list_both(one, other, now)
   match query {
     :days(some(from)) if from > clock.date =>
       search_both(one.plan, other.plan, private, from, clock)

@@ -18,7 +18,7 @@ pub fn run(chain: Chain, caller: Caller, query: Query, now: Moment) -> Text {
   match query {
     :show => {
       households = plan.households.size.with_noun("household", "households")
-      lines = wording.entries(view) + wording.assignments(chain)
+      lines = wording.entries(view) + wording.assignments(view, chain.assigned)
       reply.ok("{households}, {plan.sales.size.with_noun("sale", "sales")}", lines)
     }
     :days(some(from)) if from > clock.date => days(plan, view, from, clock)
@@ -45,19 +45,19 @@ pub fn run(chain: Chain, caller: Caller, query: Query, now: Moment) -> Text {
 
 // Figures for any other day than the chain's have no version, so that nobody agrees to them.
 fn standing(chain: Chain, day: time.Date) -> Text {
-  if chain.day == day { wording.stage(chain) } else { "estimate" }
+  if chain.day == day { wording.stage(chain.stage()) } else { "estimate" }
 }
 
 fn status(chain: Chain, view: View, now: Moment) -> Text {
-  if chain.day is none { return reply.ok(wording.stage(chain)) }
+  if chain.day is none { return reply.ok(wording.stage(chain.stage())) }
   if chain.committed_at is not none {
-    return reply.ok(wording.stage(chain), wording.contracts(chain))
+    return reply.ok(wording.stage(chain.stage()), wording.contracts(chain.contracts()))
   }
 
-  lines = wording.live_permissions(chain, now)
+  lines = wording.permissions(chain.live_permissions(now))
   found = chain.holdups(now, view.private)
   verdict: Text = if found.is_empty() { "ready to commit" } else { wording.held_up_by(found) }
-  reply.ok("{wording.stage(chain)}, {verdict}", lines + wording.holdup_lines(view, found))
+  reply.ok("{wording.stage(chain.stage())}, {verdict}", lines + wording.holdup_lines(view, found))
 }
 
 // Lists the workable days, or if there are none, explains the one that comes closest.

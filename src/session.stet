@@ -193,13 +193,11 @@ pub fn chain_lines(state: State, conveyancer: Str) -> List<Text> {
   spec keys = state.keys_of(conveyancer) + state.keys_shared_with(conveyancer)
   claim result.size == keys.size and every at, key in keys {
     state.chain_at(key) is some(chain)
-      and result[at] == wording.listing(key.spelled_for(conveyancer), chain)
+      and result[at] == wording.listing(key.spelled_for(conveyancer), chain.stage())
   }
 
   listed = state.keys_of(conveyancer) + state.keys_shared_with(conveyancer)
-  listed.map(
-    key => state.describe(key, chain => wording.listing(key.spelled_for(conveyancer), chain))
-  )
+  listed.map(key => wording.listing(key.spelled_for(conveyancer), state.stage_of(key)))
 }
 
 fn Session.answer(self, take text: Text) -> Answer { Answer { reply: text, session: self } }

@@ -3,7 +3,7 @@ import server/saved_state
 import server/store
 import ./access { Caller }
 import ./calendar
-import ./chain { Chain }
+import ./chain { Chain, Stage }
 import ./names { ChainKey, Name }
 import ./refusal { Refusal }
 
@@ -180,8 +180,8 @@ pub spec fn State.is_current(self, handle: Handle) -> Bool {
     and @chain_for(caller.name, caller.key) is not none
 }
 
-pub fn State.describe(self, key: ChainKey, to_text: fn(Chain) -> Text) -> Text {
-  @files.read(row_key(key), file => to_text(file.chain)) else panic("the key was just listed")
+pub fn State.stage_of(self, key: ChainKey) -> Stage {
+  @files.read(row_key(key), file => file.chain.stage()) else panic("the key was just listed")
 }
 
 fn no_such_chain(caller: Caller) -> Refusal {

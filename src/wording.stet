@@ -1,7 +1,8 @@
-// Puts results into the lines that a conveyancer reads.
+// Puts results into the lines that a conveyancer reads. It's never given a Chain, which has every
+// household's finances. It gets a View, or facts that everyone in the chain shares.
 import time
 import zone
-import ./chain { Chain }
+import ./chain { Contract, Stage }
 import ./flow { Deposit }
 import ./holdups { Holdup, Problem }
 import ./household { Debt, Span }
@@ -15,29 +16,26 @@ pub fn date(day: time.Date) -> Text { "{zone.format("%a", day.start_of_day())} {
 
 fn moment(at: Moment) -> Text { zone.format("%Y-%m-%dT%H:%M:%SZ", at) }
 
-pub fn stage(chain: Chain) -> Text {
-  day = chain.day else return "drafting"
-  if chain.committed_at is some(at) { return "committed at {moment(at)} for {date(day)}" }
-  "version {chain.version}, exchanging for {date(day)}"
+pub fn stage(reached: Stage) -> Text {
+  match reached {
+    :drafting => "drafting"
+    :exchanging(number, day) => "version {number}, exchanging for {date(day)}"
+    :committed(at, day) => "committed at {moment(at)} for {date(day)}"
+  }
 }
 
-pub fn listing(name: Str, chain: Chain) -> Text { "{name}: {stage(chain)}" }
+pub fn listing(name: Str, reached: Stage) -> Text { "{name}: {stage(reached)}" }
 
 pub fn permission(name: Str, expires: Moment) -> Text {
   "{name}: permission until {moment(expires)}"
 }
 
-pub fn live_permissions(chain: Chain, now: Moment) -> List<Text> {
-  chain.permissions.keys().flat_map(name => live_permission(chain, name, now))
+pub fn permissions(given: [(Name, Moment)]) -> List<Text> {
+  given.map(((name, expires)) => permission(name, expires))
 }
 
-pub fn live_permission(chain: Chain, name: Name, now: Moment) -> List<Text> {
-  given = chain.permissions.get(name) else return []
-  if given.is_live(now) { [permission(name, given.expires)] } else { [] }
-}
-
-pub fn contracts(chain: Chain) -> List<Text> {
-  chain.contracts().map(contract => {
+pub fn contracts(made: [Contract]) -> List<Text> {
+  made.map(contract => {
     sale = contract.sale
     terms = "for {pounds(sale.price)} on {date(contract.day)}"
     "contract: {sale.buyer} buys {sale.property} from {sale.seller} {terms}"
@@ -70,8 +68,8 @@ pub fn entries(view: View) -> List<Text> {
   lines
 }
 
-pub fn assignments(chain: Chain) -> List<Text> {
-  chain.plan.households.keys().filter_map(name => "ASSIGN {name} {try chain.assigned.get(name)}")
+pub fn assignments(view: View, assigned: Map<Name, Text>) -> List<Text> {
+  view.plan.households.keys().filter_map(name => "ASSIGN {name} {try assigned.get(name)}")
 }
 
 fn debt_entry(debt: Debt) -> Text {

@@ -27,18 +27,13 @@ proof fn same_entries(one: Plan, other: Plan) {
   }
 }
 
-fn word_both(one: Chain, other: Chain, now: Moment) {
+fn list_both(one: Chain, other: Chain, now: Moment) {
   proved require have_same_shared_facts(one, other)
-  claim wording.contracts(one) == wording.contracts(other)
-  claim wording.assignments(one) == wording.assignments(other)
-  claim wording.live_permissions(one, now) == wording.live_permissions(other, now)
+  claim one.contracts() == other.contracts()
+  claim one.live_permissions(now) == other.live_permissions(now)
 
-  _contracts = (wording.contracts(one), wording.contracts(other))
-  _assignments = (wording.assignments(one), wording.assignments(other))
-  _permissions = (wording.live_permissions(one, now), wording.live_permissions(other, now))
-  prove every name in one.permissions.keys() {
-    wording.live_permission(one, name, now) == wording.live_permission(other, name, now)
-  }
+  _contracts = (one.contracts(), other.contracts())
+  _permissions = (one.live_permissions(now), other.live_permissions(now))
 }
 
 fn check_both(one: Plan, other: Plan, private: List<Name>, day: time.Date, clock: LocalTime) {
