@@ -276,6 +276,11 @@ pub fn Chain.live_permissions(self, now: Moment) -> List<(Name, Moment)> {
   })
 }
 
+// Those of these households that have no permission, not even one that has expired.
+pub fn Chain.unpermitted(self, among: [Name]) -> List<Name> {
+  among.filter(name => not @permissions.has(name))
+}
+
 pub fn Chain.moving_day(self) -> time.Date {
   @day else fail Refusal(:stage, "there's no moving day until EXCHANGE names one")
 }

@@ -4,7 +4,6 @@ import ./amendments
 import ./calendar
 import ./chain { Chain, has_terms, HeldUp }
 import ./holdups
-import ./names { Name }
 import ./plan { Plan }
 import ./protocol { Amendment, Command, TimeLimit }
 import ./refusal { Refusal }
@@ -134,15 +133,18 @@ fn carry_out(edit chain: Chain, caller: Caller, command: Command, now: Moment) -
   match command {
     :amend(amendment) => {
       chain.amend(amended(chain.plan, amendment))
-      new_version(had_permission, chain)
+      lost = chain.unpermitted(had_permission)
+      reply.ok(wording.version(chain.version), wording.cancellations(lost))
     }
     :assign(name, conveyancer) => {
       chain.assign(name, conveyancer, caller.key.lead)
-      new_version(had_permission, chain)
+      lost = chain.unpermitted(had_permission)
+      reply.ok(wording.version(chain.version), wording.cancellations(lost))
     }
     :exchange(day) => {
       chain.propose(day, now, caller.private_households(chain))
-      reply.ok(wording.stage(chain.stage()), cancellations(had_permission, chain))
+      lost = chain.unpermitted(had_permission)
+      reply.ok(wording.stage(chain.stage()), wording.cancellations(lost))
     }
     :permit(name, version, limit) => {
       expires = match limit {
@@ -155,7 +157,7 @@ fn carry_out(edit chain: Chain, caller: Caller, command: Command, now: Moment) -
     }
     :revoke(name) => {
       chain.revoke(name)
-      reply.ok("version {chain.version}, {name}: no permission in {caller.chain_name()}")
+      reply.ok(wording.withdrawal(chain.version, name, caller.chain_name()))
     }
     :commit(version) => {
       view = View(chain, caller)
@@ -164,15 +166,6 @@ fn carry_out(edit chain: Chain, caller: Caller, command: Command, now: Moment) -
       reply.ok(wording.stage(chain.stage()), lines)
     }
   }
-}
-
-pub fn new_version(had_permission: [Name], chain: Chain) -> Text {
-  reply.ok("version {chain.version}", cancellations(had_permission, chain))
-}
-
-pub fn cancellations(had_permission: [Name], chain: Chain) -> List<Text> {
-  lost = had_permission.filter(name => not chain.permissions.has(name))
-  if lost.is_empty() { [] } else { ["permissions cancelled: {lost.join(", ")}"] }
 }
 
 pub fn amended(take plan: Plan, amendment: Amendment) -> Plan {

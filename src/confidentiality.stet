@@ -17,9 +17,11 @@ import ./plan { Plan }
 import ./protocol { Amendment, Command, Query }
 import ./queries
 import ./refusal { Refusal }
+import ./reply
 import ./session { Session }
 import ./state { State }
 import ./view { View }
+import ./wording
 
 spec fn look_alike(caller: Caller, one: Chain, other: Chain) -> Bool {
   have_same_shared_facts(one, other) and every name, household in one.plan.households {

@@ -4,7 +4,7 @@ import time
 import zone
 import ./chain { Contract, Stage }
 import ./flow { Deposit }
-import ./holdups { Holdup, Problem }
+import ./holdups { Holdup, Problem, Search }
 import ./household { Debt, Span }
 import ./money { pounds }
 import ./names { Name }
@@ -12,19 +12,29 @@ import ./plan { Position }
 import ./statement { Item, Line, Statement }
 import ./view { View }
 
-pub fn date(day: time.Date) -> Text { "{zone.format("%a", day.start_of_day())} {day}" }
+fn date(day: time.Date) -> Text { "{zone.format("%a", day.start_of_day())} {day}" }
 
 fn moment(at: Moment) -> Text { zone.format("%Y-%m-%dT%H:%M:%SZ", at) }
 
 pub fn stage(reached: Stage) -> Text {
   match reached {
     :drafting => "drafting"
-    :exchanging(number, day) => "version {number}, exchanging for {date(day)}"
+    :exchanging(number, day) => "{version(number)}, exchanging for {date(day)}"
     :committed(at, day) => "committed at {moment(at)} for {date(day)}"
   }
 }
 
 pub fn listing(name: Str, reached: Stage) -> Text { "{name}: {stage(reached)}" }
+
+pub fn version(number: Int) -> Text { "version {number}" }
+
+// Figures for any other day than the chain's have no version, so that nobody agrees to them.
+pub fn standing(reached: Stage, day: time.Date) -> Text {
+  is_moving_day = reached is :exchanging(_, named) | :committed(_, named) and named == day
+  if is_moving_day { stage(reached) } else { "estimate" }
+}
+
+// ## Permissions and contracts
 
 pub fn permission(name: Str, expires: Moment) -> Text {
   "{name}: permission until {moment(expires)}"
@@ -32,6 +42,14 @@ pub fn permission(name: Str, expires: Moment) -> Text {
 
 pub fn permissions(given: [(Name, Moment)]) -> List<Text> {
   given.map(((name, expires)) => permission(name, expires))
+}
+
+pub fn cancellations(lost: [Name]) -> List<Text> {
+  if lost.is_empty() { [] } else { ["permissions cancelled: {lost.join(", ")}"] }
+}
+
+pub fn withdrawal(number: Int, name: Name, chain_name: Str) -> Text {
+  "{version(number)}, {name}: no permission in {chain_name}"
 }
 
 pub fn contracts(made: [Contract]) -> List<Text> {
@@ -43,6 +61,11 @@ pub fn contracts(made: [Contract]) -> List<Text> {
 }
 
 // ## Entries
+
+pub fn entry_count(view: View) -> Text {
+  households = view.plan.households.size.with_noun("household", "households")
+  "{households}, {view.plan.sales.size.with_noun("sale", "sales")}"
+}
 
 // The plan, as the commands that would enter it again.
 pub fn entries(view: View) -> List<Text> {
@@ -168,7 +191,33 @@ fn moving_day_trail(position: Position, day: time.Date) -> Text {
   "{sum} = {pounds(left.abs())} {if left < 0 { "SHORT" } else { "left over" }}"
 }
 
+// ## Days
+
+// Lists the workable days, or if there are none, explains the one that comes closest.
+pub fn days(view: View, found: Search) -> List<Text> {
+  var lines = found.workable.map(day => date(day))
+  if found.closest is some(closest) {
+    lines.push("the closest is {date(closest.day)}, {held_up_by(closest.holdups)}")
+    lines.append(holdup_lines(view, closest.holdups))
+  }
+
+  lines
+}
+
+pub fn day_count(found: Search, first: time.Date) -> Text {
+  "{found.workable.size.with_noun("workable day", "workable days")} in the year from {first}"
+}
+
 // ## Holdups
+
+pub fn workability(found: [Holdup]) -> Text {
+  if found.is_empty() { "workable" } else { held_up_by(found) }
+}
+
+pub fn readiness(reached: Stage, found: [Holdup]) -> Text {
+  verdict: Text = if found.is_empty() { "ready to commit" } else { held_up_by(found) }
+  "{stage(reached)}, {verdict}"
+}
 
 pub fn held_up_by(found: [Holdup]) -> Text {
   var households = List<Text>()

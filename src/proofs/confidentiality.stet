@@ -75,10 +75,9 @@ fn fund_both(one: Plan, other: Plan, private: List<Name>, day: time.Date) {
 
 fn cancel_both(had_permission: List<Name>, one: Chain, other: Chain) {
   proved require every name: Name { one.permissions.has(name) == other.permissions.has(name) }
-  claim commands.cancellations(had_permission, one) == commands.cancellations(had_permission, other)
+  claim one.unpermitted(had_permission) == other.unpermitted(had_permission)
 
-  _lines =
-    (commands.cancellations(had_permission, one), commands.cancellations(had_permission, other))
+  _lost = (one.unpermitted(had_permission), other.unpermitted(had_permission))
   proof filter_same(
     had_permission,
     name => not one.permissions.has(name),
@@ -145,7 +144,8 @@ fn amend_one(caller: Caller, edit chain: Chain, amendment: Amendment, now: Momen
   }
 
   claim if tried is :made(_) and old chain.committed_at is none {
-    result == :replied(commands.new_version((old chain).permissions.keys(), chain))
+    lost = chain.unpermitted((old chain).permissions.keys())
+    result == :replied(reply.ok(wording.version(chain.version), wording.cancellations(lost)))
   }
 
   _tried = try_amendment(chain.plan, amendment)
