@@ -150,13 +150,13 @@ The proofs cover what a command does once it has been read, if it runs to its en
 - Nobody is committed to buying unless each of their sales in the chain is committed for the same day.
 - The buyer and seller of each contract both have a permission on record for that price, deposit and day, and it was still in time when the chain committed.
 - Changing a sale cancels its buyer's and seller's permissions, changing a household's details or its conveyancer cancels its own, and changing the moving day cancels them all. The others are kept. `PERMIT` and `REVOKE` affect the permission of only the household that they name.
-- An accepted `REVOKE` raises the version by one. Whatever is sent afterwards, that household is committed in that chain only if it's permitted again, at that version or a later one (src/withdrawals.stet).
+- An accepted `REVOKE` raises the version by one. Whatever is sent afterwards, that household is committed in that chain only if it's permitted again, at that version or a later one (src/proofs/withdrawals.stet).
 - Under one chain's name, a version never comes back with other terms or conveyancers, even if the chain is discarded and the name is used again. But two chains, such as a copy and its original, can be at the same version with different prices, and a statement doesn't say which it's from.
 - Only `COMMIT` commits a chain, and does so exactly when it quotes the chain's latest version, the day is workable and every permission is in time. Every sale then has its contract. Each household is free that day, any offer that it draws is in date, and it can pay its deposit, its purchase and its debts.
 - No chain becomes committed at or after 17:00 London time on its moving day.
 - A committed chain never changes, and can't be discarded until moving day is over. That's also checked on every save.
 
-**Valid commands are accepted** (src/commands.stet, src/amendments.stet, src/session.stet, src/talk.stet), from whoever may give them
+**Valid commands are accepted** (src/commands.stet, src/proofs/amendments.stet, src/session.stet, src/talk.stet), from whoever may give them
 - Until a chain is committed, `EXCHANGE` is accepted for any workable day. After `EXCHANGE`, so is a `REVOKE` for any of its households, and a `PERMIT` for the latest version that expires after now, and by the end of moving day. Any others are refused.
 - A change to a household or a sale is accepted exactly when it fits the chain and the limits, and changes just the entry that it names.
 - `ASSIGN` is accepted for any household of an uncommitted chain and any known conveyancer, and hands over just that household. Looking the name up in `TOKENS` is only tested.
@@ -167,7 +167,7 @@ The proofs cover what a command does once it has been read, if it runs to its en
 **Copies** (src/chain.stet, src/session.stet)
 - `COPY` is accepted exactly when a chain is open, the caller leads none of that name, and they lead fewer than 1,000. It opens a chain that they lead, with the same households and sales in the same order, at the version where a new chain would begin.
 - The caller's own clients are copied whole. Each other household has its dates, savings of 0, and no offer or debts.
-- An accepted `COPY` makes the same chain, and gives the same reply, whatever the finances of other firms' clients are (src/confidentiality.stet).
+- An accepted `COPY` makes the same chain, and gives the same reply, whatever the finances of other firms' clients are (src/proofs/hidden_finances.stet).
 - A copy begins with no moving day, permission or commitment, and with nobody in it but its lead.
 - Copying changes no chain that was already there. A later change to either touches only that one, as with any two chains.
 
@@ -188,13 +188,13 @@ Before `STATEMENT`, `TRACE` or `COMMIT` works out the figures that it prints, th
 - From its first day, the search behind `DAYS` finds every workable day of the 366 and no other, once each and in order.
 - A day's holdups name each household that can't move, and none that can. Those behind `STATUS` and a refused `COMMIT` add just the households with no permission in time.
 
-**Sharing a chain** (src/access.stet, src/commands.stet, src/confidentiality.stet)
+**Sharing a chain** (src/access.stet, src/commands.stet, src/proofs/hidden_finances.stet)
 - A change to the open chain that isn't the caller's to give, by the table above, gets `ERR denied` before any other refusal. Only the lead can discard a chain. Which `ERR` a refused `STATEMENT` or `DISCARD` gets is only tested.
 - Until it's dropped, a household's details are changed, and it's handed on, only by its conveyancer. Its permission comes only from that conveyancer, and ends if it changes hands. The lead can get round this by dropping it and entering it again (see Limits).
 - No single reply about the open chain tells you anything of the savings, offer or debts of a household that you don't act for, beyond the days on which its funds are ready and that its entries changed. This leaves out the replies to `CHAINS`, `OPEN`, `COPY` and `DISCARD`, which print no figures.
 - **That doesn't keep those figures secret.** A series of replies, with changes to the chain's prices or sales in between, can give them away (see Limits).
 
-**Keeping conveyancers apart** (src/privacy.stet, src/session.stet, src/talk.stet)
+**Keeping conveyancers apart** (src/proofs/hidden_chains.stet, src/session.stet, src/talk.stet)
 - Each request is answered as the conveyancer whose token signed in. A connection reaches the saved chains only through two functions, `look_up` and `save`. That they do nothing but run the request is only tested.
 - A chain opens for just its lead and those who act in it, and `CHAINS` lists just those.
 - You can't change a chain that you neither lead nor act in, and no reply depends on it, even if you had it open when you ceased to act. For `ERR unknown`, which names the chain that was open, that's only tested.

@@ -375,7 +375,7 @@ pub fn Chain.holdups(self, now: Moment, private: [Name]) -> List<Holdup> {
     }
   }
 
-  // This is how a proof compares two calls (confidentiality.stet).
+  // This is how a proof compares two calls (proofs/hidden_finances.stet).
   claim if succeeds and @day is some(day) {
     result
       == holdups.find(@plan, day, calendar.wall_clock(now), private) + @missing_permissions(now)

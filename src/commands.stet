@@ -1,10 +1,10 @@
 // The requests that change a chain. Each returns its reply.
 import ./access { Caller }
-import ./amendments
 import ./calendar
 import ./chain { Chain, has_terms, HeldUp }
 import ./holdups
 import ./plan { Plan }
+import ./proofs/amendments
 import ./protocol { Amendment, Command, TimeLimit }
 import ./refusal { Refusal }
 import ./reply

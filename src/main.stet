@@ -9,11 +9,13 @@ import tasks
 import server/config
 import server/listener
 import server/saved_state
-import ./confidentiality
-import ./privacy
 import ./state { database }
 import ./talk
-import ./withdrawals
+
+// Nothing calls these. They're imported so that their claims are proved with the program's.
+import ./proofs/hidden_chains
+import ./proofs/hidden_finances
+import ./proofs/withdrawals
 
 data Options is cli.Cli {
   listen: net.Address,  // where conveyancers connect

@@ -3,25 +3,26 @@
 //
 // A request is made of two chains that differ only in those finances, which are ready on the same
 // days. It gets the same reply from both. Each proof first compares the parts of that reply.
-part proofs/confidentiality
+part hidden_finances_lemmas
 
 import time
 import zone { LocalTime }
-import ./access { Caller }
-import ./calendar
-import ./chain { already_committed, Chain, has_terms }
-import ./commands
-import ./holdups { can_pay }
-import ./names { ChainKey, Name }
-import ./plan { Plan }
-import ./protocol { Amendment, Command, Query }
-import ./queries
-import ./refusal { Refusal }
-import ./reply
-import ./session { Session }
-import ./state { State }
-import ./view { View }
-import ./wording
+import ../access { Caller }
+import ../calendar
+import ../chain { already_committed, Chain, has_terms }
+import ../commands
+import ../holdups { can_pay }
+import ../names { ChainKey, Name }
+import ../plan { Plan }
+import ../protocol { Amendment, Command, Query }
+import ../queries
+import ../refusal { Refusal }
+import ../reply
+import ../session { Session }
+import ../state { State }
+import ../view { View }
+import ../wording
+import ./outcome { Outcome }
 
 spec fn look_alike(caller: Caller, one: Chain, other: Chain) -> Bool {
   have_same_shared_facts(one, other) and every name, household in one.plan.households {
@@ -50,9 +51,6 @@ spec fn have_same_shared_facts(one: Chain, other: Chain) -> Bool {
         and one.was_cancelled(name) == other.was_cancelled(name)
     }
 }
-
-// A refusal could give something away too, so it's compared in full.
-type Outcome = replied(Text) | refused(Refusal)
 
 fn ask(chain: Chain, caller: Caller, query: Query, now: Moment) -> Outcome {
   :replied(queries.run(chain, caller, query, now) catch refusal { return :refused(refusal) })

@@ -1,9 +1,9 @@
 // Proves that a withdrawal holds, whatever anyone sends afterwards. Nothing calls this code.
-import ./access { Caller }
-import ./chain { Chain }
-import ./commands
-import ./names { Name }
-import ./protocol { Command }
+import ../access { Caller }
+import ../chain { Chain }
+import ../commands
+import ../names { Name }
+import ../protocol { Command }
 
 pub data Sent { caller: Caller, command: Command, at: Moment }
 

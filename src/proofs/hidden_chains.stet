@@ -3,11 +3,11 @@
 //
 // A request is made in two worlds that have only the caller's chains in common. It gets the same
 // reply in both, and leaves them alike in that way, so the same goes for the next request.
-import ./names { ChainKey }
-import ./protocol { Read, Write }
-import ./refusal { Refusal }
-import ./session { chain_lines, Session }
-import ./state { State }
+import ../names { ChainKey }
+import ../protocol { Read, Write }
+import ../session { chain_lines, Session }
+import ../state { State }
+import ./outcome { Outcome }
 
 pub data World { state: State, session: Session }
 
@@ -32,9 +32,6 @@ spec fn have_same_chains(conveyancer: Text, one: State, other: State) -> Bool {
     identical(one.chain_for(conveyancer, key), other.chain_for(conveyancer, key))
   }
 }
-
-// A refusal could give something away too, so it's compared in full.
-type Outcome = replied(Text) | refused(Refusal)
 
 fn World.look_up(edit self, request: Read, now: Moment) -> Outcome {
   answer = @session.look_up(@state, request, now) catch refusal { return :refused(refusal) }

@@ -1,9 +1,9 @@
 // When each change to a plan has to be accepted, and all that it may do. Only claims use this. It
 // calls none of the code that makes the changes, and takes its limits from NOTES.md.
-import ./household { Debt, Household }
-import ./names { Name }
-import ./plan { Plan, Sale }
-import ./protocol { Amendment }
+import ../household { Debt, Household }
+import ../names { Name }
+import ../plan { Plan, Sale }
+import ../protocol { Amendment }
 
 pub spec fn is_valid(amendment: Amendment, plan: Plan) -> Bool {
   households = plan.households

@@ -1,6 +1,6 @@
 // Each part of a reply is the same for two chains that look alike. These make the calls that they
 // compare, since a proof knows about only the calls that return.
-part of confidentiality
+part of hidden_finances
 
 fn view_both(caller: Caller, one: Chain, other: Chain) -> List<Name> {
   proved require look_alike(caller, one, other)
