@@ -94,6 +94,7 @@ pub Chain is store.Row
 
 pub fn Chain.new(version: Int = 0) -> Chain { Chain { version } }
 
+// It's pub only for claims and proofs.
 pub fn has_terms(plan: Plan, name: Name, terms: Position) -> Bool {
   plan.households.has(name) and plan.position(name) == terms
 }
@@ -359,6 +360,7 @@ fn Chain.check_not_committed(self) {
   if @committed_at is not none { fail already_committed() }
 }
 
+// It's pub only for proofs/hidden_finances.stet.
 pub fn already_committed() -> Refusal { Refusal(:stage, "the chain is already committed") }
 
 // All that stops the chain from being committed now. Here and in `propose` and `commit`, `private`
@@ -386,6 +388,7 @@ pub fn Chain.holdups(self, now: Moment, private: [Name]) -> List<Holdup> {
 
 pub spec fn Chain.was_cancelled(self, name: Name) -> Bool { @cancelled.has(name) }
 
+// It's pub only for proofs/hidden_finances.stet.
 pub fn Chain.missing_permissions(self, now: Moment) -> List<Holdup> {
   claim result.is_empty() == @has_every_permission(now)
   claim every name, _ in @plan.households {

@@ -168,6 +168,7 @@ fn carry_out(edit chain: Chain, caller: Caller, command: Command, now: Moment) -
   }
 }
 
+// It's pub only for proofs/hidden_finances.stet.
 pub fn amended(take plan: Plan, amendment: Amendment) -> Plan {
   claim succeeds == amendments.is_valid(amendment, old plan)
   claim if succeeds { amendments.was_made(amendment, old plan, result) }

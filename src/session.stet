@@ -188,6 +188,7 @@ spec fn Session.is_aimed_at(self, request: Write, key: ChainKey) -> Bool {
   }
 }
 
+// It's pub only for proofs/hidden_chains.stet.
 pub fn chain_lines(state: State, conveyancer: Str) -> List<Text> {
   // There's a line for each chain that the conveyancer leads or acts in, and no other.
   spec keys = state.keys_of(conveyancer) + state.keys_shared_with(conveyancer)

@@ -80,9 +80,9 @@ pub fn queries_keep_confidence(
     :show | :statement(_, _) => {}
   }
 
+  proof same_names(one.plan, other.plan)
   prove every name: Name {
-    one.plan.households.has(name) == other.plan.households.has(name)
-      and caller.is_conveyancer_of(one, name) == caller.is_conveyancer_of(other, name)
+    caller.is_conveyancer_of(one, name) == caller.is_conveyancer_of(other, name)
   }
 
   outcomes = (ask(one, caller, query, now), ask(other, caller, query, now))
@@ -111,10 +111,7 @@ pub fn commands_keep_confidence(
   proved require look_alike(caller, one, other)
   claim result
 
-  prove every name: Name {
-    one.plan.households.has(name) == other.plan.households.has(name)
-  }
-
+  proof same_names(one.plan, other.plan)
   prove every name: Name { one.permissions.has(name) == other.permissions.has(name) }
   prove caller.may_give(one, command) == caller.may_give(other, command)
   private = view_both(caller, one, other)

@@ -2,6 +2,11 @@
 // compare, since a proof knows about only the calls that return.
 part of hidden_finances
 
+proof fn same_names(one: Plan, other: Plan) {
+  require one.households.keys() == other.households.keys()
+  claim every name: Name { one.households.has(name) == other.households.has(name) }
+}
+
 fn view_both(caller: Caller, one: Chain, other: Chain) -> List<Name> {
   proved require look_alike(caller, one, other)
   claim result == caller.private_households(one) and result == caller.private_households(other)
@@ -103,10 +108,7 @@ fn amend_both(
   proved require look_alike(caller, one, other), caller.may_give(one, :amend(amendment))
   claim result
 
-  prove every name: Name {
-    one.plan.households.has(name) == other.plan.households.has(name)
-  }
-
+  proof same_names(one.plan, other.plan)
   prove every name: Name { one.permissions.has(name) == other.permissions.has(name) }
   amend_plans(caller, one, other, amendment)
   _plans = (try_amendment(one.plan, amendment), try_amendment(other.plan, amendment))
@@ -166,10 +168,7 @@ fn amend_plans(caller: Caller, one: Chain, other: Chain, amendment: Amendment) {
     else => false
   }
 
-  prove every name: Name {
-    one.plan.households.has(name) == other.plan.households.has(name)
-  }
-
+  proof same_names(one.plan, other.plan)
   _plans = (try_amendment(one.plan, amendment), try_amendment(other.plan, amendment))
   prove (_plans.0 is :made(_)) == (_plans.1 is :made(_))
   prove if _plans.0 is :refused(_) { _plans.0 == _plans.1 } by { cases amendment }
@@ -202,11 +201,4 @@ proof fn same_terms_change(one: Plan, plan: Plan, other: Plan, twin: Plan) {
   claim every name, _ in one.households {
     has_terms(plan, name, one.position(name)) == has_terms(twin, name, other.position(name))
   }
-}
-
-// ## Copies
-
-proof fn same_names(one: Plan, other: Plan) {
-  require one.households.keys() == other.households.keys()
-  claim every name: Name { one.households.has(name) == other.households.has(name) }
 }
