@@ -83,17 +83,37 @@ pub fn Plan.with_stand_ins(self, private: [Name], savings: Amount) -> Plan {
       == if private.has(name) { Household { savings, dates: household.dates } } else { household }
   }
 
-  var households = Map<Name, Household>()
-  households.reserve(@households.size)
-  for name, household in @households {
-    households[name] = if private.has(name) {
-      Household { savings, dates: household.dates }
-    } else {
-      household
-    }
+  // This is how a proof compares two calls (proofs/hidden_finances.stet).
+  claim identical(result.households, in_order(@households_or_stand_ins(private, savings)))
+
+  Plan { households: in_order(@households_or_stand_ins(private, savings)), sales: @sales }
+}
+
+// It's pub only for proofs/hidden_finances.stet.
+pub fn Plan.households_or_stand_ins(
+  self,
+  private: [Name],
+  savings: Amount,
+) -> List<(Name, Household)> {
+  @households.map((name, household) => {
+    (
+      name,
+      if private.has(name) { Household { savings, dates: household.dates } } else { household },
+    )
+  })
+}
+
+// It's `Map.of_pairs`, which doesn't claim to keep their order.
+fn in_order(take pairs: List<(Name, Household)>) -> Map<Name, Household> {
+  claim if (old pairs).all_distinct(pair => pair.0) {
+    result.keys() == (old pairs).map(pair => pair.0)
+      and every pair in old pairs { result.get(pair.0) == pair.1 }
   }
 
-  Plan { households, sales: @sales }
+  var households = Map<Name, Household>()
+  households.reserve(pairs.size)
+  for (name, household) in take pairs { households[name] = household }
+  households
 }
 
 pub fn Plan.check_has(self, name: Name) { _ = @household(name) }

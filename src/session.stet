@@ -210,6 +210,8 @@ fn Session.key_of(self, address: Address) -> ChainKey {
 fn Session.caller_for(self, address: Address) -> Caller { Caller(@conveyancer, @key_of(address)) }
 
 fn Session.opened(self, take handle: Handle) -> Answer {
+  proved require handle.caller.name == @conveyancer
+
   name = handle.caller.chain_name()
   Answer { reply: reply.ok("opened {name}"), session: Session { ..self, open: handle } }
 }

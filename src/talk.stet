@@ -100,6 +100,10 @@ fn Conversation.respond(edit self, line: Line) -> Text {
   // A change isn't sent to a chain that has been closed.
   claim before save(asker, _) { asker.open is none or asker == old @session }
 
+  // Whatever the line, it's run as the same conveyancer, and so is the next.
+  claim before save(asker, _) { asker.conveyancer == old @session.conveyancer }
+  claim @session.conveyancer == old @session.conveyancer
+
   @run(protocol.parse(line, @conveyancers)) catch Refusal(refusal) { @refuse(line, refusal) }
 }
 

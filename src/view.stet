@@ -6,8 +6,9 @@ import ./money { Amount }
 import ./names { Name }
 import ./plan { Plan }
 
-// What a private household is taken to have, so that TRACE never calls its deposit missing.
-const ample_savings: Amount = 1_000_000_000
+// What a private household is taken to have, so that TRACE never calls its deposit missing. It's
+// pub only for proofs/hidden_finances.stet.
+pub const ample_savings: Amount = 1_000_000_000
 
 claim every deposit: Amount { deposit <= ample_savings }
 

@@ -12,6 +12,7 @@ import ../calendar
 import ../chain { already_committed, Chain, has_terms }
 import ../commands
 import ../holdups { can_pay }
+import ../money { Amount }
 import ../names { ChainKey, Name }
 import ../plan { Plan }
 import ../protocol { Amendment, Command, Query }

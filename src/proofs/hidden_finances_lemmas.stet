@@ -15,21 +15,18 @@ fn view_both(caller: Caller, one: Chain, other: Chain) -> List<Name> {
 
   private = caller.private_households(one)
   _private = caller.private_households(other)
+  conceal_both(one.plan, other.plan, private, view.ample_savings)
   _views = (View(one, caller), View(other, caller))
-  proof same_entries(_views.0.plan, _views.1.plan)
   private
 }
 
-proof fn same_entries(one: Plan, other: Plan) {
-  require one.sales == other.sales, one.households.keys() == other.households.keys()
-  require every name, household in one.households { other.households.get(name) == household }
-  claim identical(one, other)
+fn conceal_both(one: Plan, other: Plan, private: List<Name>, savings: Amount) {
+  proved require holdups.look_alike(one, other, private)
+  claim identical(one.with_stand_ins(private, savings), other.with_stand_ins(private, savings))
 
-  maps_go_by_entries()
-  prove every at in 0..one.households.size {
-    one.households.key_at(at) == other.households.key_at(at)
-      and one.households.value_at(at) == other.households.value_at(at)
-  }
+  _households =
+    (one.households_or_stand_ins(private, savings), other.households_or_stand_ins(private, savings))
+  _plans = (one.with_stand_ins(private, savings), other.with_stand_ins(private, savings))
 }
 
 fn list_both(one: Chain, other: Chain, now: Moment) {
