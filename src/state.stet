@@ -17,7 +17,15 @@ type RowKey = (Text, Name)
 
 fn row_key(key: ChainKey) -> RowKey { (key.lead, key.name) }
 
-fn chain_keys(rows: [RowKey]) -> List<ChainKey> { rows.map(((lead, name)) => ChainKey(lead, name)) }
+// The names are moved and not copied, since CHAINS may list thousands.
+fn chain_keys(take rows: List<RowKey>) -> List<ChainKey> {
+  claim result == (old rows).map(((lead, name)) => ChainKey(lead, name))
+
+  var keys = List<ChainKey>()
+  keys.reserve(rows.size)
+  for (lead, name) in take rows { keys.push(ChainKey(lead, name)) }
+  keys
+}
 
 // Finds the chains in which a conveyancer acts without being the lead.
 data FileIndexes { guest: store.Index<Text> }
@@ -85,8 +93,9 @@ pub fn State.create(edit self, conveyancer: Str, name: Name) -> Handle {
 }
 
 pub fn State.duplicate(edit self, original: Handle, name: Name) -> Handle {
-  (caller, chain) = (original.caller, @chain(original))
-  draft = chain.redraft(@first_version(caller.name), caller.private_households(chain))
+  caller = original.caller
+  version = @first_version(caller.name)
+  draft = @read(original, chain => chain.redraft(version, caller.private_households(chain)))
   @add(caller.name, name, draft)
 }
 
@@ -194,18 +203,23 @@ pub fn State.open(self, take caller: Caller) -> Handle {
   Handle { caller, serial }
 }
 
-// Every use of a handle comes through here, since the conveyancer may have ceased to act.
-pub fn State.chain(self, handle: Handle) -> Chain {
-  caller = handle.caller
-  if @files.get(row_key(caller.key)) is some(file)
-      and file.serial == handle.serial
-      and caller.is_in(file.chain) {
-    return file.chain
-  }
+pub fn State.chain(self, handle: Handle) -> Chain { @read(handle, chain => chain) }
 
-  // Someone who has left a chain isn't told whether it's still there.
-  if caller.name != caller.key.lead { fail no_such_chain(caller) }
-  fail Refusal(:missing, "the chain that was open has been discarded")
+// Every use of a handle comes through here, since the conveyancer may have ceased to act.
+fn State.read<T: Owned>(self, handle: Handle, look: fn(Chain) -> T) -> T {
+  caller = handle.caller
+  found = @files.read(row_key(caller.key), file => {
+    if file.serial != handle.serial or not caller.is_in(file.chain) { fail lost_chain(caller) }
+    look(file.chain)
+  })
+
+  found else fail lost_chain(caller)
+}
+
+// Someone who has left a chain isn't told whether it's still there.
+fn lost_chain(caller: Caller) -> Refusal {
+  if caller.name != caller.key.lead { return no_such_chain(caller) }
+  Refusal(:missing, "the chain that was open has been discarded")
 }
 
 pub fn State.update<T: Owned>(

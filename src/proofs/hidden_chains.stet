@@ -70,6 +70,9 @@ pub fn writes_reveal_nothing(
 
   list_both(one.session.conveyancer, one.state, other.state)
   outcomes = (one.change(request, now), other.change(request, now))
+
+  // Without this step, the one for COPY takes a long search.
+  prove if request is :copy(_) { (outcomes.0 is :replied(_)) == (outcomes.1 is :replied(_)) }
   prove if request is :new(_) { outcomes.0 == outcomes.1 }
   prove if request is :copy(_) { outcomes.0 == outcomes.1 }
   prove if request is :discard(_) { outcomes.0 == outcomes.1 }
