@@ -1,92 +1,152 @@
 # House Sale Chain Exchange
 
-A TCP console that takes a chain of dependent house sales to a common moving day. A conveyancer enters the sales, mortgage offers, debts and dates. The server finds workable days, follows the money up the chain, and collects each household's time-limited permission. It then commits every sale at once and gives each household a statement, or names the link that's holding everyone up.
+In a chain of house sales, each buyer may need the money from a sale of their own, so everyone has to move on the same day. This server is a TCP console for the conveyancers who arrange that.
+
+You enter the sales, mortgage offers, debts and dates. The server finds workable days, follows the money up the chain, and collects each household's time-limited permission. It then commits every sale at once and gives each household a statement, or names the link that's holding everyone up.
 
 ## Running it
 
     stet build
-    TOKENS=pat:replace-with-a-random-token tmp/main --listen 127.0.0.1:7000 --data data
+    TOKENS=pat:replace-with-pats-random-token,quin:replace-with-quins-random-token tmp/main --listen 127.0.0.1:7000 --data data
 
 `TOKENS` lists the conveyancers, as `name:token` pairs with commas between them. Each sees only the chains that they lead or act in. Chains are saved in the `--data` folder. Nothing is encrypted, so use a tunnel to reach it from another machine.
 
-Connect with any line client, such as `nc 127.0.0.1 7000`, and type this (from 17:00 on 19 March 2027, use later dates, and if you've discarded a chain, use the versions that the replies give):
+## Taking a chain to commitment
 
-    LOGIN replace-with-a-random-token
-    NEW elm-road
-    HOUSEHOLD ann 25,000
-    HOUSEHOLD ben 15,000
-    HOUSEHOLD cara 0
-    SALE flat ben ann 200,000 20,000
-    SALE terrace cara ben 300,000 30,000
-    OFFER ann county 180,000 2027-03-31
-    OFFER ben northern 210,000 2027-06-30
-    DEBT ben old-bank 120,000 14.25 2027-03-01
-    DATES ann 2027-03-15..2027-04-30
-    DATES ben 2027-03-17..2027-04-09
-    DATES cara 2027-03-19 2027-03-24..2027-04-30
-    DAYS
-    EXCHANGE 2027-03-19
-    TRACE
-    PERMIT ann 12 2h
-    PERMIT ben 12 2h
-    PERMIT cara 12 2h
-    PRICE flat 195,000
-    COMMIT 13
+The examples follow on from one another, and begin with an empty data folder. Their move is in March 2049, so that they'll run as shown until then.
 
-The late price cut cancelled two permissions and left Ben short, so the last reply is:
+Ann is buying Ben's flat, and Ben is buying Cara's terrace. Connect with any line client, such as `nc 127.0.0.1 7000`, sign in as Pat, enter the chain, and ask when it can move:
 
-      ben (selling flat, buying terrace): 256.50 short in all
-      ann (buying flat): permission was cancelled by a change
-      ben (selling flat, buying terrace): permission was cancelled by a change
-    ERR held: held up by ben, ann
+```pat
+LOGIN replace-with-pats-random-token
+NEW elm-road
+HOUSEHOLD ann 25,000
+HOUSEHOLD ben 15,000
+HOUSEHOLD cara 0
+SALE flat ben ann 200,000 20,000
+SALE terrace cara ben 300,000 30,000
+OFFER ann county 180,000 2049-03-31
+OFFER ben northern 210,000 2049-06-30
+DEBT ben old-bank 120,000 14.25 2049-03-01
+DATES ann 2049-03-15..2049-04-30
+DATES ben 2049-03-17..2049-04-09
+DATES cara 2049-03-19 2049-03-24..2049-03-25
+DAYS 2049-03-01
+```
 
-Once they've split the difference, this prints the contracts and the statements:
+Every line gets a reply, and the last is:
 
-    PRICE flat 197,500
-    PERMIT ann 14 2h
-    PERMIT ben 14 2h
-    COMMIT 14
+```reply
+  Fri 2049-03-19
+  Wed 2049-03-24
+  Thu 2049-03-25
+OK 3 workable days in the year from 2049-03-01
+```
 
-## Trying a change in a copy
+Choose a day with `EXCHANGE`. Each change raises the chain's version, which is then 12. Record each household's permission for that version, here for two hours, and commit it:
 
-To see what that price cut would do without cancelling anyone's permission, type this in place of `PRICE flat 195,000`:
+```pat
+EXCHANGE 2049-03-19
+PERMIT ann 12 2h
+PERMIT ben 12 2h
+PERMIT cara 12 2h
+COMMIT 12
+```
 
-    COPY what-if
-    PRICE flat 195,000
-    CHECK 2027-03-19
-    OPEN elm-road
+The server prints the contracts, each household's statement, and the time by its own clock:
 
-`CHECK` says that Ben would be 256.50 short, and elm-road is still ready to commit at version 12.
+```reply
+  contract: ann buys flat from ben for 200,000.00 on Fri 2049-03-19
+  contract: ben buys terrace from cara for 300,000.00 on Fri 2049-03-19
+  statement for ann, moving on Fri 2049-03-19
+    in        25,000.00  savings
+    in       180,000.00  mortgage from county
+    out       20,000.00  deposit on flat, ann to ben
+    out      180,000.00  balance on flat, ann to ben
+    out        5,000.00  left over
+    total in 205,000.00, total out 205,000.00
+  statement for ben, moving on Fri 2049-03-19
+    in        15,000.00  savings
+    in       210,000.00  mortgage from northern
+    in        20,000.00  deposit on flat, ann to ben
+    in       180,000.00  balance on flat, ann to ben
+    out       30,000.00  deposit on terrace, ben to cara
+    out      270,000.00  balance on terrace, ben to cara
+    out      120,256.50  owed to old-bank
+    out        4,743.50  left over
+    total in 425,000.00, total out 425,000.00
+  statement for cara, moving on Fri 2049-03-19
+    in             0.00  savings
+    in        30,000.00  deposit on terrace, ben to cara
+    in       270,000.00  balance on terrace, ben to cara
+    out      300,000.00  left over
+    total in 300,000.00, total out 300,000.00
+OK committed at 2027-03-01T10:00:00Z for Fri 2049-03-19
+```
 
-Whoever has a chain open may copy it, at any stage, and leads the copy. It has the same households, sales and dates, and the savings, offers and debts of the households that you act for. It has no moving day and no permissions, and begins at the version that `NEW` would give. From then on it's an ordinary chain, with no tie to the original.
+## A late price cut, tried in a copy
+
+Suppose that Ann's price had been cut after everyone gave permission. A committed chain can't change, so try that in a copy:
+
+```pat
+COPY what-if
+EXCHANGE 2049-03-19
+PERMIT ann 1 2h
+PERMIT ben 1 2h
+PERMIT cara 1 2h
+PRICE flat 195,000
+COMMIT 2
+```
+
+The cut cancelled two permissions and left Ben short, so nobody is committed:
+
+```reply
+  ben (selling flat, buying terrace): 256.50 short in all
+  ann (buying flat): permission was cancelled by a change
+  ben (selling flat, buying terrace): permission was cancelled by a change
+ERR held: held up by ben, ann
+```
+
+A copy also lets you try a change before commitment, without cancelling anyone's permission. Whoever has a chain open may copy it, at any stage, and leads the copy. It has the same households, sales and dates, and the savings, offers and debts of the households that you act for. It has no moving day and no permissions, and begins at the version that `NEW` would give. From then on it's an ordinary chain, with no tie to the original.
 
 Another firm's client comes with savings of 0, and no offer or debts, so enter figures of your own to try a change. You act for every household in the copy, and nobody else sees it unless you `ASSIGN` one.
 
 ## Sharing a chain between firms
 
-Whoever creates a chain with `NEW` or `COPY` is its *lead*, and acts for each household until `ASSIGN` hands it to another conveyancer. Start the server with `TOKENS=pat:…,quin:…`. Pat types the example above as far as `DATES cara …`, and then:
+Whoever creates a chain with `NEW` or `COPY` is its *lead*, and acts for each household until `ASSIGN` hands it to another conveyancer. Still in the copy, Pat agrees a smaller cut, and hands Ann to Quin:
 
-    ASSIGN ann quin
-    EXCHANGE 2027-03-19
-    PERMIT ben 13 2h
-    PERMIT cara 13 2h
+```pat
+PRICE flat 197,500
+ASSIGN ann quin
+PERMIT ben 4 2h
+```
 
-Quin signs in on another connection, where `CHAINS` now lists `pat/elm-road`, and lowers Ann's savings:
+Quin signs in on another connection, opens Pat's chain, and finds that Ann has less than was thought:
 
-    OPEN pat/elm-road
-    HOUSEHOLD ann 15,000
-    STATUS
+```quin
+LOGIN replace-with-quins-random-token
+OPEN pat/what-if
+HOUSEHOLD ann 19,000
+CHECK 2049-03-19
+```
 
-Quin is told that Ann is 5,000.00 short. Of her money, Pat's `STATUS` says only:
+```reply
+  ann (buying flat): 1,000.00 short of the deposit
+OK held up by ann
+```
 
-      ann (buying flat): funds aren't ready
+Pat asks the same question, and isn't told the figure:
 
-Once Ann has found the money, Quin gives her permission:
+```pat
+CHECK 2049-03-19
+```
 
-    HOUSEHOLD ann 25,000
-    PERMIT ann 15 2h
+```reply
+  ann (buying flat): funds aren't ready
+OK held up by ann
+```
 
-Pat's `COMMIT 15` then prints both contracts, and the statements for Ben and Cara. Quin gets Ann's with `STATEMENT ann`.
+Once Ann has found the money, only Quin can give her permission. Pat's `COMMIT` then prints both contracts and the statements for Ben and Cara, and Quin gets Ann's with `STATEMENT ann`.
 
 | Who | May give |
 |-|-|
