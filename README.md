@@ -196,6 +196,7 @@ A change is on disk before its `OK`. After `ERR down` or a lost reply, the chang
 - **A home that's entered in two chains isn't noticed,** so it can be committed in both. Names belong to their chain, and a sale in another chain funds nothing. This applies to copies: a copy and its original can both be committed, and a copy needs no other firm's permission.
 - **Trying prices or days could reveal a household's margin, or when its offer ends.** Everyone in a chain can ask whether its funds are ready on any day, and some can change the price first. The lead can try any sale too, which is enough to find the figures to the penny, but only in the shared chain, where the others see each change, and not once it's committed.
 - **A copy that an earlier build saved may still hold other firms' clients' figures,** and have those firms in it. Its lead can work the figures out as any lead can, even after the original is committed.
+- **A withdrawal that an earlier build accepted can be undone by an old `PERMIT`,** until `REVOKE` is sent again. `REVOKE` didn't always raise the version.
 - **The lead can drop a household and enter it again,** with its sales. The lead then acts for it, but has none of its old entries or its permission. Its former firm isn't told.
 - **There's no quota in bytes.** A conveyancer may lead 1,000 chains, copies included, and the largest takes about 2.5 MB, so one conveyancer can take about 2.5 GB of memory. Once memory is short, anyone's change that adds data may get `ERR down`.
 - **Setting the server's clock back revives permissions that had expired,** and the chain can then commit on them.
@@ -204,60 +205,41 @@ A change is on disk before its `OK`. After `ERR down` or a lost reply, the chang
 
 ## What's proved
 
-The proofs cover what a command does once it has been read, if it runs to its end. The steps before and after are only tested: telling which command a line is and reading it, handing the command on with the right time, remembering which chain is open, and wording and sending the reply. The end of this section lists what else is. The proofs also trust the store, the server's clock and the calendar.
+The proofs cover what a command does once it has been read, if it runs to its end. They trust the store, the server's clock and the calendar. `stet prove --list-claims` prints the claims in full.
 
-**Commitment and permissions** (src/chain.stet)
+**Commitment**
 - Nobody is committed to buying unless each of their sales in the chain is committed for the same day.
-- The buyer and seller of each contract both have a permission on record for that price, deposit and day, and it was still in time when the chain committed.
-- Changing a sale cancels its buyer's and seller's permissions, changing a household's details or its conveyancer cancels its own, and changing the moving day cancels them all. The others are kept. `PERMIT` and `REVOKE` affect the permission of only the household that they name.
-- An accepted `REVOKE` raises the version by one. Whatever is sent afterwards, that household is committed in that chain only if it's permitted again, at that version or a later one (src/proofs/withdrawals.stet).
-- Under one chain's name, a version never comes back with other terms or conveyancers, even if the chain is discarded and the name is used again. But two chains, such as a copy and its original, can be at the same version with different prices, and a statement doesn't say which it's from.
-- Only `COMMIT` commits a chain, and does so exactly when it quotes the chain's latest version, the day is workable and every permission is in time. Every sale then has its contract. Each household is free that day, any offer that it draws is in date, and it can pay its deposit, its purchase and its debts.
-- No chain becomes committed at or after 17:00 London time on its moving day.
-- A committed chain never changes, and can't be discarded until moving day is over. That's also checked on every save.
+- Only `COMMIT` commits a chain. It does so exactly when it quotes the latest version, the day is workable and every permission is in time, and never from 17:00 London time on moving day. Every sale then has its contract.
+- Both sides of each contract gave permission for that price, deposit and day. Each household is free that day, any offer that it draws is in date, and it can pay its deposit, its purchase and its debts.
+- A committed chain never changes, and can't be discarded until moving day is over.
 
-**Valid commands are accepted** (src/commands.stet, src/proofs/amendments.stet, src/session.stet, src/talk.stet), from whoever may give them
-- Until a chain is committed, `EXCHANGE` is accepted for any workable day. After `EXCHANGE`, so is a `REVOKE` for any of its households, and a `PERMIT` for the latest version that expires after now, and by the end of moving day. Any others are refused.
-- A change to a household or a sale is accepted exactly when it fits the chain and the limits, and changes just the entry that it names.
-- `ASSIGN` is accepted for any household of an uncommitted chain and any known conveyancer, and hands over just that household. Looking the name up in `TOKENS` is only tested.
-- `NEW`, `OPEN` and `DISCARD` act on the chain that they name, and a new chain is empty. `COPY` adds the one that it names. Any other change is made to the chain that's open. No other chain is touched. That a valid `NEW` or `DISCARD` is always accepted is only tested.
-- After `ERR unknown`, or a refused `NEW`, `OPEN`, `COPY` or `REVOKE`, the connection has no chain open, or has ended. With none open, nothing is entered in a chain or committed, and only a `NEW` or an `OPEN` that succeeds opens one.
-- A refused command changes no chain. A valid one may still get `ERR down` if it can't be saved.
+**Permissions**
+- Changing a sale cancels its buyer's and seller's permissions, changing a household's details or its conveyancer cancels its own, and changing the moving day cancels them all. The others are kept.
+- After a `REVOKE` is accepted, that household is committed in that chain only if it's permitted again, at the version that the `REVOKE` made or a later one.
+- Under one chain's name, a version never comes back with other terms. But two chains can be at the same version with different prices, and a statement doesn't say which it's from.
 
-**Copies** (src/chain.stet, src/session.stet)
-- `COPY` is accepted exactly when a chain is open, the caller leads none of that name, and they lead fewer than 1,000. It opens a chain that they lead, with the same households and sales in the same order, at the version where a new chain would begin.
-- The caller's own clients are copied whole. Each other household has its dates, savings of 0, and no offer or debts.
-- An accepted `COPY` makes the same chain, and gives the same reply, whatever the finances of other firms' clients are (src/proofs/hidden_finances.stet).
-- A copy begins with no moving day, permission or commitment, and with nobody in it but its lead.
-- Copying changes no chain that was already there. A later change to either touches only that one, as with any two chains.
+**Money and days**
+- A statement has exactly the household's savings, the offer that it draws, its sales and purchase, its debts with their interest, and what's left over or short. It balances to the penny, and a buyer and a seller see the same figures for their sale.
+- Every deposit is traced once, and its sources add up to it. No part grows on its way up, and no deposit takes more from a household than its savings, which for another firm's client are taken to be ample.
+- The search behind `DAYS` finds every workable day of its 366, and no other. A day's holdups name each household that can't move, and none that can.
+- The sales never form a circle, nobody buys two homes, and no home is sold twice in a chain.
 
-**Links** (src/plan.stet)
-- The sales never form a circle, nobody buys two homes, and no home is sold twice in a chain. Saved chains are also checked for these as they're read.
-- Following the links always reaches a top, and a day is workable only if the chain is all in one piece.
+**Firms**
+- Each request is answered as the conveyancer who signed in. You can't change a chain that you neither lead nor act in, and no reply depends on it, though everyone shares the server's time, disk, memory and connections.
+- A change to the open chain that isn't yours to give gets `ERR denied`. Until a household is dropped, only its conveyancer changes its details, hands it on or gives its permission.
+- No single reply to a query or a change in the open chain tells you anything of another firm's client's savings, offer or debts, beyond the days on which its funds are ready and that its entries changed. A series of replies can give them away (see Limits).
+- A copy has your own clients whole, and is the same whatever the others' finances are. It begins with no permission or commitment, and with nobody in it but you.
 
-**Money** (src/statement.stet, src/flow.stet)
+**Commands**
+- A valid change to the open chain is accepted, unless it can't be saved, and does no more than was asked. The same goes for `COPY`.
+- A request changes at most the one chain that it's aimed at, and a refused one changes none.
+- After `ERR unknown`, or a refused `NEW`, `OPEN`, `COPY` or `REVOKE`, nothing is entered or committed on that connection until a `NEW` or an `OPEN` succeeds.
 
-Before `STATEMENT`, `TRACE` or `COMMIT` works out the figures that it prints, the finances of other firms' clients are blanked out. The sums below are proved. That the blanking leaves your own clients' figures alone is only tested. Whether a chain commits is decided on the true figures.
-- A statement has exactly the household's savings, its whole offer if it buys, the deposit and balance of each sale and purchase, each debt as it stands that day, and what's left over or short. Its money in equals its money out, and a buyer and a seller see the same deposit and balance.
-- A debt is its quoted amount, plus the daily interest for each day after the quote.
-- Every sale's deposit is traced once, and its sources add up to it. Whatever the deposits that the buyer receives don't cover comes from its savings, as far as they go, and just the rest is called missing from it.
-- Any other part of a deposit came to the buyer in the deposits on its own sales. No part grows on its way up, and no deposit takes more from a household than its savings.
-- For another firm's client, those rules on deposits go by the ample savings that `TRACE` assumes, and not by its real ones.
+## What's only tested
 
-**Days** (src/holdups.stet)
-- From its first day, the search behind `DAYS` finds every workable day of the 366 and no other, once each and in order.
-- A day's holdups name each household that can't move, and none that can. Those behind `STATUS` and a refused `COMMIT` add just the households with no permission in time.
-
-**Sharing a chain** (src/access.stet, src/commands.stet, src/proofs/hidden_finances.stet)
-- A change to the open chain that isn't the caller's to give, by the table above, gets `ERR denied` before any other refusal. Only the lead can discard a chain. Which `ERR` a refused `STATEMENT` or `DISCARD` gets is only tested.
-- Until it's dropped, a household's details are changed, and it's handed on, only by its conveyancer. Its permission comes only from that conveyancer, and ends if it changes hands. The lead can get round this by dropping it and entering it again (see Limits).
-- No single reply about the open chain tells you anything of the savings, offer or debts of a household that you don't act for, beyond the days on which its funds are ready and that its entries changed. This leaves out the replies to `CHAINS`, `OPEN`, `COPY` and `DISCARD`, which print no figures.
-- **That doesn't keep those figures secret.** A series of replies, with changes to the chain's prices or sales in between, can give them away (see Limits).
-
-**Keeping conveyancers apart** (src/proofs/hidden_chains.stet, src/session.stet, src/talk.stet)
-- Each request is answered as the conveyancer whose token signed in. A connection reaches the saved chains only through two functions, `look_up` and `save`. That they do nothing but run the request is only tested.
-- A chain opens for just its lead and those who act in it, and `CHAINS` lists just those.
-- You can't change a chain that you neither lead nor act in, and no reply depends on it, even if you had it open when you ceased to act. For `ERR unknown`, which names the chain that was open, that's only tested.
-- That leaves out how long a reply takes, and the disk, memory and connections that everyone shares. One conveyancer who uses those up can cause another's `ERR down` or "the server is busy".
-
-**Only tested:** bank holidays, London's date and time and the end of its day, which day `DAYS` starts from and which is closest, the reason that's given for each holdup or refusal, whose money is passed on first when a buyer receives more than its own deposit, the moving-day half of `TRACE`, the warnings there and on a statement, that each query prints the right function's answer, that a name which `CHAINS` lists is read as that chain, that an accepted `REVOKE` names its chain, that chains saved before there was `ASSIGN` still open, that a connection can't reach a new chain with a discarded one's name, and surviving races, crashes and a failing disk.
+- Reading a line is only tested, including which command it is, which chain `lead/chain` means, and which conveyancer in `TOKENS` an `ASSIGN` names.
+- So is the way from the connection to the rules and back: passing on the right time, remembering which chain is open, doing nothing in the store but the request, and printing the right answer in the right words. That includes the chain that `REVOKE` and `ERR unknown` name.
+- Of the calendar, the tests alone cover bank holidays, London's date and time, the end of its day, which day `DAYS` starts from, and which day is closest.
+- Of the money, they alone cover whose is passed on first in a deposit, the moving-day half of `TRACE`, the warnings there and on a statement, and that hiding other firms' figures from a reply leaves your own clients' alone.
+- The reason for each holdup or refusal is only tested, as is which `ERR` a refused `STATEMENT` or `DISCARD` gets, and that a valid `NEW` or `DISCARD` is always accepted.
+- Tests also show that chains from earlier builds still open, that a connection can't reach a new chain with a discarded one's name, and that the server survives races, crashes and a failing disk.
