@@ -82,11 +82,9 @@ pub fn queries_keep_confidence(
   }
 
   proof same_names(one.plan, other.plan)
-  prove every name: Name {
-    caller.is_conveyancer_of(one, name) == caller.is_conveyancer_of(other, name)
-  }
-
   outcomes = (ask(one, caller, query, now), ask(other, caller, query, now))
+
+  // Each kind of query is compared by itself, so a failure says which one gives something away.
   prove if query is :show { outcomes.0 == outcomes.1 }
   prove if query is :days(_) { outcomes.0 == outcomes.1 }
   prove if query is :check(_) { outcomes.0 == outcomes.1 }

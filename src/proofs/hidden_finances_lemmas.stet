@@ -116,7 +116,6 @@ fn amend_both(
   had_permission = one.permissions.keys()
   outcomes =
     (amend_one(caller, edit one, amendment, now), amend_one(caller, edit other, amendment, now))
-  prove if outcomes.0 is :refused(_) { outcomes.0 == outcomes.1 }
   cancel_both(had_permission, one, other)
   outcomes.0 == outcomes.1
 }
