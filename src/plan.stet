@@ -96,10 +96,8 @@ pub fn Plan.households_or_stand_ins(
   savings: Amount,
 ) -> List<(Name, Household)> {
   @households.map((name, household) => {
-    (
-      name,
-      if private.has(name) { Household { savings, dates: household.dates } } else { household },
-    )
+    if not private.has(name) { return (name, household) }
+    (name, Household { savings, dates: household.dates })
   })
 }
 

@@ -10,12 +10,16 @@ import ./plan { Plan }
 // pub only for proofs/hidden_finances.stet.
 pub const ample_savings: Amount = 1_000_000_000
 
-claim every deposit: Amount { deposit <= ample_savings }
-
 // `private` has the households that the conveyancer doesn't act for.
 pub type View { pub readonly plan: Plan, pub readonly private: List<Name> }
 
 pub fn View.new(chain: Chain, caller: Caller) -> View {
+  // A private household's savings cover any deposit.
+  claim every name in result.private {
+    result.plan.households.get(name) is some(stand_in)
+      and every deposit: Amount { deposit <= stand_in.savings }
+  }
+
   private = caller.private_households(chain)
   View { plan: chain.plan.with_stand_ins(private, ample_savings), private }
 }

@@ -68,7 +68,7 @@ pub fn queries_keep_confidence(
   claim result
 
   (private, clock) = (view_both(caller, one, other), calendar.wall_clock(now))
-  list_both(one, other, now)
+  list_terms_both(one, other, now)
   match query {
     :days(some(from)) if from > clock.date =>
       search_both(one.plan, other.plan, private, from, clock)

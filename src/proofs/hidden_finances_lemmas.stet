@@ -29,7 +29,7 @@ fn conceal_both(one: Plan, other: Plan, private: List<Name>, savings: Amount) {
   _plans = (one.with_stand_ins(private, savings), other.with_stand_ins(private, savings))
 }
 
-fn list_both(one: Chain, other: Chain, now: Moment) {
+fn list_terms_both(one: Chain, other: Chain, now: Moment) {
   proved require have_same_shared_facts(one, other)
   claim one.contracts() == other.contracts()
   claim one.live_permissions(now) == other.live_permissions(now)
