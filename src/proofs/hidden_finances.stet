@@ -177,6 +177,12 @@ pub fn copies_hold_no_secrets(
     prove draft.plan.households.keys() == twin.plan.households.keys()
     proof same_names(draft.plan, twin.plan)
 
+    // Without these two steps, the next takes a long search.
+    proof if session.open_chain(old one) is some(original) { same_names(draft.plan, original.plan) }
+    proof if session.open_chain(old other) is some(original) {
+      same_names(twin.plan, original.plan)
+    }
+
     prove every household: Name {
       draft.plan.households.get(household) == twin.plan.households.get(household)
     }
